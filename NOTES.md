@@ -1,0 +1,44 @@
+# Notes
+
+## Open questions
+- **Is a gate one leaf in a frame?** We assumed so: two outer bars, a top and a bottom rail between them, and the inner bars between the rails, all of one square section and cut square. Double and sliding gates aren't covered.
+- **What room do the hinges and the latch get?** The brief gives none, but a leaf as wide as its opening can't swing. So the smith also chooses a side gap, 10 mm to begin with, and the two side gaps count among the gaps that add up to the opening.
+- **Does the shop want a safety margin above the ground?** We refuse only a gate that would touch it, and warn when less than 10 mm is left.
+- **Where is the ground measured from?** We measure both the rise and the clearance up from the ground at the hinge post.
+
+## Who may do what
+| | Customer | Installer | Smith | Owner |
+|-|-|-|-|-|
+| See an order, and write in it | their own | all | all | all |
+| Open an order | for themselves | for anyone | for anyone | for anyone |
+| Correct its title, address or phone | their own | yes | yes | yes |
+| Enter the measurements | | yes | | yes |
+| Choose the design | | | yes | yes |
+| Sign as the customer | their own | their own | their own | their own |
+| Sign as the smith | | | yes | yes |
+| Mark a gate as installed | | yes | | yes |
+| Cancel or reopen an order | | | yes | yes |
+| Invite or disable a customer | | yes | yes | yes |
+| Give out roles | | | | yes |
+
+## Rules that always hold
+1. The bars and gaps add up to the measured opening, in whole millimeters.
+2. The bars are evenly spaced: the gaps between them differ by at most 1 mm, and no gap is wider than the smith allowed.
+3. A gate that would hit the ground can't be signed, and so can't be approved. Touching counts as hitting.
+4. Any change to the measurements or the design cancels both signatures.
+5. Nobody signs a revision other than the one that they were shown.
+6. Only the order's customer signs as its customer, only a smith or an owner signs as the smith, and nobody signs for both.
+7. There's a cutting list only while both signatures stand.
+8. Customers see only their own gates, and can't tell what other orders there are.
+9. Only an installer or an owner changes the measurements, and only a smith or an owner changes the design.
+10. An order is never deleted or handed to another customer, and its history is never rewritten.
+11. An installed or canceled order's gate and signatures stay as they are until it's reopened.
+
+## Other rules that a user would notice
+- A gate gets the fewest bars that keep every gap within the limit. Millimeters that are left over go one each to the gaps nearest the hinges.
+- The opening is measured before the gate is designed. Ground that's level or falls away is entered as a rise of 0.
+- A design that hits the ground, or whose bars don't fit, can be saved. It just can't be signed.
+- Saving the same numbers again isn't a change. Changing them and then changing them back is two, and the signatures don't return.
+- Correcting the title, the address or the phone keeps the signatures.
+- A signer can take their signature back until the other has signed.
+- Canceling an order cancels its signatures. Reopening an installed one keeps them.
