@@ -1,0 +1,20 @@
+// The orders that a user may see, as the page shows them.
+import server/backend { User }
+import ./access
+import ./account
+import ./order { Details }
+import ./state { State }
+
+pub data ListedOrder { key id: Text, details: Details, customer: Text, opened_at: Moment }
+
+// Gives the newest orders first.
+export query list(user: User, db: State) -> List<ListedOrder> {
+  listed = access.orders(db, user).map(found => ListedOrder {
+    id: found.id,
+    details: found.order.details,
+    customer: account.name_of(db, found.customer_id),
+    opened_at: found.order.opened_at,
+  })
+
+  listed.sorted_by(it => it.opened_at).reversed()
+}
