@@ -1,0 +1,59 @@
+// What's measured and what's chosen for a gate, and whether the two go together. Every length is a
+// whole number of millimeters. The page uses this too, to draw a gate while its numbers are typed.
+import ./spacing { Spacing }
+
+// Bars are sold in lengths of six meters, so no piece can be longer than that.
+pub type Span = Int where 300 <= it <= 6_000, "Enter whole millimeters, from 300 to 6,000."
+
+pub type Level = Int where 0 <= it <= 2_000, "Enter whole millimeters, from 0 to 2,000."
+pub type BarWidth = Int where 6 <= it <= 120, "Enter whole millimeters, from 6 to 120."
+pub type GapLimit = Int where 5 <= it <= 500, "Enter whole millimeters, from 5 to 500."
+pub type SideGap = Int where 0 <= it <= 100, "Enter whole millimeters, from 0 to 100."
+
+// `rise` is how far the highest ground under the swing is above the ground at the hinge post.
+pub data Opening { width: Span, rise: Level }
+
+pub data Design {
+  height: Span,      // from the gate's bottom edge to its top
+  clearance: Level,  // from the ground at the hinge post to the gate's bottom edge
+  bar_width: BarWidth,
+  largest_gap: GapLimit,
+  side_gap: SideGap = 10,  // beside each post, for the hinges and the latch
+}
+
+pub data Gate { opening: Opening, design: Design }
+
+// Why a gate can't be built as it's designed.
+pub type Flaw = hits_ground | side_gap_too_wide | bars_dont_fit
+
+// The least room under the gate as it swings. It touches the ground at 0.
+pub fn Gate.room_below(self) -> Int { @design.clearance - @opening.rise }
+
+// The gate's own width, without the gaps beside the posts.
+pub fn Gate.leaf_width(self) -> Int { @opening.width - 2 * @design.side_gap }
+
+// Returns none if no number of bars leaves gaps of at least 1 mm that are within the limit.
+pub fn Gate.spacing(self) -> Spacing? {
+  spacing.fit(@leaf_width(), @design.bar_width, @design.largest_gap)
+}
+
+pub fn Gate.flaw(self) -> Flaw? {
+  claim (result == some(:hits_ground)) == (@opening.rise >= @design.clearance)
+  claim (result is none)
+    == (@opening.rise < @design.clearance
+      and @design.side_gap <= @design.largest_gap
+      and @spacing() is not none)
+
+  if @room_below() <= 0 { return :hits_ground }
+  if @design.side_gap > @design.largest_gap { return :side_gap_too_wide }
+  if @spacing() is none { return :bars_dont_fit }
+  none
+}
+
+// From post to post, the bars and the gaps add up to the measured opening.
+pub proof fn fills_the_opening(gate: Gate) {
+  claim if gate.spacing() is some(spaced) {
+    spaced.bar_count * gate.design.bar_width + spaced.total_gap() + 2 * gate.design.side_gap
+      == gate.opening.width
+  }
+}

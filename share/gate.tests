@@ -1,0 +1,30 @@
+// Many tests use this gate. Its leaf is 2,980 mm wide. 22 bars would leave gaps of over 115, and 23
+// take 575 and leave 2,405, which is 7 gaps of 110 and 15 of 109.
+pub const sloping = Opening { width: 3_000, rise: 60 }
+pub const plain_bars = Design { height: 1_800, clearance: 85, bar_width: 25, largest_gap: 110 }
+
+fn with_design(design: Design) -> Gate { Gate { opening: sloping, design } }
+
+expect with_design(plain_bars).spacing()
+  == Spacing { bar_count: 23, bar_width: 25, gap: 109, wide_gaps: 7 }
+
+test "a gate that only touches the ground hits it" {
+  expect with_design(Design { ..plain_bars, clearance: 61 }).flaw() is none
+  expect with_design(Design { ..plain_bars, clearance: each(0, 59, 60) }).flaw()
+    == some(:hits_ground)
+
+  level = Opening { ..sloping, rise: 0 }
+  expect Gate { opening: level, design: Design { ..plain_bars, clearance: 0 } }.flaw()
+    == some(:hits_ground)
+}
+
+test "the largest gap limits the gaps beside the posts too" {
+  close_bars = Design { ..plain_bars, largest_gap: 40 }
+  expect with_design(Design { ..close_bars, side_gap: 40 }).flaw() is none
+  expect with_design(Design { ..close_bars, side_gap: 41 }).flaw() == some(:side_gap_too_wide)
+}
+
+test "wide bars may not fit a narrow opening" {
+  design = Design { ..plain_bars, bar_width: 100, largest_gap: 50 }
+  expect Gate { opening: Opening { width: 310, rise: 0 }, design }.flaw() == some(:bars_dont_fit)
+}
