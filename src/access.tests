@@ -1,9 +1,15 @@
+import calls { Edit }
 import server/access_test { Customer }
-import server/scenarios { anonymous }
+import server/scenarios { TestClient, anonymous }
 import server/two_worlds
+import ../share/gate { plain_bars, sloping }
 import ./account { joined, signed_in }
 import ./main { play }
+import ./intake
+import ./order { Details }
 import ./people { invited }
+import ./shop
+import ./gates
 
 // This fails if a user can see or change what's another's, or use what's only for staff. It finds
 // each export by itself.
@@ -28,6 +34,8 @@ test "only staff can tell what a member's email address is" with scenarios {
       () => admin.post_call(Server.people.invite("Ann", "ann@example.com", :customer)),
       () => admin.post_call(Server.people.invite("Ann", "amy@example.com", :customer)),
     )
+
+    try_order_calls(bo, "2222-2222")
   })
 }
 
@@ -42,13 +50,26 @@ const only_for_owners = """
 fn set_up_users(name: Str) -> Customer {
   (user, signed_out, admin) = (joined(name), joined("old-{name}"), signed_in("admin"))
   expect signed_out.post("/_calls/sign_out", "").status() == 204
-  ((clerk, _), (leaver, leaver_id)) =
-    (invited("clerk-{name}", :installer), invited("left-{name}", :installer))
+  ((installer, _), (leaver, leaver_id)) =
+    (invited("installer-{name}", :installer), invited("left-{name}", :installer))
+  id = user.send(Server.intake.request(Details { title: name, address: name, phone: name }))
+  shop.measure(installer, id, sloping)
+  shop.design(admin, id, plain_bars)
   Customer {
     people: [user],
-    staff: [copy admin, copy clerk],  // They may see every user's data.
-    staff_only: ["/_calls/people/*"],
-    refused: [(signed_out, "/_calls/account/my_name"), (clerk, only_for_owners)],
+    staff: [copy admin, copy installer],  // They may see every user's data.
+    staff_only: ["/_calls/people/*", "/_calls/gates/*"],
+    refused: [
+      (signed_out, "/_calls/account/my_name"),
+      (installer, only_for_owners),
+      (installer, "/_calls/gates/design"),
+    ],
     leavers: [(leaver, admin.new_call(Server.people.set_disabled(leaver_id, true)))],
   }
+}
+
+// two_worlds can't make up the arguments of these calls by itself.
+fn try_order_calls(outsider: TestClient, id: Str) {
+  _ = outsider.post_call(Server.gates.measure(id, Edit.of(none, some(sloping))))
+  _ = outsider.post_call(Server.gates.design(id, Edit.of(none, some(plain_bars))))
 }

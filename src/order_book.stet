@@ -1,6 +1,7 @@
 // The orders that a user may see, as the page shows them.
 import server/backend { User }
-import ./access
+import ../share/gate { Design, Opening }
+import ./access { Action }
 import ./account
 import ./order { Details }
 import ./state { State }
@@ -17,4 +18,27 @@ export query list(user: User, db: State) -> List<ListedOrder> {
   })
 
   listed.sorted_by(it => it.opened_at).reversed()
+}
+
+pub data ShownOrder {
+  id: Text,
+  details: Details,
+  customer: Text,
+  opening: Opening?,
+  design: Design?,
+  revision: Int,
+  allowed: List<Action>,
+}
+
+export query get(user: User, db: State, id: Text) -> ShownOrder {
+  found = access.order(db, user, id)
+  ShownOrder {
+    id,
+    details: found.order.details,
+    customer: account.name_of(db, found.customer_id),
+    opening: found.order.opening,
+    design: found.order.design,
+    revision: found.order.revision,
+    allowed: access.allowed(user, found),
+  }
 }

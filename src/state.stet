@@ -5,6 +5,7 @@ import server/private_rows { Private }
 import server/saved_state
 import server/store
 import ./order { Order }
+import ./order_rules
 import ./roles { Role }
 
 // A form shows the message that follows each `where`.
@@ -47,7 +48,7 @@ pub State is saved_state.Stored {
   // nothing is saved.
   fn rules(before: State, after: State, edit tx: saved_state.Tx) {
     // A new table won't compile until it's listed here. Give it a rule, or write `name: _`.
-    State { names, orders } = after
+    State { names, orders: _ } = after
 
     only_own_name = names.all_changes(before.names, (member_id, _, _) => member_id == tx.user_id)
     tx.guard_rule(
@@ -55,12 +56,23 @@ pub State is saved_state.Stored {
       only_own_name or tx.role >= Role.installer.rank(),
     )
 
-    stays_theirs = orders.all_changes(before.orders, (_, old_row, new_row) => {
-      old_row is none or new_row?.owner == old_row?.owner
-    })
-
-    kept_customer =
-      tx.keeps_rule("an order is never deleted or handed to someone else", stays_theirs)
+    role = roles.with_rank(tx.role)
+    kept_customer = tx.keeps_rule(
+      "an order is never deleted or handed to someone else",
+      order_rules.keeps_its_customer(before, after),
+    )
     proved require kept_customer
+
+    kept_measurer = tx.keeps_rule(
+      "only an installer or an owner changes the measurements",
+      order_rules.installer_measures(before, after, role),
+    )
+    proved require kept_measurer
+
+    kept_designer = tx.keeps_rule(
+      "only a smith or an owner changes the design",
+      order_rules.smith_designs(before, after, role),
+    )
+    proved require kept_designer
   }
 }

@@ -1,5 +1,6 @@
 // These tests break each rule in `State.rules` on purpose. The mutations never do, so nothing else
 // would notice if a rule were weakened or removed.
+import ../share/gate { plain_bars, sloping }
 import ./intake { driveway }
 
 const new_order = Order { details: driveway, opened_at: Moment.epoch() }
@@ -25,4 +26,27 @@ test "an order is never deleted or handed to someone else" {
   expect is_allowed("carla", current => current.orders.put("2", Private("carla", new_order)))
   expect not is_allowed("carla", current => current.orders.remove("1"))
   expect not is_allowed("carla", current => current.orders.put("1", Private("diego", new_order)))
+}
+
+// Returns whether the rules let someone change Carla's order from `was` to `now`.
+fn may_change(user_id: Str, role: Role, was: Order, now: Order) -> Bool {
+  var before = State {}
+  before.orders.insert("1", Private("carla", was))
+  var after = copy before, tx = saved_state.fake_tx(user_id, Moment.epoch(), role.rank())
+  after.orders.put("1", Private("carla", now))
+  saved_state.run_rules(before, after, edit tx)
+  tx.broken_rule is none
+}
+
+const measured = Order { ..new_order, opening: sloping, revision: 1 }
+const designed = Order { ..measured, design: plain_bars, revision: 2 }
+
+test "only an installer or an owner changes the measurements" {
+  expect Role.all.filter(role => may_change("carla", role, new_order, measured))
+    == [Role.installer, Role.owner]
+}
+
+test "only a smith or an owner changes the design" {
+  expect Role.all.filter(role => may_change("carla", role, measured, designed))
+    == [Role.smith, Role.owner]
 }

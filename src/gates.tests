@@ -1,0 +1,48 @@
+import tasks
+import server/scenarios
+import ../share/gate { plain_bars, sloping }
+import ./account { joined }
+import ./main { play }
+import ./order_book
+import ./shop
+
+with scenarios
+
+test "the installer measures, and then the smith designs" {
+  play(() => {
+    shop.Shop { installer, smith, customer, id, .. } = shop.with_request()
+    expect shop.design(smith, id, plain_bars) fails e and e.message.contains("measured first")
+    shop.measure(installer, id, sloping)
+    shop.design(smith, id, plain_bars)
+    shown = customer.send(Server.order_book.get(id))
+    expect shown.opening == sloping and shown.design == plain_bars and shown.revision == 2
+  })
+}
+
+test "nobody does another's job, and a stranger is told that there's no such order" {
+  play(() => {
+    shop.Shop { installer, smith, customer, id, .. } = shop.with_design()
+    expect shop.measure(smith, id, sloping) fails e and e.kind is :forbidden
+    expect shop.measure(customer, id, sloping) fails e and e.kind is :forbidden
+    expect shop.design(installer, id, plain_bars) fails e and e.kind is :forbidden
+    expect shop.design(customer, id, plain_bars) fails e and e.kind is :forbidden
+    expect joined("diego").send(Server.order_book.get(id)) fails e and e.kind is :not_found
+  })
+}
+
+test "of two people who measure at once, one is refused, and the other's numbers are saved" {
+  play(() => {
+    shop.Shop { installer, owner, id, .. } = shop.with_request()
+    simulate(only: [], () => {
+      people = [copy installer, copy owner]
+      replies = tasks.map_index(2, i => {
+        opening = Opening { width: 3_000, rise: i }
+        people[i].post_call(Server.gates.measure(id, Edit.of(none, some(opening))))
+      })
+
+      expect replies.count(reply => reply.status() == 200) == 1
+      expect owner.send(Server.order_book.get(id)).opening?.rise
+        == replies.find_where(reply => reply.status() == 200)
+    })
+  })
+}

@@ -1,0 +1,49 @@
+// The people in the scenes, and the calls that they make most often.
+import calls { Edit }
+import server/scenarios { TestClient }
+import ../share/gate { Design, Opening, plain_bars, sloping }
+import ./account { joined, signed_in }
+import ./gates
+import ./intake { driveway }
+import ./order_book { ShownOrder }
+import ./people { invited }
+
+// `id` is the order that the customer has asked for.
+pub data Shop {
+  owner: TestClient,
+  smith: TestClient,
+  installer: TestClient,
+  customer: TestClient,
+  id: Text,
+}
+
+pub fn with_request() -> Shop {
+  customer = joined("carla")
+  id = customer.send(Server.intake.request(driveway))
+  Shop {
+    owner: signed_in("admin"),
+    smith: invited("sergio", :smith).0,
+    installer: invited("ivan", :installer).0,
+    customer,
+    id,
+  }
+}
+
+pub fn with_design() -> Shop {
+  shop = with_request()
+  measure(shop.installer, shop.id, sloping)
+  design(shop.smith, shop.id, plain_bars)
+  shop
+}
+
+pub fn Shop.order(self) -> ShownOrder { @owner.send(Server.order_book.get(@id)) }
+
+pub fn measure(person: TestClient, id: Str, opening: Opening) {
+  shown = person.send(Server.order_book.get(id))
+  _ = person.send(Server.gates.measure(id, Edit.of(shown.opening, some(opening))))
+}
+
+pub fn design(person: TestClient, id: Str, chosen: Design) {
+  shown = person.send(Server.order_book.get(id))
+  _ = person.send(Server.gates.design(id, Edit.of(shown.design, some(chosen))))
+}
