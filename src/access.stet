@@ -1,11 +1,12 @@
 // Who may see and do what. Queries and mutations get their rows from these functions, and don't
 // test the user themselves.
-import calls { CallError }
+import calls { CallError, Seen }
 import server/backend { User }
 import server/private_rows { Private }
 import ./order { Order }
-import ./roles { Role }
+import ./roles
 import ./state { State }
+import ./workflow { Action, Version }
 
 pub fn is_staff(user: User) -> Bool { roles.with_rank(user.role) is not :customer }
 
@@ -46,7 +47,19 @@ pub fn order(db: State, user: User, id: Str) -> Found {
 // Returns the order if `user` may do `action` to it now. Otherwise the page shows why they may not.
 pub fn order_to_change(db: State, user: User, id: Str, action: Action) -> Found {
   found = order(db, user, id)
-  if refusal(user, found, action) is some(error) { fail error }
+  permit(user, found, action)
+  found
+}
+
+// The same, for a decision that's refused if the numbers have changed since the user saw them.
+pub fn order_to_decide(db: State, user: User, seen: Seen<Version>, action: Action) -> Found {
+  claim if succeeds {
+    result.id == seen.value.id and result.order.revision == seen.value.revision
+  }
+
+  found = order(db, user, seen.value.id)
+  seen.check_unchanged(Version { id: found.id, revision: found.order.revision })
+  permit(user, found, action)
   found
 }
 
@@ -54,25 +67,38 @@ pub fn Found.save(self, edit db: State) { db.orders.put(@id, Private(@customer_i
 
 // ## What each person may do
 
-pub type Action = measure | design
+pub fn permit(user: User, found: Found, action: Action) {
+  if refusal(user, found, action) is some(error) { fail error }
+}
 
 // The page offers just these.
 pub fn allowed(user: User, found: Found) -> List<Action> {
-  Action.all.filter(action => refusal(user, found, action) is none)
+  workflow.actions.filter(action => refusal(user, found, action) is none)
 }
 
 fn refusal(user: User, found: Found, action: Action) -> CallError? {
-  if role_refusal(action, roles.with_rank(user.role)) is some(error) { return error }
-  if action is :design and found.order.opening is none {
-    return calls.invalid("The opening has to be measured first.")
-  }
-
-  none
+  if person_refusal(user, found, action) is some(error) { return error }
+  workflow.refusal(found.order, action)
 }
 
-table role_refusal(action: Action, role: Role) -> CallError? {
-  :measure | :installer or :owner => none
-  :measure | _                    => calls.forbidden("Only an installer can enter the measurements.")
-  :design  | :smith or :owner     => none
-  :design  | _                    => calls.forbidden("Only a smith can choose the design.")
+fn person_refusal(user: User, found: Found, action: Action) -> CallError? {
+  role = roles.with_rank(user.role)
+  (installs, forges) = (role is :installer | :owner, role is :smith | :owner)
+  is_customer = user.id == found.customer_id
+  match action {
+    :measure => unless(installs, calls.forbidden("Only an installer can enter the measurements."))
+    :design => unless(forges, calls.forbidden("Only a smith can choose the design."))
+    :sign(:customer) => unless(is_customer, calls.forbidden("Only the customer can sign there."))
+    :sign(:smith) if forges and is_customer =>
+      calls.forbidden("This is your own gate, so another smith has to sign it.")
+    :sign(:smith) => unless(forges, calls.forbidden("Only a smith can sign there."))
+    :take_back(party) => unless(
+      found.order.signature(party)?.signer_id == user.id,
+      calls.forbidden("You have no signature there to take back."),
+    )
+  }
+}
+
+fn unless(is_allowed: Bool, take error: CallError) -> CallError? {
+  if is_allowed { none } else { error }
 }

@@ -1,4 +1,4 @@
-import calls { Edit }
+import calls { Edit, Seen }
 import server/access_test { Customer }
 import server/scenarios { TestClient, anonymous }
 import server/two_worlds
@@ -10,6 +10,8 @@ import ./order { Details }
 import ./people { invited }
 import ./shop
 import ./gates
+import ./signing
+import ./workflow { Version }
 
 // This fails if a user can see or change what's another's, or use what's only for staff. It finds
 // each export by itself.
@@ -55,6 +57,10 @@ fn set_up_users(name: Str) -> Customer {
   id = user.send(Server.intake.request(Details { title: name, address: name, phone: name }))
   shop.measure(installer, id, sloping)
   shop.design(admin, id, plain_bars)
+  shop.sign(user, id, :customer)
+  user.send(Server.signing.take_back(shop.version(user, id), :customer))
+  shop.sign(admin, id, :smith)
+  admin.send(Server.signing.take_back(shop.version(admin, id), :smith))
   Customer {
     people: [user],
     staff: [copy admin, copy installer],  // They may see every user's data.
@@ -72,4 +78,7 @@ fn set_up_users(name: Str) -> Customer {
 fn try_order_calls(outsider: TestClient, id: Str) {
   _ = outsider.post_call(Server.gates.measure(id, Edit.of(none, some(sloping))))
   _ = outsider.post_call(Server.gates.design(id, Edit.of(none, some(plain_bars))))
+  seen = Seen.of(Version { id, revision: 2 })
+  _ = outsider.post_call(Server.signing.sign(seen, :customer))
+  _ = outsider.post_call(Server.signing.take_back(seen, :customer))
 }

@@ -12,15 +12,74 @@ pub type Phone = Text where it.char_count() <= 30, "Enter a phone number of up t
 
 pub data Details { title: Title, address: Address, phone: Phone }
 
+pub type Party = customer | smith
+
+// `name` is the one that they signed with, even if they change it later.
+pub data Signature { signer_id: Text, name: Text, at: Moment }
+
+pub type Stage =
+  | to_measure
+  | to_design
+  | to_redesign
+  | to_sign
+  | awaiting_smith
+  | awaiting_customer
+  | approved
+
 pub data Order {
   details: Details,
   opened_at: Moment,
   opening: Opening? = none,
   design: Design? = none,
   revision: Int = 0,  // how many times the measurements or the design have changed
+  customer_signature: Signature? = none,
+  smith_signature: Signature? = none,
+} where (customer_signature is none and smith_signature is none) or can_be_built(opening, design)
+
+fn can_be_built(measured: Opening?, chosen: Design?) -> Bool {
+  measured is some(opening) and chosen is some(design) and Gate { opening, design }.flaw() is none
+}
+
+// The harm that the shop fears most can't be written down, let alone saved.
+pub proof fn signed_gates_clear_the_ground(order: Order) {
+  claim if order.customer_signature is not none or order.smith_signature is not none {
+    order.opening is some(opening)
+      and order.design is some(design)
+      and design.clearance > opening.rise
+  }
 }
 
 pub fn Order.gate(self) -> Gate? { Gate { opening: try @opening, design: try @design } }
+
+pub fn Order.signature(self, party: Party) -> Signature? {
+  match party {
+    :customer => @customer_signature
+    :smith => @smith_signature
+  }
+}
+
+pub fn Order.is_approved(self) -> Bool {
+  @customer_signature is not none and @smith_signature is not none
+}
+
+pub fn Order.stage(self) -> Stage {
+  if @opening is none { return :to_measure }
+  designed = @gate() else return :to_design
+  if designed.flaw() is not none { return :to_redesign }
+  match (@customer_signature, @smith_signature) {
+    (none, none) => :to_sign
+    (some(_), none) => :awaiting_smith
+    (none, some(_)) => :awaiting_customer
+    (some(_), some(_)) => :approved
+  }
+}
+
+pub fn Order.set_signature(edit self, party: Party, take signature: Signature?) {
+  match party {
+    :customer => @customer_signature = signature
+    :smith => @smith_signature = signature
+  }
+}
 
 pub fn Order.set_opening(edit self, opening: Opening) {
   @start_revision()
@@ -32,4 +91,8 @@ pub fn Order.set_design(edit self, design: Design) {
   @design = design
 }
 
-fn Order.start_revision(edit self) { @revision += 1 }
+fn Order.start_revision(edit self) {
+  @revision += 1
+  @customer_signature = none
+  @smith_signature = none
+}

@@ -1,10 +1,11 @@
 // The orders that a user may see, as the page shows them.
 import server/backend { User }
 import ../share/gate { Design, Opening }
-import ./access { Action }
+import ./access
 import ./account
-import ./order { Details }
+import ./order { Details, Signature, Stage }
 import ./state { State }
+import ./workflow { Action }
 
 pub data ListedOrder { key id: Text, details: Details, customer: Text, opened_at: Moment }
 
@@ -20,6 +21,12 @@ export query list(user: User, db: State) -> List<ListedOrder> {
   listed.sorted_by(it => it.opened_at).reversed()
 }
 
+pub data ShownSignature { name: Text, at: Moment }
+
+fn ShownSignature.new(saved: Signature) -> ShownSignature {
+  ShownSignature { name: saved.name, at: saved.at }
+}
+
 pub data ShownOrder {
   id: Text,
   details: Details,
@@ -27,6 +34,9 @@ pub data ShownOrder {
   opening: Opening?,
   design: Design?,
   revision: Int,
+  stage: Stage,
+  customer_signature: ShownSignature?,
+  smith_signature: ShownSignature?,
   allowed: List<Action>,
 }
 
@@ -39,6 +49,9 @@ export query get(user: User, db: State, id: Text) -> ShownOrder {
     opening: found.order.opening,
     design: found.order.design,
     revision: found.order.revision,
+    stage: found.order.stage(),
+    customer_signature: found.order.customer_signature.map(it => ShownSignature(it)),
+    smith_signature: found.order.smith_signature.map(it => ShownSignature(it)),
     allowed: access.allowed(user, found),
   }
 }

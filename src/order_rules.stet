@@ -26,3 +26,32 @@ pub fn smith_designs(before: State, after: State, role: Role) -> Bool {
     inside(now)?.design == inside(was)?.design
   })
 }
+
+pub fn change_cancels_signatures(before: State, after: State) -> Bool {
+  after.orders.all_changes(before.orders, (_, old_row, new_row) => {
+    was = inside(old_row) else return true
+    now = inside(new_row) else return true
+    (now.opening == was.opening and now.design == was.design and now.revision >= was.revision)
+      or (is_unsigned(now) and now.revision > was.revision)
+  })
+}
+
+pub fn customer_signs(before: State, after: State, user_id: Str) -> Bool {
+  after.orders.all_changes(before.orders, (_, was, now) => {
+    signature = inside(now)?.customer_signature else return true
+    inside(was)?.customer_signature == signature
+      or (signature.signer_id == user_id and now?.owner == user_id)
+  })
+}
+
+pub fn smith_signs(before: State, after: State, user_id: Str, role: Role) -> Bool {
+  after.orders.all_changes(before.orders, (_, was, now) => {
+    signature = inside(now)?.smith_signature else return true
+    inside(was)?.smith_signature == signature
+      or (signature.signer_id == user_id and now?.owner != user_id and role is :smith | :owner)
+  })
+}
+
+fn is_unsigned(saved: Order) -> Bool {
+  saved.customer_signature is none and saved.smith_signature is none
+}

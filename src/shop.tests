@@ -1,12 +1,15 @@
 // The people in the scenes, and the calls that they make most often.
-import calls { Edit }
+import calls { Edit, Seen }
 import server/scenarios { TestClient }
 import ../share/gate { Design, Opening, plain_bars, sloping }
 import ./account { joined, signed_in }
 import ./gates
 import ./intake { driveway }
-import ./order_book { ShownOrder }
+import ./order { Party, Stage }
+import ./order_book
 import ./people { invited }
+import ./signing
+import ./workflow { Version }
 
 // `id` is the order that the customer has asked for.
 pub data Shop {
@@ -36,7 +39,22 @@ pub fn with_design() -> Shop {
   shop
 }
 
-pub fn Shop.order(self) -> ShownOrder { @owner.send(Server.order_book.get(@id)) }
+pub fn with_approval() -> Shop {
+  shop = with_design()
+  sign(shop.customer, shop.id, :customer)
+  sign(shop.smith, shop.id, :smith)
+  shop
+}
+
+pub fn stage(person: TestClient, id: Str) -> Stage { person.send(Server.order_book.get(id)).stage }
+
+pub fn version(person: TestClient, id: Str) -> Seen<Version> {
+  Seen.of(Version { id, revision: person.send(Server.order_book.get(id)).revision })
+}
+
+pub fn sign(person: TestClient, id: Str, party: Party) {
+  person.send(Server.signing.sign(version(person, id), party))
+}
 
 pub fn measure(person: TestClient, id: Str, opening: Opening) {
   shown = person.send(Server.order_book.get(id))

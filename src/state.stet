@@ -74,5 +74,23 @@ pub State is saved_state.Stored {
       order_rules.smith_designs(before, after, role),
     )
     proved require kept_designer
+
+    kept_canceling = tx.keeps_rule(
+      "a change to the measurements or the design cancels both signatures, in a new revision",
+      order_rules.change_cancels_signatures(before, after),
+    )
+    proved require kept_canceling
+
+    kept_customer_signs = tx.keeps_rule(
+      "only the order's customer signs as its customer",
+      order_rules.customer_signs(before, after, tx.user_id),
+    )
+    proved require kept_customer_signs
+
+    kept_smith_signs = tx.keeps_rule(
+      "only a smith who isn't the customer signs as the smith",
+      order_rules.smith_signs(before, after, tx.user_id, role),
+    )
+    proved require kept_smith_signs
   }
 }

@@ -1,7 +1,8 @@
 // These tests break each rule in `State.rules` on purpose. The mutations never do, so nothing else
 // would notice if a rule were weakened or removed.
-import ../share/gate { plain_bars, sloping }
+import ../share/gate { Design, Opening, plain_bars, sloping }
 import ./intake { driveway }
+import ./order { Signature }
 
 const new_order = Order { details: driveway, opened_at: Moment.epoch() }
 
@@ -49,4 +50,49 @@ test "only an installer or an owner changes the measurements" {
 test "only a smith or an owner changes the design" {
   expect Role.all.filter(role => may_change("carla", role, measured, designed))
     == [Role.smith, Role.owner]
+}
+
+fn signed_by(signer_id: Str) -> Signature { Signature { signer_id, name: "", at: Moment.epoch() } }
+
+test "a change to the measurements or the design cancels both signatures, in a new revision" {
+  approved = Order {
+    ..designed,
+    customer_signature: signed_by("carla"),
+    smith_signature: signed_by("sergio"),
+  }
+
+  changed = each(
+    Order { ..designed, revision: 3, opening: Opening { ..sloping, rise: 0 } },
+    Order { ..designed, revision: 3, design: Design { ..plain_bars, height: 900 } },
+  )
+
+  expect may_change("olga", :owner, approved, changed)
+  expect not may_change(
+    "olga",
+    :owner,
+    approved,
+    each(
+      Order { ..changed, customer_signature: signed_by("carla") },
+      Order { ..changed, smith_signature: signed_by("sergio") },
+      Order { ..changed, revision: 2 },
+      Order { ..designed, revision: 1 },
+    ),
+  )
+}
+
+test "only the order's customer signs as its customer" {
+  by_carla = Order { ..designed, customer_signature: signed_by("carla") }
+  by_olga = Order { ..designed, customer_signature: signed_by("olga") }
+  expect may_change("carla", :customer, designed, by_carla)
+  expect not may_change("olga", :owner, designed, by_carla)
+  expect not may_change(each("olga", "carla"), :owner, designed, by_olga)
+}
+
+test "only a smith who isn't the customer signs as the smith" {
+  by_sergio = Order { ..designed, smith_signature: signed_by("sergio") }
+  by_carla = Order { ..designed, smith_signature: signed_by("carla") }
+  expect Role.all.filter(role => may_change("sergio", role, designed, by_sergio))
+    == [Role.smith, Role.owner]
+  expect not may_change("olga", :owner, designed, by_sergio)
+  expect not may_change("carla", :smith, designed, by_carla)
 }
