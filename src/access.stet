@@ -3,6 +3,7 @@
 import calls { CallError, Seen }
 import server/backend { User }
 import server/private_rows { Private }
+import ./history { Entry }
 import ./order { Order }
 import ./roles
 import ./state { State }
@@ -63,11 +64,14 @@ pub fn order_to_decide(db: State, user: User, seen: Seen<Version>, action: Actio
   found
 }
 
-pub fn Found.save(self, edit db: State) { db.orders.put(@id, Private(@customer_id, @order)) }
+pub fn entries(db: State, user: User, id: Str) -> List<Entry> {
+  found = order(db, user, id)
+  db.history.all().under(found.id).values().filter_map(stored => copy try look_inside(user, stored))
+}
 
 // ## What each person may do
 
-pub fn permit(user: User, found: Found, action: Action) {
+fn permit(user: User, found: Found, action: Action) {
   if refusal(user, found, action) is some(error) { fail error }
 }
 

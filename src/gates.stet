@@ -1,29 +1,48 @@
 // Measuring an opening, and designing its gate.
 import calls { Edit }
-import server/backend { User }
+import server/backend { Tx, User }
 import ../share/gate { Design, Opening }
-import ./access
+import ./access { Found }
+import ./history { Event }
+import ./order { Order }
 import ./state { State }
 
 // An Edit can't overwrite numbers that someone else has saved since the form was opened.
-export mutation measure(user: User, edit db: State, id: Text, change: Edit<Opening?>) -> Opening? {
-  var found = access.order_to_change(db, user, id, :measure)
+export mutation measure(
+  user: User,
+  edit db: State,
+  edit tx: Tx,
+  id: Text,
+  change: Edit<Opening?>,
+) -> Opening? {
+  found = access.order_to_change(db, user, id, :measure)
   opening = change.over(found.order.opening) else fail calls.invalid("Enter the measurements.")
   if found.order.opening != opening {
-    found.order.set_opening(opening)
-    found.save(edit db)
+    revised = Order { ..found.order.next_revision(), opening }
+    save_revision(edit db, tx, found, revised, :measured(found.order.opening, opening))
   }
 
   opening
 }
 
-export mutation design(user: User, edit db: State, id: Text, change: Edit<Design?>) -> Design? {
-  var found = access.order_to_change(db, user, id, :design)
+export mutation design(
+  user: User,
+  edit db: State,
+  edit tx: Tx,
+  id: Text,
+  change: Edit<Design?>,
+) -> Design? {
+  found = access.order_to_change(db, user, id, :design)
   chosen = change.over(found.order.design) else fail calls.invalid("Enter the design.")
   if found.order.design != chosen {
-    found.order.set_design(chosen)
-    found.save(edit db)
+    revised = Order { ..found.order.next_revision(), design: chosen }
+    save_revision(edit db, tx, found, revised, :designed(found.order.design, chosen))
   }
 
   chosen
+}
+
+fn save_revision(edit db: State, tx: Tx, found: Found, revised: Order, event: Event) {
+  history.save(edit db, tx, Found { ..found, order: revised }, event)
+  if found.order.is_signed() { history.record(edit db, tx, found, :canceled_signatures) }
 }

@@ -1,7 +1,8 @@
 // Opening an order.
 import calls
 import server/backend { After, Tx, User }
-import server/private_rows { Private }
+import ./access { Found }
+import ./history
 import ./order { Details, Order }
 import ./state { State }
 
@@ -18,7 +19,8 @@ NewOrder is backend.Change {
       fail calls.invalid("The order couldn't be opened. Please try again.")
     }
 
-    db.orders.insert(@id, Private(user.id, Order { details: @details, opened_at: tx.now }))
+    opened = Order { details: @details, opened_at: tx.now }
+    history.save(edit db, tx, Found { id: @id, customer_id: user.id, order: opened }, :opened)
     @id
   }
 }

@@ -58,6 +58,10 @@ pub fn Order.signature(self, party: Party) -> Signature? {
   }
 }
 
+pub fn Order.is_signed(self) -> Bool {
+  @customer_signature is not none or @smith_signature is not none
+}
+
 pub fn Order.is_approved(self) -> Bool {
   @customer_signature is not none and @smith_signature is not none
 }
@@ -81,18 +85,7 @@ pub fn Order.set_signature(edit self, party: Party, take signature: Signature?) 
   }
 }
 
-pub fn Order.set_opening(edit self, opening: Opening) {
-  @start_revision()
-  @opening = opening
-}
-
-pub fn Order.set_design(edit self, design: Design) {
-  @start_revision()
-  @design = design
-}
-
-fn Order.start_revision(edit self) {
-  @revision += 1
-  @customer_signature = none
-  @smith_signature = none
+// Every change to the measurements or the design starts from this.
+pub fn Order.next_revision(self) -> Order {
+  Order { ..self, revision: @revision + 1, customer_signature: none, smith_signature: none }
 }

@@ -4,6 +4,7 @@ import server/http
 import ./account
 import ./account_mail
 import ./gates
+import ./history
 import ./intake
 import ./order_book
 import ./people
@@ -22,6 +23,7 @@ pub fn config() -> http.Config {
 pub fn add(edit router: backend.Router) {
   account.add_routes(edit router)
   gates.add_routes(edit router)
+  history.add_routes(edit router)
   intake.add_routes(edit router)
   order_book.add_routes(edit router)
   people.add_routes(edit router)

@@ -3,6 +3,7 @@ import calls { Seen }
 import server/backend { Tx, User }
 import ./access
 import ./account
+import ./history
 import ./order { Party, Signature }
 import ./state { State }
 import ./workflow { Version }
@@ -12,11 +13,17 @@ export mutation sign(user: User, edit db: State, edit tx: Tx, seen: Seen<Version
   var found = access.order_to_decide(db, user, seen, :sign(party))
   signature = Signature { signer_id: user.id, name: account.name_of(db, user.id), at: tx.now }
   found.order.set_signature(party, signature)
-  found.save(edit db)
+  history.save(edit db, tx, found, :signed(party, found.order.revision))
 }
 
-export mutation take_back(user: User, edit db: State, seen: Seen<Version>, party: Party) {
+export mutation take_back(
+  user: User,
+  edit db: State,
+  edit tx: Tx,
+  seen: Seen<Version>,
+  party: Party,
+) {
   var found = access.order_to_decide(db, user, seen, :take_back(party))
   found.order.set_signature(party, none)
-  found.save(edit db)
+  history.save(edit db, tx, found, :took_back)
 }

@@ -11,10 +11,16 @@ const new_order = Order { details: driveway, opened_at: Moment.epoch() }
 fn is_allowed(user_id: Str, role: Int = 0, make_edit: fn(edit State)) -> Bool {
   var before = State {}
   before.orders.insert("1", Private("carla", new_order))
+  add_entry(edit before, "1")
   var after = copy before, tx = saved_state.fake_tx(user_id, Moment.epoch(), role)
   make_edit(edit after)
   saved_state.run_rules(before, after, edit tx)
   tx.broken_rule is none  // It's an Error, whose text() is the rule's message, or else its name.
+}
+
+fn add_entry(edit current: State, id: Str) {
+  entry = Entry { author: "Carla", at: Moment.epoch(), event: :opened }
+  current.history.insert((id, current.history.count_under(id)), Private("carla", entry))
 }
 
 test "only staff can set someone else's name" {
@@ -24,9 +30,17 @@ test "only staff can set someone else's name" {
 }
 
 test "an order is never deleted or handed to someone else" {
-  expect is_allowed("carla", current => current.orders.put("2", Private("carla", new_order)))
-  expect not is_allowed("carla", current => current.orders.remove("1"))
-  expect not is_allowed("carla", current => current.orders.put("1", Private("diego", new_order)))
+  expect not is_allowed("carla", current => {
+    current.orders.remove("1")
+    if each(true, false) { current.orders.put("1", Private("diego", new_order)) }
+    add_entry(edit current, "1")
+  })
+}
+
+test "the history is never rewritten, and each change to an order adds to it" {
+  expect is_allowed("carla", current => add_entry(edit current, "1"))
+  expect not is_allowed("carla", current => current.history.remove(("1", 0)))
+  expect not is_allowed("carla", current => current.orders.put("2", Private("carla", new_order)))
 }
 
 // Returns whether the rules let someone change Carla's order from `was` to `now`.
@@ -35,6 +49,7 @@ fn may_change(user_id: Str, role: Role, was: Order, now: Order) -> Bool {
   before.orders.insert("1", Private("carla", was))
   var after = copy before, tx = saved_state.fake_tx(user_id, Moment.epoch(), role.rank())
   after.orders.put("1", Private("carla", now))
+  add_entry(edit after, "1")
   saved_state.run_rules(before, after, edit tx)
   tx.broken_rule is none
 }

@@ -1,0 +1,54 @@
+// What has happened to each order, and the messages between its customer and the shop.
+import calls
+import server/backend { Tx, User }
+import server/private_rows { Private }
+import ../share/gate { Design, Opening }
+import ./access { Found }
+import ./account
+import ./order { Party }
+import ./state { State }
+
+pub type Message = Text
+  where not it.is_blank() and it.char_count() <= 1_000, "Write a message of up to 1,000 characters."
+
+pub type Event =
+  | opened
+  | measured(was: Opening?, now: Opening)
+  | designed(was: Design?, now: Design)
+  | signed(party: Party, revision: Int)
+  | took_back
+  | canceled_signatures
+  | wrote(Message)
+
+pub data Entry { author: Text, at: Moment, event: Event }
+
+// Past this many entries an order takes no more messages, so that its screen can always be loaded.
+const max_entries = 1_000
+
+// Saves an order that the caller has changed, and says in its history what they did.
+pub fn save(edit db: State, tx: Tx, found: Found, event: Event) {
+  db.orders.put(found.id, Private(found.customer_id, found.order))
+  record(edit db, tx, found, event)
+}
+
+pub fn record(edit db: State, tx: Tx, found: Found, event: Event) {
+  entry = Entry { author: account.name_of(db, tx.user_id), at: tx.now, event }
+  db.history.insert((found.id, db.history.count_under(found.id)), Private(found.customer_id, entry))
+}
+
+pub data ShownEntry { author: Text, at: Moment, event: Event }
+
+// Gives the oldest entry first.
+export query list(user: User, db: State, id: Text) -> List<ShownEntry> {
+  access.entries(db, user, id)
+    .map(it => ShownEntry { author: it.author, at: it.at, event: it.event })
+}
+
+export mutation write(user: User, edit db: State, edit tx: Tx, id: Text, message: Message) {
+  found = access.order(db, user, id)
+  if db.history.count_under(id) >= max_entries {
+    fail calls.invalid("This order has no room for more messages. Please phone instead.")
+  }
+
+  record(edit db, tx, found, :wrote(message))
+}

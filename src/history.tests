@@ -1,0 +1,48 @@
+import server/scenarios
+import ../share/gate { plain_bars, sloping }
+import ./account { joined }
+import ./main { play }
+import ./shop { Shop }
+
+with scenarios
+
+test "the history says who did what, and when a change canceled the signatures" {
+  play(() => {
+    Shop { customer, installer, id, .. } = shop.with_approval()
+    steeper = Opening { ..sloping, rise: 70 }
+    shop.measure(installer, id, steeper)
+    shop.measure(installer, id, steeper)
+    customer.send(Server.history.write(id, "Why?"))
+
+    expected: List<(Text, Event)> = [
+      ("carla", :opened),
+      ("ivan", :measured(none, sloping)),
+      ("sergio", :designed(none, plain_bars)),
+      ("carla", :signed(:customer, 2)),
+      ("sergio", :signed(:smith, 2)),
+      ("ivan", :measured(sloping, steeper)),
+      ("ivan", :canceled_signatures),
+      ("carla", :wrote("Why?")),
+    ]
+
+    expect customer.send(Server.history.list(id)).map(it => (it.author, it.event)) == expected
+  })
+}
+
+test "a stranger can't read an order's history, or write in it" {
+  play(() => {
+    (id, diego) = (shop.with_request().id, joined("diego"))
+    expect diego.send(Server.history.list(id)) fails e and e.kind is :not_found
+    expect diego.send(Server.history.write(id, "Hola")) fails e and e.kind is :not_found
+  })
+}
+
+test "a history that's full of messages doesn't stop the work" {
+  set_time_limit(120s)
+  play(() => {
+    Shop { customer, installer, id, .. } = shop.with_request()
+    for _ in 1..1_000 { customer.send(Server.history.write(id, "Hola")) }
+    expect customer.send(Server.history.write(id, "Hola")) fails e and e.message.contains("no room")
+    shop.measure(installer, id, sloping)
+  })
+}
