@@ -100,6 +100,10 @@ fn person_refusal(user: User, found: Found, action: Action) -> CallError? {
       found.order.signature(party)?.signer_id == user.id,
       calls.forbidden("You have no signature there to take back."),
     )
+    :mark_installed =>
+      unless(installs, calls.forbidden("Only an installer can mark a gate as installed."))
+    :cancel | :reopen =>
+      unless(forges, calls.forbidden("Only a smith can cancel or reopen an order."))
   }
 }
 

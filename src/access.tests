@@ -12,6 +12,7 @@ import ./shop
 import ./gates
 import ./signing
 import ./workflow { Version }
+import ./closing
 
 // This fails if a user can see or change what's another's, or use what's only for staff. It finds
 // each export by itself.
@@ -64,11 +65,11 @@ fn set_up_users(name: Str) -> Customer {
   Customer {
     people: [user],
     staff: [copy admin, copy installer],  // They may see every user's data.
-    staff_only: ["/_calls/people/*", "/_calls/gates/*"],
+    staff_only: ["/_calls/people/*", "/_calls/gates/*", "/_calls/closing/*"],
     refused: [
       (signed_out, "/_calls/account/my_name"),
       (installer, only_for_owners),
-      (installer, "/_calls/gates/design"),
+      (installer, "/_calls/gates/design /_calls/closing/cancel /_calls/closing/reopen"),
     ],
     leavers: [(leaver, admin.new_call(Server.people.set_disabled(leaver_id, true)))],
   }
@@ -81,4 +82,7 @@ fn try_order_calls(outsider: TestClient, id: Str) {
   seen = Seen.of(Version { id, revision: 2 })
   _ = outsider.post_call(Server.signing.sign(seen, :customer))
   _ = outsider.post_call(Server.signing.take_back(seen, :customer))
+  _ = outsider.post_call(Server.closing.mark_installed(seen))
+  _ = outsider.post_call(Server.closing.cancel(seen))
+  _ = outsider.post_call(Server.closing.reopen(seen))
 }

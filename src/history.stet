@@ -18,6 +18,9 @@ pub type Event =
   | signed(party: Party, revision: Int)
   | took_back
   | canceled_signatures
+  | installed
+  | canceled
+  | reopened
   | wrote(Message)
 
 pub data Entry { author: Text, at: Moment, event: Event }

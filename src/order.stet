@@ -17,6 +17,9 @@ pub type Party = customer | smith
 // `name` is the one that they signed with, even if they change it later.
 pub data Signature { signer_id: Text, name: Text, at: Moment }
 
+pub type Status = open | installed | canceled
+
+// What an order is waiting for. This is worked out from the order, and isn't saved.
 pub type Stage =
   | to_measure
   | to_design
@@ -25,13 +28,16 @@ pub type Stage =
   | awaiting_smith
   | awaiting_customer
   | approved
+  | installed
+  | canceled
 
 pub data Order {
   details: Details,
   opened_at: Moment,
+  status: Status = :open,
   opening: Opening? = none,
   design: Design? = none,
-  revision: Int = 0,  // how many times the measurements or the design have changed
+  revision: Int = 0,  // A signature is only ever for the current one.
   customer_signature: Signature? = none,
   smith_signature: Signature? = none,
 } where (customer_signature is none and smith_signature is none) or can_be_built(opening, design)
@@ -67,6 +73,8 @@ pub fn Order.is_approved(self) -> Bool {
 }
 
 pub fn Order.stage(self) -> Stage {
+  if @status is :installed { return :installed }
+  if @status is :canceled { return :canceled }
   if @opening is none { return :to_measure }
   designed = @gate() else return :to_design
   if designed.flaw() is not none { return :to_redesign }

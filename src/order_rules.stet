@@ -52,6 +52,18 @@ pub fn smith_signs(before: State, after: State, user_id: Str, role: Role) -> Boo
   })
 }
 
+pub fn closed_orders_stay(before: State, after: State) -> Bool {
+  after.orders.all_changes(before.orders, (_, old_row, new_row) => {
+    was = inside(old_row) else return true
+    now = inside(new_row) else return true
+    was.status is :open
+      or (now.opening == was.opening
+        and now.design == was.design
+        and now.customer_signature == was.customer_signature
+        and now.smith_signature == was.smith_signature)
+  })
+}
+
 fn is_unsigned(saved: Order) -> Bool {
   saved.customer_signature is none and saved.smith_signature is none
 }

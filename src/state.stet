@@ -108,5 +108,11 @@ pub State is saved_state.Stored {
       order_rules.smith_signs(before, after, tx.user_id, role),
     )
     proved require kept_smith_signs
+
+    kept_closed = tx.keeps_rule(
+      "a closed order's gate and signatures stay as they are",
+      order_rules.closed_orders_stay(before, after),
+    )
+    proved require kept_closed
   }
 }

@@ -111,3 +111,11 @@ test "only a smith who isn't the customer signs as the smith" {
   expect not may_change("olga", :owner, designed, by_sergio)
   expect not may_change("carla", :smith, designed, by_carla)
 }
+
+test "a closed order's gate and signatures stay as they are" {
+  closed = Order { ..designed, status: each(:installed, :canceled) }
+  expect may_change("olga", :owner, closed, designed)
+  redesigned = Order { ..closed, revision: 3, design: Design { ..plain_bars, height: 900 } }
+  signed = Order { ..closed, smith_signature: signed_by("olga") }
+  expect not may_change("olga", :owner, closed, each(redesigned, signed))
+}

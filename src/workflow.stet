@@ -6,7 +6,14 @@ import ./order { Order, Party }
 // Stands for an order's numbers, as someone saw them when they decided on it.
 pub data Version { id: Text, revision: Int }
 
-pub type Action = measure | design | sign(Party) | take_back(Party)
+pub type Action =
+  | measure
+  | design
+  | sign(Party)
+  | take_back(Party)
+  | mark_installed
+  | cancel
+  | reopen
 
 pub const actions: List<Action> = [
   :measure,
@@ -15,15 +22,25 @@ pub const actions: List<Action> = [
   :sign(:smith),
   :take_back(:customer),
   :take_back(:smith),
+  :mark_installed,
+  :cancel,
+  :reopen,
 ]
 
 // Returns why `action` can't be done to the order as it stands, or none if it can.
 pub fn refusal(saved: Order, action: Action) -> CallError? {
+  if saved.status is not :open and action is not :reopen {
+    return calls.invalid("This order is closed. A smith can reopen it.")
+  }
+
   match action {
     :design if saved.opening is none => calls.invalid("The opening has to be measured first.")
     :sign(party) => signing_refusal(saved, party)
     :take_back(_) if saved.is_approved() =>
       calls.invalid("Both have signed, so cutting may have begun. Ask for a change instead.")
+    :mark_installed if not saved.is_approved() =>
+      calls.invalid("A gate can't be installed until both have signed.")
+    :reopen if saved.status is :open => calls.invalid("This order is already open.")
     else => none
   }
 }

@@ -1,0 +1,27 @@
+// Closing an order, because its gate is installed or is no longer wanted, and reopening one.
+import calls { Seen }
+import server/backend { Tx, User }
+import ./access
+import ./history
+import ./order { Order }
+import ./state { State }
+import ./workflow { Version }
+
+export mutation mark_installed(user: User, edit db: State, edit tx: Tx, seen: Seen<Version>) {
+  var found = access.order_to_decide(db, user, seen, :mark_installed)
+  found.order.status = :installed
+  history.save(edit db, tx, found, :installed)
+}
+
+// The signatures go too, so that nobody cuts iron for a canceled gate.
+export mutation cancel(user: User, edit db: State, edit tx: Tx, seen: Seen<Version>) {
+  var found = access.order_to_decide(db, user, seen, :cancel)
+  found.order = Order { ..found.order.next_revision(), status: :canceled }
+  history.save(edit db, tx, found, :canceled)
+}
+
+export mutation reopen(user: User, edit db: State, edit tx: Tx, seen: Seen<Version>) {
+  var found = access.order_to_decide(db, user, seen, :reopen)
+  found.order.status = :open
+  history.save(edit db, tx, found, :reopened)
+}

@@ -1,0 +1,52 @@
+import server/scenarios
+import ../share/gate { Opening, plain_bars, sloping }
+import ./main { play }
+import ./shop { Shop, design, measure, sign, stage, version }
+
+with scenarios
+
+test "only an approved gate is marked as installed, and only by an installer" {
+  play(() => {
+    Shop { customer, installer, smith, id, .. } = shop.with_design()
+    installing = Server.closing.mark_installed(version(installer, id))
+    sign(customer, id, :customer)
+    expect installer.send(installing) fails e and e.message.contains("both have signed")
+    sign(smith, id, :smith)
+    expect smith.send(installing) fails e and e.kind is :forbidden
+    expect customer.send(installing) fails e and e.kind is :forbidden
+    installer.send(installing)
+    expect stage(customer, id) is :installed
+  })
+}
+
+test "an installed gate can't be changed, and keeps its signatures when it's reopened" {
+  play(() => {
+    Shop { installer, smith, id, .. } = shop.with_approval()
+    seen = version(smith, id)
+    installer.send(Server.closing.mark_installed(seen))
+    expect measure(installer, id, Opening { ..sloping, rise: 0 }) fails e
+      and e.message.contains("closed")
+    expect smith.send(Server.closing.cancel(seen)) fails e and e.message.contains("closed")
+    expect installer.send(Server.closing.reopen(seen)) fails e and e.kind is :forbidden
+    smith.send(Server.closing.reopen(seen))
+    expect stage(smith, id) is :approved
+    expect smith.send(Server.closing.reopen(seen)) fails e and e.message.contains("already open")
+  })
+}
+
+test "a canceled order loses its signatures, and can't be signed until it's reopened" {
+  play(() => {
+    Shop { customer, installer, smith, id, .. } = shop.with_approval()
+    canceling = Server.closing.cancel(version(smith, id))
+    expect customer.send(canceling) fails e and e.kind is :forbidden
+    expect installer.send(canceling) fails e and e.kind is :forbidden
+    smith.send(canceling)
+    expect sign(customer, id, :customer) fails e and e.message.contains("closed")
+    expect design(smith, id, plain_bars) fails e and e.message.contains("closed")
+    smith.send(Server.closing.reopen(version(smith, id)))
+    expect stage(customer, id) is :to_sign
+
+    // A copy of the first request that arrives late doesn't undo the reopening.
+    expect smith.send(canceling) fails e and e.code == "changed_elsewhere"
+  })
+}
