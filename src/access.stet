@@ -71,6 +71,16 @@ pub fn entries(db: State, user: User, id: Str) -> List<Entry> {
 
 // ## What each person may do
 
+// Anyone can join, so this keeps one stranger from filling the order book.
+const max_unmeasured = 10
+
+pub fn permit_request(db: State, user: User) {
+  if is_staff(user) { return }
+  if orders(db, user).count(found => found.order.stage() is :to_measure) >= max_unmeasured {
+    fail calls.invalid("You have many gates waiting to be measured. Ask the shop to add another.")
+  }
+}
+
 fn permit(user: User, found: Found, action: Action) {
   if refusal(user, found, action) is some(error) { fail error }
 }
@@ -90,6 +100,7 @@ fn person_refusal(user: User, found: Found, action: Action) -> CallError? {
   (installs, forges) = (role is :installer | :owner, role is :smith | :owner)
   is_customer = user.id == found.customer_id
   match action {
+    :correct => none
     :measure => unless(installs, calls.forbidden("Only an installer can enter the measurements."))
     :design => unless(forges, calls.forbidden("Only a smith can choose the design."))
     :sign(:customer) => unless(is_customer, calls.forbidden("Only the customer can sign there."))

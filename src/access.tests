@@ -2,13 +2,13 @@ import calls { Edit, Seen }
 import server/access_test { Customer }
 import server/scenarios { TestClient, anonymous }
 import server/two_worlds
-import ../share/gate { plain_bars, sloping }
+import ../share/gate { Opening, plain_bars, sloping }
 import ./account { joined, signed_in }
 import ./main { play }
-import ./intake
+import ./intake { driveway }
 import ./order { Details }
 import ./people { invited }
-import ./shop
+import ./shop { Shop }
 import ./gates
 import ./signing
 import ./workflow { Version }
@@ -25,8 +25,37 @@ test "each route keeps users apart" with scenarios {
 }
 
 // The test above lets a `:shared` route send anything. This one plays a scene twice, changing only
-// a secret, and fails if any route then sends an outsider something different. Copy it for each
-// thing that your app hides, such as a private title or a bid.
+// a secret, and fails if any route then sends an outsider something different.
+test "a customer can't tell that another has ordered a gate" with scenarios {
+  set_time_limit(5m)
+  two_worlds.run(play, worlds => {
+    (Shop { customer, id, .. }, diego) = (shop.with_design(), joined("diego"))
+    _ = worlds.secretly(
+      owner: diego,
+      outsiders: [customer, anonymous()],
+      () => diego.post_call(Server.intake.request(driveway)),
+    )
+
+    _ = customer.send(Server.intake.request(driveway))
+    try_order_calls(customer, id)
+  })
+}
+
+test "a stranger who knows an order's id can't tell whether it has changed" with scenarios {
+  set_time_limit(5m)
+  two_worlds.run(play, worlds => {
+    (Shop { installer, id, .. }, diego) = (shop.with_approval(), joined("diego"))
+    steeper = Edit.of(some(sloping), some(Opening { ..sloping, rise: 200 }))
+    _ = worlds.secretly(
+      owner: installer,
+      outsiders: [diego, anonymous()],
+      () => installer.post_call(Server.gates.measure(id, steeper)),
+    )
+
+    try_order_calls(diego, id)
+  })
+}
+
 test "only staff can tell what a member's email address is" with scenarios {
   set_time_limit(5m)
   two_worlds.run(play, worlds => {
@@ -65,7 +94,9 @@ fn set_up_users(name: Str) -> Customer {
   Customer {
     people: [user],
     staff: [copy admin, copy installer],  // They may see every user's data.
-    staff_only: ["/_calls/people/*", "/_calls/gates/*", "/_calls/closing/*"],
+    staff_only: [
+      "/_calls/people/*", "/_calls/gates/*", "/_calls/closing/*", "/_calls/intake/open_for",
+    ],
     refused: [
       (signed_out, "/_calls/account/my_name"),
       (installer, only_for_owners),

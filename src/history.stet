@@ -13,6 +13,7 @@ pub type Message = Text
 
 pub type Event =
   | opened
+  | corrected
   | measured(was: Opening?, now: Opening)
   | designed(was: Design?, now: Design)
   | signed(party: Party, revision: Int)

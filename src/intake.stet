@@ -1,28 +1,71 @@
-// Opening an order.
-import calls
-import server/backend { After, Tx, User }
+// Opening an order, and correcting what it's called and where it is.
+import calls { Edit }
+import server/backend { After, Staff, Tx, User }
 import ./access { Found }
 import ./history
 import ./order { Details, Order }
 import ./state { State }
 
-// Returns the new order's id.
-export mutation request(_user: User, details: Details) -> After<NewOrder, Text> {
-  After(NewOrder { id: random_id(), details })
+// A customer asks for a gate. This returns the new order's id.
+export mutation request(_user: User, details: Details) -> After<Request, Text> {
+  After(Request { id: random_id(), details })
 }
 
-data NewOrder { id: Text, details: Details }
+data Request { id: Text, details: Details }
 
-NewOrder is backend.Change {
+Request is backend.Change {
   fn save(self, user: User, edit db: State, edit tx: Tx) -> Text {
-    if db.orders.has(@id) {
-      fail calls.invalid("The order couldn't be opened. Please try again.")
+    access.permit_request(db, user)
+    open(edit db, tx, @id, user.id, @details)
+  }
+}
+
+// The shop takes an order at the counter or by phone.
+export mutation open_for(
+  _staff: Staff,
+  details: Details,
+  customer_id: Text,
+) -> After<CounterOrder, Text> {
+  After(CounterOrder { id: random_id(), details, customer_id })
+}
+
+data CounterOrder { id: Text, details: Details, customer_id: Text }
+
+CounterOrder is backend.Change {
+  fn save(self, _staff: Staff, edit db: State, edit tx: Tx) -> Text {
+    if tx.members.get(@customer_id)?.disabled != false {
+      fail calls.invalid("That customer's account has been disabled or removed.")
     }
 
-    opened = Order { details: @details, opened_at: tx.now }
-    history.save(edit db, tx, Found { id: @id, customer_id: user.id, order: opened }, :opened)
-    @id
+    open(edit db, tx, @id, @customer_id, @details)
   }
+}
+
+fn open(edit db: State, tx: Tx, id: Str, customer_id: Str, details: Details) -> Text {
+  if db.orders.has(id) {
+    fail calls.invalid("The order couldn't be opened. Please try again.")
+  }
+
+  opened = Found { id, customer_id, order: Order { details, opened_at: tx.now } }
+  history.save(edit db, tx, opened, :opened)
+  id
+}
+
+export mutation correct(
+  user: User,
+  edit db: State,
+  edit tx: Tx,
+  id: Text,
+  change: Edit<Details>,
+) -> Details {
+  var found = access.order_to_change(db, user, id, :correct)
+  details = change.over(found.order.details)
+  if found.order.details != details {
+    found.order.details = details
+    history.save(edit db, tx, found, :corrected)
+  }
+
+  details
 }
 
 // These can't be mistaken for each other when they're chalked on a bar, and they spell no words.

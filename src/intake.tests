@@ -1,8 +1,10 @@
 import test_tabs { css }
 import server/scenarios { anonymous, kill, start }
-import ./account { joined }
+import ./account { joined, signed_in }
 import ./main { play }
 import ./order_book
+import ./people { id_of, invited }
+import ./shop { Shop }
 
 pub const driveway = Details { title: "Driveway", address: "Calle Hidalgo 12", phone: "" }
 
@@ -26,5 +28,48 @@ test "a customer's gates are listed newest first, without anyone else's" with sc
     _ = diego.send(Server.intake.request(Details { ..driveway, title: "Garage" }))
     _ = carla.send(Server.intake.request(Details { ..driveway, title: "Patio" }))
     expect carla.open_tab("/").texts(css("li h2")) == ["Patio", "Driveway"]
+  })
+}
+
+test "only staff open an order for someone else, who has to have a working account" with scenarios {
+  play(() => {
+    ((carla, carla_id), (ivan, _)) = (invited("carla"), invited("ivan", :installer))
+    for_carla = Server.intake.open_for(driveway, carla_id)
+    expect joined("diego").send(for_carla) fails e and e.kind is :forbidden
+    id = ivan.send(for_carla)
+    expect carla.send(Server.order_book.list()).map(it => it.id) == [id]
+
+    ivan.send(Server.people.set_disabled(carla_id, true))
+    expect ivan.send(for_carla) fails e and e.message.contains("disabled or removed")
+    expect ivan.send(Server.intake.open_for(driveway, "nobody")) fails e and e.kind is :invalid
+  })
+}
+
+test "an invitation isn't withdrawn from someone who has an order" with scenarios {
+  play(() => {
+    owner = signed_in("admin")
+    owner.send(Server.people.invite("carla", "carla@example.com", :customer))
+    carla_id = id_of(owner, "carla")
+    _ = owner.send(Server.intake.open_for(driveway, carla_id))
+    expect owner.send(Server.people.withdraw(carla_id)) fails e and e.message.contains("an order")
+  })
+}
+
+test "a customer may have ten gates waiting to be measured" with scenarios {
+  play(() => {
+    Shop { customer, .. } = shop.with_design()
+    for _ in 0..10 { _ = customer.send(Server.intake.request(driveway)) }
+    expect customer.send(Server.intake.request(driveway)) fails e
+      and e.message.contains("many gates")
+  })
+}
+
+test "correcting the phone keeps the signatures" with scenarios {
+  play(() => {
+    Shop { customer, id, .. } = shop.with_approval()
+    corrected = Details { ..driveway, phone: "33 5550 0142" }
+    _ = customer.send(Server.intake.correct(id, Edit.of(driveway, corrected)))
+    shown = customer.send(Server.order_book.get(id))
+    expect shown.details == corrected and shown.stage is :approved
   })
 }

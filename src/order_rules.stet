@@ -15,6 +15,12 @@ pub fn keeps_its_customer(before: State, after: State) -> Bool {
   after.orders.all_changes(before.orders, (_, was, now) => was is none or now?.owner == was?.owner)
 }
 
+pub fn customers_keep_to_their_own(before: State, after: State, user_id: Str, rank: Int) -> Bool {
+  rank >= Role.installer.rank()
+    or (after.orders.all_changes(before.orders, (_, _, now) => now?.owner == user_id)
+      and after.history.all_changes(before.history, (_, _, now) => now?.owner == user_id))
+}
+
 pub fn installer_measures(before: State, after: State, role: Role) -> Bool {
   role is :installer | :owner or after.orders.all_changes(before.orders, (_, was, now) => {
     inside(now)?.opening == inside(was)?.opening

@@ -79,6 +79,12 @@ pub State is saved_state.Stored {
     )
     proved require kept_customer
 
+    kept_apart = tx.keeps_rule(
+      "a customer changes only their own orders",
+      order_rules.customers_keep_to_their_own(before, after, tx.user_id, tx.role),
+    )
+    proved require kept_apart
+
     kept_measurer = tx.keeps_rule(
       "only an installer or an owner changes the measurements",
       order_rules.installer_measures(before, after, role),

@@ -119,3 +119,12 @@ test "a closed order's gate and signatures stay as they are" {
   signed = Order { ..closed, smith_signature: signed_by("olga") }
   expect not may_change("olga", :owner, closed, each(redesigned, signed))
 }
+
+test "a customer changes only their own orders" {
+  var renamed = copy new_order
+  renamed.details.title = "Patio"
+  expect may_change("carla", :customer, new_order, renamed)
+  expect may_change("ivan", :installer, new_order, renamed)
+  expect not may_change("diego", :customer, new_order, renamed)
+  expect not is_allowed("diego", current => add_entry(edit current, "1"))
+}

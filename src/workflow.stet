@@ -7,6 +7,7 @@ import ./order { Order, Party }
 pub data Version { id: Text, revision: Int }
 
 pub type Action =
+  | correct
   | measure
   | design
   | sign(Party)
@@ -16,6 +17,7 @@ pub type Action =
   | reopen
 
 pub const actions: List<Action> = [
+  :correct,
   :measure,
   :design,
   :sign(:customer),
