@@ -4,6 +4,7 @@ import server/http
 import ./account
 import ./account_mail
 import ./closing
+import ./cutting
 import ./gates
 import ./history
 import ./intake
@@ -24,6 +25,7 @@ pub fn config() -> http.Config {
 pub fn add(edit router: backend.Router) {
   account.add_routes(edit router)
   closing.add_routes(edit router)
+  cutting.add_routes(edit router)
   gates.add_routes(edit router)
   history.add_routes(edit router)
   intake.add_routes(edit router)

@@ -1,0 +1,65 @@
+// The cutting list. Only the server can work one out, and it does so only for an approved gate.
+import server/backend { User }
+import ../share/gate { Gate }
+import ../share/spacing { Spacing }
+import ./access
+import ./order { Order }
+import ./state { State }
+import ./stock { Pattern }
+
+pub type Part = outer_bar | rail | inner_bar
+
+pub data Cut { key part: Part, quantity: Int, length: Int }
+
+pub data CuttingList {
+  revision: Int,
+  gate: Gate,
+  cuts: List<Cut>,
+  patterns: List<Pattern>,
+  marks: List<Int>,  // where each inner bar begins, from a rail's end on the hinge side
+}
+
+// Gives none unless both have signed.
+export query list(user: User, db: State, id: Text) -> CuttingList? {
+  for_order(access.order(db, user, id).order)
+}
+
+fn for_order(saved: Order) -> CuttingList? {
+  claim (result is not none)
+    == (saved.customer_signature is not none and saved.smith_signature is not none)
+
+  if not saved.is_approved() { return none }
+  signed = try saved.gate()
+  spaced = try signed.spacing()
+  cuts = cuts_for(signed, spaced).filter(cut => cut.quantity > 0)
+  CuttingList {
+    revision: saved.revision,
+    gate: signed,
+    cuts,
+    patterns: stock.plan(cuts.flat_map(cut => List.filled(cut.quantity, cut.length))),
+    marks: List.filled_by(spaced.bar_count - 2, i => spaced.mark(i + 1) - spaced.bar_width),
+  }
+}
+
+// The rails go between the outer bars, and the inner bars between the rails.
+fn cuts_for(signed: Gate, spaced: Spacing) -> List<Cut> {
+  (height, frame) = (signed.design.height, 2 * signed.design.bar_width)
+  [
+    Cut { part: :outer_bar, quantity: 2, length: height },
+    Cut { part: :rail, quantity: 2, length: signed.leaf_width() - frame },
+    Cut { part: :inner_bar, quantity: spaced.bar_count - 2, length: height - frame },
+  ]
+}
+
+// Welded together, the pieces make a gate of the chosen height that fills the measured opening.
+pub proof fn pieces_make_the_gate(signed: Gate, spaced: Spacing) {
+  require signed.spacing() == spaced
+  claim cuts_for(signed, spaced) is [outer, rail, inner]
+    and outer.length == signed.design.height
+    and inner.length + rail.quantity * signed.design.bar_width == signed.design.height
+    and rail.length + outer.quantity * signed.design.bar_width + 2 * signed.design.side_gap
+      == signed.opening.width
+    and inner.quantity * signed.design.bar_width + spaced.total_gap() == rail.length
+    and inner.length > 0
+    and rail.length > 0
+}
