@@ -98,7 +98,7 @@ fn set_up_users(name: Str) -> Customer {
       "/_calls/people/*", "/_calls/gates/*", "/_calls/closing/*", "/_calls/intake/open_for",
     ],
     refused: [
-      (signed_out, "/_calls/account/my_name"),
+      (signed_out, "/_calls/account/me"),
       (installer, only_for_owners),
       (installer, "/_calls/gates/design /_calls/closing/cancel /_calls/closing/reopen"),
     ],

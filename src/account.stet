@@ -1,7 +1,8 @@
 // Joining, signing in, and a user's own account.
-import calls
+import calls { Edit }
 import server/backend { Password, Session, User }
 import ../share/joining { anyone_may_join }
+import ./access
 import ./account_mail
 import ./roles { Role }
 import ./state { database, State }
@@ -10,10 +11,18 @@ pub type UserName = state.UserName
 
 pub fn name_of(db: State, user_id: Str) -> Text { db.names.get(user_id) else "" }
 
-export query my_name(user: User, db: State) -> Text { name_of(db, user.id) }
+pub data Me { name: UserName, role: Role, is_staff: Bool }
 
-export query is_staff(user: User) -> Bool { user.role >= Role.installer.rank() }
-export query is_owner(user: User) -> Bool { user.role >= Role.owner.rank() }
+export query me(user: User, db: State) -> Me {
+  name = db.names.get(user.id) else panic("a name is saved with each account")
+  Me { name, role: roles.with_rank(user.role), is_staff: access.is_staff(user) }
+}
+
+export mutation rename(user: User, edit db: State, change: Edit<UserName>) -> UserName {
+  name = change.over(me(user, db).name)
+  db.names.put(user.id, name)
+  name
+}
 
 // The page calls this twice: the first call mails a code, and the second brings it. Without that, a
 // stranger could take someone's address, and be given their records by staff who go by it. The

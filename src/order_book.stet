@@ -7,7 +7,14 @@ import ./order { Details, Signature, Stage }
 import ./state { State }
 import ./workflow { Action }
 
-pub data ListedOrder { key id: Text, details: Details, customer: Text, opened_at: Moment }
+pub data ListedOrder {
+  key id: Text,
+  details: Details,
+  customer: Text,
+  opened_at: Moment,
+  opening: Opening?,
+  stage: Stage,
+}
 
 // Gives the newest orders first.
 export query list(user: User, db: State) -> List<ListedOrder> {
@@ -16,6 +23,8 @@ export query list(user: User, db: State) -> List<ListedOrder> {
     details: found.order.details,
     customer: account.name_of(db, found.customer_id),
     opened_at: found.order.opened_at,
+    opening: found.order.opening,
+    stage: found.order.stage(),
   })
 
   listed.sorted_by(it => it.opened_at).reversed()

@@ -1,12 +1,37 @@
-// The first screen, which lists the orders that the user may see.
-import ../../src/order_book
-import ./layout { Layout }
+// The first screen is the order book for the shop's staff, and their own gates for a customer.
+import messages { translate }
+import ../../src/account
+import ../../src/order_book { ListedOrder }
+import ./order_table { OrderTable, Pile }
+import ./shell { Shell }
+import ./words { StageBadge }
 
-view HomeScreen() at "/" in Layout {
+view HomeScreen(edit pile: Pile = :open) at "/" in Shell {
+  live me = await Server.account.me()
   live orders = await Server.order_book.list()
+  live heading = if @me.is_staff { translate("Order book") } else { translate("My gates") }
 
-  <button on.click={Server.sign_out("/")}>"Sign out"</button>
-  <ul class="list">
-    for order in @orders { <li><h2>{order.details.title}</h2></li> }
-  </ul>
+  <title>{@heading}</title>
+  <main class="flow">
+    <header>
+      <h1>{@heading}</h1>
+    </header>
+    if @me.is_staff {
+      <OrderTable orders={@orders} pile={edit @pile}/>
+    } else if @orders.is_empty() {
+      <p class="empty">{translate("Ask for a gate, and we'll come to measure the opening.")}</p>
+    } else {
+      <ul class="gate-cards">
+        for order in @orders { <GateCard order={order}/> }
+      </ul>
+    }
+  </main>
+}
+
+view GateCard(order: ListedOrder) {
+  <li class="card">
+    <h2><a href="/orders/{order.id}">{order.details.title}</a></h2>
+    <p class="muted">{order.details.address}</p>
+    <StageBadge stage={order.stage}/>
+  </li>
 }

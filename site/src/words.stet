@@ -1,0 +1,42 @@
+// Words that several screens use.
+import locale
+import messages { translate }
+import ../../src/order { Stage }
+import ../../src/roles { Role }
+
+pub fn mm(length: Int) -> Text { "{locale.number(length)} mm" }
+
+pub fn role_name(role: Role) -> Text {
+  match role {
+    :customer => translate("Customer")
+    :installer => translate("Installer")
+    :smith => translate("Smith")
+    :owner => translate("Owner")
+  }
+}
+
+pub fn stage_name(stage: Stage) -> Text {
+  match stage {
+    :to_measure => translate("To measure")
+    :to_design => translate("To design")
+    :to_redesign => translate("To redesign")
+    :to_sign => translate("To sign")
+    :awaiting_smith => translate("Smith to sign")
+    :awaiting_customer => translate("Customer to sign")
+    :approved => translate("Ready to cut")
+    :installed => translate("Installed")
+    :canceled => translate("Canceled")
+  }
+}
+
+pub view StageBadge(stage: Stage) {
+  <span class="badge {tone(stage)}">{stage_name(stage)}</span>
+}
+
+table tone(stage: Stage) -> Literal {
+  :to_measure or :to_design                         => "steel"
+  :to_redesign                                      => "danger"
+  :to_sign or :awaiting_smith or :awaiting_customer => "warning"
+  :approved                                         => "success"
+  :installed or :canceled                           => ""
+}
