@@ -13,6 +13,7 @@ h1, h2, p, dd, small { overflow-wrap: anywhere }
 .brand { font-family: var(--font-heading); font-size: 1.2rem }
 .signed-in, .two-lines { display: grid; line-height: 1.3 }
 .signed-in small, .two-lines small { color: var(--muted-foreground); font-weight: 400 }
+.two-lines > :first-child { font-weight: 600 }
 .badge.steel { color: light-dark(#27506e, #b3d3ea); background: light-dark(#e1edf5, #1e3342) }
 
 /* The first screen */
@@ -24,9 +25,46 @@ h1, h2, p, dd, small { overflow-wrap: anywhere }
 
 .gate-cards { display: grid; grid-template-columns: repeat(auto-fill, minmax(17rem, 1fr)); gap: 1rem; padding: 0; list-style: none }
 .gate-cards li { position: relative; display: grid; gap: .5rem; align-content: start; justify-items: start; margin: 0 }
+.gate-cards li > * { margin: 0 }
+.gate-cards :is(.width, .height) { display: none }
 .gate-cards li:hover { border-color: var(--primary) }
 .gate-cards a { color: inherit; text-decoration: none }
 .gate-cards a::after { content: ""; position: absolute; inset: 0 }
+
+/* An order */
+.workbench { display: grid; grid-template-columns: minmax(0, 1fr) 21rem; grid-template-rows: auto 1fr; gap: 1rem; align-items: start }
+.workbench > .panel { grid-area: 1 / 2 / span 2 }
+.workbench hgroup p { font-size: .85rem }
+@media (max-width: 56rem) {
+  .workbench { grid-template-columns: minmax(0, 1fr); grid-template-rows: none }
+  .workbench > .panel { grid-area: auto }
+}
+
+.figures { display: grid; grid-template-columns: 1fr; gap: 0 }
+.figures > div { display: flex; justify-content: space-between; gap: 1rem; padding-block: .35rem; border-top: 1px solid var(--border) }
+.figures dd, .width-sum dd { margin: 0; font-weight: 600; font-variant-numeric: tabular-nums; white-space: nowrap }
+.figures dt, .width-sum dt { color: var(--muted-foreground); font-weight: 400 }
+.width-sum { display: flex; flex-wrap: wrap; gap: .5rem 0 }
+.width-sum dt { font-size: .8rem }
+.width-sum > div { position: relative; display: block }
+.width-sum > div:not(.total) { padding-inline-end: 2rem }
+.width-sum > div:not(.total)::after { content: "+"; position: absolute; inset-inline-end: .65rem; bottom: 0; color: var(--muted-foreground) }
+.width-sum > div:nth-last-child(2)::after { content: "=" }
+.width-sum .total dd { color: var(--primary-text) }
+
+/* The drawings keep their daylight in dark mode, so that black iron stands out. */
+.drawing { display: block; width: 100%; height: auto; border-radius: 6px; background: #e4eff2; fill: #2a2320; font-weight: 600; print-color-adjust: exact }
+.drawing .wall { fill: #f2cf87 }
+.drawing .skirting { fill: #e2a377 }
+.drawing .post { fill: #c9704a }
+.drawing .cap { fill: #9b4a2c }
+.drawing .ground { fill: #c8bba8 }
+.drawing .scraping { fill: #c01f28; opacity: .85 }
+.drawing .dimension, .drawing .outline { fill: none; stroke: #2a2320; vector-effect: non-scaling-stroke }
+.drawing .outline { stroke: #c01f28; stroke-width: 2 }
+.drawing .level, .drawing .outline { stroke-dasharray: 5 5 }
+.drawing.unmeasured { display: grid; place-items: center; aspect-ratio: 70 / 42; color: #6c858d }
+.drawing.unmeasured svg { width: 3rem; height: 3rem }
 
 /* Signing in */
 .sign-in { width: 100%; max-width: 24rem; margin-inline: auto }

@@ -13,6 +13,7 @@ pub data ListedOrder {
   customer: Text,
   opened_at: Moment,
   opening: Opening?,
+  design: Design?,
   stage: Stage,
 }
 
@@ -24,6 +25,7 @@ export query list(user: User, db: State) -> List<ListedOrder> {
     customer: account.name_of(db, found.customer_id),
     opened_at: found.order.opened_at,
     opening: found.order.opening,
+    design: found.order.design,
     stage: found.order.stage(),
   })
 

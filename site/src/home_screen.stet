@@ -1,7 +1,9 @@
 // The first screen is the order book for the shop's staff, and their own gates for a customer.
+import icons { Icon }
 import messages { translate }
 import ../../src/account
 import ../../src/order_book { ListedOrder }
+import ./front_view { FrontView }
 import ./order_table { OrderTable, Pile }
 import ./shell { Shell }
 import ./words { StageBadge }
@@ -30,6 +32,11 @@ view HomeScreen(edit pile: Pile = :open) at "/" in Shell {
 
 view GateCard(order: ListedOrder) {
   <li class="card">
+    if order.opening is some(opening) {
+      <FrontView opening={opening} design={order.design}/>
+    } else {
+      <div class="drawing unmeasured"><Icon name={icons.ruler}/></div>
+    }
     <h2><a href="/orders/{order.id}">{order.details.title}</a></h2>
     <p class="muted">{order.details.address}</p>
     <StageBadge stage={order.stage}/>

@@ -1,10 +1,32 @@
 // Words that several screens use.
 import locale
 import messages { translate }
+import ../../share/gate { Design, Opening }
 import ../../src/order { Stage }
 import ../../src/roles { Role }
 
 pub fn mm(length: Int) -> Text { "{locale.number(length)} mm" }
+
+pub data Figure { key label: Text, length: Int }
+
+pub fn opening_figures(measured: Opening?) -> List<Figure> {
+  Opening { width, rise } = measured else return []
+  [
+    Figure { label: translate("Opening width"), length: width },
+    Figure { label: translate("Ground rise"), length: rise },
+  ]
+}
+
+pub fn design_figures(chosen: Design?) -> List<Figure> {
+  Design { height, clearance, bar_width, largest_gap, side_gap } = chosen else return []
+  [
+    Figure { label: translate("Gate height"), length: height },
+    Figure { label: translate("Ground clearance"), length: clearance },
+    Figure { label: translate("Bar width"), length: bar_width },
+    Figure { label: translate("Largest gap"), length: largest_gap },
+    Figure { label: translate("Side gap"), length: side_gap },
+  ]
+}
 
 pub fn role_name(role: Role) -> Text {
   match role {

@@ -1,0 +1,91 @@
+// A gate's two drawings, and whether it clears the ground and fills its opening.
+import icons { Icon }
+import messages { translate }
+import extra/zoomable { Zoomable }
+import ../../share/gate { Design, Gate, Opening }
+import ../../share/spacing { Spacing }
+import ./front_view { FrontView }
+import ./swing_view { SwingView }
+import ./words { mm }
+
+table Say                           | text: Literal? {
+  clears(room: Text)                | `It clears the ground by {room}.`
+  barely_clears(room: Text)         | `It clears the ground by only {room}. A pebble or a sagging hinge could stop it.`
+  hits(rise: Text, clearance: Text) | `It would hit the ground, which rises {rise} under a gate that hangs at {clearance}.`
+}
+
+Say is translated
+
+// A gate with less room than this under it can still be signed, but gets a warning.
+const comfortable_room = 10
+
+pub view GateChecks(opening: Opening, design: Design?) {
+  if design is some(chosen) { <GroundCheck gate={Gate { opening, design: chosen }}/> }
+  <section class="card stack">
+    <h2>{translate("From the street")}</h2>
+    <Zoomable label={translate("Drawing")}><FrontView opening={opening} design={design}/></Zoomable>
+    if design is some(chosen) { <WidthCheck gate={Gate { opening, design: chosen }}/> }
+  </section>
+  if design is some(chosen) {
+    <section class="card stack">
+      <hgroup>
+        <h2>{translate("As it swings open")}</h2>
+        <p>{translate("Heights are exaggerated.")}</p>
+      </hgroup>
+      <SwingView gate={Gate { opening, design: chosen }}/>
+    </section>
+  }
+}
+
+view GroundCheck(gate: Gate) {
+  room = gate.room_below()
+
+  if room <= 0 {
+    <Verdict tone="danger">{say(:hits(mm(gate.opening.rise), mm(gate.design.clearance)))}</Verdict>
+  } else if room < comfortable_room {
+    <Verdict tone="warning">{say(:barely_clears(mm(room)))}</Verdict>
+  } else {
+    <Verdict tone="success">{say(:clears(mm(room)))}</Verdict>
+  }
+}
+
+view WidthCheck(gate: Gate) {
+  if gate.spacing() is some(spaced) {
+    <WidthSum spaced={spaced} side_gap={gate.design.side_gap}/>
+  } else {
+    <Verdict tone="danger">
+      {translate("These bars can't be spaced in this opening. Try narrower bars or a larger gap.")}
+    </Verdict>
+  }
+  if gate.design.side_gap > gate.design.largest_gap {
+    <Verdict tone="danger">{translate("The side gaps are wider than the largest gap.")}</Verdict>
+  }
+}
+
+// The total is added up from the terms that are shown, so that a person can check it.
+view WidthSum(spaced: Spacing, side_gap: Int) {
+  terms = [
+    (translate("Bars"), spaced.bar_count, spaced.bar_width),
+    (translate("Gaps"), spaced.wide_gaps, spaced.gap + 1),
+    (translate("Gaps"), spaced.narrow_gaps(), spaced.gap),
+    (translate("Side gaps"), 2, side_gap),
+  ]
+
+  <dl class="width-sum">
+    for index, term in terms if term.1 > 0 key index {
+      (label, count, width) = term
+      <div><dt>{label}</dt><dd>"{count} × {mm(width)}"</dd></div>
+    }
+    <div class="total">
+      <dt>{translate("Total")}</dt>
+      <dd>{mm(terms.sum(((_, count, width)) => count * width))}</dd>
+    </div>
+  </dl>
+}
+
+view Verdict(tone: Literal, children: view()) {
+  <div class="alert verdict {tone}">
+    <Icon name={if tone == "success" { icons.circle_check } else { icons.triangle_alert }}/>
+    <span>children()</span>
+  </div>
+}

@@ -1,0 +1,31 @@
+// One order, with its drawings and its numbers.
+import messages { translate }
+import ../../src/order_book
+import ./gate_checks { GateChecks }
+import ./order_parts { Numbers, OrderHeading }
+import ./shell { Shell }
+
+view OrderScreen(id: Text) at "/orders/{id}" in Shell {
+  live order = await Server.order_book.get(id)
+
+  <title>{@order.details.title}</title>
+  <main class="flow">
+    <header>
+      <OrderHeading order={@order}/>
+    </header>
+    <div class="workbench">
+      <div class="stack drawings">
+        if @order.opening is some(opening) {
+          <GateChecks opening={opening} design={@order.design}/>
+        } else {
+          <p class="empty">
+            {translate("The gate will be drawn here once its opening is measured.")}
+          </p>
+        }
+      </div>
+      <div class="stack panel">
+        <Numbers order={@order}/>
+      </div>
+    </div>
+  </main>
+}
