@@ -1,7 +1,7 @@
 // The orders that a user may see, as the page shows them.
 import server/backend { User }
 import ../share/gate { Design, Opening }
-import ./access
+import ./access { Found }
 import ./account
 import ./order { Details, Signature, Stage }
 import ./state { State }
@@ -52,9 +52,17 @@ pub data ShownOrder {
 }
 
 export query get(user: User, db: State, id: Text) -> ShownOrder {
-  found = access.order(db, user, id)
+  shown(db, user, access.order(db, user, id))
+}
+
+// A form's screen calls this, so that it's refused before anything is typed.
+export query get_to_change(user: User, db: State, id: Text, action: Action) -> ShownOrder {
+  shown(db, user, access.order_to_change(db, user, id, action))
+}
+
+pub fn shown(db: State, user: User, found: Found) -> ShownOrder {
   ShownOrder {
-    id,
+    id: found.id,
     details: found.order.details,
     customer: account.name_of(db, found.customer_id),
     opening: found.order.opening,

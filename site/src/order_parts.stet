@@ -16,10 +16,20 @@ pub view Numbers(order: ShownOrder) {
   <section class="card stack">
     <div class="row">
       <h2>{translate("Measurements")}</h2>
+      if order.opening is not none and order.allowed.has(:measure) {
+        <a class="button small end" href="/orders/{order.id}/measure">
+          {translate("Measure again")}
+        </a>
+      }
     </div>
     <Figures figures={opening_figures(order.opening)} missing={translate("Not measured yet.")}/>
     <div class="row">
       <h2>{translate("Design")}</h2>
+      if order.design is not none and order.allowed.has(:design) {
+        <a class="button small end" href="/orders/{order.id}/design">
+          {translate("Change design")}
+        </a>
+      }
     </div>
     <Figures figures={design_figures(order.design)} missing={translate("Not designed yet.")}/>
   </section>

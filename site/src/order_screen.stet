@@ -1,6 +1,6 @@
 // One order, with its drawings and its numbers.
 import messages { translate }
-import ../../src/order_book
+import ../../src/order_book { ShownOrder }
 import ./gate_checks { GateChecks }
 import ./order_parts { Numbers, OrderHeading }
 import ./shell { Shell }
@@ -12,9 +12,10 @@ view OrderScreen(id: Text) at "/orders/{id}" in Shell {
   <main class="flow">
     <header>
       <OrderHeading order={@order}/>
+      <NextStep order={@order}/>
     </header>
     <div class="workbench">
-      <div class="stack drawings">
+      <div class="stack">
         if @order.opening is some(opening) {
           <GateChecks opening={opening} design={@order.design}/>
         } else {
@@ -28,4 +29,14 @@ view OrderScreen(id: Text) at "/orders/{id}" in Shell {
       </div>
     </div>
   </main>
+}
+
+view NextStep(order: ShownOrder) {
+  if order.stage is :to_measure and order.allowed.has(:measure) {
+    <a class="button primary" href="/orders/{order.id}/measure">
+      {translate("Measure the opening")}
+    </a>
+  } else if order.stage is :to_design | :to_redesign and order.allowed.has(:design) {
+    <a class="button primary" href="/orders/{order.id}/design">{translate("Design the gate")}</a>
+  }
 }

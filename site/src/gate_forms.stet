@@ -1,0 +1,147 @@
+// The screens where an opening is measured and a gate is designed. Each draws the gate as it's
+// typed.
+import editing { Draft }
+import messages { translate }
+import router
+import ../../share/gate { Design, Level, Opening }
+import ../../src/order_book { ShownOrder }
+import ./gate_checks { GateChecks }
+import ./order_parts { OrderHeading }
+import ./shell { Shell }
+import ../../src/gates
+
+view MeasureScreen(id: Text) at "/orders/{id}/measure" in Shell {
+  live order = await Server.order_book.get_to_change(id, :measure)
+  var draft = Draft.of(@order.opening)
+
+  <Workbench order={@order} opening={@draft.value()} design={@order.design}>
+    <form
+      class="card"
+      edits={edit @draft}
+      key={id}
+      on.submit={
+        await Server.gates.measure(id, form)
+        router.return_to("/orders/{id}")
+      }
+    >
+      <h2>{translate("Measure the opening")}</h2>
+      <LengthField
+        label={translate("Opening width")}
+        hint={translate("From post to post, where it's narrowest.")}
+        value={edit @draft.width}
+      />
+      <LengthField
+        label={translate("Ground rise")}
+        hint={translate(
+          "From the ground at the hinge post up to the highest point under the swing. Enter 0 if it's level or falls away."
+        )}
+        value={edit @draft.rise}
+      />
+      <SaveButtons order={@order}/>
+    </form>
+  </Workbench>
+}
+
+view DesignScreen(id: Text) at "/orders/{id}/design" in Shell {
+  live order = await Server.order_book.get_to_change(id, :design)
+  var draft = Draft.of(@order.design).preset((edit new) => {
+    if @order.design is none { new.set(suggestion(@order.opening?.rise else 0)) }
+  })
+
+  <Workbench order={@order} opening={@order.opening} design={@draft.value()}>
+    <form
+      class="card"
+      edits={edit @draft}
+      key={id}
+      on.submit={
+        await Server.gates.design(id, form)
+        router.return_to("/orders/{id}")
+      }
+    >
+      <h2>{translate("Design the gate")}</h2>
+      <LengthField
+        label={translate("Gate height")}
+        hint={translate("From its bottom edge to its top.")}
+        value={edit @draft.height}
+      />
+      <LengthField
+        label={translate("Ground clearance")}
+        hint={translate("Under the gate, at the hinge post.")}
+        value={edit @draft.clearance}
+      />
+      <LengthField
+        label={translate("Bar width")}
+        hint={translate("The frame is of the same square bar.")}
+        value={edit @draft.bar_width}
+      />
+      <LengthField
+        label={translate("Largest gap")}
+        hint={translate("No two bars will be further apart.")}
+        value={edit @draft.largest_gap}
+      />
+      <LengthField
+        label={translate("Side gap")}
+        hint={translate("At each post, for the hinges and the latch.")}
+        value={edit @draft.side_gap}
+      />
+      <SaveButtons order={@order}/>
+    </form>
+  </Workbench>
+}
+
+// A first design starts as an ordinary gate that clears the ground.
+fn suggestion(rise: Level) -> Design {
+  Design {
+    height: 1_800,
+    clearance: Level.of(rise + 30) else rise,
+    bar_width: 25,
+    largest_gap: 100,
+  }
+}
+
+view Workbench(order: ShownOrder, opening: Opening?, design: Design?, children: view()) {
+  <title>{order.details.title}</title>
+  <main class="flow">
+    <header><OrderHeading order={order}/></header>
+    <div class="workbench">
+      <div class="panel">children()</div>
+      <div class="stack">
+        if opening is some(measured) {
+          <GateChecks opening={measured} design={design}/>
+        } else {
+          <p class="empty">{translate("Enter both measurements to see the opening.")}</p>
+        }
+      </div>
+    </div>
+  </main>
+}
+
+view LengthField(label: Str, hint: Str, ...input) {
+  <div>
+    <label>
+      {label}
+      <span class="input">
+        <input aria-label={label} inputmode="numeric" autocomplete="off" required .../>"mm"
+      </span>
+      <small>{hint}</small>
+    </label>
+  </div>
+}
+
+view SaveButtons(order: ShownOrder) {
+  if order.stage is :approved {
+    <p class="alert warning">
+      {translate(
+        "Saving a change cancels both signatures and withdraws the cutting list. Tell whoever is cutting."
+      )}
+    </p>
+  } else if order.stage is :awaiting_smith | :awaiting_customer {
+    <p class="alert warning">{translate("Saving a change cancels the signature on this gate.")}</p>
+  }
+  <footer>
+    <button class="primary">{translate("Save")}</button>
+    <button type="button" on.click={router.return_to("/orders/{order.id}")}>
+      {translate("Cancel")}
+    </button>
+  </footer>
+}

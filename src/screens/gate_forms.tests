@@ -1,0 +1,68 @@
+import test_tabs { css }
+import server/scenarios
+import /share/gate { Design, Opening, sloping }
+import ../main { play }
+import ../order_book
+import ../shop { Shop }
+
+with scenarios
+
+test "an installer who types meters or centimeters is asked for millimeters" with test_tabs {
+  play(() => {
+    Shop { installer, id, .. } = shop.with_request()
+    tab = installer.open_tab("/orders/{id}")
+    tab.click("Measure the opening")
+    tab.type("Opening width", each("2.85", "285"))
+    tab.type("Ground rise", "60")
+    tab.click("Save")
+    expect tab.screen().contains("whole") and shop.stage(installer, id) is :to_measure
+
+    tab.type("Opening width", "2850")
+    tab.click("Save")
+    expect tab.texts(css(".figures dd")) == ["2,850 mm", "60 mm"]
+    expect not tab.is_visible("Design the gate")
+  })
+}
+
+test "the smith sees the gate change as they type, and saves it" with test_tabs {
+  play(() => {
+    Shop { installer, smith, id, .. } = shop.with_request()
+    shop.measure(installer, id, sloping)
+    tab = smith.open_tab("/orders/{id}")
+    tab.click("Design the gate")
+    expect tab.is_visible("It clears the ground by 30 mm.") and tab.count(css(".bar")) == 25
+    tab.type("Ground clearance", "50")
+    expect tab.has_text(css(".verdict"), "It would hit the ground")
+
+    tab.type("Gate height", "2000")
+    tab.type("Ground clearance", "80")
+    tab.type("Bar width", "20")
+    tab.type("Largest gap", "120")
+    tab.type("Side gap", "20")
+    expect tab.texts(css(".width-sum dd")) == ["22 × 20 mm", "21 × 120 mm", "2 × 20 mm", "3,000 mm"]
+    tab.click("Save")
+    expect smith.send(Server.order_book.get(id)).design
+      == Design { height: 2_000, clearance: 80, bar_width: 20, largest_gap: 120, side_gap: 20 }
+  })
+}
+
+test "a form warns about signatures, and doesn't overwrite someone else's numbers" with test_tabs {
+  play(() => {
+    Shop { installer, owner, id, .. } = shop.with_approval()
+    tab = installer.open_tab("/orders/{id}/measure")
+    expect tab.screen().contains("Saving a change cancels both signatures")
+    tab.type("Ground rise", "70")
+    shop.measure(owner, id, Opening { ..sloping, rise: 90 })
+    tab.click("Save")
+    expect tab.is_visible("Keep mine") and owner.send(Server.order_book.get(id)).opening?.rise == 90
+  })
+}
+
+test "a form's address says why someone can't use it" with test_tabs {
+  play(() => {
+    Shop { customer, smith, id, .. } = shop.with_request()
+    address = "/orders/{id}/design"
+    expect customer.open_tab(address).is_visible("Only a smith can choose the design.")
+    expect smith.open_tab(address).is_visible("The opening has to be measured first.")
+  })
+}
