@@ -52,6 +52,11 @@ h1, h2, p, dd, small { overflow-wrap: anywhere }
 .width-sum > div:nth-last-child(2)::after { content: "=" }
 .width-sum .total dd { color: var(--primary-text) }
 
+.signature > div { flex-wrap: nowrap; min-height: 2.75rem; padding-bottom: .35rem; margin-bottom: .25rem; border-bottom: 1px solid var(--muted-foreground) }
+.signature button { flex: none }
+.signature button.primary { flex: 1 }
+.ink { color: light-dark(#1f3d7a, #a9c4f5); font: italic 1.35rem/1.2 Georgia, serif; overflow-wrap: anywhere }
+
 /* The drawings keep their daylight in dark mode, so that black iron stands out. */
 .drawing { display: block; width: 100%; height: auto; border-radius: 6px; background: #e4eff2; fill: #2a2320; font-weight: 600; print-color-adjust: exact }
 .drawing .wall { fill: #f2cf87 }

@@ -4,6 +4,7 @@ import ../../src/order_book { ShownOrder }
 import ./gate_checks { GateChecks }
 import ./order_parts { Numbers, OrderHeading }
 import ./shell { Shell }
+import ./signatures { Signatures }
 
 view OrderScreen(id: Text) at "/orders/{id}" in Shell {
   live order = await Server.order_book.get(id)
@@ -25,6 +26,7 @@ view OrderScreen(id: Text) at "/orders/{id}" in Shell {
         }
       </div>
       <div class="stack panel">
+        <Signatures shown={@order}/>
         <Numbers order={@order}/>
       </div>
     </div>
