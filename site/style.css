@@ -57,6 +57,16 @@ h1, h2, p, dd, small { overflow-wrap: anywhere }
 .signature button.primary { flex: 1 }
 .ink { color: light-dark(#1f3d7a, #a9c4f5); font: italic 1.35rem/1.2 Georgia, serif; overflow-wrap: anywhere }
 
+.timeline { padding: 0; list-style: none }
+.timeline li { position: relative; display: grid; justify-items: start; gap: .15rem; margin: 0 0 0 .3rem; padding: 0 0 1rem 1.1rem; border-inline-start: 2px solid var(--border) }
+.timeline li:last-child { padding-bottom: 0; border-color: transparent }
+.timeline li::before { content: ""; position: absolute; inset: .25rem auto auto -6px; width: 10px; height: 10px; border-radius: 50%; background: var(--muted-foreground) }
+.timeline li > * { margin: 0 }
+.timeline .setback { color: var(--destructive) }
+.timeline .setback::before { background: currentColor }
+.timeline .message p { padding: .5rem .75rem; border-radius: var(--radius); background: var(--muted); white-space: pre-wrap }
+.timeline .change { color: var(--muted-foreground) }
+
 /* The drawings keep their daylight in dark mode, so that black iron stands out. */
 .drawing { display: block; width: 100%; height: auto; border-radius: 6px; background: #e4eff2; fill: #2a2320; font-weight: 600; print-color-adjust: exact }
 .drawing .wall { fill: #f2cf87 }

@@ -1,13 +1,16 @@
-// One order, with its drawings and its numbers.
+// One order, with its drawings, its signatures and its history.
 import messages { translate }
 import ../../src/order_book { ShownOrder }
 import ./gate_checks { GateChecks }
 import ./order_parts { Numbers, OrderHeading }
 import ./shell { Shell }
 import ./signatures { Signatures }
+import ./timeline { Timeline }
+import ../../src/history
 
 view OrderScreen(id: Text) at "/orders/{id}" in Shell {
   live order = await Server.order_book.get(id)
+  live entries = await Server.history.list(id)
 
   <title>{@order.details.title}</title>
   <main class="flow">
@@ -29,6 +32,7 @@ view OrderScreen(id: Text) at "/orders/{id}" in Shell {
         <Signatures shown={@order}/>
         <Numbers order={@order}/>
       </div>
+      <Timeline id={id} entries={@entries}/>
     </div>
   </main>
 }

@@ -1,0 +1,84 @@
+// An order's history, newest first, under a form for a new message.
+import locale
+import messages { translate }
+import ../../src/history { Event, ShownEntry }
+import ./words { Figure, design_figures, mm, opening_figures }
+
+table Say                        | text: Literal? {
+  customer_signed(revision: Int) | `Signed revision {revision} as the customer.`
+  smith_signed(revision: Int)    | `Signed revision {revision} as the smith.`
+}
+
+Say is translated
+
+pub view Timeline(id: Text, entries: List<ShownEntry>) {
+  <section class="card stack">
+    <h2>{translate("Messages and history")}</h2>
+    <form
+      on.submit={
+        await Server.history.write(id, form)
+        form.reset()
+      }
+    >
+      <div>
+        <textarea
+          name="message"
+          aria-label={translate("Message")}
+          placeholder={translate("The customer and the whole shop can read what you write here.")}
+          required
+        ></textarea>
+      </div>
+      <footer><button>{translate("Send")}</button></footer>
+    </form>
+    <ol class="timeline">
+      for index, entry in entries.reversed() key entries.size - index { <EntryRow entry={entry}/> }
+    </ol>
+  </section>
+}
+
+view EntryRow(entry: ShownEntry) {
+  <li
+    class.message={entry.event is :wrote(_)}
+    class.setback={entry.event is :canceled_signatures | :canceled}
+  >
+    <small class="muted"><b>{entry.author}</b>" · {locale.date_time(entry.at)}"</small>
+    <p>{describe(entry.event)}</p>
+    for line in changed_numbers(entry.event) { <small class="change">{line}</small> }
+  </li>
+}
+
+fn describe(event: Event) -> Text {
+  match event {
+    :opened => translate("Opened the order.")
+    :corrected => translate("Corrected the order's details.")
+    :measured(none, _) => translate("Measured the opening.")
+    :measured(_, _) => translate("Changed the measurements.")
+    :designed(none, _) => translate("Designed the gate.")
+    :designed(_, _) => translate("Changed the design.")
+    :signed(:customer, revision) => say(:customer_signed(revision))
+    :signed(:smith, revision) => say(:smith_signed(revision))
+    :took_back => translate("Took back their signature.")
+    :canceled_signatures => translate("The change canceled the signatures.")
+    :installed => translate("Installed the gate.")
+    :canceled => translate("Canceled the order.")
+    :reopened => translate("Reopened the order.")
+    :wrote(message) => message
+  }
+}
+
+fn changed_numbers(event: Event) -> List<Text> {
+  match event {
+    :measured(was, now) => differences(opening_figures(was), opening_figures(now))
+    :designed(was, now) => differences(design_figures(was), design_figures(now))
+    else => []
+  }
+}
+
+// `was` is empty the first time, and then every figure is listed.
+fn differences(was: [Figure], now: [Figure]) -> List<Text> {
+  now.filter(figure => not was.has(figure)).map(figure => {
+    earlier = was.first_where(it => it.label == figure.label)
+      else return "{figure.label}: {mm(figure.length)}"
+    "{figure.label}: {mm(earlier.length)} → {mm(figure.length)}"
+  })
+}

@@ -1,0 +1,34 @@
+import test_tabs { css }
+import server/scenarios { becomes_true }
+import /share/gate { Design, plain_bars }
+import ../main { play }
+import ../shop { Shop }
+
+test "a customer asks for a change, and sees just what the smith changed"
+    with scenarios, test_tabs {
+  play(() => {
+    Shop { customer, smith, id, .. } = shop.with_approval()
+    tab = customer.open_tab("/orders/{id}")
+    tab.type("Message", "The dog would get through.")
+    tab.click("Send")
+    expect tab.value("Message") == ""
+
+    shop.design(smith, id, Design { ..plain_bars, largest_gap: 80 })
+    expect becomes_true(15s, () => tab.is_visible("Changed the design."))
+    expect tab.texts(css(".timeline p")) == [
+      "The change canceled the signatures.",
+      "Changed the design.",
+      "The dog would get through.",
+      "Signed revision 2 as the smith.",
+      "Signed revision 2 as the customer.",
+      "Designed the gate.",
+      "Measured the opening.",
+      "Opened the order.",
+    ]
+    expect tab.texts(css(".timeline b")).join(" ")
+      == "sergio sergio carla sergio carla sergio ivan carla"
+    expect tab.texts(css("li:nth-child(2) .change")) == ["Largest gap: 110 mm → 80 mm"]
+    expect tab.texts(css("li:nth-child(7) .change"))
+      == ["Opening width: 3,000 mm", "Ground rise: 60 mm"]
+  })
+}
