@@ -35,7 +35,7 @@ h1, h2, p, dd, small { overflow-wrap: anywhere }
 .workbench { display: grid; grid-template-columns: minmax(0, 1fr) 21rem; grid-template-rows: auto 1fr; gap: 1rem; align-items: start }
 .workbench > .panel { grid-area: 1 / 2 / span 2 }
 .workbench hgroup p { font-size: .85rem }
-@media (max-width: 56rem) {
+@media screen and (max-width: 56rem) {
   .workbench { grid-template-columns: minmax(0, 1fr); grid-template-rows: none }
   .workbench > .panel { grid-area: auto }
 }
@@ -66,6 +66,26 @@ h1, h2, p, dd, small { overflow-wrap: anywhere }
 .timeline .setback::before { background: currentColor }
 .timeline .message p { padding: .5rem .75rem; border-radius: var(--radius); background: var(--muted); white-space: pre-wrap }
 .timeline .change { color: var(--muted-foreground) }
+
+/* The cutting list */
+.pieces tbody tr > * { font-size: 1.05rem }
+.pieces .cut-to { font-weight: 700 }
+.pattern { display: grid; grid-template-columns: 2.5rem minmax(0, 1fr) 7rem; gap: .15rem .5rem; align-items: center }
+.pattern small { text-align: end }
+.stock { display: flex; flex-wrap: wrap; border: 1px solid var(--border); background: repeating-linear-gradient(45deg, var(--border) 0 2px, transparent 2px 7px) }
+.stock span { min-width: max-content; padding: .3rem 2px; border-inline-end: 2px solid var(--card); background: #4d5a63; color: white; font-size: .8rem; text-align: center; print-color-adjust: exact }
+.marks { display: grid; grid-template-columns: repeat(auto-fill, minmax(4.75rem, 1fr)); gap: .35rem; padding: 0; counter-reset: bar }
+.marks li { display: flex; justify-content: space-between; align-items: baseline; margin: 0; padding: .25rem .45rem; border: 1px solid var(--border); border-radius: 4px; font-weight: 600; font-variant-numeric: tabular-nums; counter-increment: bar }
+.marks li::before { content: counter(bar); color: var(--muted-foreground); font-size: .7rem; font-weight: 400 }
+@media screen and (max-width: 40rem) {
+  .pattern { grid-template-columns: 2.5rem minmax(0, 1fr) }
+  .pattern small { grid-column: 2 }
+}
+
+@media print {
+  .screen-only, .workbench :is(.button, button), .shell > header { display: none }
+  .workbench { grid-template-columns: minmax(0, 1fr) 15rem }
+}
 
 /* The drawings keep their daylight in dark mode, so that black iron stands out. */
 .drawing { display: block; width: 100%; height: auto; border-radius: 6px; background: #e4eff2; fill: #2a2320; font-weight: 600; print-color-adjust: exact }

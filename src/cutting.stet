@@ -4,6 +4,7 @@ import ../share/gate { Gate }
 import ../share/spacing { Spacing }
 import ./access
 import ./order { Order }
+import ./order_book { ShownOrder }
 import ./state { State }
 import ./stock { Pattern }
 
@@ -12,16 +13,18 @@ pub type Part = outer_bar | rail | inner_bar
 pub data Cut { key part: Part, quantity: Int, length: Int }
 
 pub data CuttingList {
-  revision: Int,
   gate: Gate,
   cuts: List<Cut>,
   patterns: List<Pattern>,
   marks: List<Int>,  // where each inner bar begins, from a rail's end on the hinge side
 }
 
-// Gives none unless both have signed.
-export query list(user: User, db: State, id: Text) -> CuttingList? {
-  for_order(access.order(db, user, id).order)
+// The two come in one reply, so a list is never shown beside another revision's signatures.
+pub data Sheet { order: ShownOrder, list: CuttingList? }
+
+export query sheet(user: User, db: State, id: Text) -> Sheet {
+  found = access.order(db, user, id)
+  Sheet { order: order_book.shown(db, user, found), list: for_order(found.order) }
 }
 
 fn for_order(saved: Order) -> CuttingList? {
@@ -33,7 +36,6 @@ fn for_order(saved: Order) -> CuttingList? {
   spaced = try signed.spacing()
   cuts = cuts_for(signed, spaced).filter(cut => cut.quantity > 0)
   CuttingList {
-    revision: saved.revision,
     gate: signed,
     cuts,
     patterns: stock.plan(cuts.flat_map(cut => List.filled(cut.quantity, cut.length))),

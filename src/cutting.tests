@@ -10,11 +10,11 @@ with scenarios
 test "there's a cutting list only while both signatures stand" {
   play(() => {
     Shop { customer, installer, smith, id, .. } = shop.with_design()
-    listing = Server.cutting.list(id)
+    listing = Server.cutting.sheet(id)
     shop.sign(smith, id, :smith)
-    expect smith.send(listing) is none
+    expect smith.send(listing).list is none
     shop.sign(customer, id, :customer)
-    expect smith.send(listing) is some(issued)
+    expect smith.send(listing).list is some(issued)
       and issued.cuts == [
         Cut { part: :outer_bar, quantity: 2, length: 1_800 },
         Cut { part: :rail, quantity: 2, length: 2_930 },
@@ -28,7 +28,7 @@ test "there's a cutting list only while both signatures stand" {
       smith.send(Server.closing.cancel(shop.version(smith, id)))
     }
 
-    expect smith.send(listing) is none
+    expect smith.send(listing).list is none
   })
 }
 
@@ -39,7 +39,7 @@ test "a gate that's just a frame has no inner bars to cut or mark" {
     shop.design(owner, id, Design { ..plain_bars, largest_gap: 330 })
     shop.sign(owner, id, :smith)
     shop.sign(customer, id, :customer)
-    issued = owner.send(Server.cutting.list(id)) else panic("both have signed")
+    issued = owner.send(Server.cutting.sheet(id)).list else panic("both have signed")
     expect issued.cuts.map(cut => cut.length) == [1_800, 330] and issued.marks.is_empty()
   })
 }

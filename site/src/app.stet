@@ -4,6 +4,7 @@ import calls { CallError }
 import site
 import ./layout { Porch }
 import ./account_screen
+import ./cutting_screen
 import ./gate_forms
 import ./home_screen
 import ./order_screen

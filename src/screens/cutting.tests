@@ -1,0 +1,45 @@
+import test_tabs { css }
+import server/scenarios { becomes_true }
+import /share/gate { Opening, sloping }
+import ../main { play }
+import ../shop { Shop }
+
+with scenarios
+
+test "the cutting list has the pieces, the sawing plan and the marks" with test_tabs {
+  play(() => {
+    Shop { smith, customer, id, .. } = shop.with_approval()
+    tab = (if each(true, false) { smith } else { customer }).open_tab("/orders/{id}")
+    tab.click("Cutting list")
+    expect tab.texts(css(".pieces tbody tr > *")).join("|")
+      == "Outer bars|2|1,800 mm|Rails|2|2,930 mm|Inner bars|21|1,750 mm"
+    expect tab.screen().contains("All from 25 mm square bar") and tab.is_visible("Revision 2")
+
+    // After the rails and the outer bars, 20 inner bars are left, at three to a length.
+    expect tab.screen().contains("Take 9 lengths of 6,000 mm.")
+    expect tab.texts(css(".pattern b, .pattern span, .pattern small")).join(" ")
+      == [
+        "1 × 2,930 2,930 134 mm left",
+        "1 × 1,800 1,800 1,750 641 mm left",
+        "6 × 1,750 1,750 1,750 741 mm left",
+        "1 × 1,750 1,750 2,494 mm left",
+      ].join(" ")
+
+    // The last bar begins a bar and a narrow gap before the rail's end, at 2,930 - 25 - 109.
+    marks = tab.texts(css(".marks li"))
+    expect marks.size == 21
+    expect [0, 1, 6, 7, 20].map(i => copy marks[i]) == ["110", "245", "920", "1,054", "2,796"]
+  })
+}
+
+test "a cutting list that's open at the saw is withdrawn by a new measurement" with test_tabs {
+  play(() => {
+    Shop { installer, smith, id, .. } = shop.with_approval()
+    tab = smith.open_tab("/orders/{id}/cutting-list")
+    shop.measure(installer, id, Opening { ..sloping, width: 2_900 })
+    expect becomes_true(15s, () => tab.screen().contains("Don't cut."))
+    expect tab.count(css(".pieces")) == 0 and not tab.is_visible("Print")
+    tab.click("Back to the order")
+    expect not tab.is_visible("Cutting list")
+  })
+}
