@@ -3,7 +3,7 @@ import server/scenarios { anonymous, kill, start }
 import ./account { joined, signed_in }
 import ./main { play }
 import ./order_book
-import ./people { id_of, invited }
+import ./people { invited }
 import ./shop { Shop }
 
 pub const driveway = Details { title: "Driveway", address: "Calle Hidalgo 12", phone: "" }
@@ -48,8 +48,7 @@ test "only staff open an order for someone else, who has to have a working accou
 test "an invitation isn't withdrawn from someone who has an order" with scenarios {
   play(() => {
     owner = signed_in("admin")
-    owner.send(Server.people.invite("carla", "carla@example.com", :customer))
-    carla_id = id_of(owner, "carla")
+    carla_id = owner.send(Server.people.invite("carla", "carla@example.com", :customer))
     _ = owner.send(Server.intake.open_for(driveway, carla_id))
     expect owner.send(Server.people.withdraw(carla_id)) fails e and e.message.contains("an order")
   })

@@ -5,6 +5,7 @@ import site
 import ./layout { Porch }
 import ./account_screen
 import ./cutting_screen
+import ./details_forms
 import ./gate_forms
 import ./home_screen
 import ./order_screen

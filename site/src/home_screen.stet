@@ -17,6 +17,10 @@ view HomeScreen(edit pile: Pile = :open) at "/" in Shell {
   <main class="flow">
     <header>
       <h1>{@heading}</h1>
+      <a class="button primary" href="/new-order">
+        <Icon name={icons.plus}/>
+        if @me.is_staff { {translate("New order")} } else { {translate("Ask for a gate")} }
+      </a>
     </header>
     if @me.is_staff {
       <OrderTable orders={@orders} pile={edit @pile}/>

@@ -2,6 +2,7 @@
 import messages { translate }
 import ../../src/order_book { ShownOrder }
 import ./gate_checks { GateChecks }
+import ./order_menu { OrderMenu }
 import ./order_parts { Numbers, OrderHeading }
 import ./shell { Shell }
 import ./signatures { Signatures }
@@ -16,7 +17,7 @@ view OrderScreen(id: Text) at "/orders/{id}" in Shell {
   <main class="flow">
     <header>
       <OrderHeading order={@order}/>
-      <NextStep order={@order}/>
+      <div class="row screen-only"><OrderMenu order={@order}/><NextStep order={@order}/></div>
     </header>
     <div class="workbench">
       <div class="stack">
