@@ -102,6 +102,15 @@ h1, h2, p, dd, small { overflow-wrap: anywhere }
 .drawing.unmeasured svg { width: 3rem; height: 3rem }
 
 /* Signing in */
+.porch > :not(.welcome) { width: 100%; max-width: 30rem; margin-inline: auto }
+.welcome { display: grid; grid-template-columns: 3fr 2fr; gap: 1.5rem 3rem; align-items: center; padding-top: 3vh }
+.welcome > :first-child h1 { font-size: clamp(1.7rem, 4vw, 2.6rem) }
+.welcome > :first-child p { font-size: 1.05rem }
+@media (max-width: 48rem) {
+  .welcome { grid-template-columns: 1fr; padding-top: 0 }
+  .welcome .drawing { display: none }
+}
+
 .sign-in { width: 100%; max-width: 24rem; margin-inline: auto }
 .signed-out { visibility: hidden }
 .sign-in-again { width: 26rem; border: 0; background: none; box-shadow: none }

@@ -2,12 +2,12 @@
 import editing { Draft }
 import messages { translate }
 import router
-import widgets/combobox { Option }
 import ../../src/account
 import ../../src/intake
 import ../../src/order { Details }
 import ../../src/order_book
-import ./customer_picker { CustomerPicker, NewCustomer }
+import ./customer_picker { CustomerPicker }
+import ./invite_dialog { InviteDialog, Invitee }
 import ./layout { Field }
 import ./shell { Shell }
 
@@ -42,7 +42,7 @@ view RequestForm() {
 view CounterForm() {
   var draft = Draft<Details>.blank()
   var is_inviting = false
-  var invited: Option? = none
+  var invited: Invitee? = none
 
   <form
     class="card"
@@ -53,16 +53,12 @@ view CounterForm() {
       router.replace("/orders/{id}")
     }
   >
-    <CustomerPicker
-      initial={@invited}
-      key={@invited?.value else ""}
-      on.invite={@is_inviting = true}
-    />
+    <CustomerPicker invited={@invited} key={@invited?.id else ""} on.invite={@is_inviting = true}/>
     <DetailsFields details={edit @draft}/>
     <button class="primary">{translate("Open order")}</button>
   </form>
   if @is_inviting {
-    <NewCustomer on.invited={@invited = value} on.close={@is_inviting = false}/>
+    <InviteDialog on.invited={@invited = value} on.close={@is_inviting = false}/>
   }
 }
 

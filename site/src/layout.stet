@@ -1,4 +1,5 @@
 // What the screens share.
+import icons { Icon }
 import ./sign_in { SignInAgain }
 
 // Goes around every screen.
@@ -14,7 +15,16 @@ pub view Layout(children: view()) {
 }
 
 // Goes around the screens that a visitor may see.
-pub view Porch(children: view()) in Layout { <main class="flow narrow">children()</main> }
+pub view Porch(children: view()) in Layout {
+  <div class="shell">
+    <header class="dark"><Brand/></header>
+    <main class="flow porch">children()</main>
+  </div>
+}
+
+pub view Brand() {
+  <a class="brand" href="/"><Icon name={icons.anvil}/>"Portones"</a>
+}
 
 // An input and its label. If what's typed is refused, Stet puts the reason after the label, inside
 // the div.

@@ -1,78 +1,85 @@
 // The staff's list of accounts. For anyone else the query is refused, and they get the error page.
+import icons { Icon }
+import messages { translate }
+import extra/data_table
+import widgets/menus
 import ../../src/account
 import ../../src/people { Person }
 import ../../src/roles { Role }
-import ./layout { Field }
+import ./invite_dialog { InviteDialog }
 import ./shell { Shell }
+import ./words { role_name }
+
+table Say             | text: Literal? {
+  manage(email: Text) | `Manage {email}`
+}
+
+Say is translated
 
 view PeopleScreen() at "/people" in Shell {
   live everyone = await Server.people.list()
   live me = await Server.account.me()
-  live is_owner = @me.role is :owner
+  live columns = [
+    data_table.column("name", translate("Name"), cell_class: "wrap"),
+    data_table.column("email", translate("Email")),
+    data_table.column("role", translate("Role"), searchable: false),
+    data_table.actions_column(translate("Manage")),
+  ]
+  live table =
+    data_table.table(@everyone, person => person.id, @columns, default_sort: "-role,name")
+  var is_inviting = false
 
-  <title>"People"</title>
-  <h1>"People"</h1>
-  <ul class="list">
-    for person in @everyone { <PersonRow person={person} is_owner={@is_owner}/> }
-  </ul>
-  <h2>"Invite someone"</h2>
-  <form
-    class="card"
-    on.submit={
-      _ = await Server.people.invite(form)
-      form.reset()
-    }
-  >
-    <Field label="Their name" name="name" required autocomplete="off"/>
-    <Field label="Their email" name="email" type="email" required autocomplete="off"/>
-    <label>
-      "Their role"
-      <select name="role">
-        for role in Role.all.filter(it => @is_owner or it is :customer) key role {
-          <option value={role}>{role.name}</option>
+  <title>{translate("People")}</title>
+  <main class="flow">
+    <header>
+      <h1>{translate("People")}</h1>
+      <button class="primary" on.click={@is_inviting = true}>{translate("Invite someone")}</button>
+    </header>
+    <data_table.Search table={@table}/>
+    <data_table.Table table={@table} label={translate("People")}>
+      view cell(person, field) {
+        match field {
+          "role" => <Standing person={person}/>
+          "actions" => if person.may_change {
+            <PersonMenu person={person} is_owner={@me.role is :owner}/>
+          }
+          else => "{@table.cell_text(person, field)}"
         }
-      </select>
-    </label>
-    if @is_owner {
-      <p class="muted">"An admin can demote or disable any other admin, including you."</p>
+      }
+    </data_table.Table>
+    <data_table.Footer table={@table}/>
+    if @is_inviting {
+      <InviteDialog asks_role={@me.role is :owner} on.close={@is_inviting = false}/>
     }
-    <button class="primary">"Invite"</button>
-  </form>
+  </main>
 }
 
-view PersonRow(person: Person, is_owner: Bool) {
-  <li tabindex="-1">
-    <div>
-      "{person.name} ({person.email})"
-      <small>
-        {person.role.name}
-        if person.is_invited { ", invited" }
-      </small>
-    </div>
-    if person.may_change {
-      for role in Role.all.filter(it => is_owner and it != person.role) key role {
-        <button
-          aria-label="Make {person.email} {role.name}"
-          on.click={await Server.people.set_role(person.id, role)}
-        >
-          "Make {role.name}"
-        </button>
-      }
-      verb = if person.is_disabled { "Enable" } else { "Disable" }
-      <button
-        aria-label="{verb} {person.email}"
-        on.click={await Server.people.set_disabled(person.id, not person.is_disabled)}
+view Standing(person: Person) {
+  <span class="row">
+    {role_name(person.role)}
+    if person.is_invited { <span class="badge">{translate("Invited")}</span> }
+    if person.is_disabled { <span class="badge danger">{translate("Disabled")}</span> }
+  </span>
+}
+
+view PersonMenu(person: Person, is_owner: Bool) {
+  <menus.Menu class="ghost icon" aria-label={say(:manage(person.email))}>
+    view label() { <Icon name={icons.ellipsis}/> }
+    for role in Role.all if is_owner {
+      <menus.RadioItem
+        checked={role == person.role}
+        on.click={await Server.people.set_role(person.id, role)}
       >
-        {verb}
-      </button>
-      if person.is_invited {
-        <button
-          aria-label="Delete {person.email}"
-          on.click={await Server.people.withdraw(person.id)}
-        >
-          "Delete"
-        </button>
-      }
+        {role_name(role)}
+      </menus.RadioItem>
     }
-  </li>
+    <menus.MenuItem on.click={await Server.people.set_disabled(person.id, not person.is_disabled)}>
+      if person.is_disabled { {translate("Enable")} } else { {translate("Disable")} }
+    </menus.MenuItem>
+    if person.is_invited {
+      <menus.MenuItem on.click={await Server.people.withdraw(person.id)}>
+        {translate("Withdraw the invitation")}
+      </menus.MenuItem>
+    }
+  </menus.Menu>
 }

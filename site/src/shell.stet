@@ -6,7 +6,7 @@ import router
 import widgets/dialog
 import widgets/toasts
 import ../../src/account
-import ./layout { Layout }
+import ./layout { Brand, Layout }
 import ./words { role_name }
 
 pub view Shell(children: view()) in Layout {
@@ -17,7 +17,7 @@ pub view Shell(children: view()) in Layout {
 
   <div class="shell">
     <header class="dark">
-      <a class="brand" href="/"><Icon name={icons.anvil}/>"Portones"</a>
+      <Brand/>
       <nav>
         <a href="/" aria-current={if @section == "orders" { "page" }}>
           <Icon name={icons.fence}/>
