@@ -11,8 +11,8 @@
 h1, h2, p, dd, small { overflow-wrap: anywhere }
 .shell > header { background: #221c19 }
 .brand { font-family: var(--font-heading); font-size: 1.2rem }
-.signed-in, .two-lines { display: grid; line-height: 1.3 }
-.signed-in small, .two-lines small { color: var(--muted-foreground); font-weight: 400 }
+.signed-in, .two-lines { line-height: 1.3 }
+.signed-in small, .two-lines small { display: block; color: var(--muted-foreground); font-weight: 400 }
 .two-lines > :first-child { font-weight: 600 }
 .badge.steel { color: light-dark(#27506e, #b3d3ea); background: light-dark(#e1edf5, #1e3342) }
 
@@ -40,8 +40,15 @@ h1, h2, p, dd, small { overflow-wrap: anywhere }
   .workbench > .panel { grid-area: auto }
 }
 
+.workbench .input { padding-inline-end: .7rem }
+.customer-picker { display: grid; gap: .4rem }
+.customer-picker > button { justify-self: start }
+
+/* On a phone the zoom buttons would cover the gate, so they go under it. */
+@media (max-width: 40rem) { .zoomed .drawing { margin-bottom: 3rem } }
+
 .figures { display: grid; grid-template-columns: 1fr; gap: 0 }
-.figures > div { display: flex; justify-content: space-between; gap: 1rem; padding-block: .35rem; border-top: 1px solid var(--border) }
+.figures > div { display: flex; align-items: baseline; justify-content: space-between; gap: 1rem; padding-block: .35rem; border-top: 1px solid var(--border) }
 .figures dd, .width-sum dd { margin: 0; font-weight: 600; font-variant-numeric: tabular-nums; white-space: nowrap }
 .figures dt, .width-sum dt { color: var(--muted-foreground); font-weight: 400 }
 .width-sum { display: flex; flex-wrap: wrap; gap: .5rem 0 }
@@ -57,6 +64,7 @@ h1, h2, p, dd, small { overflow-wrap: anywhere }
 .signature button.primary { flex: 1 }
 .ink { color: light-dark(#1f3d7a, #a9c4f5); font: italic 1.35rem/1.2 Georgia, serif; overflow-wrap: anywhere }
 
+.message-form { display: grid; grid-template-columns: 1fr auto; gap: .5rem; align-items: end; max-width: none; margin: 0 }
 .timeline { padding: 0; list-style: none }
 .timeline li { position: relative; display: grid; justify-items: start; gap: .15rem; margin: 0 0 0 .3rem; padding: 0 0 1rem 1.1rem; border-inline-start: 2px solid var(--border) }
 .timeline li:last-child { padding-bottom: 0; border-color: transparent }
@@ -102,7 +110,7 @@ h1, h2, p, dd, small { overflow-wrap: anywhere }
 .drawing.unmeasured svg { width: 3rem; height: 3rem }
 
 /* Signing in */
-.porch > :not(.welcome) { width: 100%; max-width: 30rem; margin-inline: auto }
+.plain-frame > :not(.welcome) { width: 100%; max-width: 30rem; margin-inline: auto }
 .welcome { display: grid; grid-template-columns: 3fr 2fr; gap: 1.5rem 3rem; align-items: center; padding-top: 3vh }
 .welcome > :first-child h1 { font-size: clamp(1.7rem, 4vw, 2.6rem) }
 .welcome > :first-child p { font-size: 1.05rem }

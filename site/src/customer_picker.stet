@@ -20,7 +20,7 @@ pub view CustomerPicker(invited: Invitee?, on.invite) {
       .filter(option => text_search.contains(option.label, @search))
   })
 
-  <div>
+  <div class="customer-picker">
     <label>
       {translate("Customer")}
       <combobox.SearchableSelect

@@ -23,7 +23,9 @@ pub view GateChecks(opening: Opening, design: Design?) {
   if design is some(chosen) { <GroundCheck gate={Gate { opening, design: chosen }}/> }
   <section class="card stack">
     <h2>{translate("From the street")}</h2>
-    <Zoomable label={translate("Drawing")}><FrontView opening={opening} design={design}/></Zoomable>
+    <Zoomable class="zoomed" label={translate("Drawing")}>
+      <FrontView opening={opening} design={design}/>
+    </Zoomable>
     if design is some(chosen) { <WidthCheck gate={Gate { opening, design: chosen }}/> }
   </section>
   if design is some(chosen) {

@@ -15,10 +15,12 @@ pub view Layout(children: view()) {
 }
 
 // Goes around the screens that a visitor may see.
-pub view Porch(children: view()) in Layout {
+pub view VisitorLayout(children: view()) in Layout { <PlainFrame>children()</PlainFrame> }
+
+pub view PlainFrame(children: view()) {
   <div class="shell">
     <header class="dark"><Brand/></header>
-    <main class="flow porch">children()</main>
+    <main class="flow plain-frame">children()</main>
   </div>
 }
 

@@ -25,8 +25,7 @@ view PeopleScreen() at "/people" in Shell {
     data_table.column("role", translate("Role"), searchable: false),
     data_table.actions_column(translate("Manage")),
   ]
-  live table =
-    data_table.table(@everyone, person => person.id, @columns, default_sort: "-role,name")
+  live table = data_table.table(@everyone, person => person.id, @columns, default_sort: "-role")
   var is_inviting = false
 
   <title>{translate("People")}</title>
@@ -73,6 +72,7 @@ view PersonMenu(person: Person, is_owner: Bool) {
         {role_name(role)}
       </menus.RadioItem>
     }
+    if is_owner { <hr/> }
     <menus.MenuItem on.click={await Server.people.set_disabled(person.id, not person.is_disabled)}>
       if person.is_disabled { {translate("Enable")} } else { {translate("Disable")} }
     </menus.MenuItem>

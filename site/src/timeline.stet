@@ -15,6 +15,7 @@ pub view Timeline(id: Text, entries: List<ShownEntry>) {
   <section class="card stack">
     <h2>{translate("Messages and history")}</h2>
     <form
+      class="message-form"
       on.submit={
         await Server.history.write(id, form)
         form.reset()
@@ -28,7 +29,7 @@ pub view Timeline(id: Text, entries: List<ShownEntry>) {
           required
         ></textarea>
       </div>
-      <footer><button>{translate("Send")}</button></footer>
+      <button>{translate("Send")}</button>
     </form>
     <ol class="timeline">
       for index, entry in entries.reversed() key entries.size - index { <EntryRow entry={entry}/> }
