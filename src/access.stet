@@ -64,8 +64,7 @@ pub fn order_to_decide(db: State, user: User, seen: Seen<Version>, action: Actio
   found
 }
 
-pub fn entries(db: State, user: User, id: Str) -> List<Entry> {
-  found = order(db, user, id)
+pub fn entries(db: State, user: User, found: Found) -> List<Entry> {
   db.history.all().under(found.id).values().filter_map(stored => copy try look_inside(user, stored))
 }
 

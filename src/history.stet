@@ -24,7 +24,8 @@ pub type Event =
   | reopened
   | wrote(Message)
 
-pub data Entry { author: Text, at: Moment, event: Event }
+// `author` is the name that they had at the time.
+pub data Entry { author_id: Text, author: Text, at: Moment, event: Event }
 
 // Past this many entries an order takes no more messages, so that its screen can always be loaded.
 const max_entries = 1_000
@@ -36,16 +37,34 @@ pub fn save(edit db: State, tx: Tx, found: Found, event: Event) {
 }
 
 pub fn record(edit db: State, tx: Tx, found: Found, event: Event) {
-  entry = Entry { author: account.name_of(db, tx.user_id), at: tx.now, event }
+  entry = Entry {
+    author_id: tx.user_id,
+    author: account.name_of(db, tx.user_id),
+    at: tx.now,
+    event,
+  }
+
   db.history.insert((found.id, db.history.count_under(found.id)), Private(found.customer_id, entry))
 }
 
-pub data ShownEntry { author: Text, at: Moment, event: Event }
+// Whether the customer has written since the shop last wrote or did anything.
+pub fn awaits_reply(entries: [Entry], customer_id: Str) -> Bool {
+  latest = entries.last_where(entry => entry.author_id != customer_id or entry.event is :wrote(_))
+  latest?.author_id == customer_id
+}
+
+// People choose their own names, so the page also marks what came from the customer.
+pub data ShownEntry { author: Text, is_customer: Bool, at: Moment, event: Event }
 
 // Gives the oldest entry first.
 export query list(user: User, db: State, id: Text) -> List<ShownEntry> {
-  access.entries(db, user, id)
-    .map(it => ShownEntry { author: it.author, at: it.at, event: it.event })
+  found = access.order(db, user, id)
+  access.entries(db, user, found).map(entry => ShownEntry {
+    author: entry.author,
+    is_customer: entry.author_id == found.customer_id,
+    at: entry.at,
+    event: entry.event,
+  })
 }
 
 export mutation write(user: User, edit db: State, edit tx: Tx, id: Text, message: Message) {

@@ -3,6 +3,7 @@ import server/backend { User }
 import ../share/gate { Design, Opening }
 import ./access { Found }
 import ./account
+import ./history
 import ./order { Details, Signature, Stage }
 import ./state { State }
 import ./workflow { Action }
@@ -15,6 +16,7 @@ pub data ListedOrder {
   opening: Opening?,
   design: Design?,
   stage: Stage,
+  awaits_reply: Bool,
 }
 
 // Gives the newest orders first.
@@ -27,6 +29,7 @@ export query list(user: User, db: State) -> List<ListedOrder> {
     opening: found.order.opening,
     design: found.order.design,
     stage: found.order.stage(),
+    awaits_reply: history.awaits_reply(access.entries(db, user, found), found.customer_id),
   })
 
   listed.sorted_by(it => it.opened_at).reversed()

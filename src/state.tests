@@ -19,7 +19,7 @@ fn is_allowed(user_id: Str, role: Int = 0, make_edit: fn(edit State)) -> Bool {
 }
 
 fn add_entry(edit current: State, id: Str) {
-  entry = Entry { author: "Carla", at: Moment.epoch(), event: :opened }
+  entry = Entry { author_id: "carla", author: "Carla", at: Moment.epoch(), event: :opened }
   current.history.insert((id, current.history.count_under(id)), Private("carla", entry))
 }
 

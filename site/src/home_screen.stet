@@ -8,7 +8,7 @@ import ./order_table { OrderTable, Pile }
 import ./shell { Shell }
 import ./words { StageBadge }
 
-view HomeScreen(edit pile: Pile = :open) at "/" in Shell {
+view HomeScreen(edit pile: Pile = :active) at "/" in Shell {
   live me = await Server.account.me()
   live orders = await Server.order_book.list()
   live heading = if @me.is_staff { translate("Order book") } else { translate("My gates") }

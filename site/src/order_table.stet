@@ -8,7 +8,7 @@ import ../../src/order { Stage }
 import ../../src/order_book { ListedOrder }
 import ./words { StageBadge, mm }
 
-pub type Pile = open | measure | design | sign | cut | closed
+pub type Pile = active | measure | design | sign | cut | closed
 
 table pile_of(stage: Stage) -> Pile {
   :to_measure                                       => :measure
@@ -18,13 +18,15 @@ table pile_of(stage: Stage) -> Pile {
   :installed or :canceled                           => :closed
 }
 
-fn Pile.has(self, stage: Stage) -> Bool {
-  if self is :open { pile_of(stage) is not :closed } else { pile_of(stage) == self }
+// A closed order comes back to the first pile when its customer writes, so that someone notices.
+fn Pile.has(self, order: ListedOrder) -> Bool {
+  pile = pile_of(order.stage)
+  if self is :active { pile is not :closed or order.awaits_reply } else { pile == self }
 }
 
 fn Pile.label(self) -> Text {
   match self {
-    :open => translate("All open")
+    :active => translate("Active")
     :measure => translate("To measure")
     :design => translate("To design")
     :sign => translate("To sign")
@@ -41,18 +43,28 @@ data Row {
   width: Int?,
   stage: Stage,
   opened_at: Moment,
+  awaits_reply: Bool,
 }
 
 Row is fields.Fields
 
 fn Row.new(order: ListedOrder) -> Row {
-  ListedOrder { id, details, customer, opening, stage, opened_at, .. } = order
+  ListedOrder { id, details, customer, opening, stage, opened_at, awaits_reply, .. } = order
   width = opening.map(it => Int(it.width))
-  Row { id, title: details.title, address: details.address, customer, width, stage, opened_at }
+  Row {
+    id,
+    title: details.title,
+    address: details.address,
+    customer,
+    width,
+    stage,
+    opened_at,
+    awaits_reply,
+  }
 }
 
 pub view OrderTable(orders: List<ListedOrder>, edit pile: Pile) {
-  live rows = orders.filter(order => @pile.has(order.stage)).map(order => Row(order))
+  live rows = orders.filter(order => @pile.has(order)).map(order => Row(order))
   live columns = [
     data_table.column("title", translate("Gate"), cell_class: "wrap", also_shows: [
       "address", "id",
@@ -73,7 +85,7 @@ pub view OrderTable(orders: List<ListedOrder>, edit pile: Pile) {
     on.select={@pile = value}
   >
     view label(tab) {
-      <strong>"{orders.count(order => tab.has(order.stage))}"</strong>
+      <strong>"{orders.count(order => tab.has(order))}"</strong>
       <span>{tab.label()}</span>
     }
   </tabs.Tabs>
@@ -98,7 +110,12 @@ view Cell(row: Row, field: Str) {
     </div>
     "customer" => "{row.customer}"
     "width" => if row.width is some(width) { "{mm(width)}" } else { "—" }
-    "stage" => <StageBadge stage={row.stage}/>
+    "stage" => <span class="row">
+      <StageBadge stage={row.stage}/>
+      if row.awaits_reply {
+        <span class="badge primary">{translate("New message")}</span>
+      }
+    </span>
     else => "{locale.moment_date(row.opened_at)}"
   }
 }

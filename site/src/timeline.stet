@@ -42,7 +42,11 @@ view EntryRow(entry: ShownEntry) {
     class.message={entry.event is :wrote(_)}
     class.setback={entry.event is :canceled_signatures | :canceled}
   >
-    <small class="muted"><b>{entry.author}</b>" · {locale.date_time(entry.at)}"</small>
+    <small class="muted">
+      <b>{entry.author}</b>
+      if entry.is_customer { " · {translate("Customer")}" }
+      " · {locale.date_time(entry.at)}"
+    </small>
     <p>{describe(entry.event)}</p>
     for line in changed_numbers(entry.event) { <small class="change">{line}</small> }
   </li>

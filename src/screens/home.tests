@@ -3,6 +3,7 @@ import server/scenarios
 import /share/gate { Opening, plain_bars, sloping }
 import ../account { joined }
 import ../closing
+import ../history
 import ../intake { driveway }
 import ../main { play }
 import ../order { Details, Title }
@@ -52,5 +53,21 @@ test "a new customer sees no gates, and no link to the shop's people" with test_
     tab = joined("diego").open_tab("/")
     expect tab.is_visible("Ask for a gate, and we'll come to measure the opening.")
     expect not tab.is_visible("People") and not tab.received_text().contains("Driveway")
+  })
+}
+
+test "a customer's message is flagged until the shop answers, even on a closed order"
+    with test_tabs {
+  play(() => {
+    Shop { customer, smith, id, .. } = shop.with_design()
+    customer.send(Server.history.write(id, "In black, please."))
+    shop.sign(customer, id, :customer)
+    expect smith.open_tab("/").texts(css("tbody .badge")) == ["Smith to sign", "New message"]
+
+    smith.send(Server.closing.cancel(shop.version(smith, id)))
+    customer.send(Server.history.write(id, "Why?"))
+    expect smith.open_tab("/").texts(css("tbody .badge")) == ["Canceled", "New message"]
+    smith.send(Server.history.write(id, "We have no black."))
+    expect smith.open_tab("/").is_visible("There are no orders in this pile.")
   })
 }

@@ -12,6 +12,7 @@ test "a customer asks for a change, and sees just what the smith changed"
     tab.type("Message", "The dog would get through.")
     tab.click("Send")
     expect tab.value("Message") == ""
+    expect tab.has_text(css(".timeline .message"), "carla · Customer · Mar 1, 2027")
 
     shop.design(smith, id, Design { ..plain_bars, largest_gap: 80 })
     expect becomes_true(15s, () => tab.is_visible("Changed the design."))
