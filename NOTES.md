@@ -47,3 +47,4 @@
 - An order's number is random, so that it says nothing about other orders.
 - An invitation can't be withdrawn from someone who has an order. Their account is disabled instead.
 - A gate is from 300 to 6,000 mm each way. The sawing plan uses lengths of 6,000 mm and a blade of 3 mm, and may not be the thriftiest.
+- A customer is emailed when the smith signs before they do, and when their own signature is canceled.

@@ -3,6 +3,7 @@ import calls { Seen }
 import server/backend { Tx, User }
 import ./access
 import ./history
+import ./notices
 import ./order { Order }
 import ./state { State }
 import ./workflow { Version }
@@ -16,6 +17,7 @@ export mutation mark_installed(user: User, edit db: State, edit tx: Tx, seen: Se
 // The signatures go too, so that nobody cuts iron for a canceled gate.
 export mutation cancel(user: User, edit db: State, edit tx: Tx, seen: Seen<Version>) {
   var found = access.order_to_decide(db, user, seen, :cancel)
+  if found.order.customer_signature is not none { notices.add(edit tx, found, :signature_canceled) }
   found.order = Order { ..found.order.next_revision(), status: :canceled }
   history.save(edit db, tx, found, :canceled)
 }

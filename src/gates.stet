@@ -4,6 +4,7 @@ import server/backend { Tx, User }
 import ../share/gate { Design, Opening }
 import ./access { Found }
 import ./history { Event }
+import ./notices
 import ./order { Order }
 import ./state { State }
 
@@ -19,7 +20,7 @@ export mutation measure(
   opening = change.over(found.order.opening) else fail calls.invalid("Enter the measurements.")
   if found.order.opening != opening {
     revised = Order { ..found.order.next_revision(), opening }
-    save_revision(edit db, tx, found, revised, :measured(found.order.opening, opening))
+    save_revision(edit db, edit tx, found, revised, :measured(found.order.opening, opening))
   }
 
   opening
@@ -36,13 +37,14 @@ export mutation design(
   chosen = change.over(found.order.design) else fail calls.invalid("Enter the design.")
   if found.order.design != chosen {
     revised = Order { ..found.order.next_revision(), design: chosen }
-    save_revision(edit db, tx, found, revised, :designed(found.order.design, chosen))
+    save_revision(edit db, edit tx, found, revised, :designed(found.order.design, chosen))
   }
 
   chosen
 }
 
-fn save_revision(edit db: State, tx: Tx, found: Found, revised: Order, event: Event) {
+fn save_revision(edit db: State, edit tx: Tx, found: Found, revised: Order, event: Event) {
   history.save(edit db, tx, Found { ..found, order: revised }, event)
   if found.order.is_signed() { history.record(edit db, tx, found, :canceled_signatures) }
+  if found.order.customer_signature is not none { notices.add(edit tx, found, :signature_canceled) }
 }

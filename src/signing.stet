@@ -4,6 +4,7 @@ import server/backend { Tx, User }
 import ./access
 import ./account
 import ./history
+import ./notices
 import ./order { Party, Signature }
 import ./state { State }
 import ./workflow { Version }
@@ -14,6 +15,7 @@ export mutation sign(user: User, edit db: State, edit tx: Tx, seen: Seen<Version
   signature = Signature { signer_id: user.id, name: account.name_of(db, user.id), at: tx.now }
   found.order.set_signature(party, signature)
   history.save(edit db, tx, found, :signed(party, found.order.revision))
+  if found.order.customer_signature is none { notices.add(edit tx, found, :ready_to_sign) }
 }
 
 export mutation take_back(
