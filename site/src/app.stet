@@ -1,6 +1,7 @@
 // The page. Each screen is a view with an address. To add one, write it in a file of its own and
 // import that file here.
 import calls { CallError }
+import messages { translate }
 import site
 import ./layout { Layout, PlainFrame }
 import ./account_screen
@@ -26,7 +27,7 @@ view ErrorPage(error: CallError) at else in Layout {
     } else {
       <div class="card stack">
         <h1>{error.message}</h1>
-        <a href="/">"Go to the first screen"</a>
+        <a href="/">{translate("Go to the first screen")}</a>
       </div>
     }
   </PlainFrame>

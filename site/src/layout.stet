@@ -1,5 +1,7 @@
 // What the screens share.
 import icons { Icon }
+import locale
+import messages { translate }
 import ./sign_in { SignInAgain }
 
 // Goes around every screen.
@@ -11,7 +13,7 @@ pub view Layout(children: view()) {
   <div class.signed-out={Server.session_ended}>children()</div>
 
   // The last title wins, and the screen's may be private.
-  if Server.session_ended { <title>"Sign in again"</title> }
+  if Server.session_ended { <title>{translate("Sign in again")}</title> }
 }
 
 // Goes around the screens that a visitor may see.
@@ -19,13 +21,22 @@ pub view VisitorLayout(children: view()) in Layout { <PlainFrame>children()</Pla
 
 pub view PlainFrame(children: view()) {
   <div class="shell">
-    <header class="dark"><Brand/></header>
+    <header class="dark"><Brand/><div class="row"><LanguageLink/></div></header>
     <main class="flow plain-frame">children()</main>
   </div>
 }
 
 pub view Brand() {
   <a class="brand" href="/"><Icon name={icons.anvil}/>"Portones"</a>
+}
+
+// The page starts in the browser's language, and the device remembers a switch.
+pub view LanguageLink() {
+  if locale.language().starts_with("es") {
+    <a class="button ghost small" href="?lang=en" lang="en">"English"</a>
+  } else {
+    <a class="button ghost small" href="?lang=es-MX" lang="es">"Español"</a>
+  }
 }
 
 // An input and its label. If what's typed is refused, Stet puts the reason after the label, inside

@@ -6,7 +6,7 @@ import router
 import widgets/dialog
 import widgets/toasts
 import ../../src/account
-import ./layout { Brand, Layout }
+import ./layout { Brand, LanguageLink, Layout }
 import ./words { role_name }
 
 pub view Shell(children: view()) in Layout {
@@ -35,6 +35,7 @@ pub view Shell(children: view()) in Layout {
       <div class="row">
         <Avatar name={@me.name}/>
         <span class="signed-in wide-only">{@me.name}<small>{role_name(@me.role)}</small></span>
+        <LanguageLink/>
         <button class="ghost small" on.click={Server.sign_out("/")}>{translate("Sign out")}</button>
       </div>
     </header>

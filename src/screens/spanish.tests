@@ -1,0 +1,30 @@
+import test_tabs { css, open_blank_tab }
+import server/scenarios
+import ../main { play }
+import ../shop { Shop }
+
+with scenarios
+
+test "a browser that's set to Spanish is welcomed in Spanish" with test_tabs {
+  play(() => {
+    tab = open_blank_tab()
+    tab.set_language(each("es-MX", "es-419", "es"))
+    tab.visit("/")
+    expect tab.is_visible("Portones que quedan a la primera")
+    tab.click("English")
+    expect tab.is_visible("Gates that fit the first time")
+  })
+}
+
+test "a customer switches to Spanish, reads the same numbers and signs" with test_tabs {
+  play(() => {
+    Shop { customer, id, .. } = shop.with_design()
+    tab = customer.open_tab("/orders/{id}")
+    tab.click("Español")
+    expect tab.is_visible("Libra el piso por 25 mm.")
+    tab.click("Firmar este portón")
+    expect tab.has_text(css("dialog"), "de 1,800 mm de alto, para un claro de 3,000 mm de ancho")
+    tab.click("Firmar")
+    expect tab.is_visible("Falta el herrero")
+  })
+}
