@@ -2,6 +2,7 @@
 import icons { Icon }
 import locale
 import messages { translate }
+import router
 import ./sign_in { SignInAgain }
 
 // Goes around every screen.
@@ -30,12 +31,13 @@ pub view Brand() {
   <a class="brand" href="/"><Icon name={icons.anvil}/>"Portones"</a>
 }
 
-// The page starts in the browser's language, and the device remembers a switch.
+// The page starts in the browser's language, and the device remembers a switch. The link keeps
+// what follows the #, since that's where an invitation's code is.
 pub view LanguageLink() {
   if locale.language().starts_with("es") {
-    <a class="button ghost small" href="?lang=en" lang="en">"English"</a>
+    <a class="button ghost small" href="?lang=en#{router.fragment()}" lang="en">"English"</a>
   } else {
-    <a class="button ghost small" href="?lang=es-MX" lang="es">"Español"</a>
+    <a class="button ghost small" href="?lang=es-MX#{router.fragment()}" lang="es">"Español"</a>
   }
 }
 

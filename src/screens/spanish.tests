@@ -1,6 +1,8 @@
-import test_tabs { css, open_blank_tab }
-import server/scenarios
+import test_tabs { css, open_blank_tab, open_tab }
+import server/scenarios { checkpoint }
+import ../account { mailed_code, signed_in }
 import ../main { play }
+import ../people
 import ../shop { Shop }
 
 with scenarios
@@ -26,5 +28,17 @@ test "a customer switches to Spanish, reads the same numbers and signs" with tes
     expect tab.has_text(css("dialog"), "de 1,800 mm de alto, para un claro de 3,000 mm de ancho")
     tab.click("Firmar")
     expect tab.is_visible("Falta el herrero")
+  })
+}
+
+test "an invitation still works after switching its page's language" with test_tabs {
+  play(() => {
+    since = checkpoint()
+    _ = signed_in("admin").send(Server.people.invite("carla", "carla@example.com", :customer))
+    tab = open_tab("/reset#{mailed_code("carla", since)}")
+    tab.click("Español")
+    tab.type("Contraseña", "a-password")
+    tab.click("Guardar contraseña")
+    expect tab.is_visible("Su contraseña quedó guardada.")
   })
 }
