@@ -43,7 +43,7 @@
 - A signer can take their signature back until the other has signed.
 - Canceling an order cancels its signatures. Reopening an installed one keeps them.
 - The order book flags a customer's message until someone in the shop writes in that order or works on it.
-- A customer can have ten requests waiting to be measured, and an order takes no more messages once its history has 1,000 entries.
+- A customer can have ten requests waiting to be measured, and an order takes no more messages or corrections once its history has 1,000 entries.
 - An order's number is random, so that it says nothing about other orders.
 - An invitation can't be withdrawn from someone who has an order. Their account is disabled instead.
 - A gate is from 300 to 6,000 mm each way. The sawing plan uses lengths of 6,000 mm and a blade of 3 mm, and may not be the thriftiest.

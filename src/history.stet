@@ -27,8 +27,15 @@ pub type Event =
 // `author` is the name that they had at the time.
 pub data Entry { author_id: Text, author: Text, at: Moment, event: Event }
 
-// Past this many entries an order takes no more messages, so that its screen can always be loaded.
 const max_entries = 1_000
+
+// Anyone can join, so this stops what a stranger can repeat at will from swamping an order's
+// screen.
+pub fn check_has_room(db: State, id: Str) {
+  if db.history.count_under(id) >= max_entries {
+    fail calls.invalid("This order's history is full. Please phone instead.")
+  }
+}
 
 // Saves an order that the caller has changed, and says in its history what they did.
 pub fn save(edit db: State, tx: Tx, found: Found, event: Event) {
@@ -69,9 +76,6 @@ export query list(user: User, db: State, id: Text) -> List<ShownEntry> {
 
 export mutation write(user: User, edit db: State, edit tx: Tx, id: Text, message: Message) {
   found = access.order(db, user, id)
-  if db.history.count_under(id) >= max_entries {
-    fail calls.invalid("This order has no room for more messages. Please phone instead.")
-  }
-
+  check_has_room(db, id)
   record(edit db, tx, found, :wrote(message))
 }

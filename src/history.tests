@@ -1,7 +1,9 @@
 import server/scenarios
 import ../share/gate { plain_bars, sloping }
 import ./account { joined }
+import ./intake { driveway }
 import ./main { play }
+import ./order { Details }
 import ./shop { Shop }
 
 with scenarios
@@ -42,7 +44,10 @@ test "a history that's full of messages doesn't stop the work" {
   play(() => {
     Shop { customer, installer, id, .. } = shop.with_request()
     for _ in 1..1_000 { customer.send(Server.history.write(id, "Hola")) }
-    expect customer.send(Server.history.write(id, "Hola")) fails e and e.message.contains("no room")
+    expect customer.send(Server.history.write(id, "Hola")) fails e and e.message.contains("is full")
+    correction = calls.Edit.of(driveway, Details { ..driveway, title: "Patio" })
+    expect customer.send(Server.intake.correct(id, correction)) fails e
+      and e.message.contains("is full")
     shop.measure(installer, id, sloping)
   })
 }

@@ -337,7 +337,7 @@
   "text: This gate's side gaps are too wide, so it can't be signed.": "Las holguras de este portón son muy anchas, así que no se puede firmar.",
   "text: This is your own gate, so another smith has to sign it.": "Este portón es suyo, así que debe firmarlo otro herrero.",
   "text: This link has been used or has expired.": "Este enlace ya se usó o venció.",
-  "text: This order has no room for more messages. Please phone instead.": "En este pedido ya no caben más mensajes. Por favor llame por teléfono.",
+  "text: This order's history is full. Please phone instead.": "El historial de este pedido está lleno. Por favor llame por teléfono.",
   "text: This order is already open.": "Este pedido ya está abierto.",
   "text: This order is closed. A smith can reopen it.": "Este pedido está cerrado. Un herrero puede reabrirlo.",
   "text: This site can't send email yet.": "Este sitio aún no puede enviar correos.",
