@@ -13,6 +13,7 @@ import ./gates
 import ./signing
 import ./workflow { Version }
 import ./closing
+import ./order_book
 
 // This fails if a user can see or change what's another's, or use what's only for staff. It finds
 // each export by itself.
@@ -87,6 +88,9 @@ fn set_up_users(name: Str) -> Customer {
   id = user.send(Server.intake.request(Details { title: name, address: name, phone: name }))
   shop.measure(installer, id, sloping)
   shop.design(admin, id, plain_bars)
+  _ = user.send(Server.order_book.get_to_change(id, :correct))
+  _ = installer.send(Server.order_book.get_to_change(id, :measure))
+  _ = admin.send(Server.order_book.get_to_change(id, :design))
   shop.sign(user, id, :customer)
   user.send(Server.signing.take_back(shop.version(user, id), :customer))
   shop.sign(admin, id, :smith)
@@ -110,6 +114,7 @@ fn set_up_users(name: Str) -> Customer {
 fn try_order_calls(outsider: TestClient, id: Str) {
   _ = outsider.post_call(Server.gates.measure(id, Edit.of(none, some(sloping))))
   _ = outsider.post_call(Server.gates.design(id, Edit.of(none, some(plain_bars))))
+  _ = outsider.post_call(Server.intake.open_for(driveway, "someone"))
   seen = Seen.of(Version { id, revision: 2 })
   _ = outsider.post_call(Server.signing.sign(seen, :customer))
   _ = outsider.post_call(Server.signing.take_back(seen, :customer))

@@ -58,9 +58,17 @@ export query get(user: User, db: State, id: Text) -> ShownOrder {
   shown(db, user, access.order(db, user, id))
 }
 
+pub type Form = correct | measure | design
+
+table Form.action(self) -> Action {
+  :correct => :correct
+  :measure => :measure
+  :design  => :design
+}
+
 // A form's screen calls this, so that it's refused before anything is typed.
-export query get_to_change(user: User, db: State, id: Text, action: Action) -> ShownOrder {
-  shown(db, user, access.order_to_change(db, user, id, action))
+export query get_to_change(user: User, db: State, id: Text, form: Form) -> ShownOrder {
+  shown(db, user, access.order_to_change(db, user, id, form.action()))
 }
 
 pub fn shown(db: State, user: User, found: Found) -> ShownOrder {

@@ -19,6 +19,9 @@ pub table with_rank(rank: Int) -> Role {
   else => :customer
 }
 
+// The rules and the mutations both call `with_rank`, so only this would notice a mistake in it.
+claim every role: Role { with_rank(role.rank()) == role }
+
 pub fn check_is_owner(rank: Int) {
   if with_rank(rank) is not :owner { fail calls.forbidden("Only an owner can give out roles.") }
 }

@@ -6,6 +6,7 @@ import ./account { joined }
 import ./gates
 import ./intake { driveway }
 import ./main { play }
+import ./order_book
 import ./shop { Shop, design, measure, sign, stage, version }
 
 with scenarios
@@ -137,5 +138,20 @@ test "if both sign just as the opening is measured again, neither signature is l
 
       expect stage(customer, id) is :to_sign
     })
+  })
+}
+
+test "a crash or a failing disk never leaves signatures on a new measurement" {
+  set_time_limit(5m)
+  play(() => {
+    Shop { installer, id, .. } = shop.with_approval()
+    wider = Edit.of(some(sloping), some(Opening { ..sloping, width: 3_200 }))
+    has_failed = simulate(() => installer.send(Server.gates.measure(id, wider)) fails _)
+    shown = installer.send(Server.order_book.get(id))
+    if shown.opening == sloping {
+      expect shown.stage is :approved and has_failed
+    } else {
+      expect shown.stage is :to_sign and shown.opening?.width == 3_200
+    }
   })
 }

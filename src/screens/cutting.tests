@@ -1,6 +1,6 @@
 import test_tabs { css }
 import server/scenarios { becomes_true }
-import /share/gate { Opening, sloping }
+import /share/gate { Design, Opening, sloping }
 import ../main { play }
 import ../shop { Shop }
 
@@ -41,5 +41,20 @@ test "a cutting list that's open at the saw is withdrawn by a new measurement" w
     expect tab.count(css(".pieces")) == 0 and not tab.is_visible("Print")
     tab.click("Back to the order")
     expect not tab.is_visible("Cutting list")
+  })
+}
+
+// 546 bars take 3,276 mm, and leave 2,724 for 545 gaps, of which only the last is 4 mm.
+test "the largest gate, with the closest bars, gets its whole list" with test_tabs {
+  play(() => {
+    Shop { customer, owner, id, .. } = shop.with_request()
+    shop.measure(owner, id, Opening { width: 6_000, rise: 1_999 })
+    finest = Design { height: 6_000, clearance: 2_000, bar_width: 6, largest_gap: 5, side_gap: 0 }
+    shop.design(owner, id, finest)
+    shop.sign(owner, id, :smith)
+    shop.sign(customer, id, :customer)
+    tab = owner.open_tab("/orders/{id}/cutting-list")
+    expect tab.count(css(".bar")) == 546 and tab.screen().contains("Take 548 lengths")
+    expect tab.texts(css(".marks li:last-child")) == ["5,978"]
   })
 }
