@@ -12,7 +12,7 @@ view CuttingScreen(id: Text) at "/orders/{id}/cutting-list" in Shell {
   live sheet = await Server.cutting.sheet(id)
 
   <title>"{translate("Cutting list")} {id}"</title>
-  <main class="flow cutting-sheet">
+  <main class="flow">
     <header>
       <OrderHeading order={@sheet.order}/>
       <div class="row screen-only">
