@@ -15,6 +15,7 @@ pub fn is_staff(user: User) -> Bool { roles.with_rank(user.role) is not :custome
 pub fn look_inside<T>(user: User, stored: Private<T>) -> read T? {
   from stored
 
+  // The staff's ranks are written out, so that the claim doesn't rest on `is_staff`.
   claim (result is not none) == (stored.owner == user.id or user.role is 1 | 2 | 5)
 
   stored.read(private_rows.read_as(if is_staff(user) { stored.owner } else { user.id }))

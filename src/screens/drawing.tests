@@ -21,6 +21,10 @@ test "the front view has each bar at its place, and the sum under it is the open
     expect [1, 2, 8, 9, 23].map(n => number(tab, ".bar:nth-child({n})", "x"))
       == [0, 135, 945, 1_079, 2_955]
     expect ["width", "height"].map(name => number(tab, ".bar:first-child", name)) == [25, 1_800]
+    expect number(tab, ".rail + .rail", "y") == 1_775
+      and number(tab, ".rail + .rail", "width") == 2_980
+    expect number(tab, ".skirting + .post", "x") + number(tab, ".skirting + .post", "width") == 0
+    expect number(tab, ".cap + .post", "x") == 3_000
     expect tab.texts(css(".front-view text")) == ["3,000 mm", "1,800 mm"]
     expect tab.texts(css(".width-sum dd"))
       == ["23 × 25 mm", "7 × 110 mm", "15 × 109 mm", "2 × 10 mm", "3,000 mm"]

@@ -71,3 +71,19 @@ test "a customer's message is flagged until the shop answers, even on a closed o
     expect smith.open_tab("/").is_visible("There are no orders in this pile.")
   })
 }
+
+test "an order is found by its number" with test_tabs {
+  play(() => {
+    Shop { smith, id, .. } = busy_shop()
+    tab = smith.open_tab("/")
+    tab.type("Search", id)
+    expect scenarios.becomes_true(2s, () => tab.texts(css(".row-link")) == ["Driveway"])
+  })
+}
+
+test "a customer's card has the gate's drawing and its stage" with test_tabs {
+  play(() => {
+    tab = shop.with_design().customer.open_tab("/")
+    expect tab.count(css(".bar")) == 23 and tab.texts(css(".badge")) == ["To sign"]
+  })
+}
