@@ -34,6 +34,22 @@ pub fn Gate.leaf_width(self) -> Int { @opening.width - 2 * @design.side_gap }
 
 // Returns none if no number of bars leaves gaps of at least 1 mm that are within the limit.
 pub fn Gate.spacing(self) -> Spacing? {
+  claim if result is some(spaced) {
+    spaced.bar_width == @design.bar_width
+      and spaced.gap + min(spaced.wide_gaps, 1) <= @design.largest_gap
+  }
+
+  claim every count: Int {
+    if spacing.can_space(
+      count,
+      @opening.width - 2 * @design.side_gap,
+      @design.bar_width,
+      @design.largest_gap,
+    ) {
+      result is some(spaced) and spaced.bar_count <= count
+    }
+  }
+
   spacing.fit(@leaf_width(), @design.bar_width, @design.largest_gap)
 }
 

@@ -39,7 +39,7 @@ pub fn fit(width: Int, bar_width: Int, largest_gap: Int) -> Spacing? {
 }
 
 // Whether `count` bars leave room for gaps that are each from 1 mm to `largest_gap`.
-spec fn can_space(count: Int, width: Int, bar_width: Int, largest_gap: Int) -> Bool {
+pub spec fn can_space(count: Int, width: Int, bar_width: Int, largest_gap: Int) -> Bool {
   count >= 2 and count - 1 <= width - count * bar_width <= (count - 1) * largest_gap
 }
 
@@ -50,7 +50,11 @@ pub fn Spacing.mark(self, index: Int) -> Int {
   index * (@bar_width + @gap) + min(index, @wide_gaps)
 }
 
-pub fn Spacing.marks(self) -> List<Int> { List.filled_by(@bar_count, index => @mark(index)) }
+pub fn Spacing.marks(self) -> List<Int> {
+  claim result.size == @bar_count and every index, mark in result { mark == @mark(index) }
+
+  List.filled_by(@bar_count, index => @mark(index))
+}
 
 // Bars that are welded at their marks reach from one edge of the gate to the other. Neighbors never
 // touch or leave too wide a gap, and their gaps differ by at most 1 mm.
