@@ -3,6 +3,7 @@ import server/backend { User }
 import ../share/gate { Gate }
 import ../share/spacing { Spacing }
 import ./access
+import ./cutting_rules
 import ./order { Order }
 import ./order_book { ShownOrder }
 import ./state { State }
@@ -23,6 +24,16 @@ pub data CuttingList {
 pub data Sheet { order: ShownOrder, list: CuttingList? }
 
 export query sheet(user: User, db: State, id: Text) -> Sheet {
+  claim if succeeds {
+    db.saved_order(id) is some(saved)
+      and result.order.shows(id, saved)
+      and (result.list is not none)
+        == (saved.customer_signature is not none and saved.smith_signature is not none)
+      and if result.list is some(list) {
+        cutting_rules.is_list_for(list, saved.opening, saved.design)
+      }
+  }
+
   found = access.order(db, user, id)
   Sheet { order: order_book.shown(db, user, found), list: for_order(found.order) }
 }
@@ -30,6 +41,8 @@ export query sheet(user: User, db: State, id: Text) -> Sheet {
 fn for_order(saved: Order) -> CuttingList? {
   claim (result is not none)
     == (saved.customer_signature is not none and saved.smith_signature is not none)
+  claim if result is some(list) { cutting_rules.is_list_for(list, saved.opening, saved.design) }
+  claim never panics
 
   if not saved.is_approved() { return none }
   signed = try saved.gate()
@@ -38,9 +51,19 @@ fn for_order(saved: Order) -> CuttingList? {
   CuttingList {
     gate: signed,
     cuts,
-    patterns: stock.plan(cuts.flat_map(cut => List.filled(cut.quantity, cut.length))),
+    patterns: stock.plan(pieces_of(cuts)),
     marks: List.filled_by(spaced.bar_count - 2, i => spaced.mark(i + 1) - spaced.bar_width),
   }
+}
+
+// Each cut's length, as many times as it's wanted.
+fn pieces_of(cuts: [Cut]) -> List<Int> {
+  proved require every cut in cuts { cut.quantity >= 0 }
+  claim every length: Int {
+    result.count_of(length) == cuts.sum(cut => if cut.length == length { cut.quantity } else { 0 })
+  }
+
+  cuts.flat_map(cut => List.filled(cut.quantity, cut.length))
 }
 
 // The rails go between the outer bars, and the inner bars between the rails.

@@ -4,7 +4,7 @@ import ../share/gate { Design, Opening }
 import ./access { Found }
 import ./account
 import ./history
-import ./order { Details, Signature, Stage }
+import ./order { Details, Order, Signature, Stage }
 import ./state { State }
 import ./workflow { Action }
 
@@ -54,7 +54,21 @@ pub data ShownOrder {
   allowed: List<Action>,
 }
 
+// The numbers and the signatures come with their own revision, which is what a person then signs.
+pub spec fn ShownOrder.shows(self, id: Text, saved: Order) -> Bool {
+  @id == id
+    and @revision == saved.revision
+    and @opening == saved.opening
+    and @design == saved.design
+    and @customer_signature?.name == saved.customer_signature?.name
+    and @smith_signature?.name == saved.smith_signature?.name
+}
+
 export query get(user: User, db: State, id: Text) -> ShownOrder {
+  claim if succeeds {
+    db.saved_order(id) is some(saved) and result.shows(id, saved)
+  }
+
   shown(db, user, access.order(db, user, id))
 }
 

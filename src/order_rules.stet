@@ -7,6 +7,8 @@ import ./state { State }
 
 // Only the rules may call this, as main.stet claims. It gives none for a row that isn't there.
 pub fn inside(row: Private<Order>?) -> Order? {
+  claim (result is none) == (row is none)  // The rules let through what they can't see.
+
   stored = try row
   copy try stored.read(private_rows.read_as(stored.owner))
 }

@@ -69,7 +69,7 @@ fn as_patterns(lengths: [List<Int>]) -> List<Pattern> {
         == lengths[..done].sum(earlier => earlier.count_of(length))
     }
 
-    invariant every earlier, count in counts { fits(earlier) and count >= 1 }
+    invariant every earlier, count in counts { fits(earlier) and 1 <= count <= done }
 
     counts.get_or_insert(sawn, 0) += 1
   }
@@ -78,8 +78,14 @@ fn as_patterns(lengths: [List<Int>]) -> List<Pattern> {
 }
 
 spec fn fits(sawn: [Int]) -> Bool {
-  sawn.size >= 1 and sawn.sum() + kerf * (sawn.size - 1) <= stock_length
+  sawn.size >= 1
+    and (every piece in sawn { piece >= 1 })
+    and sawn.sum() + kerf * (sawn.size - 1) <= stock_length
 }
 
 // The last cut may run off the end of the length, which leaves nothing.
-fn offcut(sawn: [Int]) -> Int { max(0, stock_length - sawn.sum() - kerf * sawn.size) }
+fn offcut(sawn: [Int]) -> Int {
+  proved require fits(sawn)
+
+  max(0, stock_length - sawn.sum() - kerf * sawn.size)
+}
