@@ -58,6 +58,9 @@ pub proof fn signed_gates_clear_the_ground(order: Order) {
 pub fn Order.gate(self) -> Gate? { Gate { opening: try @opening, design: try @design } }
 
 pub fn Order.signature(self, party: Party) -> Signature? {
+  // The claims about signing read a signature with this, as the code does.
+  claim result == if party is :customer { @customer_signature } else { @smith_signature }
+
   match party {
     :customer => @customer_signature
     :smith => @smith_signature

@@ -1,16 +1,30 @@
 // Signing a gate, and taking a signature back.
 import calls { Seen }
 import server/backend { Tx, User }
+import ../share/gate { Gate }
 import ./access
 import ./account
 import ./history
 import ./notices
-import ./order { Party, Signature }
+import ./order { Order, Party, Signature }
 import ./state { State }
 import ./workflow { Version }
 
 // The page passes the version that the person saw, so nobody signs numbers that they haven't seen.
 export mutation sign(user: User, edit db: State, edit tx: Tx, seen: Seen<Version>, party: Party) {
+  spec id = seen.value.id
+  claim succeeds == may_sign(old db, user, seen.value, party)
+
+  // The signature goes on the revision that was seen, and nothing else changes in any order.
+  claim if succeeds {
+    (old db).saved_order(id) is some(was)
+      and db.saved_order(id) is some(now)
+      and now.revision == seen.value.revision
+      and now.signature(party)?.signer_id == user.id
+      and differ_only_on_line(was, now, party)
+      and db.orders.differs_only_at(old db.orders, id)
+  }
+
   var found = access.order_to_decide(db, user, seen, :sign(party))
   signature = Signature { signer_id: user.id, name: account.name_of(db, user.id), at: tx.now }
   found.order.set_signature(party, signature)
@@ -25,7 +39,41 @@ export mutation take_back(
   seen: Seen<Version>,
   party: Party,
 ) {
+  spec id = seen.value.id
+  claim if succeeds {
+    (old db).saved_order(id) is some(was)
+      and db.saved_order(id) is some(now)
+      and now.signature(party) is none
+      and differ_only_on_line(was, now, party)
+  }
+
   var found = access.order_to_decide(db, user, seen, :take_back(party))
   found.order.set_signature(party, none)
   history.save(edit db, tx, found, :took_back)
+}
+
+spec fn may_sign(db: State, user: User, seen: Version, party: Party) -> Bool {
+  saved = db.saved_order(seen.id) else return false
+  is_customer = db.orders.row(seen.id)?.owner == user.id
+  is_their_blank_line = match party {
+    :customer => is_customer and saved.customer_signature is none
+    :smith => not is_customer and user.role is 2 | 5 and saved.smith_signature is none
+  }
+
+  is_their_blank_line
+    and saved.revision == seen.revision
+    and saved.status is :open
+    and saved.opening is some(opening)
+    and saved.design is some(design)
+    and Gate { opening, design }.flaw() is none
+}
+
+spec fn differ_only_on_line(was: Order, now: Order, party: Party) -> Bool {
+  other = if party is :customer { Party.smith } else { Party.customer }
+  now.details == was.details
+    and now.status == was.status
+    and now.opening == was.opening
+    and now.design == was.design
+    and now.revision == was.revision
+    and now.signature(other) == was.signature(other)
 }
