@@ -1,7 +1,7 @@
 // The rules about how an order may change. `State.rules` holds every change to them, and so they
 // don't share any code with the mutations that they judge.
 import server/private_rows { Private }
-import ./order { Order }
+import ./order { Order, Signature, Status }
 import ./roles { Role }
 import ./state { State }
 
@@ -58,6 +58,40 @@ pub fn smith_signs(before: State, after: State, user_id: Str, role: Role) -> Boo
     inside(was)?.smith_signature == signature
       or (signature.signer_id == user_id and now?.owner != user_id and role is :smith | :owner)
   })
+}
+
+// This goes by the numbers and not the revision, so starting a new revision is no way around it.
+pub fn signatures_stand(before: State, after: State, user_id: Str, role: Role) -> Bool {
+  after.orders.all_changes(before.orders, (_, old_row, new_row) => {
+    was = inside(old_row) else return true
+    now = inside(new_row) else return true
+    if now.opening != was.opening or now.design != was.design { return true }
+    if now.status is :canceled and role is :smith | :owner { return true }
+    stands_or_is_taken_back(was.customer_signature, now.customer_signature, was.smith_signature, user_id)
+      and stands_or_is_taken_back(was.smith_signature, now.smith_signature, was.customer_signature, user_id)
+  })
+}
+
+fn stands_or_is_taken_back(was: Signature?, now: Signature?, other: Signature?, user_id: Str) -> Bool {
+  signature = was else return true
+  now == signature or (now is none and signature.signer_id == user_id and other is none)
+}
+
+pub fn staff_close_and_reopen(before: State, after: State, role: Role) -> Bool {
+  after.orders.all_changes(before.orders, (_, old_row, new_row) => {
+    now = inside(new_row) else return true
+    may_move(inside(old_row)?.status else :open, now.status, role)
+  })
+}
+
+table may_move(was: Status, now: Status, role: Role) -> Bool {
+  :open | :open | _ => true
+  :installed | :installed | _ => true
+  :canceled | :canceled | _ => true
+  :open | :installed | :installer or :owner => true
+  :open | :canceled | :smith or :owner => true
+  _ | :open | :smith or :owner => true
+  _ | _ | _ => false
 }
 
 pub fn closed_orders_stay(before: State, after: State) -> Bool {

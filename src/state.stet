@@ -118,6 +118,18 @@ pub State is saved_state.Stored {
     )
     proved require kept_smith_signs
 
+    kept_standing = tx.keeps_rule(
+      "on the same numbers, a signature goes only if a lone signer takes it back or a smith cancels",
+      order_rules.signatures_stand(before, after, tx.user_id, role),
+    )
+    proved require kept_standing
+
+    kept_closers = tx.keeps_rule(
+      "only an installer or an owner installs, and only a smith or an owner cancels or reopens",
+      order_rules.staff_close_and_reopen(before, after, role),
+    )
+    proved require kept_closers
+
     kept_closed = tx.keeps_rule(
       "a closed order's gate and signatures stay as they are",
       order_rules.closed_orders_stay(before, after),

@@ -69,13 +69,16 @@ test "only a smith or an owner changes the design" {
 
 fn signed_by(signer_id: Str) -> Signature { Signature { signer_id, name: "", at: Moment.epoch() } }
 
-test "a change to the measurements or the design cancels both signatures, in a new revision" {
-  approved = Order {
-    ..designed,
-    customer_signature: signed_by("carla"),
-    smith_signature: signed_by("sergio"),
-  }
+const approved = Order {
+  ..designed,
+  customer_signature: signed_by("carla"),
+  smith_signature: signed_by("sergio"),
+}
 
+const installed = Order { ..approved, status: :installed }
+const canceled = Order { ..designed, status: :canceled, revision: 3 }
+
+test "a change to the measurements or the design cancels both signatures, in a new revision" {
   changed = each(
     Order { ..designed, revision: 3, opening: Opening { ..sloping, rise: 0 } },
     Order { ..designed, revision: 3, design: Design { ..plain_bars, height: 900 } },
@@ -110,6 +113,38 @@ test "only a smith who isn't the customer signs as the smith" {
     == [Role.smith, Role.owner]
   expect not may_change("olga", :owner, designed, by_sergio)
   expect not may_change("carla", :smith, designed, by_carla)
+}
+
+test "only its signer takes a signature back, and only until the other has signed" {
+  by_carla = Order { ..approved, smith_signature: none }
+  by_sergio = Order { ..approved, customer_signature: none }
+  expect may_change("carla", :customer, by_carla, designed)
+  expect may_change("sergio", :smith, by_sergio, designed)
+  expect not may_change("olga", :owner, each(by_carla, by_sergio), designed)
+  expect not may_change("carla", :customer, by_sergio, designed)
+  expect not may_change("carla", :customer, approved, by_sergio)
+  expect not may_change("sergio", :smith, approved, by_carla)
+}
+
+test "a signature isn't lost to another smith's, or to a new revision of the same numbers" {
+  signed_over = Order { ..approved, smith_signature: signed_by("olga") }
+  expect not may_change("olga", :owner, approved, each(signed_over, Order {
+    ..designed,
+    revision: 3,
+  }))
+}
+
+fn roles_that_may_change(was: Order, now: Order) -> List<Role> {
+  Role.all.filter(role => may_change("carla", role, was, now))
+}
+
+test "only an installer or an owner installs, and only a smith or an owner cancels or reopens" {
+  expect roles_that_may_change(approved, installed) == [Role.installer, Role.owner]
+  expect roles_that_may_change(each(designed, approved), canceled) == [Role.smith, Role.owner]
+  expect roles_that_may_change(installed, approved) == [Role.smith, Role.owner]
+  expect roles_that_may_change(canceled, Order { ..canceled, status: :open })
+    == [Role.smith, Role.owner]
+  expect roles_that_may_change(installed, canceled).is_empty()
 }
 
 test "a closed order's gate and signatures stay as they are" {
