@@ -94,6 +94,17 @@ table may_move(was: Status, now: Status, role: Role) -> Bool {
   _ | _ | _ => false
 }
 
+pub fn status_fits_signatures(before: State, after: State) -> Bool {
+  after.orders.all_changes(before.orders, (_, _, row) => {
+    now = inside(row) else return true
+    match now.status {
+      :open => true
+      :installed => now.customer_signature is not none and now.smith_signature is not none
+      :canceled => is_unsigned(now)
+    }
+  })
+}
+
 pub fn closed_orders_stay(before: State, after: State) -> Bool {
   after.orders.all_changes(before.orders, (_, old_row, new_row) => {
     was = inside(old_row) else return true

@@ -130,6 +130,12 @@ pub State is saved_state.Stored {
     )
     proved require kept_closers
 
+    kept_status = tx.keeps_rule(
+      "a canceled order has no signatures, and an installed one has both",
+      order_rules.status_fits_signatures(before, after),
+    )
+    proved require kept_status
+
     kept_closed = tx.keeps_rule(
       "a closed order's gate and signatures stay as they are",
       order_rules.closed_orders_stay(before, after),

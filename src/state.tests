@@ -147,12 +147,21 @@ test "only an installer or an owner installs, and only a smith or an owner cance
   expect roles_that_may_change(installed, canceled).is_empty()
 }
 
+// Each of these changes is allowed to an open order, so no other rule is what refuses it.
 test "a closed order's gate and signatures stay as they are" {
-  closed = Order { ..designed, status: each(:installed, :canceled) }
-  expect may_change("olga", :owner, closed, designed)
-  redesigned = Order { ..closed, revision: 3, design: Design { ..plain_bars, height: 900 } }
-  signed = Order { ..closed, smith_signature: signed_by("olga") }
-  expect not may_change("olga", :owner, closed, each(redesigned, signed))
+  redesigned = Order { ..designed, revision: 4, design: Design { ..plain_bars, height: 900 } }
+  remeasured = Order { ..designed, revision: 4, opening: Opening { ..sloping, rise: 0 } }
+  signed = Order { ..designed, revision: 3, smith_signature: signed_by("olga") }
+  (closed, changed) = each(
+    (installed, redesigned),
+    (installed, remeasured),
+    (canceled, redesigned),
+    (canceled, Order { ..redesigned, status: :canceled }),
+    (canceled, signed),
+  )
+
+  expect may_change("olga", :owner, Order { ..closed, status: :open }, changed)
+  expect not may_change("olga", :owner, closed, changed)
 }
 
 test "a customer changes only their own orders" {
@@ -162,4 +171,14 @@ test "a customer changes only their own orders" {
   expect may_change("ivan", :installer, new_order, renamed)
   expect not may_change("diego", :customer, new_order, renamed)
   expect not is_allowed("diego", current => add_entry(edit current, "1"))
+}
+
+test "a canceled order has no signatures, and an installed one has both" {
+  half_signed = each(
+    Order { ..approved, smith_signature: none },
+    Order { ..approved, customer_signature: none },
+  )
+  was = each(designed, half_signed, approved)
+  expect may_change("olga", :owner, was, Order { ..was, status: :canceled }) == (was == designed)
+  expect may_change("olga", :owner, was, Order { ..was, status: :installed }) == (was == approved)
 }
