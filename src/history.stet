@@ -40,6 +40,7 @@ pub fn check_has_room(db: State, id: Str) {
 // Saves an order that the caller has changed, and says in its history what they did.
 pub fn save(edit db: State, tx: Tx, found: Found, event: Event) {
   claim identical(db.saved_order(found.id), some(found.order))
+  claim db.orders.row(found.id)?.owner == found.customer_id
 
   db.orders.put(found.id, Private(found.customer_id, found.order))
   record(edit db, tx, found, event)

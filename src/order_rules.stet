@@ -6,7 +6,7 @@ import ./roles { Role }
 import ./state { State }
 
 // Only the rules may call this, as main.stet claims. It gives none for a row that isn't there.
-pub fn inside(row: Private<Order>?) -> Order? {
+pub fn inside<T: Copy>(row: Private<T>?) -> T? {
   claim (result is none) == (row is none)  // The rules let through what they can't see.
 
   stored = try row
@@ -21,6 +21,13 @@ pub fn customers_keep_to_their_own(before: State, after: State, user_id: Str, ra
   rank >= Role.installer.rank()
     or (after.orders.all_changes(before.orders, (_, _, now) => now?.owner == user_id)
       and after.history.all_changes(before.history, (_, _, now) => now?.owner == user_id))
+}
+
+pub fn entries_are_true(before: State, after: State, user_id: Str) -> Bool {
+  after.history.all_changes(before.history, ((id, _), _, row) => {
+    entry = inside(row) else return true
+    entry.author_id == user_id and row?.owner == after.orders.get(id)?.owner
+  })
 }
 
 pub fn installer_measures(before: State, after: State, role: Role) -> Bool {
@@ -67,12 +74,21 @@ pub fn signatures_stand(before: State, after: State, user_id: Str, role: Role) -
     now = inside(new_row) else return true
     if now.opening != was.opening or now.design != was.design { return true }
     if now.status is :canceled and role is :smith | :owner { return true }
-    stands_or_is_taken_back(was.customer_signature, now.customer_signature, was.smith_signature, user_id)
-      and stands_or_is_taken_back(was.smith_signature, now.smith_signature, was.customer_signature, user_id)
+    stands_or_is_taken_back(
+      was.customer_signature, now.customer_signature, was.smith_signature, user_id,
+    )
+      and stands_or_is_taken_back(
+        was.smith_signature, now.smith_signature, was.customer_signature, user_id,
+      )
   })
 }
 
-fn stands_or_is_taken_back(was: Signature?, now: Signature?, other: Signature?, user_id: Str) -> Bool {
+fn stands_or_is_taken_back(
+  was: Signature?,
+  now: Signature?,
+  other: Signature?,
+  user_id: Str,
+) -> Bool {
   signature = was else return true
   now == signature or (now is none and signature.signer_id == user_id and other is none)
 }
@@ -85,13 +101,13 @@ pub fn staff_close_and_reopen(before: State, after: State, role: Role) -> Bool {
 }
 
 table may_move(was: Status, now: Status, role: Role) -> Bool {
-  :open | :open | _ => true
-  :installed | :installed | _ => true
-  :canceled | :canceled | _ => true
-  :open | :installed | :installer or :owner => true
-  :open | :canceled | :smith or :owner => true
-  _ | :open | :smith or :owner => true
-  _ | _ | _ => false
+  :open      | :open      | _                    => true
+  :installed | :installed | _                    => true
+  :canceled  | :canceled  | _                    => true
+  :open      | :installed | :installer or :owner => true
+  :open      | :canceled  | :smith or :owner     => true
+  _          | :open      | :smith or :owner     => true
+  _          | _          | _                    => false
 }
 
 pub fn status_fits_signatures(before: State, after: State) -> Bool {

@@ -73,7 +73,14 @@ pub State is saved_state.Stored {
       history.count_under(id) > before.history.count_under(id)
     })
 
-    tx.guard_rule("each change to an order adds to its history", is_recorded)
+    kept_record = tx.keeps_rule("each change to an order adds to its history", is_recorded)
+    proved require kept_record
+
+    kept_authors = tx.keeps_rule(
+      "a history's entry names whoever made it, and is kept for that order's customer",
+      order_rules.entries_are_true(before, after, tx.user_id),
+    )
+    proved require kept_authors
 
     role = roles.with_rank(tx.role)
     kept_customer = tx.keeps_rule(

@@ -18,9 +18,9 @@ fn is_allowed(user_id: Str, role: Int = 0, make_edit: fn(edit State)) -> Bool {
   tx.broken_rule is none  // It's an Error, whose text() is the rule's message, or else its name.
 }
 
-fn add_entry(edit current: State, id: Str) {
-  entry = Entry { author_id: "carla", author: "Carla", at: Moment.epoch(), event: :opened }
-  current.history.insert((id, current.history.count_under(id)), Private("carla", entry))
+fn add_entry(edit current: State, id: Str, author_id: Str = "carla", customer_id: Str = "carla") {
+  entry = Entry { author_id, author: "", at: Moment.epoch(), event: :opened }
+  current.history.insert((id, current.history.count_under(id)), Private(customer_id, entry))
 }
 
 test "only staff can set someone else's name" {
@@ -43,13 +43,23 @@ test "the history is never rewritten, and each change to an order adds to it" {
   expect not is_allowed("carla", current => current.orders.put("2", Private("carla", new_order)))
 }
 
+test "a history's entry names whoever made it, and is kept for that order's customer" {
+  rank = Role.owner.rank()
+  expect is_allowed("olga", rank, current => add_entry(edit current, "1", author_id: "olga"))
+  expect not is_allowed("olga", rank, current => add_entry(edit current, "1", author_id: "carla"))
+  expect not is_allowed("carla", current => add_entry(edit current, "2"))
+  expect not is_allowed("diego", current => {
+    add_entry(edit current, "1", author_id: "diego", customer_id: "diego")
+  })
+}
+
 // Returns whether the rules let someone change Carla's order from `was` to `now`.
 fn may_change(user_id: Str, role: Role, was: Order, now: Order) -> Bool {
   var before = State {}
   before.orders.insert("1", Private("carla", was))
   var after = copy before, tx = saved_state.fake_tx(user_id, Moment.epoch(), role.rank())
   after.orders.put("1", Private("carla", now))
-  add_entry(edit after, "1")
+  add_entry(edit after, "1", author_id: user_id)
   saved_state.run_rules(before, after, edit tx)
   tx.broken_rule is none
 }
@@ -170,7 +180,7 @@ test "a customer changes only their own orders" {
   expect may_change("carla", :customer, new_order, renamed)
   expect may_change("ivan", :installer, new_order, renamed)
   expect not may_change("diego", :customer, new_order, renamed)
-  expect not is_allowed("diego", current => add_entry(edit current, "1"))
+  expect not is_allowed("diego", current => add_entry(edit current, "1", author_id: "diego"))
 }
 
 test "a canceled order has no signatures, and an installed one has both" {
