@@ -21,14 +21,34 @@ pub fn look_inside<T>(user: User, stored: Private<T>) -> read T? {
   stored.read(private_rows.read_as(if is_staff(user) { stored.owner } else { user.id }))
 }
 
+pub spec fn may_see(db: State, user: User, id: Text) -> Bool {
+  db.orders.row(id) is some(stored) and (stored.owner == user.id or user.role is 1 | 2 | 5)
+}
+
 // An order that the user may see.
 pub data Found { id: Text, customer_id: Text, order: Order }
 
 pub fn orders(db: State, user: User) -> List<Found> {
+  claim if succeeds {
+    every found in result { may_see(db, user, found.id) }
+  }
+
+  claim if succeeds {
+    every id: Text {
+      if may_see(db, user, id) {
+        any found in result { found.id == id }
+      }
+    }
+  }
+
   ids = if is_staff(user) {
     db.orders.all().keys()
   } else {
     db.orders.all_with_key(it => it.customer, user.id).keys()
+  }
+
+  prove every id: Text {
+    if may_see(db, user, id) { ids.has(id) }
   }
 
   ids.filter_map(id => find(db, user, id))

@@ -24,6 +24,7 @@ pub data CuttingList {
 pub data Sheet { order: ShownOrder, list: CuttingList? }
 
 export query sheet(user: User, db: State, id: Text) -> Sheet {
+  claim succeeds == access.may_see(db, user, id)
   claim if succeeds {
     db.saved_order(id) is some(saved)
       and result.order.shows(id, saved)

@@ -21,6 +21,18 @@ pub data ListedOrder {
 
 // Gives the newest orders first.
 export query list(user: User, db: State) -> List<ListedOrder> {
+  claim if succeeds {
+    every row in result { access.may_see(db, user, row.id) }
+  }
+
+  claim if succeeds {
+    every id: Text {
+      if access.may_see(db, user, id) {
+        any row in result { row.id == id }
+      }
+    }
+  }
+
   listed = access.orders(db, user).map(found => ListedOrder {
     id: found.id,
     details: found.order.details,
@@ -65,6 +77,7 @@ pub spec fn ShownOrder.shows(self, id: Text, saved: Order) -> Bool {
 }
 
 export query get(user: User, db: State, id: Text) -> ShownOrder {
+  claim succeeds == access.may_see(db, user, id)
   claim if succeeds {
     db.saved_order(id) is some(saved) and result.shows(id, saved)
   }
