@@ -1,0 +1,181 @@
+// Compares the server with a plain model of NOTES.md. The proved rules would also hold of a server
+// that refused too much, and this would notice that.
+import calls { Edit, Seen }
+import server/scenarios { TestClient }
+import ../share/gate { Design, Opening, plain_bars, sloping }
+import ./closing
+import ./cutting
+import ./gates
+import ./intake { driveway }
+import ./main { play }
+import ./order { Details, Stage }
+import ./shop { Shop }
+import ./order_book
+import ./signing
+
+type Person = carla | ivan | sergio | admin
+
+// A gate that hangs at one of these touches ground that rises by the same one.
+table Height | millimeters: Int {
+  low        | 60
+  middle     | 61
+  high       | 85
+}
+
+data Step { action: Action, height: Height, by_last: Bool }
+
+type Steps = List<Step> where it.size <= 12
+
+data Model {
+  customer: Person,
+  closed_as: Stage? = none,
+  rise: Int? = none,
+  clearance: Int? = none,
+  revision: Int = 0,
+  signers: Map<Party, Person> = Map(),
+}
+
+fn Model.stage(self) -> Stage {
+  if @closed_as is some(closed) { return closed }
+  rise = @rise else return :to_measure
+  clearance = @clearance else return :to_design
+  if clearance <= rise { return :to_redesign }
+  if @signers.size == 2 { return :approved }
+  if @signers.has(:customer) { return :awaiting_smith }
+  if @signers.has(:smith) { :awaiting_customer } else { :to_sign }
+}
+
+fn Model.lets(self, person: Person, action: Action) -> Bool {
+  (is_installer, is_smith) = (person is :ivan | :admin, person is :sergio | :admin)
+  if @closed_as is not none { return action is :reopen and is_smith }
+  match action {
+    :correct => person == @customer or is_installer or is_smith
+    :measure => is_installer
+    :design => is_smith and @rise is not none
+    :sign(:customer) => person == @customer and @stage() is :to_sign | :awaiting_customer
+    :sign(:smith) => is_smith and person != @customer and @stage() is :to_sign | :awaiting_smith
+    :take_back(party) => @signers.get(party) == person and @signers.size == 1
+    :mark_installed => is_installer and @signers.size == 2
+    :cancel => is_smith
+    :reopen => false
+  }
+}
+
+fn Model.apply(edit self, person: Person, step: Step) {
+  numbers = (@rise, @clearance)
+  match step.action {
+    :correct => {}
+    :measure => @rise = step.height.millimeters
+    :design => @clearance = step.height.millimeters
+    :sign(party) => @signers[party] = person
+    :take_back(party) => @signers.swap_remove(party)
+    :mark_installed => @closed_as = :installed
+    :cancel => @closed_as = :canceled
+    :reopen => @closed_as = none
+  }
+
+  if numbers != (@rise, @clearance) or step.action is :cancel {
+    @signers.clear()
+    @revision += 1
+  }
+}
+
+fn client_of(scene: Shop, person: Person) -> TestClient {
+  match person {
+    :carla => scene.customer
+    :ivan => scene.installer
+    :sergio => scene.smith
+    :admin => scene.owner
+  }
+}
+
+fn attempt(client: TestClient, shown: order_book.ShownOrder, step: Step) {
+  (id, millimeters) = (shown.id, step.height.millimeters)
+  seen = Seen.of(Version { id, revision: shown.revision })
+  match step.action {
+    :correct => {
+      change = Edit.of(shown.details, Details { ..driveway, title: step.height.name })
+      _ = client.send(Server.intake.correct(id, change))
+    }
+    :measure => {
+      change = Edit.of(shown.opening, some(Opening { ..sloping, rise: millimeters }))
+      _ = client.send(Server.gates.measure(id, change))
+    }
+    :design => {
+      change = Edit.of(shown.design, some(Design { ..plain_bars, clearance: millimeters }))
+      _ = client.send(Server.gates.design(id, change))
+    }
+    :sign(party) => client.send(Server.signing.sign(seen, party))
+    :take_back(party) => client.send(Server.signing.take_back(seen, party))
+    :mark_installed => client.send(Server.closing.mark_installed(seen))
+    :cancel => client.send(Server.closing.cancel(seen))
+    :reopen => client.send(Server.closing.reopen(seen))
+  }
+}
+
+// At each step, everyone who may not take it tries to, and then someone who may does.
+fn compare(customer: Person, steps: [Step]) {
+  scene = shop.with_request()
+  id = client_of(scene, customer).send(Server.intake.request(driveway))
+  var model = Model { customer }
+  for step in steps {
+    shown = scene.owner.send(Server.order_book.get(id))
+    for person in Person.all {
+      (client, may) = (client_of(scene, person), model.lets(person, step.action))
+      if person is :carla and customer is not :carla {
+        expect attempt(client, shown, step) fails e and e.kind is :not_found
+        continue
+      }
+
+      expect client.send(Server.order_book.get(id)).allowed.has(step.action) == may
+      if not may {
+        expect attempt(client, shown, step) fails e and e.kind is :forbidden | :invalid
+      }
+    }
+
+    able = Person.all.filter(person => model.lets(person, step.action))
+    if (if step.by_last { able.last() } else { able.first() }) is some(person) {
+      attempt(client_of(scene, person), shown, step)
+      model.apply(person, step)
+    }
+
+    sheet = scene.owner.send(Server.cutting.sheet(id))
+    expect sheet.order.stage == model.stage() and sheet.order.revision == model.revision
+    expect sheet.order.opening?.rise == model.rise
+    expect sheet.order.design?.clearance == model.clearance
+    expect (sheet.list is not none) == (model.signers.size == 2)
+  }
+}
+
+fn steps_to(stage: Stage) -> List<Step> {
+  (earlier, action, height): (Stage, Action, Height) = match stage {
+    :to_measure => return []
+    :to_design => (:to_measure, :measure, :low)
+    :to_redesign => (:to_design, :design, :low)
+    :to_sign => (:to_design, :design, :middle)
+    :awaiting_smith => (:to_sign, :sign(:customer), :low)
+    :awaiting_customer => (:to_sign, :sign(:smith), :low)
+    :approved => (:awaiting_smith, :sign(:smith), :low)
+    :installed => (:approved, :mark_installed, :low)
+    :canceled => (:approved, :cancel, :low)
+  }
+
+  steps_to(earlier) + [Step { action, height, by_last: false }]
+}
+
+test "at each stage, each action is open to just the right people" with scenarios {
+  set_time_limit(5m)
+  play(() => {
+    last = Step { action: each(actions), height: :high, by_last: false }
+    compare(:carla, steps_to(each(Stage.all)) + [last])
+  })
+}
+
+test "the server agrees with the model, whoever the customer is" (
+  customer: Person,
+  start: Stage,
+  steps: Steps,
+) with scenarios {
+  set_time_limit(5m)
+  play(() => compare(customer, steps_to(start) + steps))
+}
