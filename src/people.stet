@@ -72,6 +72,10 @@ Invitation is backend.Change {
   fn save(self, staff: Staff, edit db: State, edit tx: Tx) -> Text {
     if @role is not :customer { roles.check_is_owner(staff.role) }
     member = password_reset.invite(edit tx, @email, members.as_staff(staff), database)
+
+    // Someone who's invited again may already have a role, and taking that away is an owner's job
+    // too.
+    if member.role != @role.rank() { roles.check_is_owner(staff.role) }
     members.set_role(edit tx, member.id, @role.rank(), members.as_staff(staff), database)
     db.names.put(member.id, @name)
     member.id
@@ -89,6 +93,8 @@ export mutation withdraw(staff: Staff, edit db: State, edit tx: Tx, id: Text) {
 }
 
 export mutation set_role(staff: Staff, edit _db: State, edit tx: Tx, id: Text, role: Role) {
+  claim if succeeds { staff.role == Role.owner.rank() }
+
   roles.check_is_owner(staff.role)
   members.set_role(edit tx, id, role.rank(), members.as_staff(staff), database)
 }

@@ -60,3 +60,16 @@ test "an owner can disable another, even the first, but not themselves" with sce
     expect ann.send(Server.people.set_disabled(ann_id, true)) fails e and e.kind is :forbidden
   })
 }
+
+test "a smith can't change an installer's role by inviting them again" with scenarios {
+  play(() => {
+    ((sergio, _), owner) = (invited("sergio", :smith), signed_in("admin"))
+    id = owner.send(Server.people.invite("Ivan", "ivan@example.com", :installer))
+    as_customer = Server.people.invite("Juan", "ivan@example.com", :customer)
+    expect sergio.send(as_customer) fails e and e.kind is :forbidden
+    expect owner.send(Server.people.list()).any(it => it.name == "Ivan" and it.role is :installer)
+
+    expect owner.send(as_customer) == id and sergio.send(as_customer) == id
+    expect owner.send(Server.people.list()).any(it => it.name == "Juan" and it.role is :customer)
+  })
+}
