@@ -1,6 +1,9 @@
+import tasks
 import server/scenarios
 import ../share/gate { Opening, plain_bars, sloping }
+import ./cutting
 import ./main { play }
+import ./order { Stage }
 import ./shop { Shop, design, measure, sign, stage, version }
 
 with scenarios
@@ -48,5 +51,23 @@ test "a canceled order loses its signatures, and can't be signed until it's reop
 
     // A copy of the first request that arrives late doesn't undo the reopening.
     expect smith.send(canceling) fails e and e.code == "changed_elsewhere"
+  })
+}
+
+test "if an order is canceled just as it's marked as installed, only one of them happens" {
+  play(() => {
+    Shop { installer, smith, id, .. } = shop.with_approval()
+    seen = version(smith, id)
+    simulate(only: [], () => {
+      replies = tasks.map_index(2, i => match i {
+        0 => installer.post_call(Server.closing.mark_installed(seen))
+        else => smith.post_call(Server.closing.cancel(seen))
+      })
+
+      (is_installed, is_canceled) = (replies[0].status() == 200, replies[1].status() == 200)
+      sheet = smith.send(Server.cutting.sheet(id))
+      expect is_installed != is_canceled and (sheet.list is none) == is_canceled
+      expect sheet.order.stage == if is_installed { Stage.installed } else { :canceled }
+    })
   })
 }

@@ -6,6 +6,7 @@ import ./account { joined }
 import ./gates
 import ./intake { driveway }
 import ./main { play }
+import ./order { Stage }
 import ./order_book
 import ./shop { Shop, design, measure, sign, stage, version }
 
@@ -153,5 +154,23 @@ test "a crash or a failing disk never leaves signatures on a new measurement" {
     } else {
       expect shown.stage is :to_sign and shown.opening?.width == 3_200
     }
+  })
+}
+
+test "if a signature is taken back just as the other is added, each reply tells the truth" {
+  play(() => {
+    Shop { customer, smith, id, .. } = shop.with_design()
+    sign(customer, id, :customer)
+    seen = version(customer, id)
+    simulate(only: [], () => {
+      replies = tasks.map_index(2, i => match i {
+        0 => customer.post_call(Server.signing.take_back(seen, :customer))
+        else => smith.post_call(Server.signing.sign(seen, :smith))
+      })
+
+      is_taken_back = replies[0].status() == 200
+      expect replies[1].status() == 200
+      expect stage(smith, id) == if is_taken_back { Stage.awaiting_customer } else { :approved }
+    })
   })
 }
