@@ -47,10 +47,6 @@ pub fn orders(db: State, user: User) -> List<Found> {
     db.orders.all_with_key(it => it.customer, user.id).keys()
   }
 
-  prove every id: Text {
-    if may_see(db, user, id) { ids.has(id) }
-  }
-
   ids.filter_map(id => find(db, user, id))
 }
 

@@ -61,7 +61,9 @@ spec fn gap(list: CuttingList, place: Int) -> Int {
 spec fn has_the_drawn_bars(list: CuttingList) -> Bool {
   list.gate.spacing() is some(drawn)
     and list.marks.size + 2 == drawn.bar_count
-    and every place, mark in list.marks { mark + list.gate.design.bar_width == drawn.mark(place + 1) }
+    and every place, mark in list.marks {
+      mark + list.gate.design.bar_width == drawn.mark(place + 1)
+    }
 }
 
 // The sawing plan can be followed, and gives each listed piece exactly once and no other.

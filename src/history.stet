@@ -6,6 +6,7 @@ import ../share/gate { Design, Opening }
 import ./access { Found }
 import ./account
 import ./order { Party }
+import ./order_rules
 import ./state { State }
 
 pub type Message = Text
@@ -41,12 +42,15 @@ pub fn check_has_room(db: State, id: Str) {
 pub fn save(edit db: State, tx: Tx, found: Found, event: Event) {
   claim identical(db.saved_order(found.id), some(found.order))
   claim db.orders.row(found.id)?.owner == found.customer_id
+  claim only_adds_own_entries(old db, db, found, tx.user_id)
 
   db.orders.put(found.id, Private(found.customer_id, found.order))
   record(edit db, tx, found, event)
 }
 
 pub fn record(edit db: State, tx: Tx, found: Found, event: Event) {
+  claim only_adds_own_entries(old db, db, found, tx.user_id)
+
   entry = Entry {
     author_id: tx.user_id,
     author: account.name_of(db, tx.user_id),
@@ -55,6 +59,17 @@ pub fn record(edit db: State, tx: Tx, found: Found, event: Event) {
   }
 
   db.history.insert((found.id, db.history.count_under(found.id)), Private(found.customer_id, entry))
+}
+
+// The proof of `order_rules.entries_are_true` rests on this.
+spec fn only_adds_own_entries(before: State, after: State, found: Found, user_id: Text) -> Bool {
+  every key: (Text, Int) {
+    row = after.history.row(key)
+    identical(row, before.history.row(key))
+      or (key.0 == found.id
+        and row?.owner == found.customer_id
+        and order_rules.inside(row)?.author_id == user_id)
+  }
 }
 
 // Whether the customer has written since the shop last wrote or did anything.

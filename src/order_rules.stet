@@ -5,7 +5,7 @@ import ./order { Order, Signature, Status }
 import ./roles { Role }
 import ./state { State }
 
-// Only the rules may call this, as main.stet claims. It gives none for a row that isn't there.
+// Only rules and claims may call this, as main.stet says. It gives none for a row that isn't there.
 pub fn inside<T: Copy>(row: Private<T>?) -> T? {
   claim (result is none) == (row is none)  // The rules let through what they can't see.
 

@@ -41,6 +41,7 @@ fn first_fit(pieces: [Int]) -> List<List<Int>> {
       lengths.sum(sawn => sawn.count_of(length)) == pieces[..done].count_of(length)
     }
 
+    // A piece only joins a length whose offcut holds it, so none is ever too full.
     invariant every sawn in lengths { fits(sawn) }
 
     if lengths.find_where(sawn => offcut(sawn) >= piece) is some(index) {
