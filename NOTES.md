@@ -5,6 +5,7 @@
 - **What room do the hinges and the latch get?** The brief gives none, but a leaf as wide as its opening can't swing. So the smith also chooses a side gap, 10 mm to begin with, and the two side gaps count among the gaps that add up to the opening.
 - **Does the shop want a safety margin above the ground?** We refuse only a gate that would touch it, and warn when less than 10 mm is left.
 - **Where is the ground measured from?** We measure both the rise and the clearance up from the ground at the hinge post.
+- **Should a smith be able to disable an installer?** Staff can disable, or withdraw the invitation of, anyone of a lower rank, and a smith ranks above an installer. We left that as it is.
 
 ## Who may do what
 | | Customer | Installer | Smith | Owner |
@@ -33,6 +34,10 @@
 9. Only an installer or an owner changes the measurements, and only a smith or an owner changes the design.
 10. An order is never deleted or handed to another customer, and its history is never rewritten.
 11. An installed or canceled order's gate and signatures stay as they are until it's reopened.
+12. While the numbers stay the same, a signature goes only if its signer takes it back before the other has signed, or the order is canceled.
+13. A canceled order has no signatures, and an installed one has both.
+14. A cutting list has just the signed gate's pieces and marks. Its sawing plan has each piece once, and each length holds its pieces and their cuts.
+15. Each change to an order adds to its history, under the account of whoever made it.
 
 ## Other rules that a user would notice
 - A gate gets the fewest bars that keep every gap within the limit. Millimeters that are left over go one each to the gaps nearest the hinges.
@@ -40,11 +45,11 @@
 - A design that hits the ground, or whose bars don't fit, can be saved. It just can't be signed.
 - Saving the same numbers again isn't a change. Changing them and then changing them back is two, and the signatures don't return.
 - Correcting the title, the address or the phone keeps the signatures.
-- A signer can take their signature back until the other has signed.
-- Canceling an order cancels its signatures. Reopening an installed one keeps them.
+- Reopening an installed order keeps its signatures.
 - The order book flags a customer's message until someone in the shop writes in that order or works on it.
 - A customer can have ten requests waiting to be measured, and an order takes no more messages or corrections once its history has 1,000 entries.
 - An order's number is random, so that it says nothing about other orders.
 - An invitation can't be withdrawn from someone who has an order. Their account is disabled instead.
+- Inviting someone again with a different role is refused, unless an owner does it.
 - A gate is from 300 to 6,000 mm each way. The sawing plan uses lengths of 6,000 mm and a blade of 3 mm, and may not be the thriftiest.
 - A customer is emailed when the smith signs before they do, and when their own signature is canceled.

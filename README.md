@@ -7,34 +7,60 @@ An ironwork shop's order book, in Mexican Spanish and English. An installer meas
 That needs Node 22.15 or later, and prints the mail that it would send. Sign in as that first owner, put your name under Account, and invite the smiths and installers under People. Customers join by themselves, or are invited when their order is taken. Any owner can demote or disable another.
 
 ## What's proved
-`stet prove` shows that, for every gate:
-- The bars and gaps add up to the measured opening. The gaps between bars differ by at most 1 mm, and none is over the limit. If the bars can be spaced at all, they are, with as few as possible.
-- The lengths worked out for the pieces make a gate of the chosen height that fills the opening.
-- The check before signing passes just when the gate clears the ground, its bars and gaps fit, and that line is unsigned.
-- The function that issues the cutting list gives one exactly when both have signed.
+`stet prove` shows the following.
 
-And that, for every change that the server can make:
+**For every gate:**
+- The bars and gaps add up to the measured opening. The gaps between bars differ by at most 1 mm, and none is over the design's limit. If the bars can be spaced at all, they are, with as few as possible.
+
+**For the cutting list that the server sends:**
+- There's one exactly when both have signed, and it comes with that revision's numbers and signatures. Working it out never panics.
+- It has two outer bars, two rails and an inner bar for each mark, in lengths that make a gate of the signed height that fills the signed opening.
+- Its rail marks are at the bars that the drawing is given, and leave even gaps within the limit.
+- Its sawing plan gives each piece exactly once. Each 6,000 mm length holds its pieces with a 3 mm cut between each two, and its offcut is what's left. The plan may not be the thriftiest.
+
+**For signing:**
+- A call to sign is accepted exactly when the revision that it names is the current one, the order is open, the gate clears the ground, its bars and gaps fit, and that line is blank and the caller's to sign.
+- The signature goes on that revision, and no order's numbers or other signatures change. An order is shown with its own revision, and a revision never stands for two sets of numbers.
+
+These are about the one call that signs today. A new way to sign would need its own claim about the revision.
+
+**For every change that the server can make,** including by code that's added later:
 - Changing the measurements or the design cancels both signatures, and starts a new revision.
+- While the numbers stay the same, a signature goes only if its signer takes it back before the other has signed, or a smith or an owner cancels the order.
 - Only an order's customer signs as its customer, and only a smith or an owner who isn't that customer signs as the smith.
-- Only an installer or an owner changes the measurements, only a smith or an owner changes the design, and customers change only their own orders.
-- No order is deleted or handed to someone else, no history is rewritten, and a closed order's gate and signatures don't change.
+- Only an installer or an owner changes the measurements or marks a gate as installed. Only a smith or an owner changes the design, or cancels or reopens an order. Customers change only their own orders.
+- A canceled order has no signatures, and so no cutting list. An installed one has both. Neither's gate or signatures change until it's reopened.
+- No order is deleted or handed to someone else. Each change to one adds to its history, under the account of whoever made it, and no history is rewritten.
 
-It also proves that queries and mutations can only look inside an order or its history through a function that refuses other customers, and that the function which fetches an order to sign refuses any revision but the one that it's given.
+**For privacy:**
+- Queries and mutations can only look inside an order or its history through a function that refuses other customers.
+- A customer can list and open just their own orders, and staff all of them.
+- Adding, changing or removing someone else's order makes no difference to what a customer is told, or how they're refused, when they ask for any order, its forms, its history or its cutting list.
+- A customer who tries to change someone else's order, or to write in it, is refused just as if it didn't exist.
 
-An order's type has no room for a signature on a gate that would hit the ground. That's checked whenever an order is made or changed, and so is the rule that each change adds to the history.
+The last two cover the calls that are listed in src/privacy.stet, and say nothing of how long a reply takes.
+
+### Where the proofs stop
+- They trust Stet's libraries to store rows, and to say who is calling and in what role.
+- They're about calls that end in a reply or a refusal. A call that panics saves nothing.
+- The rules about changes don't look at rows that another build saved, or that came from a backup.
+
+## What's checked as it runs
+An order's type has no room for a signature on a gate that would hit the ground, or whose bars and gaps don't fit. That's checked whenever an order is made or changed, and the cutting list's proofs rest on it. That only staff set someone else's name is checked at each change, and so is each of the proved rules about changes.
 
 ## What's only tested
 - All of the page, including its drawings and figures, and that it sends the revision that the person saw.
-- The quantities and the rail marks on the cutting list, and its sawing plan.
-- That no reply lets a customer tell that someone else's order exists or has changed.
-- Who may cancel, reopen or install an order, or take a signature back. Accounts and mail.
+- That calls other than signing are accepted when they should be, that measuring and designing save the numbers that were sent, an order's stage, and which actions the page offers. src/workflow.tests compares these with a plain model.
+- That a history's entry describes the right change.
+- That nothing else tells a customer about other orders, such as the order of their list, a request for a new gate, or someone else's messages.
+- Accounts, invitations and mail. Of giving out roles, it's only proved that the call that sets one refuses all but owners.
 - People acting at once, lost replies, restarts and crashes.
 
 A printed list can't be withdrawn, so compare its revision with the order's before cutting.
 
 ## The code
 - share/ has the geometry, which the server and the page both use. Start at share/gate.stet.
-- src/ is the server. order.stet is an order, state.stet and order_rules.stet have the rules, and access.stet and workflow.stet say who may do what, and when. The page's tests are in src/screens/.
+- src/ is the server. order.stet is an order, state.stet and order_rules.stet have the rules, cutting_rules.stet says what makes a cutting list right, and access.stet and workflow.stet say who may do what, and when. The page's tests are in src/screens/.
 - site/ is the page, which starts in site/src/app.stet. Its Spanish is in site/catalogs/, and `stet build` lists whatever that lacks.
 - `stet test` runs the tests, `stet accept` records a change to the saved types, and `stet release` writes a release to out/.
 
