@@ -73,3 +73,13 @@ test "a smith can't change an installer's role by inviting them again" with scen
     expect owner.send(Server.people.list()).any(it => it.name == "Juan" and it.role is :customer)
   })
 }
+
+test "a smith can't let back in an installer whom an owner has disabled" with scenarios {
+  play(() => {
+    ((sergio, _), (_, id)) = (invited("sergio", :smith), invited("ivan", :installer))
+    signed_in("admin").send(Server.people.set_disabled(id, true))
+    expect sergio.send(Server.people.set_disabled(id, false)) fails e and e.kind is :forbidden
+    expect anonymous().send(Server.account.sign_in("ivan@example.com", "a-password")) fails e
+      and e.message.contains("disabled")
+  })
+}
