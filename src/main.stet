@@ -10,6 +10,7 @@ import server/compression
 import server/config
 import server/earlier_pages
 import server/http
+import server/members
 import server/private_rows
 import server/saved_state
 import ./access
@@ -20,6 +21,10 @@ import ./state { database }
 
 // No query or mutation can look inside a private row without asking who the user is.
 claim never uses private_rows.read_as except [access.look_inside, state.State.rules]
+
+// Only these can change someone else's account, and each has a claim about who may.
+claim never uses members.as_staff
+  except [people.Invitation.save, people.withdraw, people.set_role, people.set_disabled]
 
 fn main() {
   system.private_file_modes()  // so that this machine's other users can't read what it saves

@@ -70,6 +70,8 @@ data Invitation { name: UserName, email: Text, role: Role }
 
 Invitation is backend.Change {
   fn save(self, staff: Staff, edit db: State, edit tx: Tx) -> Text {
+    claim if succeeds { staff.role == 5 or @role is :customer }
+
     if @role is not :customer { roles.check_is_owner(staff.role) }
     member = password_reset.invite(edit tx, @email, members.as_staff(staff), database)
 
@@ -84,6 +86,8 @@ Invitation is backend.Change {
 
 // Removes someone who hasn't accepted, which ends their link and frees their address.
 export mutation withdraw(staff: Staff, edit db: State, edit tx: Tx, id: Text) {
+  claim if succeeds { is_theirs_to_change(staff, (old tx).members.get(id)) }
+
   if db.orders.count_by(it => it.customer, id) > 0 {
     fail calls.invalid("They have an order, so disable their account instead.")
   }
@@ -107,9 +111,17 @@ export mutation set_disabled(
   id: Text,
   is_disabled: Bool,
 ) {
+  claim if succeeds { is_theirs_to_change(staff, (old tx).members.get(id)) }
+
   if is_disabled {
     members.disable(edit tx, id, members.as_staff(staff), database)
   } else {
     members.enable(edit tx, id, members.as_staff(staff), database)
   }
+}
+
+// Only an owner decides who works in the shop. The ranks are written out, so that this doesn't rest
+// on roles.stet.
+spec fn is_theirs_to_change(staff: Staff, member: members.Member?) -> Bool {
+  staff.role == 5 or member?.role is not some(1 | 2 | 5)
 }

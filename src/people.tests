@@ -83,3 +83,28 @@ test "a smith can't let back in an installer whom an owner has disabled" with sc
       and e.message.contains("disabled")
   })
 }
+
+type Change = disable | enable | withdraw | invite_again
+
+test "an owner may change anyone else's account, and other staff just a customer's" with scenarios {
+  set_time_limit(120s)
+  play(() => {
+    (actor_role, role) = (each(Role.installer, Role.smith, Role.owner), each(Role.all))
+    ((actor, _), owner) = (invited("ann", actor_role), signed_in("admin"))
+    id = owner.send(Server.people.invite("Bo", "bo@example.com", role))
+    change = each(Change.all)
+    if change is :enable { owner.send(Server.people.set_disabled(id, true)) }
+
+    may = actor_role is :owner or role is :customer
+    before = actor.send(Server.people.list())
+    expect before.first_where(it => it.id == id)?.may_change == may
+    reply = match change {
+      :disable | :enable => actor.post_call(Server.people.set_disabled(id, change is :disable))
+      :withdraw => actor.post_call(Server.people.withdraw(id))
+      :invite_again => actor.post_call(Server.people.invite("Cy", "bo@example.com", :customer))
+    }
+
+    expect reply.status() == if may { 200 } else { 403 }
+    expect (actor.send(Server.people.list()) != before) == may
+  })
+}
