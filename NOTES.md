@@ -5,7 +5,7 @@
 - **What room do the hinges and the latch get?** The brief gives none, but a leaf as wide as its opening can't swing. So the smith also chooses a side gap, 10 mm to begin with, and the two side gaps count among the gaps that add up to the opening.
 - **Does the shop want a safety margin above the ground?** We refuse only a gate that would touch it, and warn when less than 10 mm is left.
 - **Where is the ground measured from?** We measure both the rise and the clearance up from the ground at the hinge post.
-- **Should a smith be able to disable an installer?** Staff can disable, or withdraw the invitation of, anyone of a lower rank, and a smith ranks above an installer. We left that as it is.
+- **Should a smith be able to disable an installer?** We let only an owner change a staff account. So if no owner can be reached, nobody can lock out an installer who has lost their phone.
 
 ## Who may do what
 | | Customer | Installer | Smith | Owner |
@@ -19,8 +19,8 @@
 | Sign as the smith | | | yes | yes |
 | Mark a gate as installed | | yes | | yes |
 | Cancel or reopen an order | | | yes | yes |
-| Invite or disable a customer | | yes | yes | yes |
-| Give out roles | | | | yes |
+| Invite, disable or enable a customer, or withdraw their invitation | | yes | yes | yes |
+| Do the same to staff, or give out roles | | | | yes |
 
 ## Rules that always hold
 1. The bars and gaps add up to the measured opening, in whole millimeters.

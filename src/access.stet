@@ -1,7 +1,8 @@
 // Who may see and do what. Queries and mutations get their rows from these functions, and don't
 // test the user themselves.
 import calls { CallError, Seen }
-import server/backend { User }
+import server/backend { Staff, Tx, User }
+import server/members { Member }
 import server/private_rows { Private }
 import ./history { Entry }
 import ./order { Order }
@@ -136,4 +137,20 @@ fn person_refusal(user: User, found: Found, action: Action) -> CallError? {
 
 fn unless(is_allowed: Bool, take error: CallError) -> CallError? {
   if is_allowed { none } else { error }
+}
+
+// ## Accounts
+
+// Nobody may change their own, so an owner is always left.
+pub fn may_change_account(staff: Staff, member: Member) -> Bool {
+  member.id != staff.id
+    and (roles.with_rank(staff.role) is :owner or roles.with_rank(member.role) is :customer)
+}
+
+// The library only compares ranks, and a smith's is above an installer's. It's left to refuse an id
+// that's nobody's.
+pub fn permit_account_change(staff: Staff, tx: Tx, id: Str) {
+  if tx.members.get(id) is some(member) and not may_change_account(staff, member) {
+    fail calls.forbidden("Only an owner can change a staff account, and not their own.")
+  }
 }

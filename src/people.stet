@@ -1,6 +1,4 @@
-// What the shop's staff do to other people's accounts. Each can change those of a lower rank, and
-// owners can also demote or disable each other. Nobody can change their own, so an owner is always
-// left.
+// What the shop's staff do to other people's accounts.
 //
 // Nothing here sets a password or an address, since whoever can do that can sign in as anyone, and
 // read what's private to them. People choose their own passwords, by a link that's mailed to them.
@@ -9,6 +7,7 @@ import fields
 import server/backend { After, Staff, Tx }
 import server/members
 import server/password_reset
+import ./access
 import ./account
 import ./account { UserName }
 import ./account_mail
@@ -48,8 +47,7 @@ export query list(staff: Staff) -> List<Person> {
     role: roles.with_rank(member.role),
     is_invited: member.invited,
     is_disabled: member.disabled,
-    may_change: member.role < staff.role
-      or (member.role == staff.role and staff.role >= Role.owner.rank() and member.id != staff.id),
+    may_change: access.may_change_account(staff, member),
   })
 }
 
@@ -88,6 +86,7 @@ Invitation is backend.Change {
 export mutation withdraw(staff: Staff, edit db: State, edit tx: Tx, id: Text) {
   claim if succeeds { is_theirs_to_change(staff, (old tx).members.get(id)) }
 
+  access.permit_account_change(staff, tx, id)
   if db.orders.count_by(it => it.customer, id) > 0 {
     fail calls.invalid("They have an order, so disable their account instead.")
   }
@@ -113,6 +112,7 @@ export mutation set_disabled(
 ) {
   claim if succeeds { is_theirs_to_change(staff, (old tx).members.get(id)) }
 
+  access.permit_account_change(staff, tx, id)
   if is_disabled {
     members.disable(edit tx, id, members.as_staff(staff), database)
   } else {

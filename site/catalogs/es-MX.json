@@ -305,6 +305,7 @@
   "text: Only a smith can sign there.": "Solo un herrero puede firmar ahí.",
   "text: Only an installer can enter the measurements.": "Solo un instalador puede anotar las medidas.",
   "text: Only an installer can mark a gate as installed.": "Solo un instalador puede marcar un portón como instalado.",
+  "text: Only an owner can change a staff account, and not their own.": "Solo un dueño puede cambiar una cuenta del personal, y no la suya.",
   "text: Only an owner can give out roles.": "Solo un dueño puede asignar roles.",
   "text: Only the customer can sign there.": "Solo el cliente puede firmar ahí.",
   "text: Sign in again first.": "Primero vuelva a iniciar sesión.",
