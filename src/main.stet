@@ -23,8 +23,12 @@ import ./state { database }
 claim never uses private_rows.read_as except [access.look_inside, state.State.rules]
 
 // Only these can change someone else's account, and each has a claim about who may.
-claim never uses members.as_staff
-  except [people.Invitation.save, people.withdraw, people.set_role, people.set_disabled]
+claim never uses members.as_staff except [
+  people.Invitation.save,
+  people.withdraw,
+  people.set_role,
+  people.set_disabled,
+]
 
 fn main() {
   system.private_file_modes()  // so that this machine's other users can't read what it saves
