@@ -71,3 +71,14 @@ test "if an order is canceled just as it's marked as installed, only one of them
     })
   })
 }
+
+test "a request that arrives late doesn't close an order that has since been reopened" {
+  play(() => {
+    Shop { installer, owner, smith, id, .. } = shop.with_approval()
+    installing = Server.closing.mark_installed(version(installer, id))
+    owner.send(installing)
+    smith.send(Server.closing.reopen(version(smith, id)))
+    expect installer.send(installing) fails e and e.code == "changed_elsewhere"
+    expect stage(smith, id) is :approved
+  })
+}

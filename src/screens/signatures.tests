@@ -1,6 +1,7 @@
-import test_tabs { css }
+import test_tabs { css, open_tab }
 import server/scenarios { becomes_true, wait }
 import /share/gate { Design, Opening, plain_bars, sloping }
+import ../account { sign_in_by_form }
 import ../history
 import ../main { play }
 import ../shop { Shop }
@@ -59,5 +60,26 @@ test "a signature is recorded once whatever the network does, and can be taken b
     tab.set_network(:ok)
     tab.click("Take back")
     expect shop.stage(customer, id) is :to_sign
+  })
+}
+
+test "a signature that was taken back isn't put back by a request that arrives late"
+    with test_tabs {
+  play(() => {
+    Shop { customer, smith, id, .. } = shop.with_design()
+    phone = customer.open_tab("/orders/{id}")
+    phone.click("Sign this gate")
+    phone.set_network(:late_request(50s))
+    phone.click("Sign")
+    phone.close()
+
+    laptop = open_tab("/orders/{id}", browser: "laptop")
+    sign_in_by_form(laptop, "carla", "a-password")
+    laptop.click("Sign this gate")
+    laptop.click("Sign")
+    laptop.click("Take back")
+    shop.sign(smith, id, :smith)
+    wait(1m)
+    expect shop.stage(smith, id) is :awaiting_customer
   })
 }
