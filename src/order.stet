@@ -40,6 +40,10 @@ pub data Order {
   revision: Int = 0,  // A signature is only ever for the current one.
   customer_signature: Signature? = none,
   smith_signature: Signature? = none,
+
+  // How often a signature has been taken back, or the order reopened. Either can leave it looking
+  // as it did before, so this is what tells a late request from a new one.
+  undo_count: Int = 0,
 } where (customer_signature is none and smith_signature is none) or can_be_built(opening, design)
 
 fn can_be_built(measured: Opening?, chosen: Design?) -> Bool {

@@ -93,6 +93,21 @@ fn stands_or_is_taken_back(
   now == signature or (now is none and signature.signer_id == user_id and other is none)
 }
 
+// A decision names the revision and the count of undos that it was made on. Neither goes down, and
+// one goes up when it's undone, so it can never be accepted again.
+pub fn undoing_outdates_decisions(before: State, after: State) -> Bool {
+  after.orders.all_changes(before.orders, (_, old_row, new_row) => {
+    was = inside(old_row) else return true
+    now = inside(new_row) else return true
+    is_undone = (was.status is not :open and now.status != was.status)
+      or (was.customer_signature is not none and now.customer_signature is none)
+      or (was.smith_signature is not none and now.smith_signature is none)
+
+    now.undo_count > was.undo_count
+      or (now.undo_count == was.undo_count and (now.revision > was.revision or not is_undone))
+  })
+}
+
 pub fn staff_close_and_reopen(before: State, after: State, role: Role) -> Bool {
   after.orders.all_changes(before.orders, (_, old_row, new_row) => {
     now = inside(new_row) else return true

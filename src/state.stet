@@ -131,6 +131,12 @@ pub State is saved_state.Stored {
     )
     proved require kept_standing
 
+    kept_undos = tx.keeps_rule(
+      "removing a signature or reopening an order makes every earlier decision out of date",
+      order_rules.undoing_outdates_decisions(before, after),
+    )
+    proved require kept_undos
+
     kept_closers = tx.keeps_rule(
       "only an installer or an owner installs, and only a smith or an owner cancels or reopens",
       order_rules.staff_close_and_reopen(before, after, role),

@@ -53,12 +53,13 @@ test "a history's entry names whoever made it, and is kept for that order's cust
   })
 }
 
-// Returns whether the rules let someone change Carla's order from `was` to `now`.
-fn may_change(user_id: Str, role: Role, was: Order, now: Order) -> Bool {
+// Returns whether the rules let someone change Carla's order from `was` to `now`. By default the
+// change counts an undo, so that the rule about those isn't what refuses it.
+fn may_change(user_id: Str, role: Role, was: Order, now: Order, undos: Int = 1) -> Bool {
   var before = State {}
   before.orders.insert("1", Private("carla", was))
   var after = copy before, tx = saved_state.fake_tx(user_id, Moment.epoch(), role.rank())
-  after.orders.put("1", Private("carla", now))
+  after.orders.put("1", Private("carla", Order { ..now, undo_count: was.undo_count + undos }))
   add_entry(edit after, "1", author_id: user_id)
   saved_state.run_rules(before, after, edit tx)
   tx.broken_rule is none
@@ -142,6 +143,19 @@ test "a signature isn't lost to another smith's, or to a new revision of the sam
     ..designed,
     revision: 3,
   }))
+}
+
+test "taking back and reopening are counted, and the count never goes down" {
+  (user_id, was, now) = each(
+    ("carla", Order { ..approved, smith_signature: none }, designed),
+    ("sergio", Order { ..approved, customer_signature: none }, designed),
+    ("sergio", installed, approved),
+    ("sergio", canceled, Order { ..canceled, status: :open }),
+  )
+
+  expect may_change(user_id, :smith, was, now)
+  expect not may_change(user_id, :smith, was, now, undos: 0)
+  expect not may_change(user_id, :smith, was, was, undos: -1)
 }
 
 fn roles_that_may_change(was: Order, now: Order) -> List<Role> {

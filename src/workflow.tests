@@ -113,11 +113,12 @@ fn attempt(client: TestClient, shown: order_book.ShownOrder, step: Step) {
   }
 }
 
-// At each step, everyone who may not take it tries to, and then someone who may does.
+// At each step, everyone who may not take it tries to, and then someone who may does. Every
+// decision so far then arrives again, as a late request would.
 fn compare(customer: Person, steps: [Step]) {
   scene = shop.with_request()
   id = client_of(scene, customer).send(Server.intake.request(driveway))
-  var model = Model { customer }
+  var model = Model { customer }, decisions = List<(Person, order_book.ShownOrder, Step)>()
   for step in steps {
     shown = scene.owner.send(Server.order_book.get(id))
     for person in Person.all {
@@ -137,6 +138,12 @@ fn compare(customer: Person, steps: [Step]) {
     if (if step.by_last { able.last() } else { able.first() }) is some(person) {
       attempt(client_of(scene, person), shown, step)
       model.apply(person, step)
+      if step.action is not :correct | :measure | :design { decisions.push((person, shown, step)) }
+    }
+
+    for (person, shown_then, decision) in decisions {
+      expect attempt(client_of(scene, person), shown_then, decision) fails e
+        and e.kind is :forbidden | :invalid
     }
 
     sheet = scene.owner.send(Server.cutting.sheet(id))
