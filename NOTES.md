@@ -38,6 +38,7 @@
 13. A canceled order has no signatures, and an installed one has both.
 14. A cutting list has just the signed gate's pieces and marks. Its sawing plan has each piece once, and each length holds its pieces and their cuts.
 15. Each change to an order adds to its history, under the account of whoever made it.
+16. A request that arrives late never puts back a signature that was taken back, or repeats any other decision that has been undone.
 
 ## Other rules that a user would notice
 - A gate gets the fewest bars that keep every gap within the limit. Millimeters that are left over go one each to the gaps nearest the hinges.
@@ -46,6 +47,7 @@
 - Saving the same numbers again isn't a change. Changing them and then changing them back is two, and the signatures don't return.
 - Correcting the title, the address or the phone keeps the signatures.
 - Reopening an installed order keeps its signatures.
+- Once a signature is taken back or an order is reopened, anyone who was about to decide on it is told that it has changed, and has to press again.
 - The order book flags a customer's message until someone in the shop writes in that order or works on it.
 - A customer can have ten requests waiting to be measured, and an order takes no more messages or corrections once its history has 1,000 entries.
 - An order's number is random, so that it says nothing about other orders.

@@ -70,14 +70,18 @@ pub fn order_to_change(db: State, user: User, id: Str, action: Action) -> Found 
   found
 }
 
-// The same, for a decision that's refused if the numbers have changed since the user saw them.
+// The same, for a decision that's refused if the numbers have changed, or another decision has
+// been undone, since the user saw the order.
 pub fn order_to_decide(db: State, user: User, seen: Seen<Version>, action: Action) -> Found {
   claim if succeeds {
-    result.id == seen.value.id and result.order.revision == seen.value.revision
+    result.id == seen.value.id
+      and result.order.revision == seen.value.revision
+      and result.order.undo_count == seen.value.undo_count
   }
 
   found = order(db, user, seen.value.id)
-  seen.check_unchanged(Version { id: found.id, revision: found.order.revision })
+  Order { revision, undo_count, .. } = found.order
+  seen.check_unchanged(Version { id: found.id, revision, undo_count })
   permit(user, found, action)
   found
 }

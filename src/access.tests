@@ -95,6 +95,12 @@ fn set_up_users(name: Str) -> Customer {
   user.send(Server.signing.take_back(shop.version(user, id), :customer))
   shop.sign(admin, id, :smith)
   admin.send(Server.signing.take_back(shop.version(admin, id), :smith))
+  shop.sign(user, id, :customer)
+  shop.sign(admin, id, :smith)
+  installer.send(Server.closing.mark_installed(shop.version(installer, id)))
+  admin.send(Server.closing.reopen(shop.version(admin, id)))
+  admin.send(Server.closing.cancel(shop.version(admin, id)))
+  admin.send(Server.closing.reopen(shop.version(admin, id)))
   Customer {
     people: [user],
     staff: [copy admin, copy installer],  // They may see every user's data.
@@ -115,7 +121,7 @@ fn try_order_calls(outsider: TestClient, id: Str) {
   _ = outsider.post_call(Server.gates.measure(id, Edit.of(none, some(sloping))))
   _ = outsider.post_call(Server.gates.design(id, Edit.of(none, some(plain_bars))))
   _ = outsider.post_call(Server.intake.open_for(driveway, "someone"))
-  seen = Seen.of(Version { id, revision: 2 })
+  seen = Seen.of(Version { id, revision: 2, undo_count: 0 })
   _ = outsider.post_call(Server.signing.sign(seen, :customer))
   _ = outsider.post_call(Server.signing.take_back(seen, :customer))
   _ = outsider.post_call(Server.closing.mark_installed(seen))

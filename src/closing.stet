@@ -25,5 +25,6 @@ export mutation cancel(user: User, edit db: State, edit tx: Tx, seen: Seen<Versi
 export mutation reopen(user: User, edit db: State, edit tx: Tx, seen: Seen<Version>) {
   var found = access.order_to_decide(db, user, seen, :reopen)
   found.order.status = :open
+  found.order.undo_count += 1
   history.save(edit db, tx, found, :reopened)
 }

@@ -33,7 +33,8 @@ test "an installed gate can't be changed, and keeps its signatures when it's reo
     expect installer.send(Server.closing.reopen(seen)) fails e and e.kind is :forbidden
     smith.send(Server.closing.reopen(seen))
     expect stage(smith, id) is :approved
-    expect smith.send(Server.closing.reopen(seen)) fails e and e.message.contains("already open")
+    expect smith.send(Server.closing.reopen(version(smith, id))) fails e
+      and e.message.contains("already open")
   })
 }
 

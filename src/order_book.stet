@@ -60,6 +60,7 @@ pub data ShownOrder {
   opening: Opening?,
   design: Design?,
   revision: Int,
+  undo_count: Int,
   stage: Stage,
   customer_signature: ShownSignature?,
   smith_signature: ShownSignature?,
@@ -70,6 +71,7 @@ pub data ShownOrder {
 pub spec fn ShownOrder.shows(self, id: Text, saved: Order) -> Bool {
   @id == id
     and @revision == saved.revision
+    and @undo_count == saved.undo_count
     and @opening == saved.opening
     and @design == saved.design
     and @customer_signature?.name == saved.customer_signature?.name
@@ -106,6 +108,7 @@ pub fn shown(db: State, user: User, found: Found) -> ShownOrder {
     opening: found.order.opening,
     design: found.order.design,
     revision: found.order.revision,
+    undo_count: found.order.undo_count,
     stage: found.order.stage(),
     customer_signature: found.order.customer_signature.map(it => ShownSignature(it)),
     smith_signature: found.order.smith_signature.map(it => ShownSignature(it)),

@@ -49,7 +49,8 @@ pub fn with_approval() -> Shop {
 pub fn stage(person: TestClient, id: Str) -> Stage { person.send(Server.order_book.get(id)).stage }
 
 pub fn version(person: TestClient, id: Str) -> Seen<Version> {
-  Seen.of(Version { id, revision: person.send(Server.order_book.get(id)).revision })
+  shown = person.send(Server.order_book.get(id))
+  Seen.of(Version { id, revision: shown.revision, undo_count: shown.undo_count })
 }
 
 pub fn sign(person: TestClient, id: Str, party: Party) {

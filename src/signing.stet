@@ -49,6 +49,7 @@ export mutation take_back(
 
   var found = access.order_to_decide(db, user, seen, :take_back(party))
   found.order.set_signature(party, none)
+  found.order.undo_count += 1
   history.save(edit db, tx, found, :took_back)
 }
 
@@ -62,6 +63,7 @@ spec fn may_sign(db: State, user: User, seen: Version, party: Party) -> Bool {
 
   is_their_blank_line
     and saved.revision == seen.revision
+    and saved.undo_count == seen.undo_count
     and saved.status is :open
     and saved.opening is some(opening)
     and saved.design is some(design)

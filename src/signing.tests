@@ -121,7 +121,8 @@ test "only its signer takes a signature back, and only until the other has signe
 
     sign(customer, id, :customer)
     sign(smith, id, :smith)
-    expect customer.send(taking_back) fails e and e.message.contains("cutting may have begun")
+    too_late = Server.signing.take_back(version(customer, id), :customer)
+    expect customer.send(too_late) fails e and e.message.contains("cutting may have begun")
   })
 }
 
@@ -157,7 +158,7 @@ test "a crash or a failing disk never leaves signatures on a new measurement" {
   })
 }
 
-test "if a signature is taken back just as the other is added, each reply tells the truth" {
+test "if a signature is taken back just as the other is added, only one of them happens" {
   play(() => {
     Shop { customer, smith, id, .. } = shop.with_design()
     sign(customer, id, :customer)
@@ -169,8 +170,8 @@ test "if a signature is taken back just as the other is added, each reply tells 
       })
 
       is_taken_back = replies[0].status() == 200
-      expect replies[1].status() == 200
-      expect stage(smith, id) == if is_taken_back { Stage.awaiting_customer } else { :approved }
+      expect replies[1].status() == if is_taken_back { 400 } else { 200 }
+      expect stage(smith, id) == if is_taken_back { Stage.to_sign } else { :approved }
     })
   })
 }

@@ -91,7 +91,7 @@ fn client_of(scene: Shop, person: Person) -> TestClient {
 
 fn attempt(client: TestClient, shown: order_book.ShownOrder, step: Step) {
   (id, millimeters) = (shown.id, step.height.millimeters)
-  seen = Seen.of(Version { id, revision: shown.revision })
+  seen = Seen.of(Version { id, revision: shown.revision, undo_count: shown.undo_count })
   match step.action {
     :correct => {
       change = Edit.of(shown.details, Details { ..driveway, title: step.height.name })

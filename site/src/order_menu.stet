@@ -9,7 +9,11 @@ import ../../src/order_book { ShownOrder }
 import ../../src/workflow { Version }
 
 pub view OrderMenu(order: ShownOrder) {
-  live decision = calls.deciding_on(Version { id: order.id, revision: order.revision })
+  live decision = calls.deciding_on(Version {
+    id: order.id,
+    revision: order.revision,
+    undo_count: order.undo_count,
+  })
 
   fn cancel() {
     is_sure = await dialog.confirm(

@@ -19,7 +19,11 @@ table Say                          | text: Literal? {
 Say is translated
 
 pub view Signatures(shown: ShownOrder) {
-  live decision = calls.deciding_on(Version { id: shown.id, revision: shown.revision })
+  live decision = calls.deciding_on(Version {
+    id: shown.id,
+    revision: shown.revision,
+    undo_count: shown.undo_count,
+  })
 
   fn sign(party: Party) {
     (some(opening), some(design)) = (shown.opening, shown.design) else return
