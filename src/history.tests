@@ -5,6 +5,7 @@ import ./intake { driveway }
 import ./main { play }
 import ./order { Details }
 import ./shop { Shop }
+import ./signing
 
 with scenarios
 
@@ -49,5 +50,39 @@ test "a history that's full of messages doesn't stop the work" {
     expect customer.send(Server.intake.correct(id, correction)) fails e
       and e.message.contains("is full")
     shop.measure(installer, id, sloping)
+  })
+}
+
+test "a customer who signs and takes back over and over has to wait for the shop" {
+  play(() => {
+    Shop { customer, smith, id, .. } = shop.with_design()
+
+    // With this message she reaches the limit while she's signed, and can still take that back.
+    if each(true, false) { customer.send(Server.history.write(id, "Hola")) }
+    for _ in 0..50 {
+      shop.sign(customer, id, :customer)
+      customer.send(Server.signing.take_back(shop.version(customer, id), :customer))
+    }
+
+    expect shop.sign(customer, id, :customer) fails e and e.message.contains("wait for the shop")
+    shop.sign(smith, id, :smith)
+    shop.sign(customer, id, :customer)
+    expect shop.stage(smith, id) is :approved
+  })
+}
+
+test "after fifty messages with no answer, a customer can sign but has to wait to write" {
+  play(() => {
+    Shop { customer, smith, id, .. } = shop.with_design()
+    writing = Server.history.write(id, "Hola")
+    for _ in 0..50 { customer.send(writing) }
+    expect customer.send(writing) fails e and e.message.contains("wait for the shop")
+    correction = calls.Edit.of(driveway, Details { ..driveway, title: "Patio" })
+    expect customer.send(Server.intake.correct(id, correction)) fails e
+      and e.message.contains("wait for the shop")
+
+    shop.sign(customer, id, :customer)
+    for _ in 0..=100 { smith.send(writing) }
+    customer.send(writing)
   })
 }
