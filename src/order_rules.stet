@@ -30,6 +30,25 @@ pub fn entries_are_true(before: State, after: State, user_id: Str) -> Bool {
   })
 }
 
+// A history is never trimmed, so a customer mustn't be able to grow one without the shop's help.
+pub fn customers_wait_for_the_shop(before: State, after: State, user_id: Str, rank: Int) -> Bool {
+  rank >= Role.installer.rank()
+    or after.history.all_changes(before.history, ((id, place), _, _) => {
+      was = inside(before.orders.get(id)) else return true
+      now = inside(after.orders.get(id)) else return true
+      if is_unsigned(now) and not is_unsigned(was) { return true }
+      not made_all_before(before, user_id, id, place, 100)
+    })
+}
+
+// Whether this customer made all of the `count` entries before `place` in an order's history.
+fn made_all_before(db: State, user_id: Str, id: Text, place: Int, count: Size) -> Bool {
+  place >= count and every earlier in place - count..place {
+    row = db.history.get((id, earlier))
+    row?.owner == user_id and inside(row)?.author_id == user_id
+  }
+}
+
 pub fn installer_measures(before: State, after: State, role: Role) -> Bool {
   role is :installer | :owner or after.orders.all_changes(before.orders, (_, was, now) => {
     inside(now)?.opening == inside(was)?.opening

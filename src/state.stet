@@ -95,6 +95,12 @@ pub State is saved_state.Stored {
     )
     proved require kept_apart
 
+    kept_waiting = tx.keeps_rule(
+      "after 100 entries in a row, a customer adds another only to take their signature back",
+      order_rules.customers_wait_for_the_shop(before, after, tx.user_id, tx.role),
+    )
+    proved require kept_waiting
+
     kept_measurer = tx.keeps_rule(
       "only an installer or an owner changes the measurements",
       order_rules.installer_measures(before, after, role),

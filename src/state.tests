@@ -206,3 +206,20 @@ test "a canceled order has no signatures, and an installed one has both" {
   expect may_change("olga", :owner, was, Order { ..was, status: :canceled }) == (was == designed)
   expect may_change("olga", :owner, was, Order { ..was, status: :installed }) == (was == approved)
 }
+
+test "after 100 entries in a row, a customer adds another only to take their signature back" {
+  (in_a_row, role, takes_back) = (each(99, 100), each(Role.customer, Role.smith), each(true, false))
+  var before = State {}
+  before.orders.insert("1", Private("carla", Order { ..approved, smith_signature: none }))
+  if each(true, false) { add_entry(edit before, "1", author_id: "sergio") }
+  for _ in 0..in_a_row { add_entry(edit before, "1") }
+
+  var after = copy before, tx = saved_state.fake_tx("carla", Moment.epoch(), role.rank())
+  add_entry(edit after, "1")
+  if takes_back {
+    after.orders.put("1", Private("carla", Order { ..designed, undo_count: 1 }))
+  }
+
+  saved_state.run_rules(before, after, edit tx)
+  expect (tx.broken_rule is none) == (in_a_row < 100 or role is :smith or takes_back)
+}
