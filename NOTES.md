@@ -39,6 +39,7 @@
 14. A cutting list has just the signed gate's pieces and marks. Its sawing plan has each piece once, and each length holds its pieces and their cuts.
 15. Each change to an order adds to its history, under the account of whoever made it.
 16. A request that arrives late never puts back a signature that was taken back, or repeats any other decision that has been undone.
+17. A customer can't grow a history without end by themselves. No limit on a history stops them from taking a signature back.
 
 ## Other rules that a user would notice
 - A gate gets the fewest bars that keep every gap within the limit. Millimeters that are left over go one each to the gaps nearest the hinges.
@@ -50,6 +51,7 @@
 - Once a signature is taken back or an order is reopened, anyone who was about to decide on it is told that it has changed, and has to press again.
 - The order book flags a customer's message until someone in the shop writes in that order or works on it.
 - A customer can have ten requests waiting to be measured, and an order takes no more messages or corrections once its history has 1,000 entries.
+- A customer who has made an order's last 50 entries can't write in it or correct it until the shop writes there or works on it. After 100 they can't sign it either.
 - An order's number is random, so that it says nothing about other orders.
 - An invitation can't be withdrawn from someone who has an order. Their account is disabled instead.
 - Inviting someone again with a different role is refused, unless an owner does it.

@@ -6,6 +6,7 @@ import server/members { Member }
 import server/private_rows { Private }
 import ./history { Entry }
 import ./order { Order }
+import ./order_rules
 import ./roles
 import ./state { State }
 import ./workflow { Action, Version }
@@ -90,6 +91,11 @@ pub fn entries(db: State, user: User, found: Found) -> List<Entry> {
   db.history.all().under(found.id).values().filter_map(stored => copy try look_inside(user, stored))
 }
 
+fn entry(db: State, user: User, id: Text, place: Int) -> Entry? {
+  stored = try db.history.get((id, place))
+  copy try look_inside(user, stored)
+}
+
 // ## What each person may do
 
 // Anyone can join, so this keeps one stranger from filling the order book.
@@ -99,6 +105,25 @@ pub fn permit_request(db: State, user: User) {
   if is_staff(user) { return }
   if orders(db, user).count(found => found.order.stage() is :to_measure) >= max_unmeasured {
     fail calls.invalid("You have many gates waiting to be measured. Ask the shop to add another.")
+  }
+}
+
+// A history is never trimmed, so a customer who has made its last `limit` entries has to wait.
+pub fn permit_another_entry(db: State, user: User, id: Text, limit: Size) {
+  claim fails == must_wait(db, user, id, limit)
+
+  size = db.history.count_under(id)
+  if is_staff(user) or size < limit { return }
+  if every place in size - limit..size { entry(db, user, id, place)?.author_id == user.id } {
+    fail calls.invalid("Please wait for the shop to answer, or phone instead.")
+  }
+}
+
+pub spec fn must_wait(db: State, user: User, id: Text, limit: Size) -> Bool {
+  size = db.history.count_under(id)
+  user.role is not 1 | 2 | 5 and size >= limit and every place in size - limit..size {
+    row = db.history.row((id, place))
+    row?.owner == user.id and order_rules.inside(row)?.author_id == user.id
   }
 }
 

@@ -30,12 +30,21 @@ pub data Entry { author_id: Text, author: Text, at: Moment, event: Event }
 
 const max_entries = 1_000
 
+// How many entries a customer may make in a row. There's more room for signing, so that messages
+// never get in its way.
+const max_in_a_row = 50
+pub const max_in_a_row_to_sign = 100
+
 // Anyone can join, so this stops what a stranger can repeat at will from swamping an order's
 // screen.
-pub fn check_has_room(db: State, id: Str) {
+pub fn check_has_room(db: State, user: User, id: Text) {
+  claim if succeeds { not access.must_wait(db, user, id, 100) }
+
   if db.history.count_under(id) >= max_entries {
     fail calls.invalid("This order's history is full. Please phone instead.")
   }
+
+  access.permit_another_entry(db, user, id, max_in_a_row)
 }
 
 // Saves an order that the caller has changed, and says in its history what they did.
@@ -61,12 +70,12 @@ pub fn record(edit db: State, tx: Tx, found: Found, event: Event) {
   db.history.insert((found.id, db.history.count_under(found.id)), Private(found.customer_id, entry))
 }
 
-// The proof of `order_rules.entries_are_true` rests on this.
+// The proofs of the rules about a history's entries rest on this.
 spec fn only_adds_own_entries(before: State, after: State, found: Found, user_id: Text) -> Bool {
   every key: (Text, Int) {
     row = after.history.row(key)
     identical(row, before.history.row(key))
-      or (key.0 == found.id
+      or (key == (found.id, before.history.count_under(found.id))
         and row?.owner == found.customer_id
         and order_rules.inside(row)?.author_id == user_id)
   }
@@ -94,6 +103,6 @@ export query list(user: User, db: State, id: Text) -> List<ShownEntry> {
 
 export mutation write(user: User, edit db: State, edit tx: Tx, id: Text, message: Message) {
   found = access.order(db, user, id)
-  check_has_room(db, id)
+  check_has_room(db, user, id)
   record(edit db, tx, found, :wrote(message))
 }

@@ -44,7 +44,10 @@ test "a history that's full of messages doesn't stop the work" {
   set_time_limit(120s)
   play(() => {
     Shop { customer, installer, id, .. } = shop.with_request()
-    for _ in 1..1_000 { customer.send(Server.history.write(id, "Hola")) }
+    for place in 1..1_000 {
+      (if place % 50 == 0 { installer } else { customer }).send(Server.history.write(id, "Hola"))
+    }
+
     expect customer.send(Server.history.write(id, "Hola")) fails e and e.message.contains("is full")
     correction = calls.Edit.of(driveway, Details { ..driveway, title: "Patio" })
     expect customer.send(Server.intake.correct(id, correction)) fails e

@@ -61,7 +61,7 @@ export mutation correct(
   var found = access.order_to_change(db, user, id, :correct)
   details = change.over(found.order.details)
   if found.order.details != details {
-    history.check_has_room(db, id)
+    history.check_has_room(db, user, id)
     found.order.details = details
     history.save(edit db, tx, found, :corrected)
   }

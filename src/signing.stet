@@ -26,6 +26,7 @@ export mutation sign(user: User, edit db: State, edit tx: Tx, seen: Seen<Version
   }
 
   var found = access.order_to_decide(db, user, seen, :sign(party))
+  access.permit_another_entry(db, user, found.id, history.max_in_a_row_to_sign)
   signature = Signature { signer_id: user.id, name: account.name_of(db, user.id), at: tx.now }
   found.order.set_signature(party, signature)
   history.save(edit db, tx, found, :signed(party, found.order.revision))
@@ -68,6 +69,7 @@ spec fn may_sign(db: State, user: User, seen: Version, party: Party) -> Bool {
     and saved.opening is some(opening)
     and saved.design is some(design)
     and Gate { opening, design }.flaw() is none
+    and not access.must_wait(db, user, seen.id, 100)
 }
 
 spec fn differ_only_on_line(was: Order, now: Order, party: Party) -> Bool {

@@ -308,6 +308,7 @@
   "text: Only an owner can change a staff account, and not their own.": "Solo un dueño puede cambiar una cuenta del personal, y no la suya.",
   "text: Only an owner can give out roles.": "Solo un dueño puede asignar roles.",
   "text: Only the customer can sign there.": "Solo el cliente puede firmar ahí.",
+  "text: Please wait for the shop to answer, or phone instead.": "Por favor espere la respuesta del taller, o llame por teléfono.",
   "text: Sign in again first.": "Primero vuelva a iniciar sesión.",
   "text: That account has been disabled.": "Esa cuenta está desactivada.",
   "text: That account needs a code to sign in, and this page can't take one.": "Esa cuenta necesita un código para entrar, y esta página no puede recibirlo.",
