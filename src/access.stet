@@ -91,7 +91,7 @@ pub fn entries(db: State, user: User, found: Found) -> List<Entry> {
   db.history.all().under(found.id).values().filter_map(stored => copy try look_inside(user, stored))
 }
 
-fn entry(db: State, user: User, id: Text, place: Int) -> Entry? {
+pub fn entry(db: State, user: User, id: Text, place: Int) -> Entry? {
   stored = try db.history.get((id, place))
   copy try look_inside(user, stored)
 }

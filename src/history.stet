@@ -81,10 +81,16 @@ spec fn only_adds_own_entries(before: State, after: State, found: Found, user_id
   }
 }
 
-// Whether the customer has written since the shop last wrote or did anything.
-pub fn awaits_reply(entries: [Entry], customer_id: Str) -> Bool {
-  latest = entries.last_where(entry => entry.author_id != customer_id or entry.event is :wrote(_))
-  latest?.author_id == customer_id
+// Whether the customer has written since the shop last wrote or did anything. The order book asks
+// this of every order, so it reads only the end of the history.
+pub fn awaits_reply(db: State, user: User, found: Found) -> Bool {
+  for place in reverse 0..db.history.count_under(found.id) {
+    entry = access.entry(db, user, found.id, place) else panic("a history has no gaps")
+    if entry.author_id != found.customer_id { return false }
+    if entry.event is :wrote(_) { return true }
+  }
+
+  false
 }
 
 // People choose their own names, so the page also marks what came from the customer.

@@ -41,7 +41,7 @@ export query list(user: User, db: State) -> List<ListedOrder> {
     opening: found.order.opening,
     design: found.order.design,
     stage: found.order.stage(),
-    awaits_reply: history.awaits_reply(access.entries(db, user, found), found.customer_id),
+    awaits_reply: history.awaits_reply(db, user, found),
   })
 
   listed.sorted_by(it => it.opened_at).reversed()
