@@ -22,6 +22,9 @@ import ./state { database }
 // No query or mutation can look inside a private row without asking who the user is.
 claim never uses private_rows.read_as except [access.look_inside, state.State.rules]
 
+// Any query can read an index, so none may hold a part of a private row.
+claim never uses private_rows.Private.read_for_index
+
 // Only these can change someone else's account, and each has a claim about who may.
 claim never uses members.as_staff except [
   people.Invitation.save,
