@@ -16,6 +16,11 @@ export mutation measure(
   id: Text,
   change: Edit<Opening?>,
 ) -> Opening? {
+  claim if succeeds {
+    sent = change.over((old db).saved_order(id)?.opening) catch _ { none }
+    sent is not none and db.saved_order(id)?.opening == sent
+  }
+
   found = access.order_to_change(db, user, id, :measure)
   opening = change.over(found.order.opening) else fail calls.invalid("Enter the measurements.")
   if found.order.opening != opening {
@@ -33,6 +38,11 @@ export mutation design(
   id: Text,
   change: Edit<Design?>,
 ) -> Design? {
+  claim if succeeds {
+    sent = change.over((old db).saved_order(id)?.design) catch _ { none }
+    sent is not none and db.saved_order(id)?.design == sent
+  }
+
   found = access.order_to_change(db, user, id, :design)
   chosen = change.over(found.order.design) else fail calls.invalid("Enter the design.")
   if found.order.design != chosen {

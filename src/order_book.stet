@@ -21,6 +21,7 @@ pub data ListedOrder {
 
 // Gives the newest orders first.
 export query list(user: User, db: State) -> List<ListedOrder> {
+  claim succeeds
   claim if succeeds {
     every row in result { access.may_see(db, user, row.id) }
   }
