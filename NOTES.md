@@ -6,6 +6,12 @@
 - **Does the shop want a safety margin above the ground?** We refuse only a gate that would touch it, and warn when less than 10 mm is left.
 - **Where is the ground measured from?** We measure both the rise and the clearance up from the ground at the hinge post.
 - **Should a smith be able to disable an installer?** We let only an owner change a staff account. So if no owner can be reached, nobody can lock out an installer who has lost their phone.
+- **Should anyone be able to join?** We assumed so. But each account can store about 2 MB that's never deleted, and one network address can make 600 accounts an hour. So a stranger could fill a small server, which would then save nothing new. Setting share/joining.stet to false prevents that, and staff then invite every customer.
+- **May a customer change the address after signing?** They can, and the signatures stay. The order book doesn't flag it, and the history doesn't keep the old address. The alternative is that only the shop corrects a signed order.
+- **Should a signature stand once its signer is disabled or demoted?** It does, so a gate that a dismissed smith signed is cut once its customer signs. To remove one today, cancel the order and reopen it.
+- **Should a reopened, installed gate be "Ready to cut" again?** It keeps its signatures, so that a mistaken "Mark as installed" costs nothing. But one that's reopened for a repair could be cut twice. The alternative is that reopening cancels them.
+- **Should "Add a new customer" take away an invited smith's or installer's role?** It does if an owner enters their address there before they've accepted, since that invites them again as a customer. The alternative is that only the People screen changes a role.
+- **Should the server test its saved orders as it starts?** It doesn't, so if a faulty release saved a canceled order with its signatures, this one would show a cutting list for it. Such a test needs another exception to the privacy claim in src/main.stet, which is for a person to approve.
 
 ## Who may do what
 | | Customer | Installer | Smith | Owner |

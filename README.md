@@ -18,8 +18,11 @@ That needs Node 22.15 or later, and prints the mail that it would send. Sign in 
 - Its rail marks are at the bars that the drawing is given, and leave even gaps within the limit.
 - Its sawing plan gives each piece exactly once. Each 6,000 mm length holds its pieces with a 3 mm cut between each two, and its offcut is what's left. The plan may not be the thriftiest.
 
+**For measuring and designing:**
+- A call that's accepted saves just the numbers that were sent.
+
 **For signing:**
-- A call to sign is accepted exactly when the revision that it names is the current one, the order is open, the gate clears the ground, its bars and gaps fit, and that line is blank and the caller's to sign.
+- A call to sign is accepted exactly when the revision that it names is the current one, nothing has since been taken back or reopened, the order is open, the gate clears the ground, its bars and gaps fit, that line is blank and the caller's to sign, and the caller isn't a customer who made the history's last 100 entries.
 - The signature goes on that revision, and no order's numbers or other signatures change. An order is shown with its own revision, and a revision never stands for two sets of numbers.
 
 These are about the one call that signs today. A new way to sign would need its own claim about the revision.
@@ -31,9 +34,14 @@ These are about the one call that signs today. A new way to sign would need its 
 - Only an installer or an owner changes the measurements or marks a gate as installed. Only a smith or an owner changes the design, or cancels or reopens an order. Customers change only their own orders.
 - A canceled order has no signatures, and so no cutting list. An installed one has both. Neither's gate or signatures change until it's reopened.
 - No order is deleted or handed to someone else. Each change to one adds to its history, under the account of whoever made it, and no history is rewritten.
+- Removing a signature or reopening an order raises its revision or its count of undos, and neither ever goes down. So a call to sign from before that is refused.
+- A customer who has made an order's last 100 entries can add another only by taking their signature back.
+
+**For accounts:**
+- The calls that set a role or invite someone as staff refuse all but owners. So do those that disable, enable or withdraw a member of staff.
 
 **For privacy:**
-- Queries and mutations can only look inside an order or its history through a function that refuses other customers.
+- Queries and mutations can only look inside an order or its history through a function that refuses other customers, and no index holds any of their contents.
 - A customer can list and open just their own orders, and staff all of them.
 - Adding, changing or removing someone else's order makes no difference to what a customer is told, or how they're refused, when they ask for any order, its forms, its history or its cutting list.
 - A customer who tries to change someone else's order, or to write in it, is refused just as if it didn't exist.
@@ -50,10 +58,10 @@ An order's type has no room for a signature on a gate that would hit the ground,
 
 ## What's only tested
 - All of the page, including its drawings and figures, and that it sends the revision that the person saw.
-- That calls other than signing are accepted when they should be, that measuring and designing save the numbers that were sent, an order's stage, and which actions the page offers. src/workflow.tests compares these with a plain model.
-- That a history's entry describes the right change.
+- That calls other than signing are accepted when they should be, that a late one is refused, an order's stage, and which actions the page offers. src/workflow.tests compares these with a plain model.
+- That a history's entry describes the right change, that a signature has its signer's name, the limits on messages, and the flag on a new one.
 - That nothing else tells a customer about other orders, such as the order of their list, a request for a new gate, or someone else's messages.
-- Accounts, invitations and mail. Of giving out roles, it's only proved that the call that sets one refuses all but owners.
+- Mail, and the rest of accounts and invitations, including that only an owner changes a role by inviting someone again.
 - People acting at once, lost replies, restarts and crashes.
 
 A printed list can't be withdrawn, so compare its revision with the order's before cutting.

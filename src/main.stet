@@ -25,7 +25,7 @@ claim never uses private_rows.read_as except [access.look_inside, state.State.ru
 // Any query can read an index, so none may hold a part of a private row.
 claim never uses private_rows.Private.read_for_index
 
-// Only these can change someone else's account, and each has a claim about who may.
+// Only these can use a staff member's rank to change an account, and each claims who may.
 claim never uses members.as_staff except [
   people.Invitation.save,
   people.withdraw,
