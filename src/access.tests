@@ -30,7 +30,8 @@ test "each route keeps users apart" with scenarios {
 test "a customer can't tell that another has ordered a gate" with scenarios {
   set_time_limit(5m)
   two_worlds.run(play, worlds => {
-    (Shop { customer, id, .. }, diego) = (shop.with_design(), joined("diego"))
+    (Shop { customer, owner, id, .. }, diego) = (shop.with_design(), joined("diego"))
+    close_and_reopen_an_order(customer, owner, driveway)
     _ = worlds.secretly(
       owner: diego,
       outsiders: [customer, anonymous()],
@@ -85,22 +86,18 @@ fn set_up_users(name: Str) -> Customer {
   expect signed_out.post("/_calls/sign_out", "").status() == 204
   ((installer, _), (leaver, leaver_id)) =
     (invited("installer-{name}", :installer), invited("left-{name}", :installer))
-  id = user.send(Server.intake.request(Details { title: name, address: name, phone: name }))
+  details = Details { title: name, address: name, phone: name }
+  id = user.send(Server.intake.request(details))
   shop.measure(installer, id, sloping)
+  _ = installer.send(Server.order_book.get_to_change(id, :measure))
   shop.design(admin, id, plain_bars)
   _ = user.send(Server.order_book.get_to_change(id, :correct))
-  _ = installer.send(Server.order_book.get_to_change(id, :measure))
   _ = admin.send(Server.order_book.get_to_change(id, :design))
   shop.sign(user, id, :customer)
   user.send(Server.signing.take_back(shop.version(user, id), :customer))
   shop.sign(admin, id, :smith)
   admin.send(Server.signing.take_back(shop.version(admin, id), :smith))
-  shop.sign(user, id, :customer)
-  shop.sign(admin, id, :smith)
-  installer.send(Server.closing.mark_installed(shop.version(installer, id)))
-  admin.send(Server.closing.reopen(shop.version(admin, id)))
-  admin.send(Server.closing.cancel(shop.version(admin, id)))
-  admin.send(Server.closing.reopen(shop.version(admin, id)))
+  close_and_reopen_an_order(user, admin, details)
   Customer {
     people: [user],
     staff: [copy admin, copy installer],  // They may see every user's data.
@@ -114,6 +111,19 @@ fn set_up_users(name: Str) -> Customer {
     ],
     leavers: [(leaver, admin.new_call(Server.people.set_disabled(leaver_id, true)))],
   }
+}
+
+// These tests can't make up a version that works, so this gives them calls to copy.
+fn close_and_reopen_an_order(customer: TestClient, owner: TestClient, details: Details) {
+  id = customer.send(Server.intake.request(details))
+  shop.measure(owner, id, sloping)
+  shop.design(owner, id, plain_bars)
+  shop.sign(customer, id, :customer)
+  shop.sign(owner, id, :smith)
+  owner.send(Server.closing.mark_installed(shop.version(owner, id)))
+  owner.send(Server.closing.reopen(shop.version(owner, id)))
+  owner.send(Server.closing.cancel(shop.version(owner, id)))
+  owner.send(Server.closing.reopen(shop.version(owner, id)))
 }
 
 // two_worlds can't make up the arguments of these calls by itself.
