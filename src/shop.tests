@@ -5,7 +5,7 @@ import ../share/gate { Design, Opening, plain_bars, sloping }
 import ./account { joined, signed_in }
 import ./gates
 import ./intake { driveway }
-import ./order { Party, Stage }
+import ./order { Details, Party, Stage }
 import ./order_book
 import ./people { invited }
 import ./signing
@@ -20,9 +20,9 @@ pub data Shop {
   id: Text,
 }
 
-pub fn with_request() -> Shop {
+pub fn with_request(details: Details = driveway) -> Shop {
   customer = joined("carla")
-  id = customer.send(Server.intake.request(driveway))
+  id = customer.send(Server.intake.request(details))
   Shop {
     owner: signed_in("admin"),
     smith: invited("sergio", :smith).0,
@@ -41,9 +41,26 @@ pub fn with_design() -> Shop {
 
 pub fn with_approval() -> Shop {
   shop = with_design()
+  both_sign(shop)
+  shop
+}
+
+pub const hidalgo = Details { title: "Driveway", address: "Hidalgo 12", phone: "" }
+pub const gentle_slope = Opening { width: 3_000, rise: 40 }
+pub const thin_bars = Design { height: 1_800, clearance: 60, bar_width: 20, largest_gap: 100 }
+
+// The order in the owner's examples, which both have signed at revision 2.
+pub fn with_signed_order() -> Shop {
+  shop = with_request(details: hidalgo)
+  measure(shop.installer, shop.id, gentle_slope)
+  design(shop.smith, shop.id, thin_bars)
+  both_sign(shop)
+  shop
+}
+
+pub fn both_sign(shop: Shop) {
   sign(shop.customer, shop.id, :customer)
   sign(shop.smith, shop.id, :smith)
-  shop
 }
 
 pub fn stage(person: TestClient, id: Str) -> Stage { person.send(Server.order_book.get(id)).stage }
