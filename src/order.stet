@@ -44,6 +44,9 @@ pub data Order {
   // How often a signature has been taken back, or the order reopened. Either can leave it looking
   // as it did before, so this is what tells a late request from a new one.
   undo_count: Int = 0,
+
+  // Whether this revision has been reopened after it was installed, and so is already hanging.
+  was_installed: Bool = false,
 } where (customer_signature is none and smith_signature is none) or can_be_built(opening, design)
 
 fn can_be_built(measured: Opening?, chosen: Design?) -> Bool {
@@ -80,6 +83,9 @@ pub fn Order.is_approved(self) -> Bool {
 }
 
 pub fn Order.stage(self) -> Stage {
+  // A gate that's already hanging is never ready to cut.
+  claim (result is :approved) == (@is_approved() and @status is :open and not @was_installed)
+
   if @status is :installed { return :installed }
   if @status is :canceled { return :canceled }
   if @opening is none { return :to_measure }

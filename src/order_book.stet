@@ -27,6 +27,12 @@ export query list(user: User, db: State) -> List<ListedOrder> {
   }
 
   claim if succeeds {
+    every row in result {
+      db.saved_order(row.id) is some(saved) and row.stage == saved.stage()
+    }
+  }
+
+  claim if succeeds {
     every id: Text {
       if access.may_see(db, user, id) {
         any row in result { row.id == id }
@@ -73,6 +79,7 @@ pub spec fn ShownOrder.shows(self, id: Text, saved: Order) -> Bool {
   @id == id
     and @revision == saved.revision
     and @undo_count == saved.undo_count
+    and @stage == saved.stage()
     and @opening == saved.opening
     and @design == saved.design
     and @customer_signature?.name == saved.customer_signature?.name

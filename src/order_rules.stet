@@ -144,6 +144,17 @@ table may_move(was: Status, now: Status, role: Role) -> Bool {
   _          | _          | _                    => false
 }
 
+// Without this, a gate that's already hanging could look like one that has yet to be made.
+pub fn installing_is_remembered(before: State, after: State) -> Bool {
+  after.orders.all_changes(before.orders, (_, old_row, new_row) => {
+    now = inside(new_row) else return true
+    was = inside(old_row) else return not now.was_installed
+    now.status is :installed
+      or now.was_installed
+        == (now.revision == was.revision and (was.status is :installed or was.was_installed))
+  })
+}
+
 pub fn status_fits_signatures(before: State, after: State) -> Bool {
   after.orders.all_changes(before.orders, (_, _, row) => {
     now = inside(row) else return true

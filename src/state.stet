@@ -149,6 +149,12 @@ pub State is saved_state.Stored {
     )
     proved require kept_closers
 
+    kept_installing = tx.keeps_rule(
+      "a revision is remembered as installed if it ever was, and only then",
+      order_rules.installing_is_remembered(before, after),
+    )
+    proved require kept_installing
+
     kept_status = tx.keeps_rule(
       "a canceled order has no signatures, and an installed one has both",
       order_rules.status_fits_signatures(before, after),

@@ -87,6 +87,7 @@ const approved = Order {
 }
 
 const installed = Order { ..approved, status: :installed }
+const reopened = Order { ..approved, was_installed: true }
 const canceled = Order { ..designed, status: :canceled, revision: 3 }
 
 test "a change to the measurements or the design cancels both signatures, in a new revision" {
@@ -149,7 +150,7 @@ test "taking back and reopening are counted, and the count never goes down" {
   (user_id, was, now) = each(
     ("carla", Order { ..approved, smith_signature: none }, designed),
     ("sergio", Order { ..approved, customer_signature: none }, designed),
-    ("sergio", installed, approved),
+    ("sergio", installed, reopened),
     ("sergio", canceled, Order { ..canceled, status: :open }),
   )
 
@@ -165,10 +166,24 @@ fn roles_that_may_change(was: Order, now: Order) -> List<Role> {
 test "only an installer or an owner installs, and only a smith or an owner cancels or reopens" {
   expect roles_that_may_change(approved, installed) == [Role.installer, Role.owner]
   expect roles_that_may_change(each(designed, approved), canceled) == [Role.smith, Role.owner]
-  expect roles_that_may_change(installed, approved) == [Role.smith, Role.owner]
+  expect roles_that_may_change(installed, reopened) == [Role.smith, Role.owner]
   expect roles_that_may_change(canceled, Order { ..canceled, status: :open })
     == [Role.smith, Role.owner]
   expect roles_that_may_change(installed, canceled).is_empty()
+}
+
+test "a revision is remembered as installed if it ever was, and only then" {
+  redesigned = Order { ..designed, revision: 3, design: Design { ..plain_bars, height: 900 } }
+  (was, now) = each(
+    (installed, reopened),
+    (reopened, reopened),
+    (reopened, redesigned),
+    (reopened, canceled),
+    (approved, approved),
+  )
+
+  expect may_change("olga", :owner, was, now)
+  expect not may_change("olga", :owner, was, Order { ..now, was_installed: not now.was_installed })
 }
 
 // Each of these changes is allowed to an open order, so no other rule is what refuses it.
