@@ -36,6 +36,10 @@ pub fn orders(db: State, user: User) -> List<Found> {
   }
 
   claim if succeeds {
+    every found in result { identical(db.saved_order(found.id), some(found.order)) }
+  }
+
+  claim if succeeds {
     every id: Text {
       if may_see(db, user, id) {
         any found in result { found.id == id }

@@ -24,6 +24,7 @@ export mutation cancel(user: User, edit db: State, edit tx: Tx, seen: Seen<Versi
 
 export mutation reopen(user: User, edit db: State, edit tx: Tx, seen: Seen<Version>) {
   var found = access.order_to_decide(db, user, seen, :reopen)
+  if found.order.status is :installed { found.order.was_installed = true }
   found.order.status = :open
   found.order.undo_count += 1
   history.save(edit db, tx, found, :reopened)

@@ -32,7 +32,7 @@ test "an installed gate can't be changed, and keeps its signatures when it's reo
     expect smith.send(Server.closing.cancel(seen)) fails e and e.message.contains("closed")
     expect installer.send(Server.closing.reopen(seen)) fails e and e.kind is :forbidden
     smith.send(Server.closing.reopen(seen))
-    expect stage(smith, id) is :approved
+    expect stage(smith, id) is :reopened_after_installation
     expect smith.send(Server.closing.reopen(version(smith, id))) fails e
       and e.message.contains("already open")
   })
@@ -80,6 +80,6 @@ test "a request that arrives late doesn't close an order that has since been reo
     owner.send(installing)
     smith.send(Server.closing.reopen(version(smith, id)))
     expect installer.send(installing) fails e and e.code == "changed_elsewhere"
-    expect stage(smith, id) is :approved
+    expect stage(smith, id) is :reopened_after_installation
   })
 }

@@ -28,6 +28,7 @@ pub type Stage =
   | awaiting_smith
   | awaiting_customer
   | approved
+  | reopened_after_installation
   | installed
   | canceled
 
@@ -85,6 +86,9 @@ pub fn Order.is_approved(self) -> Bool {
 pub fn Order.stage(self) -> Stage {
   // A gate that's already hanging is never ready to cut.
   claim (result is :approved) == (@is_approved() and @status is :open and not @was_installed)
+  claim (result is :reopened_after_installation)
+    == (@is_approved() and @status is :open and @was_installed)
+  claim (result is :installed) == (@status is :installed)
 
   if @status is :installed { return :installed }
   if @status is :canceled { return :canceled }
@@ -95,6 +99,7 @@ pub fn Order.stage(self) -> Stage {
     (none, none) => :to_sign
     (some(_), none) => :awaiting_smith
     (none, some(_)) => :awaiting_customer
+    (some(_), some(_)) if @was_installed => :reopened_after_installation
     (some(_), some(_)) => :approved
   }
 }
@@ -108,5 +113,11 @@ pub fn Order.set_signature(edit self, party: Party, take signature: Signature?) 
 
 // Every change to the measurements or the design starts from this.
 pub fn Order.next_revision(self) -> Order {
-  Order { ..self, revision: @revision + 1, customer_signature: none, smith_signature: none }
+  Order {
+    ..self,
+    revision: @revision + 1,
+    customer_signature: none,
+    smith_signature: none,
+    was_installed: false,
+  }
 }

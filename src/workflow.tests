@@ -33,6 +33,7 @@ data Model {
   clearance: Int? = none,
   revision: Int = 0,
   signers: Map<Party, Person> = Map(),
+  installed_revisions: Set<Int> = Set(),
 }
 
 fn Model.stage(self) -> Stage {
@@ -40,6 +41,7 @@ fn Model.stage(self) -> Stage {
   rise = @rise else return :to_measure
   clearance = @clearance else return :to_design
   if clearance <= rise { return :to_redesign }
+  if @installed_revisions.has(@revision) { return :reopened_after_installation }
   if @signers.size == 2 { return :approved }
   if @signers.has(:customer) { return :awaiting_smith }
   if @signers.has(:smith) { :awaiting_customer } else { :to_sign }
@@ -69,7 +71,10 @@ fn Model.apply(edit self, person: Person, step: Step) {
     :design => @clearance = step.height.millimeters
     :sign(party) => @signers[party] = person
     :take_back(party) => @signers.swap_remove(party)
-    :mark_installed => @closed_as = :installed
+    :mark_installed => {
+      @closed_as = :installed
+      @installed_revisions.add(@revision)
+    }
     :cancel => @closed_as = :canceled
     :reopen => @closed_as = none
   }
@@ -164,6 +169,7 @@ fn steps_to(stage: Stage) -> List<Step> {
     :awaiting_customer => (:to_sign, :sign(:smith), :low)
     :approved => (:awaiting_smith, :sign(:smith), :low)
     :installed => (:approved, :mark_installed, :low)
+    :reopened_after_installation => (:installed, :reopen, :low)
     :canceled => (:approved, :cancel, :low)
   }
 

@@ -139,6 +139,7 @@
   "text: Cut to": "Cortar a",
   "text: Back to the order": "Volver al pedido",
   "text: Print": "Imprimir",
+  "text: This gate was marked as installed. Check before cutting it again.": "Este portón se marcó como instalado. Verifique antes de volver a cortarlo.",
   "text: Don't cut. There's a cutting list only while both signatures stand.": "No corte. Solo hay lista de corte mientras las dos firmas sigan vigentes.",
   "text: New order": "Nuevo pedido",
   "text: Ask for a gate": "Pedir un portón",
@@ -262,6 +263,7 @@
   "text: The gate fits. Nothing is cut until both have signed.": "El portón queda bien. No se corta nada hasta tener las dos firmas.",
   "text: One more signature issues the cutting list.": "Con una firma más se emite la lista de corte.",
   "text: Both have agreed. Any change to the measurements or the design cancels both signatures.": "Ambos están de acuerdo. Cualquier cambio en las medidas o el diseño anula las dos firmas.",
+  "text: This gate was installed, and its order has been reopened. Any change to the measurements or the design cancels both signatures.": "Este portón ya se instaló, y su pedido se reabrió. Cualquier cambio en las medidas o el diseño anula las dos firmas.",
   "text: This gate has been installed.": "Este portón ya está instalado.",
   "text: This order has been canceled.": "Este pedido se canceló.",
   "text: The open gate, seen from the side": "El portón abierto, visto de lado",
@@ -287,6 +289,7 @@
   "text: To redesign": "Por rediseñar",
   "text: Smith to sign": "Falta el herrero",
   "text: Customer to sign": "Falta el cliente",
+  "text: Reopened after installation": "Reabierto tras la instalación",
   "text: Installed": "Instalado",
   "text: Canceled": "Cancelado",
   "text: No matches": "Sin coincidencias",

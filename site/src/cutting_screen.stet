@@ -25,6 +25,11 @@ view CuttingScreen(id: Text) at "/orders/{id}/cutting-list" in Shell {
       </div>
     </header>
     if @sheet.list is some(list) {
+      if @sheet.order.stage is :installed | :reopened_after_installation {
+        <p class="alert warning" role="alert">
+          {translate("This gate was marked as installed. Check before cutting it again.")}
+        </p>
+      }
       <div class="workbench">
         <div class="stack">
           <Pieces list={list}/>

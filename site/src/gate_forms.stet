@@ -129,7 +129,7 @@ view LengthField(label: Str, hint: Str, ...input) {
 }
 
 view SaveButtons(order: ShownOrder) {
-  if order.stage is :approved {
+  if order.stage is :approved | :reopened_after_installation {
     <p class="alert warning">
       {translate(
         "Saving a change cancels both signatures and withdraws the cutting list. Tell whoever is cutting."

@@ -45,7 +45,7 @@ view NextStep(order: ShownOrder) {
     </a>
   } else if order.stage is :to_design | :to_redesign and order.allowed.has(:design) {
     <a class="button primary" href="/orders/{order.id}/design">{translate("Design the gate")}</a>
-  } else if order.stage is :approved | :installed {
+  } else if order.stage is :approved | :reopened_after_installation | :installed {
     <a class="button primary" href="/orders/{order.id}/cutting-list">{translate("Cutting list")}</a>
   }
 }

@@ -15,6 +15,7 @@ table pile_of(stage: Stage) -> Pile {
   :to_design or :to_redesign                        => :design
   :to_sign or :awaiting_smith or :awaiting_customer => :sign
   :approved                                         => :cut
+  :reopened_after_installation                      => :active
   :installed or :canceled                           => :closed
 }
 

@@ -95,6 +95,9 @@ fn explanation(stage: Stage) -> Text {
     :approved => translate(
       "Both have agreed. Any change to the measurements or the design cancels both signatures."
     )
+    :reopened_after_installation => translate(
+      "This gate was installed, and its order has been reopened. Any change to the measurements or the design cancels both signatures."
+    )
     :installed => translate("This gate has been installed.")
     :canceled => translate("This order has been canceled.")
   }

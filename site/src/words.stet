@@ -46,6 +46,7 @@ pub fn stage_name(stage: Stage) -> Text {
     :awaiting_smith => translate("Smith to sign")
     :awaiting_customer => translate("Customer to sign")
     :approved => translate("Ready to cut")
+    :reopened_after_installation => translate("Reopened after installation")
     :installed => translate("Installed")
     :canceled => translate("Canceled")
   }
@@ -60,5 +61,6 @@ table tone(stage: Stage) -> Literal {
   :to_redesign                                      => "danger"
   :to_sign or :awaiting_smith or :awaiting_customer => "warning"
   :approved                                         => "success"
+  :reopened_after_installation                      => "warning"
   :installed or :canceled                           => ""
 }

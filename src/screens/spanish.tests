@@ -42,3 +42,18 @@ test "an invitation still works after switching its page's language" with test_t
     expect tab.is_visible("Su contraseña quedó guardada.")
   })
 }
+
+test "a gate that's reopened after installation warns in Spanish" with test_tabs {
+  play(() => {
+    Shop { owner, id, .. } = shop.with_approval()
+    tab = owner.open_tab("/orders/{id}")
+    tab.click("Español")
+    tab.click("Marcar como instalado")
+    tab.click("Reabrir")
+    expect tab.screen().contains("Este portón ya se instaló, y su pedido se reabrió.")
+    tab.click("Lista de corte")
+    expect tab.is_visible("Reabierto tras la instalación")
+    expect tab.texts(css(".alert"))
+      == ["Este portón se marcó como instalado. Verifique antes de volver a cortarlo."]
+  })
+}
