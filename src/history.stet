@@ -5,7 +5,7 @@ import server/private_rows { Private }
 import ../share/gate { Design, Opening }
 import ./access { Found }
 import ./account
-import ./order { Party }
+import ./order { Details, Party }
 import ./order_rules
 import ./state { State }
 
@@ -14,7 +14,8 @@ pub type Message = Text
 
 pub type Event =
   | opened
-  | corrected
+  | corrected  // Earlier releases saved this, which doesn't say what changed.
+  | changed_details(was: Details, now: Details)
   | measured(was: Opening?, now: Opening)
   | designed(was: Design?, now: Design)
   | signed(party: Party, revision: Int)

@@ -61,6 +61,25 @@ pub fn smith_designs(before: State, after: State, role: Role) -> Bool {
   })
 }
 
+// Otherwise the shop could deliver a gate to an opening that nobody measured.
+pub fn staff_move_measured_gates(before: State, after: State, rank: Int) -> Bool {
+  rank >= Role.installer.rank() or after.orders.all_changes(before.orders, (_, old_row, new_row) => {
+    was = inside(old_row) else return true
+    now = inside(new_row) else return true
+    was.opening is none or now.details.address == was.details.address
+  })
+}
+
+pub fn old_details_are_kept(before: State, after: State) -> Bool {
+  after.orders.all_changes(before.orders, (id, old_row, new_row) => {
+    was = inside(old_row) else return true
+    now = inside(new_row) else return true
+    if now.details == was.details { return true }
+    entry = inside(after.history.get((id, before.history.count_under(id)))) else return false
+    entry.event == :changed_details(was.details, now.details)
+  })
+}
+
 pub fn change_cancels_signatures(before: State, after: State) -> Bool {
   after.orders.all_changes(before.orders, (_, old_row, new_row) => {
     was = inside(old_row) else return true

@@ -113,6 +113,18 @@ pub State is saved_state.Stored {
     )
     proved require kept_designer
 
+    kept_address = tx.keeps_rule(
+      "only staff change the address of an order that has been measured",
+      order_rules.staff_move_measured_gates(before, after, tx.role),
+    )
+    proved require kept_address
+
+    kept_details = tx.keeps_rule(
+      "a change to an order's details puts the old and the new ones in its history",
+      order_rules.old_details_are_kept(before, after),
+    )
+    proved require kept_details
+
     kept_canceling = tx.keeps_rule(
       "a change to the measurements or the design cancels both signatures, in a new revision",
       order_rules.change_cancels_signatures(before, after),

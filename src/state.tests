@@ -1,8 +1,9 @@
 // These tests break each rule in `State.rules` on purpose. The mutations never do, so nothing else
 // would notice if a rule were weakened or removed.
 import ../share/gate { Design, Opening, plain_bars, sloping }
+import ./history { Event }
 import ./intake { driveway }
-import ./order { Signature }
+import ./order { Details, Signature }
 
 const new_order = Order { details: driveway, opened_at: Moment.epoch() }
 
@@ -18,8 +19,14 @@ fn is_allowed(user_id: Str, role: Int = 0, make_edit: fn(edit State)) -> Bool {
   tx.broken_rule is none  // It's an Error, whose text() is the rule's message, or else its name.
 }
 
-fn add_entry(edit current: State, id: Str, author_id: Str = "carla", customer_id: Str = "carla") {
-  entry = Entry { author_id, author: "", at: Moment.epoch(), event: :opened }
+fn add_entry(
+  edit current: State,
+  id: Str,
+  author_id: Str = "carla",
+  customer_id: Str = "carla",
+  event: Event = :opened,
+) {
+  entry = Entry { author_id, author: "", at: Moment.epoch(), event }
   current.history.insert((id, current.history.count_under(id)), Private(customer_id, entry))
 }
 
@@ -54,13 +61,13 @@ test "a history's entry names whoever made it, and is kept for that order's cust
 }
 
 // Returns whether the rules let someone change Carla's order from `was` to `now`. By default the
-// change counts an undo, so that the rule about those isn't what refuses it.
+// change counts an undo and records the details, so that the rules about those don't refuse it.
 fn may_change(user_id: Str, role: Role, was: Order, now: Order, undos: Int = 1) -> Bool {
   var before = State {}
   before.orders.insert("1", Private("carla", was))
   var after = copy before, tx = saved_state.fake_tx(user_id, Moment.epoch(), role.rank())
   after.orders.put("1", Private("carla", Order { ..now, undo_count: was.undo_count + undos }))
-  add_entry(edit after, "1", author_id: user_id)
+  add_entry(edit after, "1", author_id: user_id, event: :changed_details(was.details, now.details))
   saved_state.run_rules(before, after, edit tx)
   tx.broken_rule is none
 }
@@ -76,6 +83,28 @@ test "only an installer or an owner changes the measurements" {
 test "only a smith or an owner changes the design" {
   expect Role.all.filter(role => may_change("carla", role, measured, designed))
     == [Role.smith, Role.owner]
+}
+
+const elsewhere = Details { ..driveway, address: "Juárez 80" }
+
+test "only staff change the address of an order that has been measured" {
+  was = each(new_order, measured, designed, approved)
+  expect roles_that_may_change(was, Order { ..was, details: elsewhere })
+    == Role.all.filter(role => role is not :customer or was == new_order)
+
+  renamed = Details { ..driveway, title: "Patio", phone: "555 0100" }
+  expect may_change("carla", :customer, was, Order { ..was, details: renamed })
+}
+
+test "a change to an order's details puts the old and the new ones in its history" {
+  truth = Event.changed_details(driveway, elsewhere)
+  event = each(truth, Event.corrected, Event.changed_details(elsewhere, driveway))
+  is_kept = is_allowed("carla", current => {
+    current.orders.put("1", Private("carla", Order { ..new_order, details: elsewhere }))
+    add_entry(edit current, "1", event: event)
+  })
+
+  expect is_kept == (event == truth)
 }
 
 fn signed_by(signer_id: Str) -> Signature { Signature { signer_id, name: "", at: Moment.epoch() } }

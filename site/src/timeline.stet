@@ -55,7 +55,7 @@ view EntryRow(entry: ShownEntry) {
 fn describe(event: Event) -> Text {
   match event {
     :opened => translate("Opened the order.")
-    :corrected => translate("Corrected the order's details.")
+    :corrected | :changed_details(_, _) => translate("Corrected the order's details.")
     :measured(none, _) => translate("Measured the opening.")
     :measured(_, _) => translate("Changed the measurements.")
     :designed(none, _) => translate("Designed the gate.")
