@@ -7,7 +7,6 @@
 - **Where is the ground measured from?** We measure both the rise and the clearance up from the ground at the hinge post.
 - **Should a smith be able to disable an installer?** We let only an owner change a staff account. So if no owner can be reached, nobody can lock out an installer who has lost their phone.
 - **Should anyone be able to join?** We assumed so. But each account can store about 2 MB that's never deleted, and one network address can make 600 accounts an hour. So a stranger could fill a small server, which would then save nothing new. Setting share/joining.stet to false prevents that, and staff then invite every customer.
-- **May a customer change the address after signing?** They can, and the signatures stay. The order book doesn't flag it, and the history doesn't keep the old address. The alternative is that only the shop corrects a signed order.
 - **Should a signature stand once its signer is disabled or demoted?** It does, so a gate that a dismissed smith signed is cut once its customer signs. To remove one today, cancel the order and reopen it.
 - **Should a later revision of an installed gate warn too?** Any new revision is "Ready to cut" with no warning once both sign it, even if its numbers are those of the gate that's hanging. That happens if a reopened order is canceled and reopened, or its numbers are changed and changed back. The alternative is to warn whenever the numbers are ones that were installed.
 - **Should "Add a new customer" take away an invited smith's or installer's role?** It does if an owner enters their address there before they've accepted, since that invites them again as a customer. The alternative is that only the People screen changes a role.
@@ -18,7 +17,8 @@
 |-|-|-|-|-|
 | See an order, and write in it | their own | all | all | all |
 | Open an order | for themselves | for anyone | for anyone | for anyone |
-| Correct its title, address or phone | their own | yes | yes | yes |
+| Correct its title or phone | their own | yes | yes | yes |
+| Change its address | their own, until it's measured | yes | yes | yes |
 | Enter the measurements | | yes | | yes |
 | Choose the design | | | yes | yes |
 | Sign as the customer | their own | their own | their own | their own |
@@ -47,13 +47,15 @@
 16. A request that arrives late never puts back a signature that was taken back, or repeats any other decision that has been undone.
 17. A customer can't grow a history without end by themselves. No limit on a history stops them from taking a signature back.
 18. A revision that is marked as installed is never "Ready to cut" again.
+19. A customer can't change the address of a measured order.
 
 ## Other rules that a user would notice
 - A gate gets the fewest bars that keep every gap within the limit. Millimeters that are left over go one each to the gaps nearest the hinges.
 - The opening is measured before the gate is designed. Ground that's level or falls away is entered as a rise of 0.
 - A design that hits the ground, or whose bars don't fit, can be saved. It just can't be signed.
 - Saving the same numbers again isn't a change. Changing them and then changing them back is two, and the signatures don't return.
-- Correcting the title, the address or the phone keeps the signatures.
+- Correcting the title, the address or the phone keeps the signatures. The history gives the old and new value of each that changed, except in entries from before it kept them.
+- If a customer's correction would change a measured order's address, none of it is saved, and they're told to write to the shop. Their form says so beforehand.
 - Reopening an installed order keeps its signatures and its cutting list, and allows what "Ready to cut" does. Its stage is "Reopened after installation", and it's listed only under "Active". One that was reopened before there was such a stage is still "Ready to cut".
 - The cutting list of a revision that was ever marked as installed warns of that, on screen and in print. A new revision goes through the usual stages, with no warning.
 - Once a signature is taken back or an order is reopened, anyone who was about to decide on it is told that it has changed, and has to press again.

@@ -131,7 +131,7 @@ pub spec fn must_wait(db: State, user: User, id: Text, limit: Size) -> Bool {
   }
 }
 
-fn permit(user: User, found: Found, action: Action) {
+pub fn permit(user: User, found: Found, action: Action) {
   if refusal(user, found, action) is some(error) { fail error }
 }
 
@@ -151,6 +151,12 @@ fn person_refusal(user: User, found: Found, action: Action) -> CallError? {
   is_customer = user.id == found.customer_id
   match action {
     :correct => none
+    :change_address => unless(
+      is_staff(user) or found.order.opening is none,
+      calls.forbidden(
+        "Nothing was saved. The opening has been measured, so only the shop can change the address. Write to the shop to change it."
+      ),
+    )
     :measure => unless(installs, calls.forbidden("Only an installer can enter the measurements."))
     :design => unless(forges, calls.forbidden("Only a smith can choose the design."))
     :sign(:customer) => unless(is_customer, calls.forbidden("Only the customer can sign there."))

@@ -59,11 +59,13 @@ export mutation correct(
   change: Edit<Details>,
 ) -> Details {
   var found = access.order_to_change(db, user, id, :correct)
-  details = change.over(found.order.details)
-  if found.order.details != details {
+  was = copy found.order.details
+  details = change.over(was)
+  if details.address != was.address { access.permit(user, found, :change_address) }
+  if details != was {
     history.check_has_room(db, user, id)
     found.order.details = details
-    history.save(edit db, tx, found, :corrected)
+    history.save(edit db, tx, found, :changed_details(was, details))
   }
 
   details

@@ -1,6 +1,9 @@
+import tasks
 import test_tabs { css }
 import server/scenarios { anonymous, kill, start }
+import ../share/gate { sloping }
 import ./account { joined, signed_in }
+import ./gates
 import ./main { play }
 import ./order_book
 import ./people { invited }
@@ -70,5 +73,23 @@ test "correcting the phone keeps the signatures" with scenarios {
     _ = customer.send(Server.intake.correct(id, Edit.of(driveway, corrected)))
     shown = customer.send(Server.order_book.get(id))
     expect shown.details == corrected and shown.stage is :approved
+  })
+}
+
+test "if a customer moves a gate just as it's measured, the move comes first or is refused"
+    with scenarios {
+  play(() => {
+    Shop { customer, installer, id, .. } = shop.with_request()
+    moved = Details { ..driveway, address: "Juárez 80" }
+    simulate(only: [], () => {
+      replies = tasks.map_index(2, i => match i {
+        0 => installer.post_call(Server.gates.measure(id, Edit.of(none, some(sloping))))
+        else => customer.post_call(Server.intake.correct(id, Edit.of(driveway, moved)))
+      })
+
+      is_moved = customer.send(Server.order_book.get(id)).details == moved
+      expect replies[0].status() == 200 and replies[1].status() == if is_moved { 200 } else { 403 }
+      expect customer.send(Server.history.list(id)).last()?.event == some(:measured(none, sloping))
+    })
   })
 }

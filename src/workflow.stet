@@ -8,6 +8,7 @@ pub data Version { id: Text, revision: Int, undo_count: Int }
 
 pub type Action =
   | correct
+  | change_address
   | measure
   | design
   | sign(Party)
@@ -18,6 +19,7 @@ pub type Action =
 
 pub const actions: List<Action> = [
   :correct,
+  :change_address,
   :measure,
   :design,
   :sign(:customer),

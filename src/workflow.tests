@@ -28,6 +28,7 @@ type Steps = List<Step> where it.size <= 12
 
 data Model {
   customer: Person,
+  address: Text = driveway.address,
   closed_as: Stage? = none,
   rise: Int? = none,
   clearance: Int? = none,
@@ -52,6 +53,7 @@ fn Model.lets(self, person: Person, action: Action) -> Bool {
   if @closed_as is not none { return action is :reopen and is_smith }
   match action {
     :correct => person == @customer or is_installer or is_smith
+    :change_address => (person == @customer and @rise is none) or is_installer or is_smith
     :measure => is_installer
     :design => is_smith and @rise is not none
     :sign(:customer) => person == @customer and @stage() is :to_sign | :awaiting_customer
@@ -67,6 +69,7 @@ fn Model.apply(edit self, person: Person, step: Step) {
   numbers = (@rise, @clearance)
   match step.action {
     :correct => {}
+    :change_address => @address += "A"
     :measure => @rise = step.height.millimeters
     :design => @clearance = step.height.millimeters
     :sign(party) => @signers[party] = person
@@ -99,8 +102,12 @@ fn attempt(client: TestClient, shown: order_book.ShownOrder, step: Step) {
   seen = Seen.of(Version { id, revision: shown.revision, undo_count: shown.undo_count })
   match step.action {
     :correct => {
-      change = Edit.of(shown.details, Details { ..driveway, title: step.height.name })
+      change = Edit.of(shown.details, Details { ..shown.details, title: step.height.name })
       _ = client.send(Server.intake.correct(id, change))
+    }
+    :change_address => {
+      moved = Details { ..shown.details, address: "{shown.details.address}A" }
+      _ = client.send(Server.intake.correct(id, Edit.of(shown.details, moved)))
     }
     :measure => {
       change = Edit.of(shown.opening, some(Opening { ..sloping, rise: millimeters }))
@@ -143,7 +150,9 @@ fn compare(customer: Person, steps: [Step]) {
     if (if step.by_last { able.last() } else { able.first() }) is some(person) {
       attempt(client_of(scene, person), shown, step)
       model.apply(person, step)
-      if step.action is not :correct | :measure | :design { decisions.push((person, shown, step)) }
+      if step.action is not :correct | :change_address | :measure | :design {
+        decisions.push((person, shown, step))
+      }
     }
 
     for (person, shown_then, decision) in decisions {
@@ -153,6 +162,7 @@ fn compare(customer: Person, steps: [Step]) {
 
     sheet = scene.owner.send(Server.cutting.sheet(id))
     expect sheet.order.stage == model.stage() and sheet.order.revision == model.revision
+    expect sheet.order.details.address == model.address
     expect sheet.order.opening?.rise == model.rise
     expect sheet.order.design?.clearance == model.clearance
     expect (sheet.list is not none) == (model.signers.size == 2)

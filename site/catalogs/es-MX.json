@@ -150,6 +150,7 @@
   "text: Phone (optional)": "Teléfono (opcional)",
   "text: Send request": "Enviar solicitud",
   "text: Correct the details": "Corregir los datos",
+  "text: Now that the opening is measured, only the shop can change the address. Write to the shop to change it.": "Como el claro ya está medido, solo el taller puede cambiar la dirección. Escriba al taller para cambiarla.",
   "text: Save": "Guardar",
   "text: Cancel": "Cancelar",
   "text: The gate, seen from the street": "El portón, visto desde la calle",
@@ -269,6 +270,8 @@
   "text: The open gate, seen from the side": "El portón abierto, visto de lado",
   "text: Opened the order.": "Abrió el pedido.",
   "text: Corrected the order's details.": "Corrigió los datos del pedido.",
+  "text: Phone": "Teléfono",
+  "text: (blank)": "(en blanco)",
   "text: Measured the opening.": "Midió el claro.",
   "text: Changed the measurements.": "Cambió las medidas.",
   "text: Designed the gate.": "Diseñó el portón.",
@@ -303,6 +306,7 @@
   "text: Both have signed, so cutting may have begun. Ask for a change instead.": "Ambos ya firmaron, y puede que el corte haya empezado. Mejor pida un cambio.",
   "text: Enter the design.": "Escriba el diseño.",
   "text: Enter the measurements.": "Escriba las medidas.",
+  "text: Nothing was saved. The opening has been measured, so only the shop can change the address. Write to the shop to change it.": "No se guardó nada. El claro ya está medido, así que solo el taller puede cambiar la dirección. Escriba al taller para cambiarla.",
   "text: Only a smith can cancel or reopen an order.": "Solo un herrero puede cancelar o reabrir un pedido.",
   "text: Only a smith can choose the design.": "Solo un herrero puede elegir el diseño.",
   "text: Only a smith can sign there.": "Solo un herrero puede firmar ahí.",

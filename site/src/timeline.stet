@@ -2,6 +2,7 @@
 import locale
 import messages { translate }
 import ../../src/history { Event, ShownEntry }
+import ../../src/order { Details }
 import ./words { Figure, design_figures, mm, opening_figures }
 
 table Say                        | text: Literal? {
@@ -48,7 +49,7 @@ view EntryRow(entry: ShownEntry) {
       " · {locale.date_time(entry.at)}"
     </small>
     <p>{describe(entry.event)}</p>
-    for line in changed_numbers(entry.event) { <small class="change">{line}</small> }
+    for line in changes(entry.event) { <small class="change">{line}</small> }
   </li>
 }
 
@@ -71,13 +72,28 @@ fn describe(event: Event) -> Text {
   }
 }
 
-fn changed_numbers(event: Event) -> List<Text> {
+fn changes(event: Event) -> List<Text> {
   match event {
     :measured(was, now) => differences(opening_figures(was), opening_figures(now))
     :designed(was, now) => differences(design_figures(was), design_figures(now))
+    :changed_details(was, now) => detail_differences(was, now)
     else => []
   }
 }
+
+fn detail_differences(was: Details, now: Details) -> List<Text> {
+  [
+    detail_difference(translate("Which gate"), was.title, now.title),
+    detail_difference(translate("Address"), was.address, now.address),
+    detail_difference(translate("Phone"), was.phone, now.phone),
+  ].filter_map(line => line)
+}
+
+fn detail_difference(label: Str, was: Str, now: Str) -> Text? {
+  if was == now { none } else { "{label}: {or_blank(was)} → {or_blank(now)}" }
+}
+
+fn or_blank(detail: Str) -> Text { if detail.is_blank() { translate("(blank)") } else { detail } }
 
 // `was` is empty the first time, and then every figure is listed.
 fn differences(was: [Figure], now: [Figure]) -> List<Text> {

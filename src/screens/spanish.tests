@@ -57,3 +57,20 @@ test "a gate that's reopened after installation warns in Spanish" with test_tabs
       == ["Este portón se marcó como instalado. Verifique antes de volver a cortarlo."]
   })
 }
+
+test "a customer is told in Spanish that only the shop can move a measured gate" with test_tabs {
+  play(() => {
+    Shop { customer, id, .. } = shop.with_signed_order()
+    tab = customer.open_tab("/orders/{id}/details")
+    tab.click("Español")
+    expect tab.screen().contains("Como el claro ya está medido, solo el taller puede cambiar")
+    tab.type("Dirección", "Juárez 80")
+    tab.type("Teléfono (opcional)", "555 0100")
+    tab.click("Guardar")
+    expect tab.screen().contains("No se guardó nada.")
+
+    tab.type("Dirección", "Hidalgo 12")
+    tab.click("Guardar")
+    expect tab.texts(css("li:first-child .change")) == ["Teléfono: (en blanco) → 555 0100"]
+  })
+}
