@@ -1,5 +1,5 @@
-import test_tabs { open_tab }
-import server/scenarios { TestClient, anonymous, checkpoint }
+import test_tabs { css, open_tab }
+import server/scenarios { TestClient, anonymous, checkpoint, wait }
 import ./account { mailed_code, signed_in }
 import ./main { play }
 import ./people
@@ -81,6 +81,47 @@ test "a smith can't let back in an installer whom an owner has disabled" with sc
     expect sergio.send(Server.people.set_disabled(id, false)) fails e and e.kind is :forbidden
     expect anonymous().send(Server.account.sign_in("ivan@example.com", "a-password")) fails e
       and e.message.contains("disabled")
+  })
+}
+
+test "adding a customer with an invited smith's address is refused, and he's still a smith"
+    with scenarios, test_tabs {
+  play(() => {
+    (owner, since) = (signed_in("admin"), checkpoint())
+    _ = owner.send(Server.people.invite("Beto", "beto@example.com", :smith))
+    first_code = mailed_code("beto", since)
+    tab = owner.open_tab("/new-order")
+    tab.click("Add a new customer")
+    tab.type("Their name", "Alberto")
+    tab.type("Their email", "beto@example.com")
+    tab.click("Invite")
+    expect tab.screen()
+      .contains("They're already invited. Roles are changed in the list of People.")
+    wait(1m)
+    expect since.outgoing_calls("MAIL beto@example.com").size == 1
+
+    people_tab = owner.open_tab("/people")
+    expect people_tab.texts(css("tbody tr:last-child > *")).join("|")
+      == "Beto|beto@example.com|Smith Invited|"
+    anonymous().send(Server.reset.set_password(first_code, "a-password"))
+    expect signed_in("beto").send(Server.account.me()).role is :smith
+  })
+}
+
+test "an invited customer becomes an installer in the list of people, and not by a new invitation"
+    with scenarios, test_tabs {
+  play(() => {
+    owner = signed_in("admin")
+    as_customer = Server.people.invite("Ana", "ana@example.com", :customer)
+    id = owner.send(as_customer)
+    expect owner.send(Server.people.invite("Ana", "ana@example.com", :installer)) fails e
+      and e.message.contains("already invited")
+    expect owner.send(as_customer) == id
+
+    tab = owner.open_tab("/people")
+    tab.click("Manage ana@example.com")
+    tab.click("Installer")
+    expect owner.send(Server.people.list()).any(it => it.id == id and it.role is :installer)
   })
 }
 
