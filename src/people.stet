@@ -70,6 +70,11 @@ Invitation is backend.Change {
   fn save(self, staff: Staff, edit db: State, edit tx: Tx) -> Text {
     claim if succeeds { staff.role == 5 or @role is :customer }
 
+    // An invitation never changes the role of someone who has already been invited.
+    claim if succeeds and (old tx).members.by_name(@email) is some(earlier) and earlier.invited {
+      earlier.role == @role.rank()
+    }
+
     if @role is not :customer { roles.check_is_owner(staff.role) }
     member = password_reset.invite(edit tx, @email, members.as_staff(staff), database)
 

@@ -125,6 +125,31 @@ test "an invited customer becomes an installer in the list of people, and not by
   })
 }
 
+test "whoever invites someone again with another role, nothing changes" with scenarios {
+  set_time_limit(120s)
+  play(() => {
+    (actor_role, role) = (each(Role.installer, Role.smith, Role.owner), each(Role.all))
+    ((actor, _), owner, since) = (invited("ann", actor_role), signed_in("admin"), checkpoint())
+    _ = owner.send(Server.people.invite("Bo", "bo@example.com", role))
+    (first_code, before) = (mailed_code("bo", since), owner.send(Server.people.list()))
+    for other in Role.all.filter(it => it != role) {
+      for email in ["bo@example.com", "Bo@Example.com"] {
+        expect actor.send(Server.people.invite("Cy", email, other)) fails e
+          and if actor_role is :owner {
+            e.message.contains("already invited")
+          } else {
+            e.kind is :forbidden
+          }
+      }
+    }
+
+    wait(1m)
+    expect owner.send(Server.people.list()) == before and since.outgoing_calls("MAIL").size == 1
+    anonymous().send(Server.reset.set_password(first_code, "a-password"))
+    expect signed_in("bo").send(Server.account.me()).role == role
+  })
+}
+
 type Change = disable | enable | withdraw | invite_again
 
 test "an owner may change anyone else's account, and other staff just a customer's" with scenarios {
