@@ -9,7 +9,6 @@
 - **Should anyone be able to join?** We assumed so. But each account can store about 2 MB that's never deleted, and one network address can make 600 accounts an hour. So a stranger could fill a small server, which would then save nothing new. Setting share/joining.stet to false prevents that, and staff then invite every customer.
 - **Should a signature stand once its signer is disabled or demoted?** It does, so a gate that a dismissed smith signed is cut once its customer signs. To remove one today, cancel the order and reopen it.
 - **Should a later revision of an installed gate warn too?** Any new revision is "Ready to cut" with no warning once both sign it, even if its numbers are those of the gate that's hanging. That happens if a reopened order is canceled and reopened, or its numbers are changed and changed back. The alternative is to warn whenever the numbers are ones that were installed.
-- **Should "Add a new customer" take away an invited smith's or installer's role?** It does if an owner enters their address there before they've accepted, since that invites them again as a customer. The alternative is that only the People screen changes a role.
 - **Should the server test its saved orders as it starts?** It doesn't, so if a faulty release saved a canceled order with its signatures, this one would show a cutting list for it. Such a test needs another exception to the privacy claim in src/main.stet, which is for a person to approve.
 
 ## Who may do what
@@ -64,6 +63,6 @@
 - A customer who has made an order's last 50 entries can't write in it or correct it until the shop writes there or works on it. After 100 they can't sign it either.
 - An order's number is random, so that it says nothing about other orders.
 - An invitation can't be withdrawn from someone who has an order. Their account is disabled instead.
-- Inviting someone again with a different role is refused, unless an owner does it.
+- Inviting someone again with a different role is refused, even for an owner, who is told to change it in the list of People. Their role, name and link stay, and no mail goes.
 - A gate is from 300 to 6,000 mm each way. The sawing plan uses lengths of 6,000 mm and a blade of 3 mm, and may not be the thriftiest.
 - A customer is emailed when the smith signs before they do, and when their own signature is canceled.

@@ -51,7 +51,9 @@ export query list(staff: Staff) -> List<Person> {
   })
 }
 
-// Adds a member, and mails them a link. Until they've used it, inviting them again sends a new one.
+// Adds a member, and mails them a link. Until they've used it, inviting them again with the same
+// role sends a new one.
+//
 // Checking the mail settings needs a port, which a transaction can't use. So this returns `After`,
 // and Invitation's `save` is the transaction, which gives the member's id.
 export mutation invite(
@@ -76,11 +78,12 @@ Invitation is backend.Change {
     }
 
     if @role is not :customer { roles.check_is_owner(staff.role) }
-    member = password_reset.invite(edit tx, @email, members.as_staff(staff), database)
+    if tx.members.by_name(@email) is some(known) and known.invited and known.role != @role.rank() {
+      roles.check_is_owner(staff.role)  // Nobody else can change it in the list.
+      fail calls.invalid("They're already invited. Roles are changed in the list of People.")
+    }
 
-    // Someone who's invited again may already have a role, and taking that away is an owner's job
-    // too.
-    if member.role != @role.rank() { roles.check_is_owner(staff.role) }
+    member = password_reset.invite(edit tx, @email, members.as_staff(staff), database)
     members.set_role(edit tx, member.id, @role.rank(), members.as_staff(staff), database)
     db.names.put(member.id, @name)
     member.id

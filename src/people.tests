@@ -69,6 +69,7 @@ test "a smith can't change an installer's role by inviting them again" with scen
     expect sergio.send(as_customer) fails e and e.kind is :forbidden
     expect owner.send(Server.people.list()).any(it => it.name == "Ivan" and it.role is :installer)
 
+    owner.send(Server.people.set_role(id, :customer))
     expect owner.send(as_customer) == id and sergio.send(as_customer) == id
     expect owner.send(Server.people.list()).any(it => it.name == "Juan" and it.role is :customer)
   })
@@ -167,7 +168,7 @@ test "an owner may change anyone else's account, and other staff just a customer
     reply = match change {
       :disable | :enable => actor.post_call(Server.people.set_disabled(id, change is :disable))
       :withdraw => actor.post_call(Server.people.withdraw(id))
-      :invite_again => actor.post_call(Server.people.invite("Cy", "bo@example.com", :customer))
+      :invite_again => actor.post_call(Server.people.invite("Cy", "bo@example.com", role))
     }
 
     expect reply.status() == if may { 200 } else { 403 }

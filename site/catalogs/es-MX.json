@@ -341,6 +341,7 @@
   "text: There's no design to sign yet.": "Aún no hay diseño que firmar.",
   "text: There's no such order.": "Ese pedido no existe.",
   "text: They have an order, so disable their account instead.": "Tiene un pedido, así que mejor desactive su cuenta.",
+  "text: They're already invited. Roles are changed in the list of People.": "Esa persona ya tiene una invitación. Los roles se cambian en la lista de Personas.",
   "text: This gate would hit the ground, so it can't be signed.": "Este portón pegaría en el piso, así que no se puede firmar.",
   "text: This gate's bars don't fit, so it can't be signed.": "Los barrotes de este portón no caben, así que no se puede firmar.",
   "text: This gate's side gaps are too wide, so it can't be signed.": "Las holguras de este portón son muy anchas, así que no se puede firmar.",

@@ -74,3 +74,17 @@ test "a customer is told in Spanish that only the shop can move a measured gate"
     expect tab.texts(css("li:first-child .change")) == ["Teléfono: (en blanco) → 555 0100"]
   })
 }
+
+test "an owner is told in Spanish that someone is already invited" with test_tabs {
+  play(() => {
+    owner = signed_in("admin")
+    _ = owner.send(Server.people.invite("Beto", "beto@example.com", :smith))
+    tab = owner.open_tab("/people")
+    tab.click("Español")
+    tab.click("Invitar a alguien")
+    tab.type("Su nombre", "Alberto")
+    tab.type("Su correo", "beto@example.com")
+    tab.click("Invitar")
+    expect tab.screen().contains("Los roles se cambian en la lista de Personas.")
+  })
+}
