@@ -1,0 +1,2 @@
+
+608067709 17941 25 3 5233
