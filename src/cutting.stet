@@ -35,6 +35,9 @@ export query sheet(user: User, db: State, id: Text) -> Sheet {
       }
   }
 
+  // This is about any saved rows at all, and not just those that the rules let this build save.
+  claim if succeeds and db.saved_order(id)?.status == some(:canceled) { result.list is none }
+
   found = access.order(db, user, id)
   Sheet { order: order_book.shown(db, user, found), list: for_order(found.order) }
 }

@@ -63,11 +63,12 @@ pub fn smith_designs(before: State, after: State, role: Role) -> Bool {
 
 // Otherwise the shop could deliver a gate to an opening that nobody measured.
 pub fn staff_move_measured_gates(before: State, after: State, rank: Int) -> Bool {
-  rank >= Role.installer.rank() or after.orders.all_changes(before.orders, (_, old_row, new_row) => {
-    was = inside(old_row) else return true
-    now = inside(new_row) else return true
-    was.opening is none or now.details.address == was.details.address
-  })
+  rank >= Role.installer.rank()
+    or after.orders.all_changes(before.orders, (_, old_row, new_row) => {
+      was = inside(old_row) else return true
+      now = inside(new_row) else return true
+      was.opening is none or now.details.address == was.details.address
+    })
 }
 
 pub fn old_details_are_kept(before: State, after: State) -> Bool {
@@ -182,6 +183,15 @@ pub fn status_fits_signatures(before: State, after: State) -> Bool {
       :installed => now.customer_signature is not none and now.smith_signature is not none
       :canceled => is_unsigned(now)
     }
+  })
+}
+
+// Another release may have left signatures on a canceled order, and reopening mustn't revive them.
+pub fn canceled_signatures_stay_gone(before: State, after: State) -> Bool {
+  after.orders.all_changes(before.orders, (_, old_row, new_row) => {
+    was = inside(old_row) else return true
+    now = inside(new_row) else return true
+    was.status is not :canceled or is_unsigned(now)
   })
 }
 

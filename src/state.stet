@@ -173,6 +173,12 @@ pub State is saved_state.Stored {
     )
     proved require kept_status
 
+    kept_unsigned = tx.keeps_rule(
+      "a canceled order is reopened with no signatures, whatever was saved",
+      order_rules.canceled_signatures_stay_gone(before, after),
+    )
+    proved require kept_unsigned
+
     kept_closed = tx.keeps_rule(
       "a closed order's gate and signatures stay as they are",
       order_rules.closed_orders_stay(before, after),

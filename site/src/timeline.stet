@@ -93,7 +93,9 @@ fn detail_difference(label: Str, was: Str, now: Str) -> Text? {
   if was == now { none } else { "{label}: {or_blank(was)} → {or_blank(now)}" }
 }
 
-fn or_blank(detail: Str) -> Text { if detail.is_blank() { translate("(blank)") } else { detail } }
+fn or_blank(detail: Str) -> Text {
+  if detail.is_blank() { translate("(blank)") } else { detail }
+}
 
 // `was` is empty the first time, and then every figure is listed.
 fn differences(was: [Figure], now: [Figure]) -> List<Text> {
