@@ -9,7 +9,6 @@
 - **Should anyone be able to join?** We assumed so. But each account can store about 2 MB that's never deleted, and one network address can make 600 accounts an hour. So a stranger could fill a small server, which would then save nothing new. Setting share/joining.stet to false prevents that, and staff then invite every customer.
 - **Should a signature stand once its signer is disabled or demoted?** It does, so a gate that a dismissed smith signed is cut once its customer signs. To remove one today, cancel the order and reopen it.
 - **Should a later revision of an installed gate warn too?** Any new revision is "Ready to cut" with no warning once both sign it, even if its numbers are those of the gate that's hanging. That happens if a reopened order is canceled and reopened, or its numbers are changed and changed back. The alternative is to warn whenever the numbers are ones that were installed.
-- **Should the server test its saved orders as it starts?** It doesn't, so if a faulty release saved a canceled order with its signatures, this one would show a cutting list for it. Such a test needs another exception to the privacy claim in src/main.stet, which is for a person to approve.
 
 ## Who may do what
 | | Customer | Installer | Smith | Owner |
@@ -47,6 +46,7 @@
 17. A customer can't grow a history without end by themselves. No limit on a history stops them from taking a signature back.
 18. A revision that is marked as installed is never "Ready to cut" again.
 19. A customer can't change the address of a measured order.
+20. A canceled order never has a cutting list, whatever was saved.
 
 ## Other rules that a user would notice
 - A gate gets the fewest bars that keep every gap within the limit. Millimeters that are left over go one each to the gaps nearest the hinges.
@@ -57,6 +57,7 @@
 - If a customer's correction would change a measured order's address, none of it is saved, and they're told to write to the shop. Their form says so beforehand.
 - Reopening an installed order keeps its signatures and its cutting list, and allows what "Ready to cut" does. Its stage is "Reopened after installation", and it's listed only under "Active". One that was reopened before there was such a stage is still "Ready to cut".
 - The cutting list of a revision that was ever marked as installed warns of that, on screen and in print. A new revision goes through the usual stages, with no warning.
+- If another release saved a canceled order with its signatures, they still show, but count for nothing. Reopening it removes them, in a new revision.
 - Once a signature is taken back or an order is reopened, anyone who was about to decide on it is told that it has changed, and has to press again.
 - The order book flags a customer's message until someone in the shop writes in that order or works on it.
 - A customer can have ten requests waiting to be measured, and an order takes no more messages or corrections once its history has 1,000 entries.

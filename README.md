@@ -64,6 +64,8 @@ An order's type has no room for a signature on a gate that would hit the ground,
 - Mail, and the rest of accounts and invitations, including that only an owner changes a role by inviting someone again.
 - People acting at once, lost replies, restarts and crashes.
 
+The server opens data in which another release left a canceled order with its signatures, and withholds that order's cutting list. If it's reopened, both have to sign again.
+
 A printed list can't be withdrawn, so compare its revision with the order's before cutting.
 
 ## The code

@@ -25,6 +25,12 @@ export mutation cancel(user: User, edit db: State, edit tx: Tx, seen: Seen<Versi
 export mutation reopen(user: User, edit db: State, edit tx: Tx, seen: Seen<Version>) {
   var found = access.order_to_decide(db, user, seen, :reopen)
   if found.order.status is :installed { found.order.was_installed = true }
+
+  // Another release may have canceled it and left its signatures.
+  if found.order.status is :canceled and found.order.is_signed() {
+    found.order = found.order.next_revision()
+  }
+
   found.order.status = :open
   found.order.undo_count += 1
   history.save(edit db, tx, found, :reopened)

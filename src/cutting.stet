@@ -28,8 +28,7 @@ export query sheet(user: User, db: State, id: Text) -> Sheet {
   claim if succeeds {
     db.saved_order(id) is some(saved)
       and result.order.shows(id, saved)
-      and (result.list is not none)
-        == (saved.customer_signature is not none and saved.smith_signature is not none)
+      and (result.list is not none) == is_agreed(saved)
       and if result.list is some(list) {
         cutting_rules.is_list_for(list, saved.opening, saved.design)
       }
@@ -42,13 +41,19 @@ export query sheet(user: User, db: State, id: Text) -> Sheet {
   Sheet { order: order_book.shown(db, user, found), list: for_order(found.order) }
 }
 
+spec fn is_agreed(saved: Order) -> Bool {
+  saved.customer_signature is not none
+    and saved.smith_signature is not none
+    and saved.status is not :canceled
+}
+
 fn for_order(saved: Order) -> CuttingList? {
-  claim (result is not none)
-    == (saved.customer_signature is not none and saved.smith_signature is not none)
+  claim (result is not none) == is_agreed(saved)
   claim if result is some(list) { cutting_rules.is_list_for(list, saved.opening, saved.design) }
   claim never panics
 
-  if not saved.is_approved() { return none }
+  // Another release may have saved a canceled order with its signatures.
+  if saved.status is :canceled or not saved.is_approved() { return none }
   signed = try saved.gate()
   spaced = try signed.spacing()
   cuts = cuts_for(signed, spaced).filter(cut => cut.quantity > 0)

@@ -112,7 +112,10 @@ pub fn signatures_stand(before: State, after: State, user_id: Str, role: Role) -
     was = inside(old_row) else return true
     now = inside(new_row) else return true
     if now.opening != was.opening or now.design != was.design { return true }
-    if now.status is :canceled and role is :smith | :owner { return true }
+    if (now.status is :canceled or was.status is :canceled) and role is :smith | :owner {
+      return true
+    }
+
     stands_or_is_taken_back(
       was.customer_signature, now.customer_signature, was.smith_signature, user_id,
     )
@@ -199,10 +202,10 @@ pub fn closed_orders_stay(before: State, after: State) -> Bool {
   after.orders.all_changes(before.orders, (_, old_row, new_row) => {
     was = inside(old_row) else return true
     now = inside(new_row) else return true
-    was.status is :open
-      or (now.opening == was.opening
-        and now.design == was.design
-        and now.customer_signature == was.customer_signature
+    if was.status is :open { return true }
+    if now.opening != was.opening or now.design != was.design { return false }
+    (was.status is :canceled and is_unsigned(now))
+      or (now.customer_signature == was.customer_signature
         and now.smith_signature == was.smith_signature)
   })
 }

@@ -232,6 +232,13 @@ test "a closed order's gate and signatures stay as they are" {
   expect not may_change("olga", :owner, closed, changed)
 }
 
+test "a canceled order is reopened with no signatures, whatever was saved" {
+  half_signed = Order { ..approved, smith_signature: none }
+  was = Order { ..each(designed, half_signed, approved), status: :canceled }
+  expect roles_that_may_change(was, designed) == [Role.smith, Role.owner]
+  expect roles_that_may_change(was, each(half_signed, approved)).is_empty()
+}
+
 test "a customer changes only their own orders" {
   var renamed = copy new_order
   renamed.details.title = "Patio"
