@@ -1,13 +1,6 @@
 # Notes
 
 ## Open questions
-- **Is a gate one leaf in a frame?** We assumed so: two outer bars, a top and a bottom rail between them, and the inner bars between the rails, all of one square section and cut square. Double and sliding gates aren't covered.
-- **What room do the hinges and the latch get?** The brief gives none, but a leaf as wide as its opening can't swing. So the smith also chooses a side gap, 10 mm to begin with, and the two side gaps count among the gaps that add up to the opening.
-- **Does the shop want a safety margin above the ground?** We refuse only a gate that would touch it, and warn when less than 10 mm is left.
-- **Where is the ground measured from?** We measure both the rise and the clearance up from the ground at the hinge post.
-- **Should a smith be able to disable an installer?** We let only an owner change a staff account. So if no owner can be reached, nobody can lock out an installer who has lost their phone.
-- **Should anyone be able to join?** We assumed so. But each account can store about 2 MB that's never deleted, and one network address can make 600 accounts an hour. So a stranger could fill a small server, which would then save nothing new. Setting share/joining.stet to false prevents that, and staff then invite every customer.
-- **Should a signature stand once its signer is disabled or demoted?** It does, so a gate that a dismissed smith signed is cut once its customer signs. To remove one today, cancel the order and reopen it.
 - **Should a later revision of an installed gate warn too?** Any new revision is "Ready to cut" with no warning once both sign it, even if its numbers are those of the gate that's hanging. That happens if a reopened order is canceled and reopened, or its numbers are changed and changed back. The alternative is to warn whenever the numbers are ones that were installed.
 
 ## Who may do what
@@ -27,7 +20,7 @@
 | Do the same to staff, or give out roles | | | | yes |
 
 ## Rules that always hold
-1. The bars and gaps add up to the measured opening, in whole millimeters.
+1. The bars and gaps add up to the measured opening, in whole millimeters. The two side gaps count in that sum.
 2. The bars are evenly spaced: the gaps between them differ by at most 1 mm, and no gap is wider than the smith allowed.
 3. A gate that would hit the ground can't be signed, and so can't be approved. Touching counts as hitting.
 4. Any change to the measurements or the design cancels both signatures.
@@ -47,8 +40,12 @@
 18. A revision that is marked as installed is never "Ready to cut" again.
 19. A customer can't change the address of a measured order.
 20. A canceled order never has a cutting list, whatever was saved.
+21. Only an owner changes a staff account.
 
 ## Other rules that a user would notice
+- A gate is one leaf in a frame: two outer bars, a top and a bottom rail between them, and the inner bars between the rails, all of one square section and cut square.
+- The smith chooses a side gap for the hinges and the latch, which is 10 mm to begin with.
+- The rise and the clearance are both measured up from the ground at the hinge post. A gate that clears the ground by under 10 mm only gets a warning.
 - A gate gets the fewest bars that keep every gap within the limit. Millimeters that are left over go one each to the gaps nearest the hinges.
 - The opening is measured before the gate is designed. Ground that's level or falls away is entered as a rise of 0.
 - A design that hits the ground, or whose bars don't fit, can be saved. It just can't be signed.
@@ -58,11 +55,13 @@
 - Reopening an installed order keeps its signatures and its cutting list, and allows what "Ready to cut" does. Its stage is "Reopened after installation", and it's listed only under "Active". One that was reopened before there was such a stage is still "Ready to cut".
 - The cutting list of a revision that was ever marked as installed warns of that, on screen and in print. A new revision goes through the usual stages, with no warning.
 - If another release saved a canceled order with its signatures, they still show, but count for nothing. Reopening it removes them, in a new revision.
+- A signature stands after its signer is disabled or demoted.
 - Once a signature is taken back or an order is reopened, anyone who was about to decide on it is told that it has changed, and has to press again.
 - The order book flags a customer's message until someone in the shop writes in that order or works on it.
 - A customer can have ten requests waiting to be measured, and an order takes no more messages or corrections once its history has 1,000 entries.
 - A customer who has made an order's last 50 entries can't write in it or correct it until the shop writes there or works on it. After 100 they can't sign it either.
 - An order's number is random, so that it says nothing about other orders.
+- Anyone may join.
 - An invitation can't be withdrawn from someone who has an order. Their account is disabled instead.
 - Inviting someone again with a different role is refused, even for an owner, who is told to change it in the list of People. Their role, name and link stay, and no mail goes.
 - A gate is from 300 to 6,000 mm each way. The sawing plan uses lengths of 6,000 mm and a blade of 3 mm, and may not be the thriftiest.

@@ -13,10 +13,13 @@ That needs Node 22.15 or later, and prints the mail that it would send. Sign in 
 - The bars and gaps add up to the measured opening. The gaps between bars differ by at most 1 mm, and none is over the design's limit. If the bars can be spaced at all, they are, with as few as possible.
 
 **For the cutting list that the server sends:**
-- There's one exactly when both have signed, and it comes with that revision's numbers and signatures. Working it out never panics.
+- There's one exactly when both have signed and the order isn't canceled, whatever was saved. It comes with that revision's numbers and signatures. Working it out never panics.
 - It has two outer bars, two rails and an inner bar for each mark, in lengths that make a gate of the signed height that fills the signed opening.
 - Its rail marks are at the bars that the drawing is given, and leave even gaps within the limit.
 - Its sawing plan gives each piece exactly once. Each 6,000 mm length holds its pieces with a 3 mm cut between each two, and its offcut is what's left. The plan may not be the thriftiest.
+
+**For an order's stage, in the order book, on its screen and on its cutting list:**
+- It's "Ready to cut" exactly when it's open, both have signed and its revision isn't remembered as installed. If it is, it's "Reopened after installation".
 
 **For measuring and designing:**
 - A call that's accepted saves just the numbers that were sent.
@@ -29,16 +32,19 @@ These are about the one call that signs today. A new way to sign would need its 
 
 **For every change that the server can make,** including by code that's added later:
 - Changing the measurements or the design cancels both signatures, and starts a new revision.
-- While the numbers stay the same, a signature goes only if its signer takes it back before the other has signed, or a smith or an owner cancels the order.
+- While the numbers stay the same, a signature goes only if its signer takes it back before the other has signed, or a smith or an owner cancels the order, or reopens a canceled one.
 - Only an order's customer signs as its customer, and only a smith or an owner who isn't that customer signs as the smith.
 - Only an installer or an owner changes the measurements or marks a gate as installed. Only a smith or an owner changes the design, or cancels or reopens an order. Customers change only their own orders.
-- A canceled order has no signatures, and so no cutting list. An installed one has both. Neither's gate or signatures change until it's reopened.
+- A canceled order has no signatures, and is reopened with none. An installed one has both. Neither's gate or signatures change until it's reopened.
+- A revision that's marked as installed is remembered as installed once it's reopened, and no other revision is.
+- Only staff change the address of an order that has been measured. Any change to the title, the address or the phone puts the old and the new values in the history.
 - No order is deleted or handed to someone else. Each change to one adds to its history, under the account of whoever made it, and no history is rewritten.
 - Removing a signature or reopening an order raises its revision or its count of undos, and neither ever goes down. So a call to sign from before that is refused.
 - A customer who has made an order's last 100 entries can add another only by taking their signature back.
 
 **For accounts:**
 - The calls that set a role or invite someone as staff refuse all but owners. So do those that disable, enable or withdraw a member of staff.
+- Inviting an address that's already invited succeeds only with the role that it has.
 
 **For privacy:**
 - Queries and mutations can only look inside an order or its history through a function that refuses other customers, and no index holds any of their contents.
@@ -51,18 +57,19 @@ The last two cover the calls that are listed in src/privacy.stet, and say nothin
 ### Where the proofs stop
 - They trust Stet's libraries to store rows, and to say who is calling and in what role.
 - They're about calls that end in a reply or a refusal. A call that panics saves nothing.
-- The rules about changes don't look at rows that another build saved, or that came from a backup.
+- The rules about changes don't look at a row that another build saved, or that came from a backup, until it changes. An order that an earlier release reopened after installation isn't remembered as installed.
 
 ## What's checked as it runs
 An order's type has no room for a signature on a gate that would hit the ground, or whose bars and gaps don't fit. That's checked whenever an order is made or changed, and the cutting list's proofs rest on it. That only staff set someone else's name is checked at each change, and so is each of the proved rules about changes.
 
 ## What's only tested
-- All of the page, including its drawings and figures, and that it sends the revision that the person saw.
-- That calls other than signing are accepted when they should be, that a late one is refused, an order's stage, and which actions the page offers. src/workflow.tests compares these with a plain model.
-- That a history's entry describes the right change, that a signature has its signer's name, the limits on messages, and the flag on a new one.
+- All of the page, including its drawings and figures, the order book's piles, the warning on an installed gate's list, and that it sends the revision that the person saw.
+- That calls other than signing are accepted when they should be, that a late one is refused, an order's other stages, and which actions the page offers. src/workflow.tests compares these with a plain model.
+- That a history's other entries describe the right change, that a signature has its signer's name, the limits on messages, and the flag on a new one.
 - That nothing else tells a customer about other orders, such as the order of their list, a request for a new gate, or someone else's messages.
-- Mail, and the rest of accounts and invitations, including that only an owner changes a role by inviting someone again.
+- Mail, and the rest of accounts and invitations, including that a refused invitation leaves the name and the link as they were, and that an address is recognized in capitals.
 - People acting at once, lost replies, restarts and crashes.
+- That an earlier release's data still opens. src/earlier_data/ is a sample of it.
 
 The server opens data in which another release left a canceled order with its signatures, and withholds that order's cutting list. If it's reopened, both have to sign again.
 
@@ -78,6 +85,8 @@ The page uses Stet's look, data_table, zoomable, tabs, menus, dialog, toasts, co
 
 ## Putting it online
 Stet's pages are experimental, and `stet doc KNOWN.pages` lists their known bugs.
+
+**Anyone may join, so strangers could fill a small server.** Each account can store about 2 MB that's never deleted, and one network address can make 600 accounts an hour. A full server saves nothing new. To allow invitations only, set `anyone_may_join` to false in share/joining.stet before you make the release. Staff then invite every customer, and accounts that already exist go on working.
 
 For a hosting service, run `stet release --verify --target x86_64-linux-gnu` and then `stet deploy docker`, which adds a Dockerfile and out/backup. Ship everything in out/, and give it these settings. `stet doc DEPLOY BACKUPS` has the rest.
 - HOST=0.0.0.0 serves other machines, and PORT is 8080 by default. HOSTS lists the names that people call it by, separated by commas, such as notes.example.com or a router's nas.lan or nas.fritz.box. The server refuses any other, apart from an address or a local name such as localhost.
