@@ -244,6 +244,8 @@ p.empty {
 @media print {
   .screen-only, .workbench :is(.button, button), .shell > header { display: none }
   .workbench { grid-template-columns: minmax(0, 1fr) 15rem }
+  /* A printer may leave out the background, which is all that sets a warning apart. */
+  .alert.warning { border: 2px solid; font-weight: 700 }
 }
 
 /* The drawings keep their daylight in dark mode, so that black iron stands out. */

@@ -69,14 +69,6 @@ view CorrectScreen(id: Text) at "/orders/{id}/details" in Shell {
   <title>{translate("Correct the details")}</title>
   <main class="flow narrow">
     <header><h1>{translate("Correct the details")}</h1></header>
-    // The field isn't locked, since they couldn't then undo what they'd typed before the measuring.
-    if not @shown.allowed.has(:change_address) {
-      <p class="alert">
-        {translate(
-          "Now that the opening is measured, only the shop can change the address. Write to the shop to change it."
-        )}
-      </p>
-    }
     <form
       class="card"
       edits={edit @draft}
@@ -86,6 +78,14 @@ view CorrectScreen(id: Text) at "/orders/{id}/details" in Shell {
         router.return_to("/orders/{id}")
       }
     >
+      // The address isn't locked, so that they can undo what they typed before the measuring.
+      if not @shown.allowed.has(:change_address) {
+        <p class="alert">
+          {translate(
+            "Now that the opening is measured, only the shop can change the address. Write to the shop to change it."
+          )}
+        </p>
+      }
       <DetailsFields details={edit @draft}/>
       <footer>
         <button class="primary">{translate("Save")}</button>
