@@ -1,7 +1,7 @@
 # Notes
 
 ## Open questions
-- **Should a later revision of an installed gate warn too?** Any new revision is "Ready to cut" with no warning once both sign it, even if its numbers are those of the gate that's hanging. That happens if a reopened order is canceled and reopened, or its numbers are changed and changed back. The alternative is to warn whenever the numbers are ones that were installed.
+None.
 
 ## Who may do what
 | | Customer | Installer | Smith | Owner |
@@ -10,8 +10,8 @@
 | Open an order | for themselves | for anyone | for anyone | for anyone |
 | Correct its title or phone | their own | yes | yes | yes |
 | Change its address | their own, until it's measured | yes | yes | yes |
-| Enter the measurements | | yes | | yes |
-| Choose the design | | | yes | yes |
+| Enter the measurements, including the rises | | yes | | yes |
+| Choose the design, including the way and the center gap | | | yes | yes |
 | Sign as the customer | their own | their own | their own | their own |
 | Sign as the smith | | | yes | yes |
 | Mark a gate as installed | | yes | | yes |
@@ -20,10 +20,10 @@
 | Do the same to staff, or give out roles | | | | yes |
 
 ## Rules that always hold
-1. The bars and gaps add up to the measured opening, in whole millimeters. The two side gaps count in that sum.
+1. The bars and gaps add up to the measured opening, in whole millimeters. The two side gaps count in that sum, and so does a pair's center gap.
 2. The bars are evenly spaced: the gaps between them differ by at most 1 mm, and no gap is wider than the smith allowed.
-3. A gate that would hit the ground can't be signed, and so can't be approved. Touching counts as hitting.
-4. Any change to the measurements or the design cancels both signatures.
+3. A gate can't be signed, and so can't be approved, unless the rise for its own way of hanging was measured, and it clears that rise. Touching counts as hitting.
+4. Any change to the measurements or the design cancels both signatures. That includes the way, the center gap and any rise, even one that the design doesn't use.
 5. Nobody signs a revision other than the one that they were shown.
 6. Only the order's customer signs as its customer, only a smith or an owner signs as the smith, and nobody signs for both.
 7. There's a cutting list only while both signatures stand.
@@ -41,19 +41,30 @@
 19. A customer can't change the address of a measured order.
 20. A canceled order never has a cutting list, whatever was saved.
 21. Only an owner changes a staff account.
+22. A pair's leaves mirror each other, and with the side and center gaps they add up to the opening.
+23. A new revision never gets the installed gate's warning, even with the same numbers, since both signed afresh.
 
 ## Other rules that a user would notice
-- A gate is one leaf in a frame: two outer bars, a top and a bottom rail between them, and the inner bars between the rails, all of one square section and cut square.
+- There are six ways of hanging: one leaf on the left post, one on the right, or a pair, each opening inward or outward. Left and right are as seen from the street. A new design starts as left inward, even if that way isn't measured.
+- Each leaf has its own frame: two outer bars, a top and a bottom rail between them, and the inner bars between the rails, all of one square section and cut square.
 - The smith chooses a side gap for the hinges and the latch, which is 10 mm to begin with.
-- The rise and the clearance are both measured up from the ground at the hinge post. A gate that clears the ground by under 10 mm only gets a warning.
-- A gate gets the fewest bars that keep every gap within the limit. Millimeters that are left over go one each to the gaps nearest the hinges.
+- A pair has a center gap of 1 to 100 mm, which is 10 to begin with, and one leaf has none. What's left after the side gaps and the center gap is halved, and an odd millimeter widens the center gap. The design and the history give the gap that was chosen, and the sum under the drawing gives the real one.
+- The installer enters a rise of 0 to 2,000 mm for each way that he measured, and at least one. A blank means not measured, and never 0. The smith's form shows each measured rise.
+- For one leaf, the rise and the clearance are both measured up from the ground at its hinge post. For a pair they're from the left post, the rise covers both swings, and the leaves hang level with each other.
+- Three warnings don't stop signing: a gate clears the ground by under 10 mm, it opens outward over the sidewalk, or its clearance is over the largest gap.
+- A leaf gets the fewest bars that keep every gap within the limit. Millimeters that are left over go one each to the gaps nearest its own hinges.
 - The opening is measured before the gate is designed. Ground that's level or falls away is entered as a rise of 0.
-- A design that hits the ground, or whose bars don't fit, can be saved. It just can't be signed.
+- A design that hits the ground, whose bars don't fit, or whose side gaps or real center gap are over the largest gap, can be saved. It just can't be signed.
+- So can a design whose way isn't measured. Its stage is "To measure", whatever else is wrong with it, and the screen names the missing rise in place of the ground's verdict and drawing. The order still counts as measured for the address and for the limit of ten requests.
+- The way is named in words on the order, beside the signatures, in the question before signing and on the cutting list, also in print.
+- A cutting list has the quantities and one sawing plan for the whole gate. Its marks are given once, from a rail's hinge end, and say when they're for both leaves.
+- The history gives the old and new of each rise, the way and the center gap.
+- A gate from before there were ways is one leaf on the left post, opening inward, and its rise is for that way alone. Its history's entries name that way too.
 - Saving the same numbers again isn't a change. Changing them and then changing them back is two, and the signatures don't return.
 - Correcting the title, the address or the phone keeps the signatures. The history gives the old and new value of each that changed, except in entries from before it kept them.
 - If a customer's correction would change a measured order's address, none of it is saved, and they're told to write to the shop. Their form says so beforehand.
 - Reopening an installed order keeps its signatures and its cutting list, and allows what "Ready to cut" does. Its stage is "Reopened after installation", and it's listed only under "Active". One that was reopened before there was such a stage is still "Ready to cut".
-- The cutting list of a revision that was ever marked as installed warns of that, on screen and in print. A new revision goes through the usual stages, with no warning.
+- The cutting list of a revision that was ever marked as installed warns of that, on screen and in print.
 - If another release saved a canceled order with its signatures, they still show, but count for nothing. Reopening it removes them, in a new revision.
 - A signature stands after its signer is disabled or demoted.
 - Once a signature is taken back or an order is reopened, anyone who was about to decide on it is told that it has changed, and has to press again.
