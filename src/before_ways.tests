@@ -1,0 +1,58 @@
+// The server starts on a data folder that commit fc5694e saved, when an opening had just one rise.
+// It's what `shop.with_signed_order` left: 3,000 wide with a rise of 40, signed at revision 2.
+import test_tabs { css }
+import server/scenarios
+import ./account { signed_in }
+import ./history
+import ./main { play_on }
+import ./order_book
+import ./shop { Shop, gentle_slope, thin_bars }
+
+with scenarios
+
+const log: [u8] = embed "earlier_data/before_ways/state.0"
+const spare_log: [u8] = embed "earlier_data/before_ways/state.1"
+
+fn with_old_order(scene: fn(Shop)) {
+  play_on([("data/state.0", log), ("data/state.1", spare_log)], () => {
+    scene(Shop {
+      owner: signed_in("admin"),
+      smith: signed_in("sergio"),
+      installer: signed_in("ivan"),
+      customer: signed_in("carla"),
+      id: "VHCR-5NJ7",
+    })
+  })
+}
+
+test "an old order keeps its revision, stage, signatures, list and history" with test_tabs {
+  with_old_order(scene => {
+    Shop { customer, id, .. } = scene
+    expect customer.send(Server.history.list(id)).map(it => it.event) == [
+      :opened,
+      :measured(none, gentle_slope),
+      :designed(none, thin_bars),
+      :signed(:customer, 2),
+      :signed(:smith, 2),
+    ]
+
+    tab = customer.open_tab("/orders/{id}/cutting-list")
+    expect tab.is_visible("Ready to cut") and tab.is_visible("Revision 2")
+    expect tab.texts(css(".ink")) == ["carla", "sergio"]
+    expect tab.texts(css(".pieces tbody tr > :not(:first-child)")).join("|")
+      == "2|1,800 mm|2|2,940 mm|24|1,760 mm"
+    expect tab.texts(css(".marks li:first-child, .marks li:last-child")) == ["99", "2,822"]
+  })
+}
+
+test "saving either form untouched changes nothing in an old order" with test_tabs {
+  with_old_order(scene => {
+    Shop { owner, id, .. } = scene
+    before = owner.send(Server.order_book.get(id))
+    tab = owner.open_tab("/orders/{id}/{each("measure", "design")}")
+    tab.click("Save")
+    expect tab.address() == "/orders/{id}" and tab.is_visible("Ready to cut")
+    expect owner.send(Server.order_book.get(id)) == before
+    expect owner.send(Server.history.list(id)).size == 5
+  })
+}
