@@ -1,17 +1,30 @@
 // What's measured and what's chosen for a gate, and whether the two go together. Every length is a
 // whole number of millimeters. The page uses this too, to draw a gate while its numbers are typed.
+import bytes { Bytes }
+import ./hanging { Level, Rises }
 import ./spacing { Spacing }
 
 // Bars are sold in lengths of six meters, so no piece can be longer than that.
 pub type Span = Int where 300 <= it <= 6_000, "Enter whole millimeters, from 300 to 6,000."
 
-pub type Level = Int where 0 <= it <= 2_000, "Enter whole millimeters, from 0 to 2,000."
 pub type BarWidth = Int where 6 <= it <= 120, "Enter whole millimeters, from 6 to 120."
 pub type GapLimit = Int where 5 <= it <= 500, "Enter whole millimeters, from 5 to 500."
 pub type SideGap = Int where 0 <= it <= 100, "Enter whole millimeters, from 0 to 100."
 
-// `rise` is how far the highest ground under the swing is above the ground at the hinge post.
-pub data Opening { width: Span, rise: Level }
+pub data Opening { width: Span, rises: Rises }
+
+// Earlier releases saved one rise, when every gate hung on the left post and opened inward.
+data OpeningV1 { width: Span, rise: Level }
+
+pub OpeningV1 is Bytes
+
+pub Opening is Bytes {
+  version = 2
+
+  fn upgrade(take old: OpeningV1) -> Opening {
+    Opening { width: old.width, rises: Rises { left_inward: old.rise } }
+  }
+}
 
 pub data Design {
   height: Span,      // from the gate's bottom edge to its top
@@ -24,10 +37,10 @@ pub data Design {
 pub data Gate { opening: Opening, design: Design }
 
 // Why a gate can't be built as it's designed.
-pub type Flaw = hits_ground | side_gap_too_wide | bars_dont_fit
+pub type Flaw = rise_missing | hits_ground | side_gap_too_wide | bars_dont_fit
 
-// The least room under the gate as it swings. It touches the ground at 0.
-pub fn Gate.room_below(self) -> Int { @design.clearance - @opening.rise }
+// The rise for the gate's own way of hanging, or none if that wasn't measured.
+pub fn Gate.rise(self) -> Level? { @opening.rises.under(:left_inward) }
 
 // The gate's own width, without the gaps beside the posts.
 pub fn Gate.leaf_width(self) -> Int { @opening.width - 2 * @design.side_gap }
@@ -54,13 +67,16 @@ pub fn Gate.spacing(self) -> Spacing? {
 }
 
 pub fn Gate.flaw(self) -> Flaw? {
-  claim (result == some(:hits_ground)) == (@opening.rise >= @design.clearance)
+  claim (result == some(:rise_missing)) == (@rise() is none)
+  claim (result == some(:hits_ground)) == (@rise() is some(rise) and rise >= @design.clearance)
   claim (result is none)
-    == (@opening.rise < @design.clearance
+    == (@rise() is some(rise)
+      and rise < @design.clearance
       and @design.side_gap <= @design.largest_gap
       and @spacing() is not none)
 
-  if @room_below() <= 0 { return :hits_ground }
+  ground = @rise() else return :rise_missing
+  if @design.clearance <= ground { return :hits_ground }
   if @design.side_gap > @design.largest_gap { return :side_gap_too_wide }
   if @spacing() is none { return :bars_dont_fit }
   none

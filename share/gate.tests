@@ -1,6 +1,9 @@
+// Only left inward was measured.
+pub fn one_rise(rise: Level) -> Rises { Rises { left_inward: rise } }
+
 // Many tests use this gate. Its leaf is 2,980 mm wide. 22 bars would leave gaps of over 115, and 23
 // take 575 and leave 2,405, which is 7 gaps of 110 and 15 of 109.
-pub const sloping = Opening { width: 3_000, rise: 60 }
+pub const sloping = Opening { width: 3_000, rises: one_rise(60) }
 pub const plain_bars = Design { height: 1_800, clearance: 85, bar_width: 25, largest_gap: 110 }
 
 fn with_design(design: Design) -> Gate { Gate { opening: sloping, design } }
@@ -13,9 +16,15 @@ test "a gate that only touches the ground hits it" {
   expect with_design(Design { ..plain_bars, clearance: each(0, 59, 60) }).flaw()
     == some(:hits_ground)
 
-  level = Opening { ..sloping, rise: 0 }
+  level = Opening { ..sloping, rises: one_rise(0) }
   expect Gate { opening: level, design: Design { ..plain_bars, clearance: 0 } }.flaw()
     == some(:hits_ground)
+}
+
+test "a rise that wasn't measured isn't taken for 0, and comes before any other flaw" {
+  opening = Opening { ..sloping, rises: Rises { left_outward: 0, right_inward: 0 } }
+  design = Design { ..plain_bars, largest_gap: each(110, 5) }
+  expect Gate { opening, design }.flaw() == some(:rise_missing)
 }
 
 test "the largest gap limits the gaps beside the posts too" {
@@ -26,5 +35,6 @@ test "the largest gap limits the gaps beside the posts too" {
 
 test "wide bars may not fit a narrow opening" {
   design = Design { ..plain_bars, bar_width: 100, largest_gap: 50 }
-  expect Gate { opening: Opening { width: 310, rise: 0 }, design }.flaw() == some(:bars_dont_fit)
+  expect Gate { opening: Opening { width: 310, rises: one_rise(0) }, design }.flaw()
+    == some(:bars_dont_fit)
 }

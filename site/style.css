@@ -116,7 +116,7 @@ p.empty {
   font-variant-numeric: tabular-nums;
   white-space: nowrap;
 }
-.figures dt, .width-sum dt { color: var(--muted-foreground); font-weight: 400 }
+.figures dt, .figures .blank, .width-sum dt { color: var(--muted-foreground); font-weight: 400 }
 .width-sum { display: flex; flex-wrap: wrap; gap: .5rem 0 }
 .width-sum dt { font-size: .8rem }
 .width-sum > div { position: relative; display: block }

@@ -107,7 +107,10 @@ const max_unmeasured = 10
 
 pub fn permit_request(db: State, user: User) {
   if is_staff(user) { return }
-  if orders(db, user).count(found => found.order.stage() is :to_measure) >= max_unmeasured {
+
+  // An order that only lacks the rise for its way counts as measured.
+  waiting = orders(db, user).count(it => it.order.status is :open and it.order.opening is none)
+  if waiting >= max_unmeasured {
     fail calls.invalid("You have many gates waiting to be measured. Ask the shop to add another.")
   }
 }

@@ -2,7 +2,7 @@ import calls { Edit, Seen }
 import server/access_test { Customer }
 import server/scenarios { TestClient, anonymous }
 import server/two_worlds
-import ../share/gate { Opening, plain_bars, sloping }
+import ../share/gate { Opening, one_rise, plain_bars, sloping }
 import ./account { joined, signed_in }
 import ./main { play }
 import ./intake { driveway }
@@ -47,7 +47,7 @@ test "a stranger who knows an order's id can't tell whether it has changed" with
   set_time_limit(5m)
   two_worlds.run(play, worlds => {
     (Shop { installer, id, .. }, diego) = (shop.with_approval(), joined("diego"))
-    steeper = Edit.of(some(sloping), some(Opening { ..sloping, rise: 200 }))
+    steeper = Edit.of(some(sloping), some(Opening { ..sloping, rises: one_rise(200) }))
     _ = worlds.secretly(
       owner: installer,
       outsiders: [diego, anonymous()],

@@ -1,6 +1,6 @@
 import tasks
 import server/scenarios
-import ../share/gate { Opening, plain_bars, sloping }
+import ../share/gate { Opening, one_rise, plain_bars, sloping }
 import ./cutting
 import ./main { play }
 import ./order { Stage }
@@ -27,7 +27,7 @@ test "an installed gate can't be changed, and keeps its signatures when it's reo
     Shop { installer, smith, id, .. } = shop.with_approval()
     seen = version(smith, id)
     installer.send(Server.closing.mark_installed(seen))
-    expect measure(installer, id, Opening { ..sloping, rise: 0 }) fails e
+    expect measure(installer, id, Opening { ..sloping, rises: one_rise(0) }) fails e
       and e.message.contains("closed")
     expect smith.send(Server.closing.cancel(seen)) fails e and e.message.contains("closed")
     expect installer.send(Server.closing.reopen(seen)) fails e and e.kind is :forbidden

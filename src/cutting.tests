@@ -1,5 +1,5 @@
 import server/scenarios
-import ../share/gate { Design, Opening, plain_bars, sloping }
+import ../share/gate { Design, Opening, one_rise, plain_bars, sloping }
 import ./account { joined }
 import ./closing
 import ./main { play }
@@ -23,7 +23,7 @@ test "there's a cutting list only while both signatures stand" {
     expect joined("diego").send(listing) fails e and e.kind is :not_found
 
     if each(true, false) {
-      shop.measure(installer, id, Opening { ..sloping, rise: 0 })
+      shop.measure(installer, id, Opening { ..sloping, rises: one_rise(0) })
     } else {
       smith.send(Server.closing.cancel(shop.version(smith, id)))
     }

@@ -1,6 +1,6 @@
 import tasks
 import server/scenarios
-import ../share/gate { plain_bars, sloping }
+import ../share/gate { one_rise, plain_bars, sloping }
 import ./account { joined }
 import ./main { play }
 import ./order_book
@@ -36,12 +36,12 @@ test "of two people who measure at once, one is refused, and the other's numbers
     simulate(only: [], () => {
       people = [copy installer, copy owner]
       replies = tasks.map_index(2, i => {
-        opening = Opening { width: 3_000, rise: i }
+        opening = Opening { width: 3_000, rises: one_rise(i) }
         people[i].post_call(Server.gates.measure(id, Edit.of(none, some(opening))))
       })
 
       expect replies.count(reply => reply.status() == 200) == 1
-      expect owner.send(Server.order_book.get(id)).opening?.rise
+      expect owner.send(Server.order_book.get(id)).opening?.rises.left_inward
         == replies.find_where(reply => reply.status() == 200)
     })
   })

@@ -1,5 +1,5 @@
 import server/scenarios
-import ../share/gate { plain_bars, sloping }
+import ../share/gate { one_rise, plain_bars, sloping }
 import ./account { joined }
 import ./intake { driveway }
 import ./main { play }
@@ -12,7 +12,7 @@ with scenarios
 test "the history says who did what, and when a change canceled the signatures" {
   play(() => {
     Shop { customer, installer, id, .. } = shop.with_approval()
-    steeper = Opening { ..sloping, rise: 70 }
+    steeper = Opening { ..sloping, rises: one_rise(70) }
     shop.measure(installer, id, steeper)
     shop.measure(installer, id, steeper)
     customer.send(Server.history.write(id, "Why?"))

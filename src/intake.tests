@@ -1,7 +1,8 @@
 import tasks
 import test_tabs { css }
 import server/scenarios { anonymous, kill, start }
-import ../share/gate { sloping }
+import ../share/gate { Opening, sloping }
+import ../share/hanging { Rises }
 import ./account { joined, signed_in }
 import ./gates
 import ./main { play }
@@ -60,6 +61,17 @@ test "an invitation isn't withdrawn from someone who has an order" with scenario
 test "a customer may have ten gates waiting to be measured" with scenarios {
   play(() => {
     Shop { customer, .. } = shop.with_design()
+    for _ in 0..10 { _ = customer.send(Server.intake.request(driveway)) }
+    expect customer.send(Server.intake.request(driveway)) fails e
+      and e.message.contains("many gates")
+  })
+}
+
+test "an order that lacks the rise for its way isn't one of the ten" with scenarios {
+  play(() => {
+    Shop { customer, installer, id, .. } = shop.with_design()
+    shop.measure(installer, id, Opening { ..sloping, rises: Rises { right_inward: 0 } })
+    expect shop.stage(customer, id) is :to_measure
     for _ in 0..10 { _ = customer.send(Server.intake.request(driveway)) }
     expect customer.send(Server.intake.request(driveway)) fails e
       and e.message.contains("many gates")

@@ -59,7 +59,8 @@ pub proof fn signed_gates_clear_the_ground(order: Order) {
   claim if order.customer_signature is not none or order.smith_signature is not none {
     order.opening is some(opening)
       and order.design is some(design)
-      and design.clearance > opening.rise
+      and opening.rises.left_inward is some(rise)
+      and design.clearance > rise
   }
 }
 
@@ -94,6 +95,7 @@ pub fn Order.stage(self) -> Stage {
   if @status is :canceled { return :canceled }
   if @opening is none { return :to_measure }
   designed = @gate() else return :to_design
+  if designed.rise() is none { return :to_measure }
   if designed.flaw() is not none { return :to_redesign }
   match (@customer_signature, @smith_signature) {
     (none, none) => :to_sign

@@ -1,7 +1,7 @@
 // The people in the scenes, and the calls that they make most often.
 import calls { Edit, Seen }
 import server/scenarios { TestClient }
-import ../share/gate { Design, Opening, plain_bars, sloping }
+import ../share/gate { Design, Opening, one_rise, plain_bars, sloping }
 import ./account { joined, signed_in }
 import ./gates
 import ./intake { driveway }
@@ -46,7 +46,7 @@ pub fn with_approval() -> Shop {
 }
 
 pub const hidalgo = Details { title: "Driveway", address: "Hidalgo 12", phone: "" }
-pub const gentle_slope = Opening { width: 3_000, rise: 40 }
+pub const gentle_slope = Opening { width: 3_000, rises: one_rise(40) }
 pub const thin_bars = Design { height: 1_800, clearance: 60, bar_width: 20, largest_gap: 100 }
 
 // The order in the owner's examples, which both have signed at revision 2.

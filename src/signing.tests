@@ -1,7 +1,7 @@
 import calls { Edit }
 import tasks
 import server/scenarios { kill, start }
-import ../share/gate { Design, Opening, plain_bars, sloping }
+import ../share/gate { Design, Opening, one_rise, plain_bars, sloping }
 import ./account { joined }
 import ./gates
 import ./intake { driveway }
@@ -37,7 +37,7 @@ test "changing any number by a millimeter cancels both signatures, and undoing i
     Shop { installer, smith, id, .. } = shop.with_approval()
     match each(0..7) {
       0 => measure(installer, id, Opening { ..sloping, width: 3_001 })
-      1 => measure(installer, id, Opening { ..sloping, rise: 59 })
+      1 => measure(installer, id, Opening { ..sloping, rises: one_rise(59) })
       2 => design(smith, id, Design { ..plain_bars, height: 1_801 })
       3 => design(smith, id, Design { ..plain_bars, clearance: 86 })
       4 => design(smith, id, Design { ..plain_bars, bar_width: 26 })
@@ -65,7 +65,7 @@ test "a gate can't be signed before it's designed, or if it would touch the grou
   play(() => {
     Shop { customer, installer, smith, id, .. } = shop.with_request()
     expect sign(customer, id, :customer) fails e and e.message.contains("no design")
-    measure(installer, id, Opening { ..sloping, rise: 85 })
+    measure(installer, id, Opening { ..sloping, rises: one_rise(85) })
     design(smith, id, plain_bars)
     expect stage(smith, id) is :to_redesign
     expect sign(customer, id, :customer) fails e and e.message.contains("hit the ground")

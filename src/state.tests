@@ -1,6 +1,6 @@
 // These tests break each rule in `State.rules` on purpose. The mutations never do, so nothing else
 // would notice if a rule were weakened or removed.
-import ../share/gate { Design, Opening, plain_bars, sloping }
+import ../share/gate { Design, Opening, one_rise, plain_bars, sloping }
 import ./history { Event }
 import ./intake { driveway }
 import ./order { Details, Signature }
@@ -121,7 +121,7 @@ const canceled = Order { ..designed, status: :canceled, revision: 3 }
 
 test "a change to the measurements or the design cancels both signatures, in a new revision" {
   changed = each(
-    Order { ..designed, revision: 3, opening: Opening { ..sloping, rise: 0 } },
+    Order { ..designed, revision: 3, opening: Opening { ..sloping, rises: one_rise(0) } },
     Order { ..designed, revision: 3, design: Design { ..plain_bars, height: 900 } },
   )
 
@@ -218,7 +218,7 @@ test "a revision is remembered as installed if it ever was, and only then" {
 // Each of these changes is allowed to an open order, so no other rule is what refuses it.
 test "a closed order's gate and signatures stay as they are" {
   redesigned = Order { ..designed, revision: 4, design: Design { ..plain_bars, height: 900 } }
-  remeasured = Order { ..designed, revision: 4, opening: Opening { ..sloping, rise: 0 } }
+  remeasured = Order { ..designed, revision: 4, opening: Opening { ..sloping, rises: one_rise(0) } }
   signed = Order { ..designed, revision: 3, smith_signature: signed_by("olga") }
   (closed, changed) = each(
     (installed, redesigned),

@@ -61,6 +61,8 @@ fn signing_refusal(saved: Order, party: Party) -> CallError? {
 
 fn flaw_refusal(flaw: Flaw) -> CallError {
   match flaw {
+    :rise_missing =>
+      calls.invalid("The rise for this gate's way of hanging is missing, so it can't be signed.")
     :hits_ground => calls.invalid("This gate would hit the ground, so it can't be signed.")
     :side_gap_too_wide =>
       calls.invalid("This gate's side gaps are too wide, so it can't be signed.")

@@ -2,7 +2,7 @@
 // that refused too much, and this would notice that.
 import calls { Edit, Seen }
 import server/scenarios { TestClient }
-import ../share/gate { Design, Opening, plain_bars, sloping }
+import ../share/gate { Design, Opening, one_rise, plain_bars, sloping }
 import ./closing
 import ./cutting
 import ./gates
@@ -110,7 +110,7 @@ fn attempt(client: TestClient, shown: order_book.ShownOrder, step: Step) {
       _ = client.send(Server.intake.correct(id, Edit.of(shown.details, moved)))
     }
     :measure => {
-      change = Edit.of(shown.opening, some(Opening { ..sloping, rise: millimeters }))
+      change = Edit.of(shown.opening, some(Opening { ..sloping, rises: one_rise(millimeters) }))
       _ = client.send(Server.gates.measure(id, change))
     }
     :design => {
@@ -163,7 +163,7 @@ fn compare(customer: Person, steps: [Step]) {
     sheet = scene.owner.send(Server.cutting.sheet(id))
     expect sheet.order.stage == model.stage() and sheet.order.revision == model.revision
     expect sheet.order.details.address == model.address
-    expect sheet.order.opening?.rise == model.rise
+    expect sheet.order.opening?.rises.left_inward == model.rise
     expect sheet.order.design?.clearance == model.clearance
     expect (sheet.list is not none) == (model.signers.size == 2)
   }

@@ -40,12 +40,14 @@
   "site/src/gate_checks.Say.clears: It clears the ground by {room}.": "Libra el piso por {room}.",
   "site/src/gate_checks.Say.barely_clears: It clears the ground by only {room}. A pebble or a sagging hinge could stop it.": "Libra el piso por solo {room}. Una piedrita o una bisagra vencida podría atorarlo.",
   "site/src/gate_checks.Say.hits: It would hit the ground, which rises {rise} under a gate that hangs at {clearance}.": "Pegaría en el piso, que sube {rise} bajo un portón colgado a {clearance}.",
+  "site/src/gate_checks.Say.rise_missing: The rise for {way} is missing. An installer has to measure it.": "Falta la subida del piso para {way}. Un instalador tiene que medirla.",
   "site/src/people_screen.Say.manage: Manage {email}": "Administrar a {email}",
   "site/src/signatures.Say.revision: Revision {number}": "Revisión {number}",
   "site/src/signatures.Say.question: Sign revision {number}?": "¿Firmar la revisión {number}?",
   "site/src/signatures.Say.terms: You agree to this gate as it's drawn, {height} high, for an opening {width} wide. Once both have signed, the shop can cut the iron.": "Usted acepta este portón tal como está dibujado, de {height} de alto, para un claro de {width} de ancho. Con las dos firmas, el taller puede cortar el fierro.",
   "site/src/timeline.Say.customer_signed: Signed revision {revision} as the customer.": "Firmó la revisión {revision} como cliente.",
   "site/src/timeline.Say.smith_signed: Signed revision {revision} as the smith.": "Firmó la revisión {revision} como herrero.",
+  "site/src/words.Say.rise_for: Rise for {way}": "Subida para {way}",
   "document: Portones": "Portones",
   "text: Keep mine": "Conservar lo mío",
   "text: Use theirs": "Usar lo suyo",
@@ -116,6 +118,7 @@
   "text: Enter whole millimeters, from 0 to 100.": "Escriba milímetros enteros, de 0 a 100.",
   "text: Enter whole millimeters, from 300 to 6,000.": "Escriba milímetros enteros, de 300 a 6,000.",
   "text: Enter whole millimeters, from 6 to 120.": "Escriba milímetros enteros, de 6 a 120.",
+  "text: Enter the rise for at least one way.": "Escriba la subida de al menos una forma de abrir.",
   "text: Your password has been changed.": "Se cambió su contraseña.",
   "text: Current password": "Contraseña actual",
   "text: New password": "Contraseña nueva",
@@ -169,6 +172,7 @@
   "text: From post to post, where it's narrowest.": "De poste a poste, en la parte más angosta.",
   "text: Ground rise": "Subida del piso",
   "text: From the ground at the hinge post up to the highest point under the swing. Enter 0 if it's level or falls away.": "Del piso junto al poste de las bisagras al punto más alto por donde abre. Escriba 0 si está a nivel o baja.",
+  "text: Left and right are as seen from the street. Leave a way blank if you didn't measure it.": "Izquierda y derecha se ven desde la calle. Deje en blanco las formas de abrir que no midió.",
   "text: Design the gate": "Diseñar el portón",
   "text: Gate height": "Altura del portón",
   "text: From its bottom edge to its top.": "De la orilla de abajo a la de arriba.",
@@ -180,7 +184,7 @@
   "text: No two bars will be further apart.": "Ningún par de barrotes quedará más separado.",
   "text: Side gap": "Holgura lateral",
   "text: At each post, for the hinges and the latch.": "En cada poste, para las bisagras y el pasador.",
-  "text: Enter both measurements to see the opening.": "Escriba las dos medidas para ver el claro.",
+  "text: Enter the width and a rise to see the opening.": "Escriba el ancho y una subida para ver el claro.",
   "text: Saving a change cancels both signatures and withdraws the cutting list. Tell whoever is cutting.": "Guardar un cambio anula las dos firmas y retira la lista de corte. Avise a quien esté cortando.",
   "text: Saving a change cancels the signature on this gate.": "Guardar un cambio anula la firma de este portón.",
   "text: Ask for a gate, and we'll come to measure the opening.": "Pida un portón, e iremos a medir el claro.",
@@ -259,6 +263,7 @@
   "text: Take back": "Retirar",
   "text: Sign": "Firmar",
   "text: First, an installer will measure the opening.": "Primero, un instalador medirá el claro.",
+  "text: This gate can't be signed until the rise for its way of hanging is measured.": "Este portón no se puede firmar hasta que se mida la subida para su forma de abrir.",
   "text: The opening is measured. Next, the smith will design the gate.": "El claro ya está medido. Ahora el herrero diseñará el portón.",
   "text: This gate can't be signed until the smith changes the design.": "Este portón no se puede firmar hasta que el herrero cambie el diseño.",
   "text: The gate fits. Nothing is cut until both have signed.": "El portón queda bien. No se corta nada hasta tener las dos firmas.",
@@ -287,6 +292,11 @@
   "text: Send": "Enviar",
   "text: Gates that fit the first time": "Portones que quedan a la primera",
   "text: We measure your opening, draw your gate and check that it clears the ground. Nothing is cut until you and the smith have both signed.": "Medimos su claro, dibujamos su portón y revisamos que libre el piso. No se corta nada hasta que usted y el herrero hayan firmado.",
+  "text: left inward": "hoja izquierda hacia adentro",
+  "text: left outward": "hoja izquierda hacia afuera",
+  "text: right inward": "hoja derecha hacia adentro",
+  "text: right outward": "hoja derecha hacia afuera",
+  "text: not measured": "sin medir",
   "text: Installer": "Instalador",
   "text: Owner": "Dueño",
   "text: To redesign": "Por rediseñar",
@@ -337,6 +347,7 @@
   "text: The password is too long. It can be at most {count} bytes.": "La contraseña es muy larga. Puede tener hasta {count} bytes.",
   "text: The password is too long. It can have at most {count} characters.": "La contraseña es muy larga. Puede tener hasta {count} caracteres.",
   "text: The password is too short. It needs at least {count} characters.": "La contraseña es muy corta. Necesita al menos {count} caracteres.",
+  "text: The rise for this gate's way of hanging is missing, so it can't be signed.": "Falta la subida para la forma de abrir de este portón, así que no se puede firmar.",
   "text: There have been too many attempts. Try again later.": "Ha habido demasiados intentos. Intente más tarde.",
   "text: There's no design to sign yet.": "Aún no hay diseño que firmar.",
   "text: There's no such order.": "Ese pedido no existe.",

@@ -6,12 +6,13 @@ import ../../share/gate { Design, Gate, Opening }
 import ../../share/spacing { Spacing }
 import ./front_view { FrontView }
 import ./swing_view { SwingView }
-import ./words { mm }
+import ./words { mm, way_name }
 
 table Say                           | text: Literal? {
   clears(room: Text)                | `It clears the ground by {room}.`
   barely_clears(room: Text)         | `It clears the ground by only {room}. A pebble or a sagging hinge could stop it.`
   hits(rise: Text, clearance: Text) | `It would hit the ground, which rises {rise} under a gate that hangs at {clearance}.`
+  rise_missing(way: Text)           | `The rise for {way} is missing. An installer has to measure it.`
 }
 
 Say is translated
@@ -28,22 +29,30 @@ pub view GateChecks(opening: Opening, design: Design?) {
     </Zoomable>
     if design is some(chosen) { <WidthCheck gate={Gate { opening, design: chosen }}/> }
   </section>
-  if design is some(chosen) {
+  if design is some(chosen) and Gate { opening, design: chosen }.rise() is some(rise) {
     <section class="card stack">
       <hgroup>
         <h2>{translate("As it swings open")}</h2>
         <p>{translate("Heights are exaggerated.")}</p>
       </hgroup>
-      <SwingView gate={Gate { opening, design: chosen }}/>
+      <SwingView rise={rise} clearance={chosen.clearance}/>
     </section>
   }
 }
 
 view GroundCheck(gate: Gate) {
-  room = gate.room_below()
+  if gate.rise() is some(rise) {
+    <GroundVerdict rise={rise} clearance={gate.design.clearance}/>
+  } else {
+    <Verdict tone="danger">{say(:rise_missing(way_name(:left_inward)))}</Verdict>
+  }
+}
+
+view GroundVerdict(rise: Int, clearance: Int) {
+  room = clearance - rise
 
   if room <= 0 {
-    <Verdict tone="danger">{say(:hits(mm(gate.opening.rise), mm(gate.design.clearance)))}</Verdict>
+    <Verdict tone="danger">{say(:hits(mm(rise), mm(clearance)))}</Verdict>
   } else if room < comfortable_room {
     <Verdict tone="warning">{say(:barely_clears(mm(room)))}</Verdict>
   } else {

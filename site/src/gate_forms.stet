@@ -3,11 +3,13 @@
 import editing { Draft }
 import messages { translate }
 import router
-import ../../share/gate { Design, Level, Opening }
+import ../../share/gate { Design, Opening }
+import ../../share/hanging { Level, Rises }
 import ../../src/order_book { ShownOrder }
 import ./gate_checks { GateChecks }
 import ./order_parts { OrderHeading }
 import ./shell { Shell }
+import ./words { rise_label }
 import ../../src/gates
 
 view MeasureScreen(id: Text) at "/orders/{id}/measure" in Shell {
@@ -29,23 +31,38 @@ view MeasureScreen(id: Text) at "/orders/{id}/measure" in Shell {
         label={translate("Opening width")}
         hint={translate("From post to post, where it's narrowest.")}
         value={edit @draft.width}
+        required
       />
-      <LengthField
-        label={translate("Ground rise")}
-        hint={translate(
-          "From the ground at the hinge post up to the highest point under the swing. Enter 0 if it's level or falls away."
-        )}
-        value={edit @draft.rise}
-      />
+      <RiseFields rises={edit @draft.rises}/>
       <SaveButtons order={@order}/>
     </form>
   </Workbench>
 }
 
+view RiseFields(edit rises: Draft<Rises>) {
+  <fieldset name="rises">
+    <legend>{translate("Ground rise")}</legend>
+    <small class="muted">
+      {translate(
+        "From the ground at the hinge post up to the highest point under the swing. Enter 0 if it's level or falls away."
+      )}
+    </small>
+    <small class="muted">
+      {translate(
+        "Left and right are as seen from the street. Leave a way blank if you didn't measure it."
+      )}
+    </small>
+    <LengthField label={rise_label(:left_inward)} value={edit @rises.left_inward}/>
+    <LengthField label={rise_label(:left_outward)} value={edit @rises.left_outward}/>
+    <LengthField label={rise_label(:right_inward)} value={edit @rises.right_inward}/>
+    <LengthField label={rise_label(:right_outward)} value={edit @rises.right_outward}/>
+  </fieldset>
+}
+
 view DesignScreen(id: Text) at "/orders/{id}/design" in Shell {
   live order = await Server.order_book.get_to_change(id, :design)
   var draft = Draft.of(@order.design).preset((edit new) => {
-    if @order.design is none { new.set(suggestion(@order.opening?.rise else 0)) }
+    if @order.design is none { new.set(suggestion(@order.opening?.rises.left_inward)) }
   })
 
   <Workbench order={@order} opening={@order.opening} design={@draft.value()}>
@@ -63,40 +80,41 @@ view DesignScreen(id: Text) at "/orders/{id}/design" in Shell {
         label={translate("Gate height")}
         hint={translate("From its bottom edge to its top.")}
         value={edit @draft.height}
+        required
       />
       <LengthField
         label={translate("Ground clearance")}
         hint={translate("Under the gate, at the hinge post.")}
         value={edit @draft.clearance}
+        required
       />
       <LengthField
         label={translate("Bar width")}
         hint={translate("The frame is of the same square bar.")}
         value={edit @draft.bar_width}
+        required
       />
       <LengthField
         label={translate("Largest gap")}
         hint={translate("No two bars will be further apart.")}
         value={edit @draft.largest_gap}
+        required
       />
       <LengthField
         label={translate("Side gap")}
         hint={translate("At each post, for the hinges and the latch.")}
         value={edit @draft.side_gap}
+        required
       />
       <SaveButtons order={@order}/>
     </form>
   </Workbench>
 }
 
-// A first design starts as an ordinary gate that clears the ground.
-fn suggestion(rise: Level) -> Design {
-  Design {
-    height: 1_800,
-    clearance: Level.of(rise + 30) else rise,
-    bar_width: 25,
-    largest_gap: 100,
-  }
+// A first design starts as an ordinary gate, which clears the ground if its rise is known.
+fn suggestion(measured: Level?) -> Design {
+  clearance: Level = if measured is some(rise) { Level.of(rise + 30) else rise } else { 30 }
+  Design { height: 1_800, clearance, bar_width: 25, largest_gap: 100 }
 }
 
 view Workbench(order: ShownOrder, opening: Opening?, design: Design?, children: view()) {
@@ -109,21 +127,21 @@ view Workbench(order: ShownOrder, opening: Opening?, design: Design?, children: 
         if opening is some(measured) {
           <GateChecks opening={measured} design={design}/>
         } else {
-          <p class="empty">{translate("Enter both measurements to see the opening.")}</p>
+          <p class="empty">{translate("Enter the width and a rise to see the opening.")}</p>
         }
       </div>
     </div>
   </main>
 }
 
-view LengthField(label: Str, hint: Str, ...input) {
+view LengthField(label: Str, hint: Str = "", ...input) {
   <div>
     <label>
       {label}
       <span class="input">
-        <input aria-label={label} inputmode="numeric" autocomplete="off" required .../>"mm"
+        <input aria-label={label} inputmode="numeric" autocomplete="off" .../>"mm"
       </span>
-      <small>{hint}</small>
+      if not hint.is_empty() { <small>{hint}</small> }
     </label>
   </div>
 }

@@ -41,7 +41,7 @@ view Figures(figures: List<Figure>, missing: Str) {
   } else {
     <dl class="figures">
       for figure in figures {
-        <div><dt>{figure.label}</dt><dd>{mm(figure.length)}</dd></div>
+        <div><dt>{figure.label}</dt><dd class.blank={figure.is_blank}>{figure.value}</dd></div>
       }
     </dl>
   }

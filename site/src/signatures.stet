@@ -4,7 +4,7 @@ import icons { Icon }
 import locale
 import messages { translate }
 import widgets/dialog
-import ../../src/order { Party, Stage }
+import ../../src/order { Party }
 import ../../src/order_book { ShownOrder, ShownSignature }
 import ../../src/signing
 import ../../src/workflow { Version }
@@ -44,7 +44,7 @@ pub view Signatures(shown: ShownOrder) {
         <span class="badge end">{say(:revision(shown.revision))}</span>
       }
     </div>
-    <p class="muted screen-only">{explanation(shown.stage)}</p>
+    <p class="muted screen-only">{explanation(shown)}</p>
     for party in Party.all {
       signature = if party is :customer { shown.customer_signature } else { shown.smith_signature }
       <SignatureLine party={party} signature={signature}>
@@ -85,8 +85,10 @@ view SignatureLine(party: Party, signature: ShownSignature?, children: view()) {
   </div>
 }
 
-fn explanation(stage: Stage) -> Text {
-  match stage {
+fn explanation(shown: ShownOrder) -> Text {
+  match shown.stage {
+    :to_measure if shown.opening is not none =>
+      translate("This gate can't be signed until the rise for its way of hanging is measured.")
     :to_measure => translate("First, an installer will measure the opening.")
     :to_design => translate("The opening is measured. Next, the smith will design the gate.")
     :to_redesign => translate("This gate can't be signed until the smith changes the design.")

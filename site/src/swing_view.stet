@@ -1,7 +1,6 @@
 // The foot of the open gate, seen from the side, over ground that rises from the hinge post.
 // Heights are stretched, since a few millimeters decide whether it clears.
 import messages { translate }
-import ../../share/gate { Gate }
 import ./words { mm }
 
 const hinge_x = 150
@@ -9,8 +8,7 @@ const tip_x = 550
 const ground_y = 160
 const tallest = 100
 
-pub view SwingView(gate: Gate) {
-  (rise, clearance) = (gate.opening.rise, gate.design.clearance)
+pub view SwingView(rise: Int, clearance: Int) {
   highest = max(max(rise, clearance), 60)
   (rise_y, foot_y) = (ground_y - rise * tallest / highest, ground_y - clearance * tallest / highest)
 
@@ -23,7 +21,7 @@ pub view SwingView(gate: Gate) {
   >
     <path class="ground" d="M0 {ground_y} H{hinge_x} L{tip_x} {rise_y} H700 V190 H0 Z"/>
     <rect class="post" x={hinge_x - 34} y="0" width="32" height={ground_y}/>
-    <g class="leaf" class.scraping={gate.room_below() <= 0}>
+    <g class="leaf" class.scraping={clearance <= rise}>
       for x in hinge_x..tip_x by 28 { <rect x={x} y="0" width="8" height={foot_y}/> }
       <rect class="rail" x={hinge_x} y={foot_y - 10} width={tip_x - hinge_x} height="10"/>
     </g>

@@ -3,7 +3,7 @@ import locale
 import messages { translate }
 import ../../src/history { Event, ShownEntry }
 import ../../src/order { Details }
-import ./words { Figure, design_figures, mm, opening_figures }
+import ./words { Figure, design_figures, opening_figures }
 
 table Say                        | text: Literal? {
   customer_signed(revision: Int) | `Signed revision {revision} as the customer.`
@@ -97,11 +97,13 @@ fn or_blank(detail: Str) -> Text {
   if detail.is_blank() { translate("(blank)") } else { detail }
 }
 
-// `was` is empty the first time, and then every figure is listed.
+// `was` is empty the first time, and then every figure that isn't blank is listed.
 fn differences(was: [Figure], now: [Figure]) -> List<Text> {
-  now.filter(figure => not was.has(figure)).map(figure => {
-    earlier = was.first_where(it => it.label == figure.label)
-      else return "{figure.label}: {mm(figure.length)}"
-    "{figure.label}: {mm(earlier.length)} → {mm(figure.length)}"
+  now.filter(figure => not was.has(figure)).filter_map(figure => {
+    if was.first_where(it => it.label == figure.label) is some(earlier) {
+      return some("{figure.label}: {earlier.value} → {figure.value}")
+    }
+
+    if figure.is_blank { none } else { some("{figure.label}: {figure.value}") }
   })
 }

@@ -1,10 +1,11 @@
 // What a visitor sees first.
 import messages { translate }
 import ../../share/gate { Design, Opening }
+import ../../share/hanging { Rises }
 import ./front_view { FrontView }
 import ./sign_in { SignInForm }
 
-const sample_opening = Opening { width: 3_000, rise: 0 }
+const sample_opening = Opening { width: 3_000, rises: Rises { left_inward: 0 } }
 const sample_design = Design { height: 1_700, clearance: 80, bar_width: 32, largest_gap: 110 }
 
 pub view Welcome() {

@@ -2,29 +2,52 @@
 import locale
 import messages { translate }
 import ../../share/gate { Design, Opening }
+import ../../share/hanging { Way }
 import ../../src/order { Stage }
 import ../../src/roles { Role }
 
+table Say             | text: Literal? {
+  rise_for(way: Text) | `Rise for {way}`
+}
+
+Say is translated
+
 pub fn mm(length: Int) -> Text { "{locale.number(length)} mm" }
 
-pub data Figure { key label: Text, length: Int }
+pub fn way_name(way: Way) -> Text {
+  match way {
+    :left_inward => translate("left inward")
+    :left_outward => translate("left outward")
+    :right_inward => translate("right inward")
+    :right_outward => translate("right outward")
+  }
+}
+
+pub fn rise_label(way: Way) -> Text { say(:rise_for(way_name(way))) }
+
+// A blank figure's value is a word that stands in for its number.
+pub data Figure { key label: Text, value: Text, is_blank: Bool = false }
 
 pub fn opening_figures(measured: Opening?) -> List<Figure> {
-  Opening { width, rise } = measured else return []
-  [
-    Figure { label: translate("Opening width"), length: width },
-    Figure { label: translate("Ground rise"), length: rise },
-  ]
+  Opening { width, rises } = measured else return []
+  [Figure { label: translate("Opening width"), value: mm(width) }] + Way.all.map(
+    way => length_figure(rise_label(way), rises.under(way), translate("not measured"))
+  )
+}
+
+fn length_figure(label: Str, length: Int?, if_blank: Str) -> Figure {
+  known = length else return Figure { label, value: if_blank, is_blank: true }
+  Figure { label, value: mm(known) }
 }
 
 pub fn design_figures(chosen: Design?) -> List<Figure> {
   Design { height, clearance, bar_width, largest_gap, side_gap } = chosen else return []
   [
-    Figure { label: translate("Gate height"), length: height },
-    Figure { label: translate("Ground clearance"), length: clearance },
-    Figure { label: translate("Bar width"), length: bar_width },
-    Figure { label: translate("Largest gap"), length: largest_gap },
-    Figure { label: translate("Side gap"), length: side_gap },
+    Figure { label: translate("Gate height"), value: mm(height) },
+    Figure { label: translate("Ground clearance"), value: mm(clearance) },
+    Figure { label: translate("Bar width"), value: mm(bar_width) },
+    Figure { label: translate("Largest gap"), value: mm(largest_gap) },
+    Figure { label: translate("Side gap"), value: mm(side_gap) },
   ]
 }
 

@@ -1,6 +1,6 @@
 import test_tabs { css }
 import server/scenarios { becomes_true }
-import /share/gate { Design, Opening, sloping }
+import /share/gate { Design, Opening, one_rise, sloping }
 import ../main { play }
 import ../shop { Shop }
 
@@ -48,7 +48,7 @@ test "a cutting list that's open at the saw is withdrawn by a new measurement" w
 test "the largest gate, with the closest bars, gets its whole list" with test_tabs {
   play(() => {
     Shop { customer, owner, id, .. } = shop.with_request()
-    shop.measure(owner, id, Opening { width: 6_000, rise: 1_999 })
+    shop.measure(owner, id, Opening { width: 6_000, rises: one_rise(1_999) })
     finest = Design { height: 6_000, clearance: 2_000, bar_width: 6, largest_gap: 5, side_gap: 0 }
     shop.design(owner, id, finest)
     shop.sign(owner, id, :smith)

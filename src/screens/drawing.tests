@@ -1,6 +1,6 @@
 import test_tabs { BrowserTab, css }
 import server/scenarios
-import /share/gate { Design, Opening, plain_bars, sloping }
+import /share/gate { Design, Opening, one_rise, plain_bars, sloping }
 import ../account { joined }
 import ../main { play }
 import ../shop { Shop }
@@ -29,7 +29,9 @@ test "the front view has each bar at its place, and the sum under it is the open
     expect tab.texts(css(".width-sum dd"))
       == ["23 × 25 mm", "7 × 110 mm", "15 × 109 mm", "2 × 10 mm", "3,000 mm"]
     expect tab.texts(css(".figures dt, .figures dd")).join(" ")
-      == "Opening width 3,000 mm Ground rise 60 mm Gate height 1,800 mm Ground clearance 85 mm "
+      == "Opening width 3,000 mm Rise for left inward 60 mm Rise for left outward not measured "
+        + "Rise for right inward not measured Rise for right outward not measured "
+        + "Gate height 1,800 mm Ground clearance 85 mm "
         + "Bar width 25 mm Largest gap 110 mm Side gap 10 mm"
   })
 }
@@ -44,7 +46,7 @@ test "the side view and its verdict follow the ground" with test_tabs {
       (85, 60, "It would hit the ground"),
       (170, 60, "which rises 170 mm under a gate that hangs at 85 mm."),
     )
-    shop.measure(installer, id, Opening { ..sloping, rise })
+    shop.measure(installer, id, Opening { ..sloping, rises: one_rise(rise) })
     tab = installer.open_tab("/orders/{id}")
     expect tab.has_text(css(".verdict"), verdict)
     expect tab.texts(css(".swing-view text")) == ["85 mm", "+{rise} mm"]
@@ -57,7 +59,7 @@ test "the side view and its verdict follow the ground" with test_tabs {
 test "bars that don't fit aren't drawn, and each flaw is explained" with test_tabs {
   play(() => {
     Shop { owner, id, .. } = shop.with_request()
-    shop.measure(owner, id, Opening { width: 410, rise: 0 })
+    shop.measure(owner, id, Opening { width: 410, rises: one_rise(0) })
     shop.design(owner, id, Design { ..plain_bars, bar_width: 100, largest_gap: 50, side_gap: 60 })
     tab = owner.open_tab("/orders/{id}")
     expect tab.count(css(".bar")) == 0 and tab.screen().contains("These bars can't be spaced")

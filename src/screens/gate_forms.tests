@@ -1,6 +1,7 @@
 import test_tabs { css }
 import server/scenarios
-import /share/gate { Design, Opening, sloping }
+import /share/gate { Design, Opening, one_rise, sloping }
+import /share/hanging { Rises, Way }
 import ../main { play }
 import ../order_book
 import ../shop { Shop }
@@ -13,14 +14,48 @@ test "an installer who types meters or centimeters is asked for millimeters" wit
     tab = installer.open_tab("/orders/{id}")
     tab.click("Measure the opening")
     tab.type("Opening width", each("2.85", "285"))
-    tab.type("Ground rise", "60")
+    tab.type("Rise for left inward", "60")
     tab.click("Save")
     expect tab.screen().contains("whole") and shop.stage(installer, id) is :to_measure
 
     tab.type("Opening width", "2850")
     tab.click("Save")
-    expect tab.texts(css(".figures dd")) == ["2,850 mm", "60 mm"]
+    expect tab.texts(css(".figures dd:not(.blank)")) == ["2,850 mm", "60 mm"]
     expect not tab.is_visible("Design the gate")
+  })
+}
+
+test "each rise is saved for its own way, and a blank isn't 0" with test_tabs {
+  play(() => {
+    Shop { installer, id, .. } = shop.with_request()
+    tab = installer.open_tab("/orders/{id}/measure")
+    (way, label): (Way, Str) = each(
+      (:left_inward, "Rise for left inward"),
+      (:left_outward, "Rise for left outward"),
+      (:right_inward, "Rise for right inward"),
+      (:right_outward, "Rise for right outward"),
+    )
+    tab.type("Opening width", "3000")
+    tab.type(label, "0")
+    tab.click("Save")
+    rises = installer.send(Server.order_book.get(id)).opening?.rises else panic("it's measured")
+    expect Way.all.filter(it => rises.under(it) is not none) == [way] and rises.under(way) == 0
+    expect tab.texts(css("li:first-child .change")) == ["Opening width: 3,000 mm", "{label}: 0 mm"]
+  })
+}
+
+test "the form refuses blank rises, or one of 2,001 for a way that isn't used" with test_tabs {
+  play(() => {
+    Shop { installer, id, .. } = shop.with_approval()
+    before = installer.send(Server.order_book.get(id))
+    tab = installer.open_tab("/orders/{id}/measure")
+    (label, typed, message) = each(
+      ("Rise for left inward", "", "Enter the rise for at least one way."),
+      ("Rise for right outward", "2001", "Enter whole millimeters, from 0 to 2,000."),
+    )
+    tab.type(label, typed)
+    tab.click("Save")
+    expect tab.is_visible(message) and installer.send(Server.order_book.get(id)) == before
   })
 }
 
@@ -51,10 +86,11 @@ test "a form warns about signatures, and doesn't overwrite someone else's number
     Shop { installer, owner, id, .. } = shop.with_approval()
     tab = installer.open_tab("/orders/{id}/measure")
     expect tab.screen().contains("Saving a change cancels both signatures")
-    tab.type("Ground rise", "70")
-    shop.measure(owner, id, Opening { ..sloping, rise: 90 })
+    tab.type("Rise for left inward", "70")
+    shop.measure(owner, id, Opening { ..sloping, rises: one_rise(90) })
     tab.click("Save")
-    expect tab.is_visible("Keep mine") and owner.send(Server.order_book.get(id)).opening?.rise == 90
+    expect tab.is_visible("Keep mine")
+      and owner.send(Server.order_book.get(id)).opening?.rises.left_inward == 90
   })
 }
 

@@ -1,6 +1,6 @@
 import test_tabs { css }
 import server/scenarios
-import /share/gate { Opening, plain_bars, sloping }
+import /share/gate { Opening, one_rise, plain_bars, sloping }
 import ../account { joined }
 import ../closing
 import ../history
@@ -20,8 +20,8 @@ fn busy_shop() -> Shop {
   busy = shop.with_approval()
   _ = request(busy, "Alley")
   (patio, ramp, yard) = (request(busy, "Patio"), request(busy, "Ramp"), request(busy, "Yard"))
-  shop.measure(busy.installer, patio, Opening { width: 1_200, rise: 0 })
-  shop.measure(busy.installer, ramp, Opening { width: 2_500, rise: 200 })
+  shop.measure(busy.installer, patio, Opening { width: 1_200, rises: one_rise(0) })
+  shop.measure(busy.installer, ramp, Opening { width: 2_500, rises: one_rise(200) })
   shop.measure(busy.installer, yard, sloping)
   shop.design(busy.smith, ramp, plain_bars)
   shop.design(busy.smith, yard, plain_bars)

@@ -1,6 +1,6 @@
 import test_tabs { css, open_tab }
 import server/scenarios { becomes_true, wait }
-import /share/gate { Design, Opening, plain_bars, sloping }
+import /share/gate { Design, Opening, one_rise, plain_bars, sloping }
 import ../account { sign_in_by_form }
 import ../history
 import ../main { play }
@@ -23,7 +23,7 @@ test "two people sign on their own screens, and see a new measurement cancel tha
       and home.texts(css(".smith .ink")) == ["sergio"]
     expect not home.is_visible("Take back")
 
-    shop.measure(installer, id, Opening { ..sloping, rise: 100 })
+    shop.measure(installer, id, Opening { ..sloping, rises: one_rise(100) })
     expect becomes_true(15s, () => home.is_visible("Revision 3"))
     expect home.count(css(".ink")) == 0 and not home.is_visible("Sign this gate")
   })

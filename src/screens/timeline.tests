@@ -30,6 +30,6 @@ test "a customer asks for a change, and sees just what the smith changed"
       == "sergio sergio carla sergio carla sergio ivan carla"
     expect tab.texts(css("li:nth-child(2) .change")) == ["Largest gap: 110 mm → 80 mm"]
     expect tab.texts(css("li:nth-child(7) .change"))
-      == ["Opening width: 3,000 mm", "Ground rise: 60 mm"]
+      == ["Opening width: 3,000 mm", "Rise for left inward: 60 mm"]
   })
 }
