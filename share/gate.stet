@@ -1,7 +1,7 @@
 // What's measured and what's chosen for a gate, and whether the two go together. Every length is a
 // whole number of millimeters. The page uses this too, to draw a gate while its numbers are typed.
 import bytes { Bytes }
-import ./hanging { Level, Rises }
+import ./hanging { Level, Post, Rises, Way }
 import ./spacing { Spacing }
 
 // Bars are sold in lengths of six meters, so no piece can be longer than that.
@@ -32,6 +32,7 @@ pub data Design {
   bar_width: BarWidth,
   largest_gap: GapLimit,
   side_gap: SideGap = 10,  // beside each post, for the hinges and the latch
+  way: Way = :left_inward,
 }
 
 pub data Gate { opening: Opening, design: Design }
@@ -40,7 +41,7 @@ pub data Gate { opening: Opening, design: Design }
 pub type Flaw = rise_missing | hits_ground | side_gap_too_wide | bars_dont_fit
 
 // The rise for the gate's own way of hanging, or none if that wasn't measured.
-pub fn Gate.rise(self) -> Level? { @opening.rises.under(:left_inward) }
+pub fn Gate.rise(self) -> Level? { @opening.rises.under(@design.way) }
 
 // The gate's own width, without the gaps beside the posts.
 pub fn Gate.leaf_width(self) -> Int { @opening.width - 2 * @design.side_gap }
@@ -64,6 +65,23 @@ pub fn Gate.spacing(self) -> Spacing? {
   }
 
   spacing.fit(@leaf_width(), @design.bar_width, @design.largest_gap)
+}
+
+// How far the left edge of the leaf that hangs on `post` is from the left post.
+pub fn Gate.leaf_start(self, post: Post) -> Int {
+  match post {
+    :left => @design.side_gap
+    :right => @opening.width - @design.side_gap - @leaf_width()
+  }
+}
+
+// How far each of that leaf's bars begins from its left edge, starting with the one at the hinges.
+pub fn Gate.bar_starts(self, post: Post) -> List<Int>? {
+  marks = (try @spacing()).marks()
+  match post {
+    :left => marks
+    :right => marks.map(mark => @leaf_width() - mark - @design.bar_width)
+  }
 }
 
 pub fn Gate.flaw(self) -> Flaw? {

@@ -27,6 +27,16 @@ test "a rise that wasn't measured isn't taken for 0, and comes before any other 
   expect Gate { opening, design }.flaw() == some(:rise_missing)
 }
 
+test "the ground check uses only the rise for the gate's own way" {
+  rises = Rises { left_inward: 10, left_outward: 20, right_inward: 30, right_outward: 40 }
+  (way, rise): (Way, Int) =
+    each((:left_inward, 10), (:left_outward, 20), (:right_inward, 30), (:right_outward, 40))
+  opening = Opening { ..sloping, rises }
+  design = Design { ..plain_bars, way, clearance: rise }
+  expect Gate { opening, design }.flaw() == some(:hits_ground)
+  expect Gate { opening, design: Design { ..design, clearance: rise + 1 } }.flaw() is none
+}
+
 test "the largest gap limits the gaps beside the posts too" {
   close_bars = Design { ..plain_bars, largest_gap: 40 }
   expect with_design(Design { ..close_bars, side_gap: 40 }).flaw() is none

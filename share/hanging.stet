@@ -5,6 +5,14 @@ pub type Level = Int where 0 <= it <= 2_000, "Enter whole millimeters, from 0 to
 
 pub type Way = left_inward | left_outward | right_inward | right_outward
 
+pub type Post = left | right
+
+// The post that each of the gate's leaves hangs on.
+pub table Way.posts(self) -> List<Post> {
+  :left_inward or :left_outward   => [:left]
+  :right_inward or :right_outward => [:right]
+}
+
 // A rise is how far the highest ground under the swing is above the ground at the hinge post. It's
 // none for a way that wasn't measured.
 pub data Rises {

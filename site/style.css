@@ -94,6 +94,9 @@ p.empty {
 }
 
 .workbench .input { padding-inline-end: .7rem }
+.ways label { display: flex; align-items: center; gap: .5rem }
+.ways .rise { margin-inline-start: auto; white-space: nowrap }
+.way { font-weight: 600 }
 .customer-picker { display: grid; gap: .4rem }
 .customer-picker label *:has(input), .customer-picker input { width: 100% }
 .customer-picker > button { justify-self: start }

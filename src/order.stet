@@ -57,11 +57,17 @@ fn can_be_built(measured: Opening?, chosen: Design?) -> Bool {
 // The harm that the shop fears most can't be written down, let alone saved.
 pub proof fn signed_gates_clear_the_ground(order: Order) {
   claim if order.customer_signature is not none or order.smith_signature is not none {
-    order.opening is some(opening)
-      and order.design is some(design)
-      and opening.rises.left_inward is some(rise)
-      and design.clearance > rise
+    order.opening is some(opening) and order.design is some(design) and match design.way {
+      :left_inward => clears(design, opening.rises.left_inward)
+      :left_outward => clears(design, opening.rises.left_outward)
+      :right_inward => clears(design, opening.rises.right_inward)
+      :right_outward => clears(design, opening.rises.right_outward)
+    }
   }
+}
+
+spec fn clears(design: Design, measured: Int?) -> Bool {
+  measured is some(rise) and design.clearance > rise
 }
 
 pub fn Order.gate(self) -> Gate? { Gate { opening: try @opening, design: try @design } }

@@ -174,6 +174,8 @@
   "text: From the ground at the hinge post up to the highest point under the swing. Enter 0 if it's level or falls away.": "Del piso junto al poste de las bisagras al punto más alto por donde abre. Escriba 0 si está a nivel o baja.",
   "text: Left and right are as seen from the street. Leave a way blank if you didn't measure it.": "Izquierda y derecha se ven desde la calle. Deje en blanco las formas de abrir que no midió.",
   "text: Design the gate": "Diseñar el portón",
+  "text: Way of hanging": "Forma de abrir",
+  "text: As seen from the street, with the ground's rise under each.": "Vista desde la calle, con la subida del piso de cada una.",
   "text: Gate height": "Altura del portón",
   "text: From its bottom edge to its top.": "De la orilla de abajo a la de arriba.",
   "text: Ground clearance": "Altura libre al piso",
@@ -296,6 +298,10 @@
   "text: left outward": "hoja izquierda hacia afuera",
   "text: right inward": "hoja derecha hacia adentro",
   "text: right outward": "hoja derecha hacia afuera",
+  "text: One leaf on the left post as seen from the street, opening inward.": "Una hoja en el poste izquierdo, visto desde la calle, que abre hacia adentro.",
+  "text: One leaf on the left post as seen from the street, opening outward.": "Una hoja en el poste izquierdo, visto desde la calle, que abre hacia afuera.",
+  "text: One leaf on the right post as seen from the street, opening inward.": "Una hoja en el poste derecho, visto desde la calle, que abre hacia adentro.",
+  "text: One leaf on the right post as seen from the street, opening outward.": "Una hoja en el poste derecho, visto desde la calle, que abre hacia afuera.",
   "text: not measured": "sin medir",
   "text: Installer": "Instalador",
   "text: Owner": "Dueño",

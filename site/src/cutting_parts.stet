@@ -6,7 +6,7 @@ import extra/data_table
 import ../../share/sawing { kerf, stock_length }
 import ../../src/cutting { CuttingList, Part }
 import ../../src/stock { Pattern }
-import ./words { mm }
+import ./words { mm, way_sentence }
 
 table Say                                       | text: Literal? {
   material(width: Text)                         | `All from {width} square bar, cut square. The rails go between the outer bars, and the inner bars between the rails.`
@@ -53,6 +53,7 @@ pub view Pieces(list: CuttingList) {
       <h2>{translate("Cutting list")}</h2>
       <p>{say(:material(mm(list.gate.design.bar_width)))}</p>
     </hgroup>
+    <p class="way">{way_sentence(list.gate.design.way)}</p>
     <data_table.Table table={@table} label={translate("Cutting list")} cards={false}/>
   </section>
 }

@@ -1,7 +1,8 @@
 // The gate as it's seen from the street, to scale. One unit of the drawing is a millimeter. Its
-// origin is the foot of the hinge post, and heights above that are negative.
+// origin is the foot of the left post, and heights above that are negative.
 import messages { translate }
 import ../../share/gate { Design, Gate, Opening }
+import ../../share/hanging { Post }
 import ./words { mm }
 
 pub view FrontView(opening: Opening, design: Design?) {
@@ -25,7 +26,9 @@ pub view FrontView(opening: Opening, design: Design?) {
       <Dimension length={opening.width} step={@step}/>
     </g>
     if design is some(chosen) {
-      <Leaf gate={Gate { opening, design: chosen }} step={@step}/>
+      for post in chosen.way.posts() {
+        <Leaf gate={Gate { opening, design: chosen }} post={post} step={@step}/>
+      }
       <g
         class="height"
         transform="translate({opening.width + 7 * @step} {-chosen.clearance}) rotate(-90)"
@@ -47,12 +50,13 @@ view Walls(width: Int, top: Int, step: Int) {
   }
 }
 
-view Leaf(gate: Gate, step: Int) {
+view Leaf(gate: Gate, post: Post, step: Int) {
   Design { height, clearance, bar_width, side_gap, .. } = gate.design
+  hinge_x = if post is :left { -side_gap - step / 2 } else { gate.leaf_width() - 1 }
 
-  <g class="leaf" transform="translate({side_gap} {-clearance - height})">
-    if gate.spacing() is some(spaced) {
-      for index, x in spaced.marks() key index {
+  <g class="leaf" transform="translate({gate.leaf_start(post)} {-clearance - height})">
+    if gate.bar_starts(post) is some(starts) {
+      for index, x in starts key index {
         <rect class="bar" x={x} y="0" width={bar_width} height={height}/>
       }
       for index, y in [0, height - bar_width] key index {
@@ -60,7 +64,8 @@ view Leaf(gate: Gate, step: Int) {
       }
       for index, y in [height / 6, height * 5 / 6] key index {
         <rect
-          x={-side_gap - step / 2}
+          class="hinge"
+          x={hinge_x}
           y={y - step}
           width={side_gap + step / 2 + 1}
           height={2 * step}

@@ -44,7 +44,7 @@ view GroundCheck(gate: Gate) {
   if gate.rise() is some(rise) {
     <GroundVerdict rise={rise} clearance={gate.design.clearance}/>
   } else {
-    <Verdict tone="danger">{say(:rise_missing(way_name(:left_inward)))}</Verdict>
+    <Verdict tone="danger">{say(:rise_missing(way_name(gate.design.way)))}</Verdict>
   }
 }
 

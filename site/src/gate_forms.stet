@@ -4,12 +4,12 @@ import editing { Draft }
 import messages { translate }
 import router
 import ../../share/gate { Design, Opening }
-import ../../share/hanging { Level, Rises }
+import ../../share/hanging { Level, Rises, Way }
 import ../../src/order_book { ShownOrder }
 import ./gate_checks { GateChecks }
 import ./order_parts { OrderHeading }
 import ./shell { Shell }
-import ./words { rise_label }
+import ./words { mm, rise_label, way_name }
 import ../../src/gates
 
 view MeasureScreen(id: Text) at "/orders/{id}/measure" in Shell {
@@ -76,6 +76,7 @@ view DesignScreen(id: Text) at "/orders/{id}/design" in Shell {
       }
     >
       <h2>{translate("Design the gate")}</h2>
+      <WayField way={edit @draft.way} rises={@order.opening?.rises}/>
       <LengthField
         label={translate("Gate height")}
         hint={translate("From its bottom edge to its top.")}
@@ -109,6 +110,26 @@ view DesignScreen(id: Text) at "/orders/{id}/design" in Shell {
       <SaveButtons order={@order}/>
     </form>
   </Workbench>
+}
+
+view WayField(edit way: Draft<Way>, rises: Rises?) {
+  <fieldset class="ways">
+    <legend>{translate("Way of hanging")}</legend>
+    <small class="muted">
+      {translate("As seen from the street, with the ground's rise under each.")}
+    </small>
+    for choice in Way.all {
+      <label>
+        <input type="radio" value={choice.name} checked={edit @way}/>
+        <span>{way_name(choice)}</span>
+        if rises?.under(choice) is some(rise) {
+          <b class="rise">{mm(rise)}</b>
+        } else {
+          <span class="rise muted">{translate("not measured")}</span>
+        }
+      </label>
+    }
+  </fieldset>
 }
 
 // A first design starts as an ordinary gate, which clears the ground if its rise is known.

@@ -8,7 +8,7 @@ import ../../src/order { Party }
 import ../../src/order_book { ShownOrder, ShownSignature }
 import ../../src/signing
 import ../../src/workflow { Version }
-import ./words { mm }
+import ./words { mm, way_sentence }
 
 table Say                          | text: Literal? {
   revision(number: Int)            | `Revision {number}`
@@ -30,7 +30,7 @@ pub view Signatures(shown: ShownOrder) {
     terms = say(:terms(mm(design.height), mm(opening.width)))
     if await dialog.confirm(
       say(:question(shown.revision)),
-      detail: terms,
+      detail: "{way_sentence(design.way)} {terms}",
       accept: translate("Sign"),
     ) {
       await Server.signing.sign(@decision.seen, party)
@@ -44,6 +44,7 @@ pub view Signatures(shown: ShownOrder) {
         <span class="badge end">{say(:revision(shown.revision))}</span>
       }
     </div>
+    if shown.design is some(design) { <p class="way">{way_sentence(design.way)}</p> }
     <p class="muted screen-only">{explanation(shown)}</p>
     for party in Party.all {
       signature = if party is :customer { shown.customer_signature } else { shown.smith_signature }

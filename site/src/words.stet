@@ -23,6 +23,19 @@ pub fn way_name(way: Way) -> Text {
   }
 }
 
+// Names the way in full, for whoever signs the gate or builds it.
+pub fn way_sentence(way: Way) -> Text {
+  match way {
+    :left_inward => translate("One leaf on the left post as seen from the street, opening inward.")
+    :left_outward =>
+      translate("One leaf on the left post as seen from the street, opening outward.")
+    :right_inward =>
+      translate("One leaf on the right post as seen from the street, opening inward.")
+    :right_outward =>
+      translate("One leaf on the right post as seen from the street, opening outward.")
+  }
+}
+
 pub fn rise_label(way: Way) -> Text { say(:rise_for(way_name(way))) }
 
 // A blank figure's value is a word that stands in for its number.
@@ -41,8 +54,9 @@ fn length_figure(label: Str, length: Int?, if_blank: Str) -> Figure {
 }
 
 pub fn design_figures(chosen: Design?) -> List<Figure> {
-  Design { height, clearance, bar_width, largest_gap, side_gap } = chosen else return []
+  Design { height, clearance, bar_width, largest_gap, side_gap, way } = chosen else return []
   [
+    Figure { label: translate("Way of hanging"), value: way_name(way) },
     Figure { label: translate("Gate height"), value: mm(height) },
     Figure { label: translate("Ground clearance"), value: mm(clearance) },
     Figure { label: translate("Bar width"), value: mm(bar_width) },
