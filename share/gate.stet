@@ -10,6 +10,7 @@ pub type Span = Int where 300 <= it <= 6_000, "Enter whole millimeters, from 300
 pub type BarWidth = Int where 6 <= it <= 120, "Enter whole millimeters, from 6 to 120."
 pub type GapLimit = Int where 5 <= it <= 500, "Enter whole millimeters, from 5 to 500."
 pub type SideGap = Int where 0 <= it <= 100, "Enter whole millimeters, from 0 to 100."
+pub type CenterGap = Int where 1 <= it <= 100, "Enter whole millimeters, from 1 to 100."
 
 pub data Opening { width: Span, rises: Rises }
 
@@ -28,25 +29,47 @@ pub Opening is Bytes {
 
 pub data Design {
   height: Span,      // from the gate's bottom edge to its top
-  clearance: Level,  // from the ground at the hinge post to the gate's bottom edge
+  clearance: Level,  // from the ground at the hinge post, or a pair's left one, to the bottom edge
   bar_width: BarWidth,
   largest_gap: GapLimit,
   side_gap: SideGap = 10,  // beside each post, for the hinges and the latch
   way: Way = :left_inward,
+  center_gap: CenterGap? = none,  // between a pair's leaves
 }
+  where (center_gap is not none) == way.is_pair(),
+    "A pair needs a center gap, and one leaf has none."
 
 pub data Gate { opening: Opening, design: Design }
 
 // Why a gate can't be built as it's designed.
-pub type Flaw = rise_missing | hits_ground | side_gap_too_wide | bars_dont_fit
+pub type Flaw = rise_missing | hits_ground | side_gap_too_wide | center_gap_too_wide | bars_dont_fit
 
 // The rise for the gate's own way of hanging, or none if that wasn't measured.
 pub fn Gate.rise(self) -> Level? { @opening.rises.under(@design.way) }
 
-// The gate's own width, without the gaps beside the posts.
-pub fn Gate.leaf_width(self) -> Int { @opening.width - 2 * @design.side_gap }
+pub fn Gate.leaf_count(self) -> Int {
+  if @design.way.is_pair() { 2 } else { 1 }
+}
 
-// Returns none if no number of bars leaves gaps of at least 1 mm that are within the limit.
+// A pair's leaves each get half of what's left after the gaps, which may be nothing.
+pub fn Gate.leaf_width(self) -> Int {
+  room = @opening.width - 2 * @design.side_gap
+  if @design.center_gap is some(chosen) { (room - chosen) / 2 } else { room }
+}
+
+// The gap that's left between a pair's leaves. An odd millimeter makes it wider than was chosen.
+pub fn Gate.real_center_gap(self) -> Int? {
+  claim (result is not none) == @design.way.is_pair()
+  claim if result is some(real) {
+    @design.center_gap is some(chosen) and chosen <= real <= chosen + 1
+  }
+
+  chosen = try @design.center_gap
+  chosen + (@opening.width - 2 * @design.side_gap - chosen) % 2
+}
+
+// Spaces one leaf's bars. Returns none if no number of them leaves gaps of at least 1 mm that are
+// within the limit.
 pub fn Gate.spacing(self) -> Spacing? {
   claim if result is some(spaced) {
     spaced.bar_width == @design.bar_width
@@ -54,16 +77,12 @@ pub fn Gate.spacing(self) -> Spacing? {
   }
 
   claim every count: Int {
-    if spacing.can_space(
-      count,
-      @opening.width - 2 * @design.side_gap,
-      @design.bar_width,
-      @design.largest_gap,
-    ) {
+    if spacing.can_space(count, @leaf_width(), @design.bar_width, @design.largest_gap) {
       result is some(spaced) and spaced.bar_count <= count
     }
   }
 
+  if @leaf_width() < 1 { return none }
   spacing.fit(@leaf_width(), @design.bar_width, @design.largest_gap)
 }
 
@@ -91,11 +110,13 @@ pub fn Gate.flaw(self) -> Flaw? {
     == (@rise() is some(rise)
       and rise < @design.clearance
       and @design.side_gap <= @design.largest_gap
+      and (@real_center_gap() else 0) <= @design.largest_gap
       and @spacing() is not none)
 
   ground = @rise() else return :rise_missing
   if @design.clearance <= ground { return :hits_ground }
   if @design.side_gap > @design.largest_gap { return :side_gap_too_wide }
+  if @real_center_gap() is some(gap) and gap > @design.largest_gap { return :center_gap_too_wide }
   if @spacing() is none { return :bars_dont_fit }
   none
 }
@@ -103,7 +124,8 @@ pub fn Gate.flaw(self) -> Flaw? {
 // From post to post, the bars and the gaps add up to the measured opening.
 pub proof fn fills_the_opening(gate: Gate) {
   claim if gate.spacing() is some(spaced) {
-    spaced.bar_count * gate.design.bar_width + spaced.total_gap() + 2 * gate.design.side_gap
-      == gate.opening.width
+    leaf = spaced.bar_count * gate.design.bar_width + spaced.total_gap()
+    leaves = if gate.real_center_gap() is some(gap) { leaf + gap + leaf } else { leaf }
+    leaves + 2 * gate.design.side_gap == gate.opening.width
   }
 }

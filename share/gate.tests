@@ -6,6 +6,11 @@ pub fn one_rise(rise: Level) -> Rises { Rises { left_inward: rise } }
 pub const sloping = Opening { width: 3_000, rises: one_rise(60) }
 pub const plain_bars = Design { height: 1_800, clearance: 85, bar_width: 25, largest_gap: 110 }
 
+// A pair gets the usual center gap.
+pub fn hung(design: Design, way: Way) -> Design {
+  Design { ..design, way, center_gap: if way.is_pair() { some(10) } else { none } }
+}
+
 fn with_design(design: Design) -> Gate { Gate { opening: sloping, design } }
 
 expect with_design(plain_bars).spacing()
@@ -28,11 +33,25 @@ test "a rise that wasn't measured isn't taken for 0, and comes before any other 
 }
 
 test "the ground check uses only the rise for the gate's own way" {
-  rises = Rises { left_inward: 10, left_outward: 20, right_inward: 30, right_outward: 40 }
-  (way, rise): (Way, Int) =
-    each((:left_inward, 10), (:left_outward, 20), (:right_inward, 30), (:right_outward, 40))
+  rises = Rises {
+    left_inward: 10,
+    left_outward: 20,
+    right_inward: 30,
+    right_outward: 40,
+    pair_inward: 50,
+    pair_outward: 60,
+  }
+
+  (way, rise): (Way, Int) = each(
+    (:left_inward, 10),
+    (:left_outward, 20),
+    (:right_inward, 30),
+    (:right_outward, 40),
+    (:pair_inward, 50),
+    (:pair_outward, 60),
+  )
   opening = Opening { ..sloping, rises }
-  design = Design { ..plain_bars, way, clearance: rise }
+  design = Design { ..hung(plain_bars, way), clearance: rise }
   expect Gate { opening, design }.flaw() == some(:hits_ground)
   expect Gate { opening, design: Design { ..design, clearance: rise + 1 } }.flaw() is none
 }

@@ -1,4 +1,4 @@
-// Spaces bars evenly across a gate, in whole millimeters.
+// Spaces bars evenly across a leaf, in whole millimeters.
 
 // There's a bar at each edge, so there's one gap fewer than there are bars. The first `wide_gaps`
 // of them, counting from the hinges, are 1 mm wider than `gap`.
@@ -43,7 +43,7 @@ pub spec fn can_space(count: Int, width: Int, bar_width: Int, largest_gap: Int) 
   count >= 2 and count - 1 <= width - count * bar_width <= (count - 1) * largest_gap
 }
 
-// How far a bar's near edge is from the gate's edge on the hinge side. The first bar's index is 0.
+// How far a bar's near edge is from the leaf's edge on the hinge side. The first bar's index is 0.
 pub fn Spacing.mark(self, index: Int) -> Int {
   require 0 <= index < @bar_count
 
@@ -56,7 +56,7 @@ pub fn Spacing.marks(self) -> List<Int> {
   List.filled_by(@bar_count, index => @mark(index))
 }
 
-// Bars that are welded at their marks reach from one edge of the gate to the other. Neighbors never
+// Bars that are welded at their marks reach from one edge of the leaf to the other. Neighbors never
 // touch or leave too wide a gap, and their gaps differ by at most 1 mm.
 pub proof fn marks_are_even(width: Int, bar_width: Int, largest_gap: Int) {
   require 1 <= width <= 6_000 and 1 <= bar_width <= 6_000 and 1 <= largest_gap <= 6_000

@@ -17,7 +17,7 @@ pub data CuttingList {
   gate: Gate,
   cuts: List<Cut>,
   patterns: List<Pattern>,
-  marks: List<Int>,  // where each inner bar begins, from a rail's end on the hinge side
+  marks: List<Int>,  // where each inner bar begins, from a rail's hinge end, on either leaf
 }
 
 // The two come in one reply, so a list is never shown beside another revision's signatures.
@@ -75,25 +75,31 @@ fn pieces_of(cuts: [Cut]) -> List<Int> {
   cuts.flat_map(cut => List.filled(cut.quantity, cut.length))
 }
 
-// The rails go between the outer bars, and the inner bars between the rails.
+// In each leaf, the rails go between the outer bars, and the inner bars between the rails.
 fn cuts_for(signed: Gate, spaced: Spacing) -> List<Cut> {
   (height, frame) = (signed.design.height, 2 * signed.design.bar_width)
+  leaves = signed.leaf_count()
   [
-    Cut { part: :outer_bar, quantity: 2, length: height },
-    Cut { part: :rail, quantity: 2, length: signed.leaf_width() - frame },
-    Cut { part: :inner_bar, quantity: spaced.bar_count - 2, length: height - frame },
+    Cut { part: :outer_bar, quantity: leaves * 2, length: height },
+    Cut { part: :rail, quantity: leaves * 2, length: signed.leaf_width() - frame },
+    Cut { part: :inner_bar, quantity: leaves * (spaced.bar_count - 2), length: height - frame },
   ]
 }
 
 // Welded together, the pieces make a gate of the chosen height that fills the measured opening.
 pub proof fn pieces_make_the_gate(signed: Gate, spaced: Spacing) {
   require signed.spacing() == spaced
+
+  spec leaves = signed.leaf_count()
+  spec gaps = 2 * signed.design.side_gap + (signed.real_center_gap() else 0)
   claim cuts_for(signed, spaced) is [outer, rail, inner]
     and outer.length == signed.design.height
-    and inner.length + rail.quantity * signed.design.bar_width == signed.design.height
-    and rail.length + outer.quantity * signed.design.bar_width + 2 * signed.design.side_gap
+    and leaves * inner.length + rail.quantity * signed.design.bar_width
+      == leaves * signed.design.height
+    and leaves * rail.length + outer.quantity * signed.design.bar_width + gaps
       == signed.opening.width
-    and inner.quantity * signed.design.bar_width + spaced.total_gap() == rail.length
+    and inner.quantity * signed.design.bar_width + leaves * spaced.total_gap()
+      == leaves * rail.length
     and inner.length > 0
     and rail.length > 0
 }

@@ -9,25 +9,48 @@ pub spec fn is_list_for(list: CuttingList, opening: Opening?, design: Design?) -
     and design == list.gate.design
     and has_the_pieces(list)
     and has_even_marks(list)
+    and leaves_meet(list)
     and has_the_drawn_bars(list)
     and saws_the_pieces(list)
 }
 
-// The opening, less the side gaps and the outer bars.
-spec fn rail_length(list: CuttingList) -> Int {
-  list.gate.opening.width - 2 * list.gate.design.side_gap - 2 * list.gate.design.bar_width
+spec fn is_pair(list: CuttingList) -> Bool { list.gate.design.way is :pair_inward | :pair_outward }
+
+spec fn between_side_gaps(list: CuttingList) -> Int {
+  list.gate.opening.width - 2 * list.gate.design.side_gap
 }
 
-// There are two outer bars, two rails, an inner bar for each mark, and nothing else.
+// A leaf's share of the opening, less its outer bars.
+spec fn rail_length(list: CuttingList) -> Int {
+  room = between_side_gaps(list) - (list.gate.design.center_gap else 0)
+  (if is_pair(list) { room / 2 } else { room }) - 2 * list.gate.design.bar_width
+}
+
+// Once a pair's frames are hung, they leave the chosen gap or 1 mm more, and no more than the
+// limit.
+spec fn leaves_meet(list: CuttingList) -> Bool {
+  design = list.gate.design
+  chosen = design.center_gap else return not is_pair(list)
+  left_over = between_side_gaps(list) - 2 * (rail_length(list) + 2 * design.bar_width)
+  is_pair(list) and chosen <= left_over <= chosen + 1 and left_over <= design.largest_gap
+}
+
+// Each leaf has two outer bars, two rails, an inner bar for each mark, and nothing else.
 spec fn has_the_pieces(list: CuttingList) -> Bool {
   design = list.gate.design
-  has_line(list, 0, :outer_bar, 2, design.height)
-    and has_line(list, 1, :rail, 2, rail_length(list))
+  (frame_pieces, inner_bars) = if is_pair(list) {
+    (4, 2 * list.marks.size)
+  } else {
+    (2, list.marks.size)
+  }
+
+  has_line(list, 0, :outer_bar, frame_pieces, design.height)
+    and has_line(list, 1, :rail, frame_pieces, rail_length(list))
     and if list.marks.is_empty() {
       list.cuts.size == 2
     } else {
       list.cuts.size == 3
-        and has_line(list, 2, :inner_bar, list.marks.size, design.height - 2 * design.bar_width)
+        and has_line(list, 2, :inner_bar, inner_bars, design.height - 2 * design.bar_width)
     }
 }
 
@@ -57,7 +80,7 @@ spec fn gap(list: CuttingList, place: Int) -> Int {
 }
 
 // The bars are those of the drawing that was signed, and so the fewest that will do. The drawing
-// measures from the gate's edge, and a rail begins one bar further in.
+// measures from a leaf's hinge edge, and a rail begins one bar further in.
 spec fn has_the_drawn_bars(list: CuttingList) -> Bool {
   list.gate.spacing() is some(drawn)
     and list.marks.size + 2 == drawn.bar_count

@@ -62,6 +62,8 @@ pub proof fn signed_gates_clear_the_ground(order: Order) {
       :left_outward => clears(design, opening.rises.left_outward)
       :right_inward => clears(design, opening.rises.right_inward)
       :right_outward => clears(design, opening.rises.right_outward)
+      :pair_inward => clears(design, opening.rises.pair_inward)
+      :pair_outward => clears(design, opening.rises.pair_outward)
     }
   }
 }

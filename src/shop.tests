@@ -2,6 +2,7 @@
 import calls { Edit, Seen }
 import server/scenarios { TestClient }
 import ../share/gate { Design, Opening, one_rise, plain_bars, sloping }
+import ../share/hanging { Rises }
 import ./account { joined, signed_in }
 import ./gates
 import ./intake { driveway }
@@ -51,10 +52,21 @@ pub const thin_bars = Design { height: 1_800, clearance: 60, bar_width: 20, larg
 
 // The order in the owner's examples, which both have signed at revision 2.
 pub fn with_signed_order() -> Shop {
-  shop = with_request(details: hidalgo)
-  measure(shop.installer, shop.id, gentle_slope)
-  design(shop.smith, shop.id, thin_bars)
+  shop = with_gate(gentle_slope, thin_bars)
   both_sign(shop)
+  shop
+}
+
+// One leaf would have to hang too high here.
+pub const steep_driveway = Opening {
+  width: 4_200,
+  rises: Rises { left_inward: 340, pair_inward: 170, pair_outward: 0 },
+}
+
+pub fn with_gate(opening: Opening, chosen: Design) -> Shop {
+  shop = with_request(details: hidalgo)
+  measure(shop.installer, shop.id, opening)
+  design(shop.smith, shop.id, chosen)
   shop
 }
 

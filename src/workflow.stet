@@ -66,6 +66,8 @@ fn flaw_refusal(flaw: Flaw) -> CallError {
     :hits_ground => calls.invalid("This gate would hit the ground, so it can't be signed.")
     :side_gap_too_wide =>
       calls.invalid("This gate's side gaps are too wide, so it can't be signed.")
+    :center_gap_too_wide =>
+      calls.invalid("This gate's center gap is too wide, so it can't be signed.")
     :bars_dont_fit => calls.invalid("This gate's bars don't fit, so it can't be signed.")
   }
 }

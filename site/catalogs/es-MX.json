@@ -40,6 +40,7 @@
   "site/src/gate_checks.Say.clears: It clears the ground by {room}.": "Libra el piso por {room}.",
   "site/src/gate_checks.Say.barely_clears: It clears the ground by only {room}. A pebble or a sagging hinge could stop it.": "Libra el piso por solo {room}. Una piedrita o una bisagra vencida podría atorarlo.",
   "site/src/gate_checks.Say.hits: It would hit the ground, which rises {rise} under a gate that hangs at {clearance}.": "Pegaría en el piso, que sube {rise} bajo un portón colgado a {clearance}.",
+  "site/src/gate_checks.Say.wide_center: The center gap comes to {gap}, which is wider than the largest gap.": "La holgura central queda de {gap}, y supera la separación máxima.",
   "site/src/gate_checks.Say.rise_missing: The rise for {way} is missing. An installer has to measure it.": "Falta la subida del piso para {way}. Un instalador tiene que medirla.",
   "site/src/people_screen.Say.manage: Manage {email}": "Administrar a {email}",
   "site/src/signatures.Say.revision: Revision {number}": "Revisión {number}",
@@ -116,9 +117,11 @@
   "text: Enter whole millimeters, from 5 to 500.": "Escriba milímetros enteros, de 5 a 500.",
   "text: Enter whole millimeters, from 0 to 2,000.": "Escriba milímetros enteros, de 0 a 2,000.",
   "text: Enter whole millimeters, from 0 to 100.": "Escriba milímetros enteros, de 0 a 100.",
+  "text: Enter whole millimeters, from 1 to 100.": "Escriba milímetros enteros, de 1 a 100.",
   "text: Enter whole millimeters, from 300 to 6,000.": "Escriba milímetros enteros, de 300 a 6,000.",
   "text: Enter whole millimeters, from 6 to 120.": "Escriba milímetros enteros, de 6 a 120.",
   "text: Enter the rise for at least one way.": "Escriba la subida de al menos una forma de abrir.",
+  "text: A pair needs a center gap, and one leaf has none.": "Dos hojas necesitan holgura central, y una sola no la lleva.",
   "text: Your password has been changed.": "Se cambió su contraseña.",
   "text: Current password": "Contraseña actual",
   "text: New password": "Contraseña nueva",
@@ -136,6 +139,7 @@
   "text: Inner bars": "Barrotes interiores",
   "text: Marks on the rails": "Trazo en los travesaños",
   "text: Hook the tape on a rail's hinge end. Each inner bar begins at its mark, in millimeters.": "Enganche el flexómetro en la punta del travesaño que da a las bisagras. Cada barrote empieza en su marca, en milímetros.",
+  "text: These marks are for both leaves, each from its own hinges.": "Estas marcas son para las dos hojas, cada una desde sus propias bisagras.",
   "text: At the saw": "En la cortadora",
   "text: Piece": "Pieza",
   "text: Quantity": "Cantidad",
@@ -173,6 +177,7 @@
   "text: Ground rise": "Subida del piso",
   "text: From the ground at the hinge post up to the highest point under the swing. Enter 0 if it's level or falls away.": "Del piso junto al poste de las bisagras al punto más alto por donde abre. Escriba 0 si está a nivel o baja.",
   "text: Left and right are as seen from the street. Leave a way blank if you didn't measure it.": "Izquierda y derecha se ven desde la calle. Deje en blanco las formas de abrir que no midió.",
+  "text: For a pair, measure from the ground at the left post, and cover both swings.": "Para dos hojas, mida desde el piso junto al poste izquierdo, y abarque el giro de ambas.",
   "text: Design the gate": "Diseñar el portón",
   "text: Way of hanging": "Forma de abrir",
   "text: As seen from the street, with the ground's rise under each.": "Vista desde la calle, con la subida del piso de cada una.",
@@ -180,12 +185,15 @@
   "text: From its bottom edge to its top.": "De la orilla de abajo a la de arriba.",
   "text: Ground clearance": "Altura libre al piso",
   "text: Under the gate, at the hinge post.": "Bajo el portón, junto al poste de las bisagras.",
+  "text: Under the gate, at the left post. The leaves hang level with each other.": "Bajo el portón, junto al poste izquierdo. Las dos hojas quedan al mismo nivel.",
   "text: Bar width": "Ancho del barrote",
   "text: The frame is of the same square bar.": "El marco lleva el mismo cuadrado.",
   "text: Largest gap": "Separación máxima",
   "text: No two bars will be further apart.": "Ningún par de barrotes quedará más separado.",
   "text: Side gap": "Holgura lateral",
   "text: At each post, for the hinges and the latch.": "En cada poste, para las bisagras y el pasador.",
+  "text: Center gap": "Holgura central",
+  "text: Between the leaves. An odd millimeter widens it.": "Entre las hojas. Si sobra un milímetro, se le suma.",
   "text: Enter the width and a rise to see the opening.": "Escriba el ancho y una subida para ver el claro.",
   "text: Saving a change cancels both signatures and withdraws the cutting list. Tell whoever is cutting.": "Guardar un cambio anula las dos firmas y retira la lista de corte. Avise a quien esté cortando.",
   "text: Saving a change cancels the signature on this gate.": "Guardar un cambio anula la firma de este portón.",
@@ -298,10 +306,15 @@
   "text: left outward": "hoja izquierda hacia afuera",
   "text: right inward": "hoja derecha hacia adentro",
   "text: right outward": "hoja derecha hacia afuera",
+  "text: a pair inward": "dos hojas hacia adentro",
+  "text: a pair outward": "dos hojas hacia afuera",
   "text: One leaf on the left post as seen from the street, opening inward.": "Una hoja en el poste izquierdo, visto desde la calle, que abre hacia adentro.",
   "text: One leaf on the left post as seen from the street, opening outward.": "Una hoja en el poste izquierdo, visto desde la calle, que abre hacia afuera.",
   "text: One leaf on the right post as seen from the street, opening inward.": "Una hoja en el poste derecho, visto desde la calle, que abre hacia adentro.",
   "text: One leaf on the right post as seen from the street, opening outward.": "Una hoja en el poste derecho, visto desde la calle, que abre hacia afuera.",
+  "text: A pair of leaves, one on each post, opening inward.": "Dos hojas, una en cada poste, que abren hacia adentro.",
+  "text: A pair of leaves, one on each post, opening outward.": "Dos hojas, una en cada poste, que abren hacia afuera.",
+  "text: none": "ninguna",
   "text: not measured": "sin medir",
   "text: Installer": "Instalador",
   "text: Owner": "Dueño",
@@ -361,6 +374,7 @@
   "text: They're already invited. Roles are changed in the list of People.": "Esa persona ya tiene una invitación. Los roles se cambian en la lista de Personas.",
   "text: This gate would hit the ground, so it can't be signed.": "Este portón pegaría en el piso, así que no se puede firmar.",
   "text: This gate's bars don't fit, so it can't be signed.": "Los barrotes de este portón no caben, así que no se puede firmar.",
+  "text: This gate's center gap is too wide, so it can't be signed.": "La holgura central de este portón es muy ancha, así que no se puede firmar.",
   "text: This gate's side gaps are too wide, so it can't be signed.": "Las holguras de este portón son muy anchas, así que no se puede firmar.",
   "text: This is your own gate, so another smith has to sign it.": "Este portón es suyo, así que debe firmarlo otro herrero.",
   "text: This link has been used or has expired.": "Este enlace ya se usó o venció.",

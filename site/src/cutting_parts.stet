@@ -80,7 +80,7 @@ pub view SawingPlan(patterns: List<Pattern>) {
   </section>
 }
 
-pub view BarMarks(marks: List<Int>) {
+pub view BarMarks(marks: List<Int>, is_pair: Bool) {
   <section class="card stack">
     <hgroup>
       <h2>{translate("Marks on the rails")}</h2>
@@ -90,6 +90,9 @@ pub view BarMarks(marks: List<Int>) {
         )}
       </p>
     </hgroup>
+    if is_pair {
+      <p>{translate("These marks are for both leaves, each from its own hinges.")}</p>
+    }
     <ol class="marks">
       for mark in marks { <li>{locale.number(mark)}</li> }
     </ol>

@@ -34,7 +34,9 @@ view CuttingScreen(id: Text) at "/orders/{id}/cutting-list" in Shell {
         <div class="stack">
           <Pieces list={list}/>
           <SawingPlan patterns={list.patterns}/>
-          if not list.marks.is_empty() { <BarMarks marks={list.marks}/> }
+          if not list.marks.is_empty() {
+            <BarMarks marks={list.marks} is_pair={list.gate.design.way.is_pair()}/>
+          }
         </div>
         <div class="stack panel">
           <FrontView opening={list.gate.opening} design={list.gate.design}/>

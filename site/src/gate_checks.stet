@@ -12,6 +12,7 @@ table Say                           | text: Literal? {
   clears(room: Text)                | `It clears the ground by {room}.`
   barely_clears(room: Text)         | `It clears the ground by only {room}. A pebble or a sagging hinge could stop it.`
   hits(rise: Text, clearance: Text) | `It would hit the ground, which rises {rise} under a gate that hangs at {clearance}.`
+  wide_center(gap: Text)            | `The center gap comes to {gap}, which is wider than the largest gap.`
   rise_missing(way: Text)           | `The rise for {way} is missing. An installer has to measure it.`
 }
 
@@ -62,7 +63,7 @@ view GroundVerdict(rise: Int, clearance: Int) {
 
 view WidthCheck(gate: Gate) {
   if gate.spacing() is some(spaced) {
-    <WidthSum spaced={spaced} side_gap={gate.design.side_gap}/>
+    <WidthSum gate={gate} spaced={spaced}/>
   } else {
     <Verdict tone="danger">
       {translate("These bars can't be spaced in this opening. Try narrower bars or a larger gap.")}
@@ -71,15 +72,19 @@ view WidthCheck(gate: Gate) {
   if gate.design.side_gap > gate.design.largest_gap {
     <Verdict tone="danger">{translate("The side gaps are wider than the largest gap.")}</Verdict>
   }
+  if gate.real_center_gap() is some(gap) and gap > gate.design.largest_gap {
+    <Verdict tone="danger">{say(:wide_center(mm(gap)))}</Verdict>
+  }
 }
 
 // The total is added up from the terms that are shown, so that a person can check it.
-view WidthSum(spaced: Spacing, side_gap: Int) {
+view WidthSum(gate: Gate, spaced: Spacing) {
+  (leaves, center_gap) = (gate.leaf_count(), gate.real_center_gap())
   terms = [
-    (translate("Bars"), spaced.bar_count, spaced.bar_width),
-    (translate("Gaps"), spaced.wide_gaps, spaced.gap + 1),
-    (translate("Gaps"), spaced.narrow_gaps(), spaced.gap),
-    (translate("Side gaps"), 2, side_gap),
+    (translate("Bars"), leaves * spaced.bar_count, spaced.bar_width),
+    (translate("Gaps"), leaves * spaced.wide_gaps, spaced.gap + 1),
+    (translate("Gaps"), leaves * spaced.narrow_gaps(), spaced.gap),
+    (translate("Side gaps"), 2, gate.design.side_gap),
   ]
 
   <dl class="width-sum">
@@ -87,9 +92,12 @@ view WidthSum(spaced: Spacing, side_gap: Int) {
       (label, count, width) = term
       <div><dt>{label}</dt><dd>"{count} × {mm(width)}"</dd></div>
     }
+    if center_gap is some(gap) {
+      <div><dt>{translate("Center gap")}</dt><dd>{mm(gap)}</dd></div>
+    }
     <div class="total">
       <dt>{translate("Total")}</dt>
-      <dd>{mm(terms.sum(((_, count, width)) => count * width))}</dd>
+      <dd>{mm(terms.sum(((_, count, width)) => count * width) + (center_gap else 0))}</dd>
     </div>
   </dl>
 }

@@ -12,6 +12,8 @@ import ./shell { Shell }
 import ./words { mm, rise_label, way_name }
 import ../../src/gates
 
+const usual_center_gap = 10
+
 view MeasureScreen(id: Text) at "/orders/{id}/measure" in Shell {
   live order = await Server.order_book.get_to_change(id, :measure)
   var draft = Draft.of(@order.opening)
@@ -56,6 +58,11 @@ view RiseFields(edit rises: Draft<Rises>) {
     <LengthField label={rise_label(:left_outward)} value={edit @rises.left_outward}/>
     <LengthField label={rise_label(:right_inward)} value={edit @rises.right_inward}/>
     <LengthField label={rise_label(:right_outward)} value={edit @rises.right_outward}/>
+    <small class="muted">
+      {translate("For a pair, measure from the ground at the left post, and cover both swings.")}
+    </small>
+    <LengthField label={rise_label(:pair_inward)} value={edit @rises.pair_inward}/>
+    <LengthField label={rise_label(:pair_outward)} value={edit @rises.pair_outward}/>
   </fieldset>
 }
 
@@ -64,6 +71,18 @@ view DesignScreen(id: Text) at "/orders/{id}/design" in Shell {
   var draft = Draft.of(@order.design).preset((edit new) => {
     if @order.design is none { new.set(suggestion(@order.opening?.rises.left_inward)) }
   })
+
+  live is_pair = @draft.way.value()?.is_pair() == true
+
+  // Only a pair has a center gap. The way can also change by someone else's save, or by typing
+  // that's put back after a reload, so this isn't left to the field's handler.
+  task fit_center_gap {
+    restart on @is_pair
+
+    if @draft.center_gap.is_on() == @is_pair { return }
+    @draft.center_gap.switch(@is_pair)
+    if @is_pair and @draft.center_gap.text().is_empty() { @draft.center_gap.set(usual_center_gap) }
+  }
 
   <Workbench order={@order} opening={@order.opening} design={@draft.value()}>
     <form
@@ -85,7 +104,13 @@ view DesignScreen(id: Text) at "/orders/{id}/design" in Shell {
       />
       <LengthField
         label={translate("Ground clearance")}
-        hint={translate("Under the gate, at the hinge post.")}
+        hint={
+          if @is_pair {
+            translate("Under the gate, at the left post. The leaves hang level with each other.")
+          } else {
+            translate("Under the gate, at the hinge post.")
+          }
+        }
         value={edit @draft.clearance}
         required
       />
@@ -107,6 +132,14 @@ view DesignScreen(id: Text) at "/orders/{id}/design" in Shell {
         value={edit @draft.side_gap}
         required
       />
+      if @is_pair {
+        <LengthField
+          label={translate("Center gap")}
+          hint={translate("Between the leaves. An odd millimeter widens it.")}
+          value={edit @draft.center_gap}
+          required
+        />
+      }
       <SaveButtons order={@order}/>
     </form>
   </Workbench>

@@ -31,7 +31,10 @@ pub view Numbers(order: ShownOrder) {
         </a>
       }
     </div>
-    <Figures figures={design_figures(order.design)} missing={translate("Not designed yet.")}/>
+    <Figures
+      figures={design_figures(order.design).filter(figure => not figure.is_blank)}
+      missing={translate("Not designed yet.")}
+    />
   </section>
 }
 

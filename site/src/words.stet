@@ -20,6 +20,8 @@ pub fn way_name(way: Way) -> Text {
     :left_outward => translate("left outward")
     :right_inward => translate("right inward")
     :right_outward => translate("right outward")
+    :pair_inward => translate("a pair inward")
+    :pair_outward => translate("a pair outward")
   }
 }
 
@@ -33,6 +35,8 @@ pub fn way_sentence(way: Way) -> Text {
       translate("One leaf on the right post as seen from the street, opening inward.")
     :right_outward =>
       translate("One leaf on the right post as seen from the street, opening outward.")
+    :pair_inward => translate("A pair of leaves, one on each post, opening inward.")
+    :pair_outward => translate("A pair of leaves, one on each post, opening outward.")
   }
 }
 
@@ -54,7 +58,8 @@ fn length_figure(label: Str, length: Int?, if_blank: Str) -> Figure {
 }
 
 pub fn design_figures(chosen: Design?) -> List<Figure> {
-  Design { height, clearance, bar_width, largest_gap, side_gap, way } = chosen else return []
+  Design { height, clearance, bar_width, largest_gap, side_gap, way, center_gap } =
+    chosen else return []
   [
     Figure { label: translate("Way of hanging"), value: way_name(way) },
     Figure { label: translate("Gate height"), value: mm(height) },
@@ -62,6 +67,7 @@ pub fn design_figures(chosen: Design?) -> List<Figure> {
     Figure { label: translate("Bar width"), value: mm(bar_width) },
     Figure { label: translate("Largest gap"), value: mm(largest_gap) },
     Figure { label: translate("Side gap"), value: mm(side_gap) },
+    length_figure(translate("Center gap"), center_gap, translate("none")),
   ]
 }
 

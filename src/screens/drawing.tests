@@ -31,6 +31,7 @@ test "the front view has each bar at its place, and the sum under it is the open
     expect tab.texts(css(".figures dt, .figures dd")).join(" ")
       == "Opening width 3,000 mm Rise for left inward 60 mm Rise for left outward not measured "
         + "Rise for right inward not measured Rise for right outward not measured "
+        + "Rise for a pair inward not measured Rise for a pair outward not measured "
         + "Way of hanging left inward Gate height 1,800 mm Ground clearance 85 mm "
         + "Bar width 25 mm Largest gap 110 mm Side gap 10 mm"
   })

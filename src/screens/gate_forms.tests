@@ -34,6 +34,8 @@ test "each rise is saved for its own way, and a blank isn't 0" with test_tabs {
       (:left_outward, "Rise for left outward"),
       (:right_inward, "Rise for right inward"),
       (:right_outward, "Rise for right outward"),
+      (:pair_inward, "Rise for a pair inward"),
+      (:pair_outward, "Rise for a pair outward"),
     )
     tab.type("Opening width", "3000")
     tab.type(label, "0")

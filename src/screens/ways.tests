@@ -2,13 +2,13 @@
 import calls { Edit }
 import test_tabs { BrowserTab, css }
 import server/scenarios
-import /share/gate { Design, Opening }
+import /share/gate { Design, Opening, hung }
 import /share/hanging { Rises, Way }
 import ../intake
 import ../main { play }
 import ../order { Details }
 import ../order_book
-import ../shop { Shop, hidalgo, thin_bars }
+import ../shop { Shop, hidalgo, steep_driveway, thin_bars }
 import ../signing
 
 with scenarios
@@ -42,10 +42,11 @@ pub fn gaps_between(bars: [(Int, Int)]) -> List<Int> {
 test "the smith's form shows each measured rise, and starts with left inward" with test_tabs {
   play(() => {
     Shop { installer, smith, id, .. } = shop.with_request()
-    rises = Rises { left_outward: 0, right_inward: 20 }
+    rises = Rises { left_outward: 0, right_inward: 20, pair_outward: 170 }
     shop.measure(installer, id, Opening { width: 3_000, rises })
     tab = smith.open_tab("/orders/{id}/design")
-    expect tab.texts(css(".ways .rise")) == ["not measured", "0 mm", "20 mm", "not measured"]
+    expect tab.texts(css(".ways .rise"))
+      == ["not measured", "0 mm", "20 mm", "not measured", "not measured", "170 mm"]
     expect tab.is_checked(css("input[value=left_inward]"))
     expect tab.has_text(css(".verdict"), "The rise for left inward is missing.")
     choose(tab, :right_inward)
@@ -55,10 +56,8 @@ test "the smith's form shows each measured rise, and starts with left inward" wi
 
 test "a way that isn't measured is saved, but can't be signed until it is" with test_tabs {
   play(() => {
-    Shop { customer, installer, smith, id, .. } = shop.with_request(details: hidalgo)
-    unmeasured = Opening { width: 4_200, rises: Rises { left_inward: 340 } }
-    shop.measure(installer, id, unmeasured)
-    shop.design(smith, id, Design { ..thin_bars, way: :right_inward, clearance: 400 })
+    Shop { customer, installer, smith, id, .. } =
+      shop.with_gate(steep_driveway, Design { ..thin_bars, way: :right_inward, clearance: 400 })
     book = smith.open_tab("/?pile=measure")
     expect book.texts(css("tbody .badge")) == ["To measure"]
 
@@ -70,7 +69,11 @@ test "a way that isn't measured is saved, but can't be signed until it is" with 
     expect shop.sign(smith, id, :smith) fails e and e.message.contains("is missing")
     moved = Edit.of(hidalgo, Details { ..hidalgo, address: "Juárez 80" })
     expect customer.send(Server.intake.correct(id, moved)) fails e and e.kind is :forbidden
-    measured = Opening { ..unmeasured, rises: Rises { ..unmeasured.rises, right_inward: 390 } }
+    measured = Opening {
+      ..steep_driveway,
+      rises: Rises { ..steep_driveway.rises, right_inward: 390 },
+    }
+
     expect shop.measure(smith, id, measured) fails e and e.kind is :forbidden
 
     phone = installer.open_tab("/orders/{id}")
@@ -110,6 +113,7 @@ test "changing only the way cancels both signatures, and turns the drawing aroun
     expect bars[0] == (10, 30) and bars[25] == (2_970, 2_990)
     expect drawn(sheet, ".leaf", ".hinge") == [(2_989, 3_032), (2_989, 3_032)]
     expect sheet.has_text(css(".pieces"), "One leaf on the right post")
+    expect not sheet.screen().contains("both leaves")
     expect pieces_on(sheet) == "2|1,800 mm|2|2,940 mm|24|1,760 mm"
     expect sheet.texts(css(".marks li:first-child, .marks li:last-child")) == ["99", "2,822"]
   })
@@ -140,10 +144,20 @@ test "the way is named on the order, where it's signed and on the list, in print
         "right outward",
         "One leaf on the right post as seen from the street, opening outward.",
       ),
+      (:pair_inward, "a pair inward", "A pair of leaves, one on each post, opening inward."),
+      (:pair_outward, "a pair outward", "A pair of leaves, one on each post, opening outward."),
     )
-    rises = Rises { left_inward: 0, left_outward: 0, right_inward: 0, right_outward: 0 }
+    rises = Rises {
+      left_inward: 0,
+      left_outward: 0,
+      right_inward: 0,
+      right_outward: 0,
+      pair_inward: 0,
+      pair_outward: 0,
+    }
+
     shop.measure(installer, id, Opening { width: 3_000, rises })
-    shop.design(smith, id, Design { ..thin_bars, way })
+    shop.design(smith, id, hung(thin_bars, way))
     shop.sign(smith, id, :smith)
     tab = customer.open_tab("/orders/{id}")
     expect tab.texts(css(".figures dd")).has(name)

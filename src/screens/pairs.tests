@@ -1,0 +1,107 @@
+// A gate of two leaves.
+import test_tabs { css }
+import server/scenarios
+import /share/gate { Design, Opening, hung }
+import /share/hanging { Rises }
+import ../main { play }
+import ../order_book
+import ../shop { Shop, steep_driveway, thin_bars }
+import ./ways { choose, drawn, gaps_between, pieces_on }
+
+with scenarios
+
+const pair = hung(thin_bars, :pair_inward)
+
+test "the driveway gets two leaves that mirror each other, and one list for both" with test_tabs {
+  play(() => {
+    scene = shop.with_request()
+    Shop { installer, smith, id, .. } = scene
+    shop.measure(installer, id, steep_driveway)
+    tab = smith.open_tab("/orders/{id}/design")
+    expect not tab.is_visible("Center gap")
+    choose(tab, :pair_inward)
+    expect tab.value("Center gap") == "10"
+    tab.type("Ground clearance", "190")
+    tab.type("Bar width", "20")
+    tab.click("Save")
+    expect tab.is_visible("It clears the ground by 20 mm.")
+    expect tab.texts(css(".width-sum dd"))
+      == ["38 × 20 mm", "26 × 95 mm", "10 × 94 mm", "2 × 10 mm", "10 mm", "4,200 mm"]
+
+    (left, right) = (".front-view .leaf:has(+ .leaf)", ".leaf + .leaf")
+    (left_bars, right_bars) = (drawn(tab, left, ".bar"), drawn(tab, right, ".bar"))
+    expect gaps_between(left_bars) == List.filled(13, 95) + List.filled(5, 94)
+    expect gaps_between(right_bars) == List.filled(5, 94) + List.filled(13, 95)
+    expect drawn(tab, left, ".rail") == [(10, 2_095), (10, 2_095)]
+    expect drawn(tab, right, ".rail") == [(2_105, 4_190), (2_105, 4_190)]
+    expect left_bars[0] == (10, 30) and right_bars[0] == (2_105, 2_125)
+    expect drawn(tab, left, ".hinge") == [(-42, 11), (-42, 11)]
+    expect drawn(tab, right, ".hinge") == [(4_189, 4_242), (4_189, 4_242)]
+
+    shop.both_sign(scene)
+    sheet = smith.open_tab("/orders/{id}/cutting-list")
+    expect sheet.is_visible("Revision 2") and sheet.screen().contains("Take 14 lengths")
+    expect pieces_on(sheet) == "4|1,800 mm|4|2,045 mm|34|1,760 mm"
+    marks = sheet.texts(css(".marks li"))
+    expect marks.size == 17 and sheet.screen().contains("These marks are for both leaves")
+    expect [0, 1, 15, 16].map(i => copy marks[i]) == ["95", "210", "1,817", "1,931"]
+  })
+}
+
+test "an odd millimeter widens the center gap, which the largest gap limits" with test_tabs {
+  play(() => {
+    scene = shop.with_gate(Opening { width: 3_001, rises: Rises { pair_inward: 40 } }, pair)
+    Shop { customer, smith, id, .. } = scene
+    shop.both_sign(scene)
+    expect pieces_on(smith.open_tab("/orders/{id}/cutting-list"))
+      == "4|1,800 mm|4|1,445 mm|24|1,760 mm"
+
+    tab = smith.open_tab("/orders/{id}/design")
+    expect tab.texts(css(".width-sum dd"))
+      == ["28 × 20 mm", "18 × 93 mm", "8 × 92 mm", "2 × 10 mm", "11 mm", "3,001 mm"]
+    expect drawn(tab, ".leaf + .leaf", ".rail")[0] == (1_506, 2_991)
+    tab.type("Center gap", "100")
+    tab.click("Save")
+    expect tab.count(css(".ink")) == 0 and tab.is_visible("To redesign")
+    expect tab.is_visible("The center gap comes to 101 mm, which is wider than the largest gap.")
+    expect tab.texts(css("li:nth-child(2) .change")) == ["Center gap: 10 mm → 100 mm"]
+    expect shop.sign(customer, id, :customer) fails e and e.message.contains("center gap")
+
+    tab.click("Change design")
+    tab.type("Center gap", "99")
+    tab.click("Save")
+    expect tab.texts(css(".width-sum dd")).has("99 mm")
+    expect drawn(tab, ".leaf + .leaf", ".rail")[0] == (1_550, 2_991)
+    shop.both_sign(scene)
+  })
+}
+
+test "a narrow pair is just two frames, and wide gaps leave it no room" with test_tabs {
+  play(() => {
+    scene = shop.with_gate(Opening { width: 300, rises: Rises { pair_inward: 0 } }, pair)
+    Shop { smith, id, .. } = scene
+    shop.both_sign(scene)
+    sheet = smith.open_tab("/orders/{id}/cutting-list")
+    expect sheet.count(css(".bar")) == 4
+    expect drawn(sheet, ".leaf + .leaf", ".bar") == [(155, 175), (270, 290)]
+    expect pieces_on(sheet) == "4|1,800 mm|4|95 mm" and sheet.count(css(".marks")) == 0
+
+    shop.design(smith, id, Design { ..pair, side_gap: 100, center_gap: 100 })
+    tab = smith.open_tab("/orders/{id}")
+    expect tab.is_visible("To redesign") and tab.screen().contains("These bars can't be spaced")
+  })
+}
+
+test "the form refuses a center gap that's 0, 101 or blank" with test_tabs {
+  play(() => {
+    Shop { smith, id, .. } = shop.with_gate(steep_driveway, pair)
+    before = smith.send(Server.order_book.get(id))
+    tab = smith.open_tab("/orders/{id}/design")
+    typed = each("0", "101", "")
+    tab.type("Center gap", typed)
+    tab.click("Save")
+    expect tab.screen()
+      .contains(if typed == "" { "A pair needs a center gap" } else { "from 1 to 100" })
+    expect smith.send(Server.order_book.get(id)) == before
+  })
+}
