@@ -20,6 +20,7 @@ pub table Way.posts(self) -> List<Post> {
   :pair_inward or :pair_outward   => [:left, :right]
 }
 
+pub fn Way.is_outward(self) -> Bool { self is :left_outward | :right_outward | :pair_outward }
 pub fn Way.is_pair(self) -> Bool { self is :pair_inward | :pair_outward }
 
 // A rise is how far the highest ground under the swing is above the ground at the hinge post. For

@@ -167,6 +167,8 @@
   "text: Total": "Total",
   "text: These bars can't be spaced in this opening. Try narrower bars or a larger gap.": "Estos barrotes no se pueden repartir en este claro. Pruebe con barrotes más delgados o con más separación.",
   "text: The side gaps are wider than the largest gap.": "Las holguras laterales superan la separación máxima.",
+  "text: This gate opens over the sidewalk.": "Este portón abre sobre la banqueta.",
+  "text: This clearance leaves more room under the gate than between its bars.": "Esta altura libre deja más espacio bajo el portón que entre sus barrotes.",
   "text: From the street": "Desde la calle",
   "text: Drawing": "Dibujo",
   "text: As it swings open": "Al abrir",

@@ -22,7 +22,10 @@ Say is translated
 const comfortable_room = 10
 
 pub view GateChecks(opening: Opening, design: Design?) {
-  if design is some(chosen) { <GroundCheck gate={Gate { opening, design: chosen }}/> }
+  if design is some(chosen) {
+    <GroundCheck gate={Gate { opening, design: chosen }}/>
+    <Warnings design={chosen}/>
+  }
   <section class="card stack">
     <h2>{translate("From the street")}</h2>
     <Zoomable class="zoomed" label={translate("Drawing")}>
@@ -58,6 +61,18 @@ view GroundVerdict(rise: Int, clearance: Int) {
     <Verdict tone="warning">{say(:barely_clears(mm(room)))}</Verdict>
   } else {
     <Verdict tone="success">{say(:clears(mm(room)))}</Verdict>
+  }
+}
+
+// Neither of these stops anyone from signing.
+view Warnings(design: Design) {
+  if design.way.is_outward() {
+    <Verdict tone="warning">{translate("This gate opens over the sidewalk.")}</Verdict>
+  }
+  if design.clearance > design.largest_gap {
+    <Verdict tone="warning">
+      {translate("This clearance leaves more room under the gate than between its bars.")}
+    </Verdict>
   }
 }
 

@@ -1,9 +1,10 @@
 import test_tabs { css, open_blank_tab, open_tab }
 import server/scenarios { checkpoint }
+import /share/gate { Design, hung }
 import ../account { mailed_code, signed_in }
 import ../main { play }
 import ../people
-import ../shop { Shop }
+import ../shop { Shop, steep_driveway, thin_bars }
 
 with scenarios
 
@@ -28,6 +29,36 @@ test "a customer switches to Spanish, reads the same numbers and signs" with tes
     expect tab.has_text(css("dialog"), "de 1,800 mm de alto, para un claro de 3,000 mm de ancho")
     tab.click("Firmar")
     expect tab.is_visible("Falta el herrero")
+  })
+}
+
+test "a pair is checked, signed and listed in Spanish" with test_tabs {
+  play(() => {
+    pair = Design { ..hung(thin_bars, :pair_outward), clearance: 101 }
+    Shop { customer, smith, id, .. } = shop.with_gate(steep_driveway, pair)
+    shop.sign(smith, id, :smith)
+    tab = customer.open_tab("/orders/{id}")
+    tab.click("Español")
+    expect tab.texts(css(".verdict")) == [
+      "Libra el piso por 101 mm.",
+      "Este portón abre sobre la banqueta.",
+      "Esta altura libre deja más espacio bajo el portón que entre sus barrotes.",
+    ]
+
+    tab.click("Firmar este portón")
+    expect tab.has_text(css("dialog"), "Dos hojas, una en cada poste, que abren hacia afuera.")
+    tab.click("Firmar")
+    tab.click("Lista de corte")
+    expect tab.screen().contains("Estas marcas son para las dos hojas")
+  })
+}
+
+test "a missing rise is named in Spanish" with test_tabs {
+  play(() => {
+    Shop { customer, id, .. } = shop.with_gate(steep_driveway, hung(thin_bars, :right_inward))
+    tab = customer.open_tab("/orders/{id}")
+    tab.click("Español")
+    expect tab.screen().contains("Falta la subida del piso para hoja derecha hacia adentro.")
   })
 }
 

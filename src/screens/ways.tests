@@ -86,6 +86,48 @@ test "a way that isn't measured is saved, but can't be signed until it is" with 
   })
 }
 
+const sidewalk = "This gate opens over the sidewalk."
+const room_under = "This clearance leaves more room under the gate than between its bars."
+
+test "each way is checked against its own rise, and warnings don't stop signing" with test_tabs {
+  play(() => {
+    (way, clearance, verdict, warning): (Way, Int, Str, Str) = each(
+      (:left_inward, 190, "It would hit the ground, which rises 340 mm", room_under),
+      (:pair_inward, 170, "It would hit the ground, which rises 170 mm", room_under),
+      (:pair_inward, 171, "It clears the ground by only 1 mm.", room_under),
+      (:pair_inward, 190, "It clears the ground by 20 mm.", room_under),
+      (:pair_outward, 100, "It clears the ground by 100 mm.", sidewalk),
+    )
+    scene = shop.with_gate(steep_driveway, Design { ..hung(thin_bars, way), clearance })
+    tab = scene.customer.open_tab("/orders/{scene.id}")
+    expect tab.texts(css(".verdict")) is [ground, other]
+      and ground.starts_with(verdict)
+      and other == warning
+    if verdict.contains("hit") {
+      expect tab.is_visible("To redesign")
+      expect shop.both_sign(scene) fails e and e.message.contains("hit the ground")
+    } else {
+      shop.both_sign(scene)
+      expect shop.stage(scene.smith, scene.id) is :approved
+    }
+  })
+}
+
+test "the smith is warned as they choose an outward way or too high a clearance" with test_tabs {
+  play(() => {
+    Shop { smith, id, .. } = shop.with_gate(steep_driveway, thin_bars)
+    tab = smith.open_tab("/orders/{id}/design")
+    for way in Way.all {
+      choose(tab, way)
+      expect tab.is_visible(sidewalk) == way.name.ends_with("outward")
+    }
+
+    expect not tab.is_visible(room_under)
+    tab.type("Ground clearance", "101")
+    expect tab.is_visible(room_under)
+  })
+}
+
 test "changing only the way cancels both signatures, and turns the drawing around" with test_tabs {
   play(() => {
     scene = shop.with_request()
