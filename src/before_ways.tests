@@ -6,6 +6,7 @@ import ./account { signed_in }
 import ./history
 import ./main { play_on }
 import ./order_book
+import ./screens/ways { choose }
 import ./shop { Shop, gentle_slope, thin_bars }
 
 with scenarios
@@ -54,5 +55,26 @@ test "saving either form untouched changes nothing in an old order" with test_ta
     expect tab.address() == "/orders/{id}" and tab.is_visible("Ready to cut")
     expect owner.send(Server.order_book.get(id)) == before
     expect owner.send(Server.history.list(id)).size == 5
+  })
+}
+
+test "an old order hangs left inward, and its rise is for that way alone" with test_tabs {
+  with_old_order(scene => {
+    tab = scene.smith.open_tab("/orders/{scene.id}")
+    expect tab.texts(css(".figures dd"))[..8]
+      == ["3,000 mm", "40 mm"] + List.filled(5, Text("not measured")) + ["left inward"]
+    expect tab.texts(css("li:nth-child(4) .change"))
+      == ["Opening width: 3,000 mm", "Rise for left inward: 40 mm"]
+
+    tab.click("Change design")
+    choose(tab, :pair_inward)
+    tab.click("Save")
+    expect tab.is_visible("To measure") and tab.count(css(".ink")) == 0
+
+    // The data now has rows from both releases.
+    scenarios.kill()
+    scenarios.start([])
+    expect shop.stage(scene.smith, scene.id) is :to_measure
+    expect scene.smith.send(Server.history.list(scene.id))[1].event == :measured(none, gentle_slope)
   })
 }

@@ -1,6 +1,7 @@
 import tasks
 import server/scenarios
-import ../share/gate { one_rise, plain_bars, sloping }
+import ../share/gate { hung, one_rise, plain_bars, sloping }
+import ../share/hanging { Rises }
 import ./account { joined }
 import ./main { play }
 import ./order_book
@@ -27,6 +28,30 @@ test "nobody does another's job, and a stranger is told that there's no such ord
     expect shop.design(installer, id, plain_bars) fails e and e.kind is :forbidden
     expect shop.design(customer, id, plain_bars) fails e and e.kind is :forbidden
     expect joined("diego").send(Server.order_book.get(id)) fails e and e.kind is :not_found
+  })
+}
+
+// The types can't hold these, so each is made by changing the text of a call that's accepted.
+test "the server refuses blank rises, a rise of 2,001, and a center gap that doesn't fit" {
+  play(() => {
+    shop.Shop { owner, id, .. } = shop.with_design()
+    before = owner.send(Server.order_book.get(id))
+    remeasured = Opening { ..sloping, rises: Rises { right_outward: 77 } }
+    measuring = owner.new_call(Server.gates.measure(id, Edit.of(some(sloping), some(remeasured))))
+    pair = hung(plain_bars, :pair_inward)
+    designing = owner.new_call(Server.gates.design(id, Edit.of(some(plain_bars), some(pair))))
+    (call, good, bad) = each(
+      (measuring, `"right_outward":77`, ""),
+      (measuring, `"right_outward":77`, `"left_inward":60,"right_outward":2001`),
+      (designing, `"center_gap":10`, `"center_gap":0`),
+      (designing, `"center_gap":10`, `"center_gap":101`),
+      (designing, `"center_gap":10`, `"center_gap":null`),
+      (designing, "pair_inward", "right_inward"),
+    )
+
+    expect scenarios.Call { ..call, body: call.body.replace(good, bad) }.send().status() == 400
+    expect owner.send(Server.order_book.get(id)) == before
+    expect call.send().status() == 200
   })
 }
 

@@ -105,3 +105,84 @@ test "the form refuses a center gap that's 0, 101 or blank" with test_tabs {
     expect smith.send(Server.order_book.get(id)) == before
   })
 }
+
+test "any rise cancels both signatures, even one that the design doesn't use" with test_tabs {
+  play(() => {
+    scene = shop.with_gate(steep_driveway, Design { ..pair, clearance: 190 })
+    shop.both_sign(scene)
+    tab = scene.installer.open_tab("/orders/{scene.id}/measure")
+    tab.click("Save")
+    expect tab.is_visible("Ready to cut") and tab.is_visible("Revision 2")
+
+    tab.click("Measure again")
+    tab.type("Rise for left outward", "0")
+    tab.click("Save")
+    expect tab.count(css(".ink")) == 0 and tab.is_visible("Revision 3")
+    expect tab.texts(css("li:nth-child(2) .change"))
+      == ["Rise for left outward: not measured → 0 mm"]
+
+    tab.click("Measure again")
+    tab.type("Rise for a pair inward", "")
+    tab.click("Save")
+    expect tab.is_visible("To measure") and tab.is_visible("Revision 4")
+    expect tab.texts(css("li:first-child .change"))
+      == ["Rise for a pair inward: 170 mm → not measured"]
+  })
+}
+
+test "trying a pair and going back to one leaf changes nothing" with test_tabs {
+  play(() => {
+    Shop { smith, id, .. } = shop.with_signed_order()
+    tab = smith.open_tab("/orders/{id}/design")
+    choose(tab, :pair_inward)
+    tab.type("Center gap", each("25", "101", ""))
+    choose(tab, :left_inward)
+    tab.click("Save")
+    expect tab.address() == "/orders/{id}" and tab.is_visible("Revision 2")
+    expect tab.is_visible("Ready to cut") and not tab.is_visible("Center gap")
+  })
+}
+
+test "a pair's center gap stays with it, and goes when it becomes one leaf" with test_tabs {
+  play(() => {
+    Shop { smith, id, .. } = shop.with_gate(steep_driveway, Design { ..pair, center_gap: 25 })
+    tab = smith.open_tab("/orders/{id}/design")
+    choose(tab, :right_inward)
+    choose(tab, :pair_outward)
+    expect tab.value("Center gap") == "25"
+    choose(tab, :left_inward)
+    if each(false, true) { tab.reload() }
+    tab.click("Save")
+    expect tab.texts(css("li:first-child .change"))
+      == ["Way of hanging: a pair inward → left inward", "Center gap: 25 mm → none"]
+  })
+}
+
+test "a pair that was being typed comes back after a reload" with test_tabs {
+  play(() => {
+    Shop { smith, id, .. } = shop.with_gate(steep_driveway, thin_bars)
+    tab = smith.open_tab("/orders/{id}/design")
+    choose(tab, :pair_inward)
+    center_gap = each(10, 25)
+    if center_gap != 10 { tab.type("Center gap", "{center_gap}") }
+    tab.reload()
+    tab.click("Save")
+    expect smith.send(Server.order_book.get(id)).design == Design { ..pair, center_gap }
+  })
+}
+
+test "an open form follows another smith's change of way" with test_tabs {
+  play(() => {
+    wide_pair = Design { ..pair, center_gap: 25 }
+    (first, theirs) = each((thin_bars, wide_pair), (wide_pair, thin_bars))
+    Shop { owner, smith, id, .. } = shop.with_gate(steep_driveway, first)
+    tab = smith.open_tab("/orders/{id}/design")
+    tab.type("Gate height", "2000")
+    shop.design(owner, id, theirs)
+    scenarios.wait(15s)
+    tab.click("Save")
+    expect smith.send(Server.order_book.get(id)).design == theirs
+    tab.click("Save")
+    expect smith.send(Server.order_book.get(id)).design == Design { ..theirs, height: 2_000 }
+  })
+}

@@ -100,3 +100,24 @@ test "a gate that's reopened without ever being installed gets no warning" with 
     expect not tab.is_visible(warning)
   })
 }
+
+test "a new revision gets no warning, even with the installed gate's numbers" with test_tabs {
+  play(() => {
+    scene = shop.with_signed_order()
+    Shop { smith, id, .. } = scene
+    install(scene)
+    reopen(scene)
+    if each(true, false) {
+      smith.send(Server.closing.cancel(version(smith, id)))
+      reopen(scene)
+    } else {
+      shop.design(smith, id, Design { ..thin_bars, way: :right_inward })
+      shop.design(smith, id, thin_bars)
+    }
+
+    shop.both_sign(scene)
+    tab = open_list(scene)
+    expect stage_on(tab) == "Ready to cut" and pieces_on(tab) == signed_pieces
+    expect not tab.is_visible(warning)
+  })
+}
