@@ -2,7 +2,8 @@
 // that refused too much, and this would notice that.
 import calls { Edit, Seen }
 import server/scenarios { TestClient }
-import ../share/gate { Design, Opening, one_rise, plain_bars, sloping }
+import ../share/gate { Design, Opening, hung, plain_bars, sloping }
+import ../share/hanging { Level, Rises, Way }
 import ./closing
 import ./cutting
 import ./gates
@@ -22,7 +23,14 @@ table Height | millimeters: Int {
   high       | 85
 }
 
-data Step { action: Action, height: Height, by_last: Bool }
+// Measuring and designing are for `way`, or else for the way that the gate has now.
+data Step {
+  action: Action,
+  height: Height,
+  way: Way? = none,
+  blanks_other_rises: Bool = false,
+  by_last: Bool = false,
+}
 
 type Steps = List<Step> where it.size <= 12
 
@@ -30,7 +38,8 @@ data Model {
   customer: Person,
   address: Text = driveway.address,
   closed_as: Stage? = none,
-  rise: Int? = none,
+  rises: Map<Way, Int> = Map(),
+  way: Way = :left_inward,
   clearance: Int? = none,
   revision: Int = 0,
   signers: Map<Party, Person> = Map(),
@@ -39,8 +48,9 @@ data Model {
 
 fn Model.stage(self) -> Stage {
   if @closed_as is some(closed) { return closed }
-  rise = @rise else return :to_measure
+  if @rises.is_empty() { return :to_measure }
   clearance = @clearance else return :to_design
+  rise = @rises.get(@way) else return :to_measure
   if clearance <= rise { return :to_redesign }
   if @installed_revisions.has(@revision) { return :reopened_after_installation }
   if @signers.size == 2 { return :approved }
@@ -53,9 +63,9 @@ fn Model.lets(self, person: Person, action: Action) -> Bool {
   if @closed_as is not none { return action is :reopen and is_smith }
   match action {
     :correct => person == @customer or is_installer or is_smith
-    :change_address => (person == @customer and @rise is none) or is_installer or is_smith
+    :change_address => (person == @customer and @rises.is_empty()) or is_installer or is_smith
     :measure => is_installer
-    :design => is_smith and @rise is not none
+    :design => is_smith and not @rises.is_empty()
     :sign(:customer) => person == @customer and @stage() is :to_sign | :awaiting_customer
     :sign(:smith) => is_smith and person != @customer and @stage() is :to_sign | :awaiting_smith
     :take_back(party) => @signers.get(party) == person and @signers.size == 1
@@ -66,12 +76,18 @@ fn Model.lets(self, person: Person, action: Action) -> Bool {
 }
 
 fn Model.apply(edit self, person: Person, step: Step) {
-  numbers = (@rise, @clearance)
+  numbers = (@rises, @way, @clearance)
   match step.action {
     :correct => {}
     :change_address => @address += "A"
-    :measure => @rise = step.height.millimeters
-    :design => @clearance = step.height.millimeters
+    :measure => {
+      if step.blanks_other_rises { @rises.clear() }
+      @rises[step.way else @way] = step.height.millimeters
+    }
+    :design => {
+      @way = step.way else @way
+      @clearance = step.height.millimeters
+    }
     :sign(party) => @signers[party] = person
     :take_back(party) => @signers.swap_remove(party)
     :mark_installed => {
@@ -82,7 +98,7 @@ fn Model.apply(edit self, person: Person, step: Step) {
     :reopen => @closed_as = none
   }
 
-  if numbers != (@rise, @clearance) or step.action is :cancel {
+  if numbers != (@rises, @way, @clearance) or step.action is :cancel {
     @signers.clear()
     @revision += 1
   }
@@ -97,9 +113,25 @@ fn client_of(scene: Shop, person: Person) -> TestClient {
   }
 }
 
+fn rises_in(shown: order_book.ShownOrder) -> Map<Way, Int> {
+  var rises = Map<Way, Int>()
+  for way in Way.all {
+    if shown.opening?.rises.under(way) is some(rise) { rises[way] = rise }
+  }
+
+  rises
+}
+
+fn as_entered(rises: Map<Way, Int>) -> Rises {
+  [left_inward, left_outward, right_inward, right_outward, pair_inward, pair_outward] =
+    Way.all.map(way => Level.of(try rises.get(way))) else panic("there are six ways")
+  Rises { left_inward, left_outward, right_inward, right_outward, pair_inward, pair_outward }
+}
+
 fn attempt(client: TestClient, shown: order_book.ShownOrder, step: Step) {
   (id, millimeters) = (shown.id, step.height.millimeters)
   seen = Seen.of(Version { id, revision: shown.revision, undo_count: shown.undo_count })
+  way = step.way else shown.design?.way else Way.left_inward
   match step.action {
     :correct => {
       change = Edit.of(shown.details, Details { ..shown.details, title: step.height.name })
@@ -110,11 +142,14 @@ fn attempt(client: TestClient, shown: order_book.ShownOrder, step: Step) {
       _ = client.send(Server.intake.correct(id, Edit.of(shown.details, moved)))
     }
     :measure => {
-      change = Edit.of(shown.opening, some(Opening { ..sloping, rises: one_rise(millimeters) }))
+      var rises = if step.blanks_other_rises { Map<Way, Int>() } else { rises_in(shown) }
+      rises[way] = millimeters
+      change = Edit.of(shown.opening, some(Opening { ..sloping, rises: as_entered(rises) }))
       _ = client.send(Server.gates.measure(id, change))
     }
     :design => {
-      change = Edit.of(shown.design, some(Design { ..plain_bars, clearance: millimeters }))
+      change =
+        Edit.of(shown.design, some(Design { ..hung(plain_bars, way), clearance: millimeters }))
       _ = client.send(Server.gates.design(id, change))
     }
     :sign(party) => client.send(Server.signing.sign(seen, party))
@@ -163,7 +198,8 @@ fn compare(customer: Person, steps: [Step]) {
     sheet = scene.owner.send(Server.cutting.sheet(id))
     expect sheet.order.stage == model.stage() and sheet.order.revision == model.revision
     expect sheet.order.details.address == model.address
-    expect sheet.order.opening?.rises.left_inward == model.rise
+    expect rises_in(sheet.order) == model.rises
+    expect (sheet.order.design?.way else :left_inward) == model.way
     expect sheet.order.design?.clearance == model.clearance
     expect (sheet.list is not none) == (model.signers.size == 2)
   }
@@ -183,14 +219,23 @@ fn steps_to(stage: Stage) -> List<Step> {
     :canceled => (:approved, :cancel, :low)
   }
 
-  steps_to(earlier) + [Step { action, height, by_last: false }]
+  steps_to(earlier) + [Step { action, height }]
 }
 
 test "at each stage, each action is open to just the right people" with scenarios {
   set_time_limit(5m)
   play(() => {
-    last = Step { action: each(actions), height: :high, by_last: false }
+    last = Step { action: each(actions), height: :high }
     compare(:carla, steps_to(each(Stage.all)) + [last])
+  })
+}
+
+test "while the rise for a gate's way is missing, each action is open to just the right people"
+    with scenarios {
+  set_time_limit(5m)
+  play(() => {
+    turn = Step { action: :design, height: :high, way: :pair_outward }
+    compare(:carla, steps_to(:approved) + [turn, Step { action: each(actions), height: :low }])
   })
 }
 
