@@ -22,8 +22,16 @@ pub OpeningV1 is Bytes
 pub Opening is Bytes {
   version = 2
 
-  fn upgrade(take old: OpeningV1) -> Opening {
-    Opening { width: old.width, rises: Rises { left_inward: old.rise } }
+  fn upgrade(take saved: OpeningV1) -> Opening {
+    claim result.width == saved.width and every way: Way {
+      if way is :left_inward {
+        result.rises.under(way) == saved.rise
+      } else {
+        result.rises.under(way) is none
+      }
+    }
+
+    Opening { width: saved.width, rises: Rises { left_inward: saved.rise } }
   }
 }
 
@@ -53,6 +61,12 @@ pub fn Gate.leaf_count(self) -> Int {
 
 // A pair's leaves each get half of what's left after the gaps, which may be nothing.
 pub fn Gate.leaf_width(self) -> Int {
+  claim if @real_center_gap() is some(gap) {
+    2 * result + gap + 2 * @design.side_gap == @opening.width
+  } else {
+    result + 2 * @design.side_gap == @opening.width
+  }
+
   room = @opening.width - 2 * @design.side_gap
   if @design.center_gap is some(chosen) { (room - chosen) / 2 } else { room }
 }
@@ -127,5 +141,27 @@ pub proof fn fills_the_opening(gate: Gate) {
     leaf = spaced.bar_count * gate.design.bar_width + spaced.total_gap()
     leaves = if gate.real_center_gap() is some(gap) { leaf + gap + leaf } else { leaf }
     leaves + 2 * gate.design.side_gap == gate.opening.width
+  }
+}
+
+// As they're drawn, a pair's leaves reach from the side gaps to the center gap, and each bar is as
+// far from its own post as its twin is from the other.
+pub proof fn leaves_mirror_each_other(gate: Gate) {
+  require gate.design.way is :pair_inward | :pair_outward
+
+  spec (width, leaf) = (gate.opening.width, gate.leaf_width())
+  spec (left_start, right_start) = (gate.leaf_start(:left), gate.leaf_start(:right))
+  claim gate.design.way.posts() == [:left, :right]
+  claim left_start == gate.design.side_gap and right_start + leaf + gate.design.side_gap == width
+  claim gate.real_center_gap() == some(right_start - (left_start + leaf))
+  claim if gate.spacing() is some(spaced) {
+    gate.bar_starts(:left) is some(left)
+      and gate.bar_starts(:right) is some(right)
+      and left.size == spaced.bar_count
+      and right.size == spaced.bar_count
+      and every index in 0..spaced.bar_count {
+        left[index] == spaced.mark(index)
+          and left_start + left[index] == width - (right_start + right[index] + spaced.bar_width)
+      }
   }
 }

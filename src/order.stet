@@ -99,6 +99,11 @@ pub fn Order.stage(self) -> Stage {
     == (@is_approved() and @status is :open and @was_installed)
   claim (result is :installed) == (@status is :installed)
 
+  // A missing rise comes before whatever else is wrong with the design.
+  claim (result is :to_measure)
+    == (@status is :open
+      and (@opening is none or (@gate() is some(shown) and shown.rise() is none)))
+
   if @status is :installed { return :installed }
   if @status is :canceled { return :canceled }
   if @opening is none { return :to_measure }

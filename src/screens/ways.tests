@@ -7,7 +7,6 @@ import /share/hanging { Rises, Way }
 import ../intake
 import ../main { play }
 import ../order { Details }
-import ../order_book
 import ../shop { Shop, hidalgo, steep_driveway, thin_bars }
 import ../signing
 
