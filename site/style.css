@@ -94,7 +94,7 @@ p.empty {
 }
 
 .workbench .input { padding-inline-end: .7rem }
-.ways label { display: flex; align-items: center; gap: .5rem }
+.ways label { display: flex; align-items: center; gap: .5rem; padding-block: .2rem }
 .ways .rise { margin-inline-start: auto; white-space: nowrap }
 .way { font-weight: 600 }
 .customer-picker { display: grid; gap: .4rem }
@@ -119,6 +119,7 @@ p.empty {
   font-variant-numeric: tabular-nums;
   white-space: nowrap;
 }
+.figures dd { flex: none; max-width: 55%; text-align: end; white-space: normal }
 .figures dt, .figures .blank, .width-sum dt { color: var(--muted-foreground); font-weight: 400 }
 .width-sum { display: flex; flex-wrap: wrap; gap: .5rem 0 }
 .width-sum dt { font-size: .8rem }
@@ -247,6 +248,7 @@ p.empty {
 @media print {
   .screen-only, .workbench :is(.button, button), .shell > header { display: none }
   .workbench { grid-template-columns: minmax(0, 1fr) 15rem }
+  .figures > div:has(.blank) { display: none }
   /* A printer may leave out the background, which is all that sets a warning apart. */
   .alert.warning { border: 2px solid; font-weight: 700 }
 }

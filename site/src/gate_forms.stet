@@ -50,6 +50,9 @@ view RiseFields(edit rises: Draft<Rises>) {
       )}
     </small>
     <small class="muted">
+      {translate("For a pair, measure from the ground at the left post, and cover both swings.")}
+    </small>
+    <small class="muted">
       {translate(
         "Left and right are as seen from the street. Leave a way blank if you didn't measure it."
       )}
@@ -58,9 +61,6 @@ view RiseFields(edit rises: Draft<Rises>) {
     <LengthField label={rise_label(:left_outward)} value={edit @rises.left_outward}/>
     <LengthField label={rise_label(:right_inward)} value={edit @rises.right_inward}/>
     <LengthField label={rise_label(:right_outward)} value={edit @rises.right_outward}/>
-    <small class="muted">
-      {translate("For a pair, measure from the ground at the left post, and cover both swings.")}
-    </small>
     <LengthField label={rise_label(:pair_inward)} value={edit @rises.pair_inward}/>
     <LengthField label={rise_label(:pair_outward)} value={edit @rises.pair_outward}/>
   </fieldset>

@@ -1,6 +1,7 @@
 import test_tabs { css }
 import server/scenarios { becomes_true }
 import /share/gate { Design, Opening, one_rise, sloping }
+import /share/hanging { Rises }
 import ../main { play }
 import ../shop { Shop }
 
@@ -56,5 +57,26 @@ test "the largest gate, with the closest bars, gets its whole list" with test_ta
     tab = owner.open_tab("/orders/{id}/cutting-list")
     expect tab.count(css(".bar")) == 546 and tab.screen().contains("Take 548 lengths")
     expect tab.texts(css(".marks li:last-child")) == ["5,978"]
+  })
+}
+
+// Each leaf is 2,999 mm wide. 274 bars take 1,644 of that, and leave 1,355 for 273 gaps.
+test "the largest pair, with the closest bars, gets its whole list" with test_tabs {
+  play(() => {
+    finest = Design {
+      height: 6_000,
+      clearance: 2_000,
+      bar_width: 6,
+      largest_gap: 5,
+      side_gap: 0,
+      way: :pair_outward,
+      center_gap: 1,
+    }
+
+    scene = shop.with_gate(Opening { width: 6_000, rises: Rises { pair_outward: 1_999 } }, finest)
+    shop.both_sign(scene)
+    tab = scene.smith.open_tab("/orders/{scene.id}/cutting-list")
+    expect tab.count(css(".bar")) == 548 and tab.screen().contains("Take 550 lengths")
+    expect tab.texts(css(".marks li:last-child")) == ["2,977"]
   })
 }
