@@ -45,7 +45,7 @@ None.
 23. A new revision never gets the installed gate's warning, even with the same numbers, since both signed afresh.
 
 ## Other rules that a user would notice
-- There are six ways of hanging: one leaf on the left post, one on the right, or a pair, each opening inward or outward. Left and right are as seen from the street. A new design starts as left inward, even if that way isn't measured.
+- There are six ways of hanging: one leaf on the left post, one on the right, or a pair, each opening inward or outward. Left and right are as seen from the street. A new design starts as left inward, even if that way isn't measured. Its clearance starts 30 mm above that way's rise, or at 30 if there's none, and stays as it is when the way changes.
 - Each leaf has its own frame: two outer bars, a top and a bottom rail between them, and the inner bars between the rails, all of one square section and cut square.
 - The smith chooses a side gap for the hinges and the latch, which is 10 mm to begin with.
 - A pair has a center gap of 1 to 100 mm, which is 10 to begin with, and one leaf has none. What's left after the side gaps and the center gap is halved, and an odd millimeter widens the center gap. The design and the history give the gap that was chosen, and the sum under the drawing gives the real one.

@@ -1,6 +1,6 @@
 # Portones
 
-An ironwork shop's order book, in Mexican Spanish and English. An installer measures an opening, and the smith designs its gate while the app draws it and checks that it clears the ground. Once the customer and the smith have signed, it issues a cutting list to print, with a sawing plan and a mark for each bar. Any change to the numbers cancels both signatures. Each order keeps its messages and its history. NOTES.md has the rules, and who may do what.
+An ironwork shop's order book, in Mexican Spanish and English. An installer measures an opening, and the smith designs its gate while the app draws it and checks that it clears the ground. A gate is one leaf on either post, or a pair, and opens inward or outward. Once the customer and the smith have signed, it issues a cutting list to print, with a sawing plan and a mark for each bar. Any change to the measurements or the design cancels both signatures. Each order keeps its messages and its history. NOTES.md has the rules, and who may do what.
 
     ADMIN_EMAIL=you@example.com ADMIN_PASSWORD=… stet run --watch    # then open http://127.0.0.1:8081
 
@@ -10,28 +10,32 @@ That needs Node 22.15 or later, and prints the mail that it would send. Sign in 
 `stet prove` shows the following.
 
 **For every gate:**
-- The bars and gaps add up to the measured opening. The gaps between bars differ by at most 1 mm, and none is over the design's limit. If the bars can be spaced at all, they are, with as few as possible.
+- The bars and gaps add up to the measured opening, with the side gaps and a pair's center gap. The gaps between a leaf's bars differ by at most 1 mm, and none is over the design's limit. If the bars can be spaced at all, they are, with as few as possible.
+- In the places that the drawing is given, a pair's leaves mirror each other, bar for bar. They reach from the side gaps to the center gap, which is the chosen one or 1 mm more.
+- No order has a signature unless the rise for its gate's own way was measured, and the gate clears it.
+- An opening from before there were ways keeps its width, and its rise is for left inward alone.
 
 **For the cutting list that the server sends:**
 - There's one exactly when both have signed and the order isn't canceled, whatever was saved. It comes with that revision's numbers and signatures. Working it out never panics.
-- It has two outer bars, two rails and an inner bar for each mark, in lengths that make a gate of the signed height that fills the signed opening.
+- For each leaf it has two outer bars, two rails and an inner bar for each mark, in lengths that make a gate of the signed height that fills the signed opening. A pair's frames leave the chosen center gap or 1 mm more, within the limit.
 - Its rail marks are at the bars that the drawing is given, and leave even gaps within the limit.
 - Its sawing plan gives each piece exactly once. Each 6,000 mm length holds its pieces with a 3 mm cut between each two, and its offcut is what's left. The plan may not be the thriftiest.
 
 **For an order's stage, in the order book, on its screen and on its cutting list:**
 - It's "Ready to cut" exactly when it's open, both have signed and its revision isn't remembered as installed. If it is, it's "Reopened after installation".
+- It's "To measure" exactly when it's open, and has no measurements or lacks the rise for its design's way.
 
 **For measuring and designing:**
 - A call that's accepted saves just the numbers that were sent.
 
 **For signing:**
-- A call to sign is accepted exactly when the revision that it names is the current one, nothing has since been taken back or reopened, the order is open, the gate clears the ground, its bars and gaps fit, that line is blank and the caller's to sign, and the caller isn't a customer who made the history's last 100 entries.
+- A call to sign is accepted exactly when the revision that it names is the current one, nothing has since been taken back or reopened, the order is open, the gate clears the rise that was measured for its way, its bars and gaps fit, that line is blank and the caller's to sign, and the caller isn't a customer who made the history's last 100 entries.
 - The signature goes on that revision, and no order's numbers or other signatures change. An order is shown with its own revision, and a revision never stands for two sets of numbers.
 
 These are about the one call that signs today. A new way to sign would need its own claim about the revision.
 
 **For every change that the server can make,** including by code that's added later:
-- Changing the measurements or the design cancels both signatures, and starts a new revision.
+- Changing the measurements or the design cancels both signatures, and starts a new revision. That includes the way, the center gap and any rise.
 - While the numbers stay the same, a signature goes only if its signer takes it back before the other has signed, or a smith or an owner cancels the order, or reopens a canceled one.
 - Only an order's customer signs as its customer, and only a smith or an owner who isn't that customer signs as the smith.
 - Only an installer or an owner changes the measurements or marks a gate as installed. Only a smith or an owner changes the design, or cancels or reopens an order. Customers change only their own orders.
@@ -60,23 +64,23 @@ The last two cover the calls that are listed in src/privacy.stet, and say nothin
 - The rules about changes don't look at a row that another build saved, or that came from a backup, until it changes. An order that an earlier release reopened after installation isn't remembered as installed.
 
 ## What's checked as it runs
-An order's type has no room for a signature on a gate that would hit the ground, or whose bars and gaps don't fit. That's checked whenever an order is made or changed, and the cutting list's proofs rest on it. That only staff set someone else's name is checked at each change, and so is each of the proved rules about changes.
+An order's type has no room for a signature on a gate that lacks the rise for its way, that would hit the ground, or whose bars and gaps don't fit. That's checked whenever an order is made or changed, and the proofs about a signed gate and its cutting list rest on it. In the same way, an opening has at least one rise, and a design has a center gap exactly when it's a pair. That only staff set someone else's name is checked at each change, and so is each of the proved rules about changes.
 
 ## What's only tested
-- All of the page, including its drawings and figures, the order book's piles, the warning on an installed gate's list, and that it sends the revision that the person saw.
+- All of the page, including its drawings and figures, which post a single leaf is drawn on, the words for each way, the order book's piles, its warnings, and that it sends the revision that the person saw.
 - That calls other than signing are accepted when they should be, that a late one is refused, an order's other stages, and which actions the page offers. src/workflow.tests compares these with a plain model.
-- That a history's other entries describe the right change, that a signature has its signer's name, the limits on messages, and the flag on a new one.
+- That a history's other entries describe the right change, that a signature has its signer's name, the limits on messages and on requests, and the flag on a new one.
 - That nothing else tells a customer about other orders, such as the order of their list, a request for a new gate, or someone else's messages.
 - Mail, and the rest of accounts and invitations, including that a refused invitation leaves the name and the link as they were, and that an address is recognized in capitals.
 - People acting at once, lost replies, restarts and crashes.
-- That an earlier release's data still opens. src/earlier_data/ is a sample of it.
+- That an earlier release's data still opens. src/earlier_data/ has two samples of it.
 
 The server opens data in which another release left a canceled order with its signatures, and withholds that order's cutting list. If it's reopened, both have to sign again.
 
 A printed list can't be withdrawn, so compare its revision with the order's before cutting.
 
 ## The code
-- share/ has the geometry, which the server and the page both use. Start at share/gate.stet.
+- share/ has the geometry, which the server and the page both use. Start at share/gate.stet. share/hanging.stet has the ways of hanging.
 - src/ is the server. order.stet is an order, state.stet and order_rules.stet have the rules, cutting_rules.stet says what makes a cutting list right, and access.stet and workflow.stet say who may do what, and when. The page's tests are in src/screens/.
 - site/ is the page, which starts in site/src/app.stet. Its Spanish is in site/catalogs/, and `stet build` lists whatever that lacks.
 - `stet test` runs the tests, `stet accept` records a change to the saved types, and `stet release` writes a release to out/.
@@ -87,6 +91,8 @@ The page uses Stet's look, data_table, zoomable, tabs, menus, dialog, toasts, co
 Stet's pages are experimental, and `stet doc KNOWN.pages` lists their known bugs.
 
 **Anyone may join, so strangers could fill a small server.** Each account can store about 2 MB that's never deleted, and one network address can make 600 accounts an hour. A full server saves nothing new. To allow invitations only, set `anyone_may_join` to false in share/joining.stet before you make the release. Staff then invite every customer, and accounts that already exist go on working.
+
+Take a backup before you upgrade from a release that had only one way of hanging. Its data opens as it is, but going back takes that backup.
 
 For a hosting service, run `stet release --verify --target x86_64-linux-gnu` and then `stet deploy docker`, which adds a Dockerfile and out/backup. Ship everything in out/, and give it these settings. `stet doc DEPLOY BACKUPS` has the rest.
 - HOST=0.0.0.0 serves other machines, and PORT is 8080 by default. HOSTS lists the names that people call it by, separated by commas, such as notes.example.com or a router's nas.lan or nas.fritz.box. The server refuses any other, apart from an address or a local name such as localhost.

@@ -38,6 +38,8 @@ test "each rise is saved for its own way, and a blank isn't 0" with test_tabs {
       (:pair_outward, "Rise for a pair outward"),
     )
     tab.type("Opening width", "3000")
+    tab.click("Save")
+    expect tab.is_visible("Enter the rise for at least one way.")
     tab.type(label, "0")
     tab.click("Save")
     rises = installer.send(Server.order_book.get(id)).opening?.rises else panic("it's measured")
