@@ -1,7 +1,7 @@
 # Notes
 
 ## Open questions
-None.
+- **May a smith go back to other measurements, or an installer to another design?** The ticket gives "Go back to this" to "the shop's staff", but rule 9 says who changes each, and the ticket doesn't lift it. So the rule stands. Going back is refused whole if it would change a part that isn't the person's, and only an owner can go back when both would change. All of the ticket's cases fit that. To let any of the staff go back to anything, rule 9 would need an exception.
 
 ## Who may do what
 | | Customer | Installer | Smith | Owner |
@@ -12,6 +12,7 @@ None.
 | Change its address | their own, until it's measured | yes | yes | yes |
 | Enter the measurements, including the rises | | yes | | yes |
 | Choose the design, including the way and the center gap | | | yes | yes |
+| Go back to an earlier version | | if only the measurements change | if only the design changes | yes |
 | Sign as the customer | their own | their own | their own | their own |
 | Sign as the smith | | | yes | yes |
 | Mark a gate as installed | | yes | | yes |
@@ -28,7 +29,7 @@ None.
 6. Only the order's customer signs as its customer, only a smith or an owner signs as the smith, and nobody signs for both.
 7. There's a cutting list only while both signatures stand.
 8. Customers see only their own gates, and can't tell what other orders there are.
-9. Only an installer or an owner changes the measurements, and only a smith or an owner changes the design.
+9. Only an installer or an owner changes the measurements, and only a smith or an owner changes the design. That includes going back.
 10. An order is never deleted or handed to another customer, and its history is never rewritten.
 11. An installed or canceled order's gate and signatures stay as they are until it's reopened.
 12. While the numbers stay the same, a signature goes only if its signer takes it back before the other has signed, or the order is canceled.
@@ -43,6 +44,8 @@ None.
 21. Only an owner changes a staff account.
 22. A pair's leaves mirror each other, and with the side and center gaps they add up to the opening.
 23. A new revision never gets the installed gate's warning, even with the same numbers, since both signed afresh.
+24. Going back gives exactly the gate as it stood just after the chosen entry, or changes nothing.
+25. Going back never brings back a signature, and never removes or alters an entry.
 
 ## Other rules that a user would notice
 - There are six ways of hanging: one leaf on the left post, one on the right, or a pair, each opening inward or outward. Left and right are as seen from the street. A new design starts as left inward, even if that way isn't measured. Its clearance starts 30 mm above that way's rise, or at 30 if there's none, and stays as it is when the way changes.
@@ -61,6 +64,11 @@ None.
 - The history gives the old and new of each rise, the way and the center gap.
 - A gate from before there were ways is one leaf on the left post, opening inward, and its rise is for that way alone. Its history's entries name that way too.
 - Saving the same numbers again isn't a change. Changing them and then changing them back is two, and the signatures don't return.
+- In an open order's history, staff have "Go back to this" on each entry that changed the measurements or the design, from the first design on, unless its gate is the same as the present one. If it would change a part that isn't theirs, the entry says who can go back to it instead.
+- Going back first asks, with the present and the restored value of all that would change. It's refused if there has been a new revision since that was shown, and the person is told to look again.
+- Going back is one new revision, which cancels the signatures with the usual mail. Its entry gives the old and new of each value that changed, and can be gone back to as well. The title, the address, the phone and the messages stay.
+- A version that couldn't be signed can be restored, and still can't be signed.
+- A request to go back to an entry with the present gate changes nothing. One for an entry from before the first design, or for one that didn't change the gate, is refused.
 - Correcting the title, the address or the phone keeps the signatures. The history gives the old and new value of each that changed, except in entries from before it kept them.
 - If a customer's correction would change a measured order's address, none of it is saved, and they're told to write to the shop. Their form says so beforehand.
 - Reopening an installed order keeps its signatures and its cutting list, and allows what "Ready to cut" does. Its stage is "Reopened after installation", and it's listed only under "Active". One that was reopened before there was such a stage is still "Ready to cut".
