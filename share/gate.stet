@@ -49,6 +49,10 @@ pub data Design {
 
 pub data Gate { opening: Opening, design: Design }
 
+pub fn Gate.of(measured: Opening?, chosen: Design?) -> Gate? {
+  Gate { opening: try measured, design: try chosen }
+}
+
 // Why a gate can't be built as it's designed.
 pub type Flaw = rise_missing | hits_ground | side_gap_too_wide | center_gap_too_wide | bars_dont_fit
 

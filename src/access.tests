@@ -118,6 +118,8 @@ fn close_and_reopen_an_order(customer: TestClient, owner: TestClient, details: D
   id = customer.send(Server.intake.request(details))
   shop.measure(owner, id, sloping)
   shop.design(owner, id, plain_bars)
+  shop.measure(owner, id, Opening { ..sloping, width: 3_300 })
+  shop.go_back(owner, id, shop.first_design)
   shop.sign(customer, id, :customer)
   shop.sign(owner, id, :smith)
   owner.send(Server.closing.mark_installed(shop.version(owner, id)))
@@ -132,6 +134,7 @@ fn try_order_calls(outsider: TestClient, id: Str) {
   _ = outsider.post_call(Server.gates.design(id, Edit.of(none, some(plain_bars))))
   _ = outsider.post_call(Server.intake.open_for(driveway, "someone"))
   seen = Seen.of(Version { id, revision: 2, undo_count: 0 })
+  _ = outsider.post_call(Server.gates.go_back(seen, shop.first_design))
   _ = outsider.post_call(Server.signing.sign(seen, :customer))
   _ = outsider.post_call(Server.signing.take_back(seen, :customer))
   _ = outsider.post_call(Server.closing.mark_installed(seen))

@@ -1,12 +1,13 @@
-// Measuring an opening, and designing its gate.
-import calls { Edit }
+// Measuring an opening, designing its gate, and going back to an earlier version of both.
+import calls { Edit, Seen }
 import server/backend { Tx, User }
-import ../share/gate { Design, Opening }
+import ../share/gate { Design, Gate, Opening }
 import ./access { Found }
 import ./history { Event }
 import ./notices
 import ./order { Order }
 import ./state { State }
+import ./workflow { Version }
 
 // An Edit can't overwrite numbers that someone else has saved since the form was opened.
 export mutation measure(
@@ -51,6 +52,22 @@ export mutation design(
   }
 
   chosen
+}
+
+// `place` counts the history's entries from 0, oldest first. The numbers come from that history,
+// and never from the caller.
+export mutation go_back(user: User, edit db: State, edit tx: Tx, seen: Seen<Version>, place: Int) {
+  found = access.order_to_decide(db, user, seen, :go_back)
+  earlier = history.gates_after(access.entries(db, user, found))
+  (some(present), some(some(restored))) = (found.order.gate(), earlier.get(place))
+    else fail calls.invalid("That entry has no gate to go back to.")
+
+  access.permit_restoring(user, found, restored)
+  if present != restored {
+    Gate { opening, design } = restored
+    revised = Order { ..found.order.next_revision(), opening, design }
+    save_revision(edit db, edit tx, found, revised, :went_back(present, restored))
+  }
 }
 
 fn save_revision(edit db: State, edit tx: Tx, found: Found, revised: Order, event: Event) {

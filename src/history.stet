@@ -2,7 +2,7 @@
 import calls
 import server/backend { Tx, User }
 import server/private_rows { Private }
-import ../share/gate { Design, Opening }
+import ../share/gate { Design, Gate, Opening }
 import ./access { Found }
 import ./account
 import ./order { Details, Party }
@@ -18,6 +18,7 @@ pub type Event =
   | changed_details(was: Details, now: Details)
   | measured(was: Opening?, now: Opening)
   | designed(was: Design?, now: Design)
+  | went_back(was: Gate, now: Gate)
   | signed(party: Party, revision: Int)
   | took_back
   | canceled_signatures
@@ -92,6 +93,27 @@ pub fn awaits_reply(db: State, user: User, found: Found) -> Bool {
   }
 
   false
+}
+
+// Gives, for each entry that changed the measurements or the design, the gate as it stood just
+// after. There's none before the first design.
+pub fn gates_after(entries: [Entry]) -> List<Gate?> {
+  var opening: Opening? = none, design: Design? = none, gates = List<Gate?>()
+  for entry in entries {
+    match entry.event {
+      :measured(_, now) => opening = now
+      :designed(_, now) => design = now
+      :went_back(_, now) => (opening, design) = (some(now.opening), some(now.design))
+      else => {
+        gates.push(none)
+        continue
+      }
+    }
+
+    gates.push(Gate.of(opening, design))
+  }
+
+  gates
 }
 
 // People choose their own names, so the page also marks what came from the customer.

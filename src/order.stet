@@ -72,7 +72,7 @@ spec fn clears(design: Design, measured: Int?) -> Bool {
   measured is some(rise) and design.clearance > rise
 }
 
-pub fn Order.gate(self) -> Gate? { Gate { opening: try @opening, design: try @design } }
+pub fn Order.gate(self) -> Gate? { Gate.of(@opening, @design) }
 
 pub fn Order.signature(self, party: Party) -> Signature? {
   // The claims about signing read a signature with this, as the code does.

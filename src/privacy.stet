@@ -57,6 +57,7 @@ pub type Mutation =
   | correct(Edit<Details>)
   | measure(Edit<Opening?>)
   | design(Edit<Design?>)
+  | go_back(Int)
   | write(Message)
   | sign(Party)
   | take_back(Party)
@@ -70,6 +71,7 @@ fn attempt(edit db: State, edit tx: Tx, user: User, seen: Seen<Version>, mutatio
     :correct(change) => _ = intake.correct(user, edit db, edit tx, id, change)
     :measure(change) => _ = gates.measure(user, edit db, edit tx, id, change)
     :design(change) => _ = gates.design(user, edit db, edit tx, id, change)
+    :go_back(place) => gates.go_back(user, edit db, edit tx, seen, place)
     :write(message) => history.write(user, edit db, edit tx, id, message)
     :sign(party) => signing.sign(user, edit db, edit tx, seen, party)
     :take_back(party) => signing.take_back(user, edit db, edit tx, seen, party)

@@ -57,6 +57,13 @@ pub fn with_signed_order() -> Shop {
   shop
 }
 
+pub const two_rises = Opening { width: 3_000, rises: Rises { left_inward: 40, pair_inward: 20 } }
+
+// The order in the owner's examples of going back, whose history ends with its first design.
+pub fn with_first_design() -> Shop { with_gate(two_rises, thin_bars) }
+
+pub const first_design = 2  // That entry's place in the history.
+
 // One leaf would have to hang too high here.
 pub const steep_driveway = Opening {
   width: 4_200,
@@ -94,4 +101,8 @@ pub fn measure(person: TestClient, id: Str, opening: Opening) {
 pub fn design(person: TestClient, id: Str, chosen: Design) {
   shown = person.send(Server.order_book.get(id))
   _ = person.send(Server.gates.design(id, Edit.of(shown.design, some(chosen))))
+}
+
+pub fn go_back(person: TestClient, id: Str, place: Int) {
+  person.send(Server.gates.go_back(version(person, id), place))
 }

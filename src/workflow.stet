@@ -11,6 +11,7 @@ pub type Action =
   | change_address
   | measure
   | design
+  | go_back
   | sign(Party)
   | take_back(Party)
   | mark_installed
@@ -22,6 +23,7 @@ pub const actions: List<Action> = [
   :change_address,
   :measure,
   :design,
+  :go_back,
   :sign(:customer),
   :sign(:smith),
   :take_back(:customer),

@@ -7,6 +7,7 @@ import ../share/hanging { Level, Rises, Way }
 import ./closing
 import ./cutting
 import ./gates
+import ./history
 import ./intake { driveway }
 import ./main { play }
 import ./order { Details, Stage }
@@ -30,9 +31,15 @@ data Step {
   way: Way? = none,
   blanks_other_rises: Bool = false,
   by_last: Bool = false,
+  versions_back: Depth = 1,  // for going back. If there aren't that many, it's to the first design.
 }
 
+type Depth = Int where 0 <= it <= 4
+
 type Steps = List<Step> where it.size <= 12
+
+// The numbers just after the entry at `place`, which changed them.
+data Snapshot { place: Int, rises: Map<Way, Int>, way: Way, clearance: Int }
 
 data Model {
   customer: Person,
@@ -44,6 +51,7 @@ data Model {
   revision: Int = 0,
   signers: Map<Party, Person> = Map(),
   installed_revisions: Set<Int> = Set(),
+  snapshots: List<Snapshot> = [],
 }
 
 fn Model.stage(self) -> Stage {
@@ -66,6 +74,7 @@ fn Model.lets(self, person: Person, action: Action) -> Bool {
     :change_address => (person == @customer and @rises.is_empty()) or is_installer or is_smith
     :measure => is_installer
     :design => is_smith and not @rises.is_empty()
+    :go_back => is_installer or is_smith
     :sign(:customer) => person == @customer and @stage() is :to_sign | :awaiting_customer
     :sign(:smith) => is_smith and person != @customer and @stage() is :to_sign | :awaiting_smith
     :take_back(party) => @signers.get(party) == person and @signers.size == 1
@@ -75,7 +84,23 @@ fn Model.lets(self, person: Person, action: Action) -> Bool {
   }
 }
 
-fn Model.apply(edit self, person: Person, step: Step) {
+fn Model.target(self, step: Step) -> Snapshot? {
+  @snapshots.get(max(0, @snapshots.size - 1 - step.versions_back))
+}
+
+fn Model.lets_restore(self, person: Person, target: Snapshot) -> Bool {
+  @lets(person, :go_back)
+    and (target.rises == @rises or @lets(person, :measure))
+    and ((target.way == @way and @clearance == target.clearance) or @lets(person, :design))
+}
+
+fn Model.accepts(self, person: Person, step: Step) -> Bool {
+  if step.action is not :go_back { return @lets(person, step.action) }
+  @target(step) is some(target) and @lets_restore(person, target)
+}
+
+// `place` is where the history's next entry goes.
+fn Model.apply(edit self, person: Person, step: Step, place: Int) {
   numbers = (@rises, @way, @clearance)
   match step.action {
     :correct => {}
@@ -87,6 +112,10 @@ fn Model.apply(edit self, person: Person, step: Step) {
     :design => {
       @way = step.way else @way
       @clearance = step.height.millimeters
+    }
+    :go_back => {
+      target = @target(step) else panic("the step was accepted")
+      (@rises, @way, @clearance) = (target.rises, target.way, some(target.clearance))
     }
     :sign(party) => @signers[party] = person
     :take_back(party) => @signers.swap_remove(party)
@@ -101,6 +130,10 @@ fn Model.apply(edit self, person: Person, step: Step) {
   if numbers != (@rises, @way, @clearance) or step.action is :cancel {
     @signers.clear()
     @revision += 1
+  }
+
+  if numbers != (@rises, @way, @clearance) and @clearance is some(clearance) {
+    @snapshots.push(Snapshot { place, rises: @rises, way: @way, clearance })
   }
 }
 
@@ -128,7 +161,8 @@ fn as_entered(rises: Map<Way, Int>) -> Rises {
   Rises { left_inward, left_outward, right_inward, right_outward, pair_inward, pair_outward }
 }
 
-fn attempt(client: TestClient, shown: order_book.ShownOrder, step: Step) {
+// `place` is the entry to go back to.
+fn attempt(client: TestClient, shown: order_book.ShownOrder, step: Step, place: Int) {
   (id, millimeters) = (shown.id, step.height.millimeters)
   seen = Seen.of(Version { id, revision: shown.revision, undo_count: shown.undo_count })
   way = step.way else shown.design?.way else Way.left_inward
@@ -152,6 +186,7 @@ fn attempt(client: TestClient, shown: order_book.ShownOrder, step: Step) {
         Edit.of(shown.design, some(Design { ..hung(plain_bars, way), clearance: millimeters }))
       _ = client.send(Server.gates.design(id, change))
     }
+    :go_back => client.send(Server.gates.go_back(seen, place))
     :sign(party) => client.send(Server.signing.sign(seen, party))
     :take_back(party) => client.send(Server.signing.take_back(seen, party))
     :mark_installed => client.send(Server.closing.mark_installed(seen))
@@ -165,33 +200,38 @@ fn attempt(client: TestClient, shown: order_book.ShownOrder, step: Step) {
 fn compare(customer: Person, steps: [Step]) {
   scene = shop.with_request()
   id = client_of(scene, customer).send(Server.intake.request(driveway))
-  var model = Model { customer }, decisions = List<(Person, order_book.ShownOrder, Step)>()
+  var model = Model { customer }, decisions = List<(Person, order_book.ShownOrder, Step, Int)>()
   for step in steps {
     shown = scene.owner.send(Server.order_book.get(id))
+    entries = scene.owner.send(Server.history.list(id))
+    place = model.target(step)?.place else entries.size - 1
     for person in Person.all {
       (client, may) = (client_of(scene, person), model.lets(person, step.action))
       if person is :carla and customer is not :carla {
-        expect attempt(client, shown, step) fails e and e.kind is :not_found
+        expect attempt(client, shown, step, place) fails e and e.kind is :not_found
         continue
       }
 
       expect client.send(Server.order_book.get(id)).allowed.has(step.action) == may
-      if not may {
-        expect attempt(client, shown, step) fails e and e.kind is :forbidden | :invalid
+      if not model.accepts(person, step) {
+        expect attempt(client, shown, step, place) fails e and e.kind is :forbidden | :invalid
       }
     }
 
-    able = Person.all.filter(person => model.lets(person, step.action))
+    able = Person.all.filter(person => model.accepts(person, step))
     if (if step.by_last { able.last() } else { able.first() }) is some(person) {
-      attempt(client_of(scene, person), shown, step)
-      model.apply(person, step)
-      if step.action is not :correct | :change_address | :measure | :design {
-        decisions.push((person, shown, step))
+      attempt(client_of(scene, person), shown, step, place)
+      model.apply(person, step, entries.size)
+
+      // Going back to the present gate decides nothing, so it can be sent again.
+      is_idle = step.action is :go_back and model.revision == shown.revision
+      if step.action is not :correct | :change_address | :measure | :design and not is_idle {
+        decisions.push((person, shown, step, place))
       }
     }
 
-    for (person, shown_then, decision) in decisions {
-      expect attempt(client_of(scene, person), shown_then, decision) fails e
+    for (person, shown_then, decision, place_then) in decisions {
+      expect attempt(client_of(scene, person), shown_then, decision, place_then) fails e
         and e.kind is :forbidden | :invalid
     }
 
@@ -236,6 +276,28 @@ test "while the rise for a gate's way is missing, each action is open to just th
   play(() => {
     turn = Step { action: :design, height: :high, way: :pair_outward }
     compare(:carla, steps_to(:approved) + [turn, Step { action: each(actions), height: :low }])
+  })
+}
+
+test "the server agrees with the model as people go back and forth" (
+  depths: (Depth, Depth, Depth),
+  by_last: Bool,
+) with scenarios {
+  set_time_limit(5m)
+  play(() => {
+    changes = [
+      Step { action: :measure, height: :high, way: :pair_inward },
+      Step { action: :design, height: :low, way: :pair_inward },
+      Step { action: :measure, height: :low, way: :pair_inward, blanks_other_rises: true },
+    ]
+    returns = [depths.0, depths.1, depths.2].map(versions_back => Step {
+      action: :go_back,
+      height: :low,
+      by_last,
+      versions_back,
+    })
+
+    compare(:carla, steps_to(:approved) + changes + returns)
   })
 }
 

@@ -293,6 +293,7 @@
   "text: Changed the measurements.": "Cambió las medidas.",
   "text: Designed the gate.": "Diseñó el portón.",
   "text: Changed the design.": "Cambió el diseño.",
+  "text: Went back to an earlier version.": "Volvió a una versión anterior.",
   "text: Took back their signature.": "Retiró su firma.",
   "text: The change canceled the signatures.": "El cambio anuló las firmas.",
   "text: Installed the gate.": "Instaló el portón.",
@@ -343,6 +344,11 @@
   "text: Only a smith can sign there.": "Solo un herrero puede firmar ahí.",
   "text: Only an installer can enter the measurements.": "Solo un instalador puede anotar las medidas.",
   "text: Only an installer can mark a gate as installed.": "Solo un instalador puede marcar un portón como instalado.",
+  "text: Only the shop can go back to an earlier version.": "Solo el taller puede volver a una versión anterior.",
+  "text: That entry has no gate to go back to.": "Esa entrada no tiene un portón al que se pueda volver.",
+  "text: Going back to this changes the measurements, so it takes an installer or an owner.": "Volver a esta versión cambia las medidas, así que debe hacerlo un instalador o un dueño.",
+  "text: Going back to this changes the design, so it takes a smith or an owner.": "Volver a esta versión cambia el diseño, así que debe hacerlo un herrero o un dueño.",
+  "text: Going back to this changes the measurements and the design, so it takes an owner.": "Volver a esta versión cambia las medidas y el diseño, así que debe hacerlo un dueño.",
   "text: Only an owner can change a staff account, and not their own.": "Solo un dueño puede cambiar una cuenta del personal, y no la suya.",
   "text: Only an owner can give out roles.": "Solo un dueño puede asignar roles.",
   "text: Only the customer can sign there.": "Solo el cliente puede firmar ahí.",

@@ -3,7 +3,7 @@ import locale
 import messages { translate }
 import ../../src/history { Event, ShownEntry }
 import ../../src/order { Details }
-import ./words { Figure, design_figures, opening_figures }
+import ./words { Figure, design_figures, gate_figures, opening_figures }
 
 table Say                        | text: Literal? {
   customer_signed(revision: Int) | `Signed revision {revision} as the customer.`
@@ -61,6 +61,7 @@ fn describe(event: Event) -> Text {
     :measured(_, _) => translate("Changed the measurements.")
     :designed(none, _) => translate("Designed the gate.")
     :designed(_, _) => translate("Changed the design.")
+    :went_back(_, _) => translate("Went back to an earlier version.")
     :signed(:customer, revision) => say(:customer_signed(revision))
     :signed(:smith, revision) => say(:smith_signed(revision))
     :took_back => translate("Took back their signature.")
@@ -76,6 +77,7 @@ fn changes(event: Event) -> List<Text> {
   match event {
     :measured(was, now) => differences(opening_figures(was), opening_figures(now))
     :designed(was, now) => differences(design_figures(was), design_figures(now))
+    :went_back(was, now) => differences(gate_figures(was), gate_figures(now))
     :changed_details(was, now) => detail_differences(was, now)
     else => []
   }

@@ -1,7 +1,7 @@
 // Words that several screens use.
 import locale
 import messages { translate }
-import ../../share/gate { Design, Opening }
+import ../../share/gate { Design, Gate, Opening }
 import ../../share/hanging { Way }
 import ../../src/order { Stage }
 import ../../src/roles { Role }
@@ -69,6 +69,10 @@ pub fn design_figures(chosen: Design?) -> List<Figure> {
     Figure { label: translate("Side gap"), value: mm(side_gap) },
     length_figure(translate("Center gap"), center_gap, translate("none")),
   ]
+}
+
+pub fn gate_figures(shown: Gate) -> List<Figure> {
+  opening_figures(shown.opening) + design_figures(shown.design)
 }
 
 pub fn role_name(role: Role) -> Text {
