@@ -188,6 +188,11 @@ p.empty {
   white-space: pre-wrap;
 }
 .timeline .change { color: var(--muted-foreground) }
+.timeline li > button { margin-top: .25rem }
+.timeline .needs { font-style: italic }
+.going-back table { width: 100%; table-layout: fixed }
+.going-back :is(th, td), .going-back :is(th, td) * { white-space: normal }
+.going-back .restored { font-weight: 700 }
 
 /* The cutting list */
 .pieces tbody tr > * { font-size: 1.05rem }

@@ -141,7 +141,11 @@ pub fn permit(user: User, found: Found, action: Action) {
 
 // The page offers just these.
 pub fn allowed(user: User, found: Found) -> List<Action> {
-  workflow.actions.filter(action => refusal(user, found, action) is none)
+  workflow.actions.filter(action => may(user, found, action))
+}
+
+pub fn may(user: User, found: Found, action: Action) -> Bool {
+  refusal(user, found, action) is none
 }
 
 fn refusal(user: User, found: Found, action: Action) -> CallError? {

@@ -3,7 +3,7 @@ import calls
 import server/backend { Tx, User }
 import server/private_rows { Private }
 import ../share/gate { Design, Gate, Opening }
-import ./access { Found }
+import ./access { Found, Restorer }
 import ./account
 import ./order { Details, Party }
 import ./order_rules
@@ -116,17 +116,39 @@ pub fn gates_after(entries: [Entry]) -> List<Gate?> {
   gates
 }
 
+// The gate that the user can go back to, or else who could.
+pub type WayBack = offered(Gate) | needs(Restorer)
+
+fn way_back(user: User, found: Found, earlier: Gate?) -> WayBack? {
+  restored = try earlier
+  if found.order.gate() == restored or not access.may(user, found, :go_back) { return none }
+  needed = access.restorer_needed(user, found, restored) else return :offered(restored)
+  :needs(needed)
+}
+
 // People choose their own names, so the page also marks what came from the customer.
-pub data ShownEntry { author: Text, is_customer: Bool, at: Moment, event: Event }
+pub data ShownEntry {
+  author: Text,
+  is_customer: Bool,
+  at: Moment,
+  event: Event,
+  way_back: WayBack?,
+}
 
 // Gives the oldest entry first.
 export query list(user: User, db: State, id: Text) -> List<ShownEntry> {
   found = access.order(db, user, id)
-  access.entries(db, user, found).map(entry => ShownEntry {
-    author: entry.author,
-    is_customer: entry.author_id == found.customer_id,
-    at: entry.at,
-    event: entry.event,
+  entries = access.entries(db, user, found)
+  earlier = gates_after(entries)
+  List.filled_by(entries.size, place => {
+    Entry { author_id, author, at, event } = entries[place]
+    ShownEntry {
+      author,
+      is_customer: author_id == found.customer_id,
+      at,
+      event,
+      way_back: way_back(user, found, earlier[place]),
+    }
   })
 }
 

@@ -7,7 +7,7 @@ import ./shop { Shop }
 with scenarios
 
 // Returns how many mails Carla gets because of `step`. The last has to link to her order.
-fn mails_after<E>(id: Str, step: fn() fails E) -> Int {
+pub fn mails_after<E>(id: Str, step: fn() fails E) -> Int {
   since = checkpoint()
   step()
   wait(1m)

@@ -294,6 +294,16 @@
   "text: Designed the gate.": "Diseñó el portón.",
   "text: Changed the design.": "Cambió el diseño.",
   "text: Went back to an earlier version.": "Volvió a una versión anterior.",
+  "text: Go back to this": "Volver a esta versión",
+  "text: Go back to this version?": "¿Volver a esta versión?",
+  "text: What changes": "Qué cambia",
+  "text: Now": "Ahora",
+  "text: After going back": "Al volver",
+  "text: Going back makes a new revision. Earlier signatures don't return.": "Al volver se crea una nueva revisión. Las firmas anteriores no se recuperan.",
+  "text: It cancels both signatures and withdraws the cutting list. Tell whoever is cutting.": "Esto anula las dos firmas y retira la lista de corte. Avise a quien esté cortando.",
+  "text: It cancels the signature on this gate.": "Esto anula la firma de este portón.",
+  "text: Yes, go back": "Sí, volver",
+  "text: Keep it as it is": "Dejarlo como está",
   "text: Took back their signature.": "Retiró su firma.",
   "text: The change canceled the signatures.": "El cambio anuló las firmas.",
   "text: Installed the gate.": "Instaló el portón.",

@@ -33,7 +33,7 @@ view OrderScreen(id: Text) at "/orders/{id}" in Shell {
         <Signatures shown={@order}/>
         <Numbers order={@order}/>
       </div>
-      <Timeline id={id} entries={@entries}/>
+      <Timeline order={@order} entries={@entries}/>
     </div>
   </main>
 }

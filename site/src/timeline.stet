@@ -1,8 +1,13 @@
 // An order's history, newest first, under a form for a new message.
+import calls { Seen }
 import locale
 import messages { translate }
+import ../../share/gate { Gate }
+import ../../src/gates
 import ../../src/history { Event, ShownEntry }
 import ../../src/order { Details }
+import ../../src/order_book { ShownOrder }
+import ./going_back { GoBackButton, GoBackDialog, Question }
 import ./words { Figure, design_figures, gate_figures, opening_figures }
 
 table Say                        | text: Literal? {
@@ -12,13 +17,23 @@ table Say                        | text: Literal? {
 
 Say is translated
 
-pub view Timeline(id: Text, entries: List<ShownEntry>) {
+pub view Timeline(order: ShownOrder, entries: List<ShownEntry>) {
+  // This is kept here and not in an entry, whose button may go while the question is open.
+  var question: Question? = none
+
+  fn go_back(answered: Question) {
+    @question = none
+
+    // allow(unchecked-edit): this is the version that the question showed, which no refresh changes
+    await Server.gates.go_back(Seen.of(answered.version), answered.place)
+  }
+
   <section class="card stack">
     <h2>{translate("Messages and history")}</h2>
     <form
       class="message-form"
       on.submit={
-        await Server.history.write(id, form)
+        await Server.history.write(order.id, form)
         form.reset()
       }
     >
@@ -33,12 +48,23 @@ pub view Timeline(id: Text, entries: List<ShownEntry>) {
       <button>{translate("Send")}</button>
     </form>
     <ol class="timeline">
-      for index, entry in entries.reversed() key entries.size - index { <EntryRow entry={entry}/> }
+      for index, entry in entries.reversed() key entries.size - index {
+        place = entries.size - 1 - index
+        <EntryRow entry={entry} on.go_back={@question = Question.of(order, place, value)}/>
+      }
     </ol>
   </section>
+  if @question is some(asked) {
+    <GoBackDialog
+      question={asked}
+      stage={order.stage}
+      on.agree={await go_back(asked)}
+      on.close={@question = none}
+    />
+  }
 }
 
-view EntryRow(entry: ShownEntry) {
+view EntryRow(entry: ShownEntry, on.go_back: Gate) {
   <li
     class.message={entry.event is :wrote(_)}
     class.setback={entry.event is :canceled_signatures | :canceled}
@@ -50,6 +76,9 @@ view EntryRow(entry: ShownEntry) {
     </small>
     <p>{describe(entry.event)}</p>
     for line in changes(entry.event) { <small class="change">{line}</small> }
+    if entry.way_back is some(way_back) {
+      <GoBackButton way_back={way_back} on.press={on.go_back(value)}/>
+    }
   </li>
 }
 

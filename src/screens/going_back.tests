@@ -1,0 +1,156 @@
+// Going back to an earlier version of a gate, from an order's history.
+import test_tabs { BrowserTab, css }
+import server/scenarios { becomes_true, wait }
+import /share/gate { Design, Opening, hung }
+import /share/hanging { Rises }
+import ../cutting
+import ../history
+import ../main { play }
+import ../notices { mails_after }
+import ../order_book
+import ../shop { Shop, first_design, thin_bars, two_rises }
+import ./ways { pieces_on }
+
+with scenarios
+
+pub const taller = Design { ..thin_bars, height: 2_000 }
+
+// The page lists the newest entry first, and `place` counts from the oldest.
+fn entry_at(place: Int) -> Text { ".timeline li:nth-last-child({place + 1})" }
+
+pub fn press_entry(tab: BrowserTab, place: Int) { tab.click(css("{entry_at(place)} button")) }
+
+fn places_with_button(tab: BrowserTab) -> List<Int> {
+  List
+    .filled_by(tab.count(css(".timeline li")), place => place)
+    .filter(place => tab.count(css("{entry_at(place)} button")) > 0)
+}
+
+pub fn question_on(tab: BrowserTab) -> List<Text> {
+  tab.texts(css("dialog tbody tr > *")).chunks(3).map(cells => cells.join(" | "))
+}
+
+pub fn standing_on(tab: BrowserTab) -> Text {
+  tab.texts(css("hgroup .badge, .signatures .badge")).join(", ")
+}
+
+test "a smith goes back from a taller pair to the first design, if he agrees" with test_tabs {
+  play(() => {
+    scene = shop.with_first_design()
+    Shop { smith, id, .. } = scene
+    shop.both_sign(scene)
+    pair = Design { ..hung(thin_bars, :pair_inward), clearance: 40 }
+    shop.design(smith, id, pair)
+    shop.design(smith, id, Design { ..pair, height: 2_000 })
+    tab = smith.open_tab("/orders/{id}")
+    earlier_entries = tab.texts(css(".timeline :is(b, p, .change)"))
+    expect tab.texts(css(".timeline button")) == ["Go back to this", "Go back to this"]
+
+    press_entry(tab, first_design)
+    expect question_on(tab) == [
+      "Way of hanging | a pair inward | left inward",
+      "Gate height | 2,000 mm | 1,800 mm",
+      "Ground clearance | 40 mm | 60 mm",
+      "Center gap | 10 mm | none",
+    ]
+    if each(true, false) { tab.click("Keep it as it is") } else { tab.press("escape") }
+    expect tab.count(css("dialog")) == 0 and standing_on(tab) == "To sign, Revision 4"
+
+    press_entry(tab, first_design)
+    tab.click("Yes, go back")
+    expect tab.count(css("dialog")) == 0 and standing_on(tab) == "To sign, Revision 5"
+    sheet = smith.send(Server.cutting.sheet(id))
+    expect sheet.order.design == thin_bars and sheet.list is none and tab.count(css(".ink")) == 0
+    expect tab.texts(css(".timeline :is(b, p, .change)"))
+      == [
+        "sergio",
+        "Went back to an earlier version.",
+        "Way of hanging: a pair inward → left inward",
+        "Gate height: 2,000 mm → 1,800 mm",
+        "Ground clearance: 40 mm → 60 mm",
+        "Center gap: 10 mm → none",
+      ] + earlier_entries
+
+    shop.both_sign(scene)
+    tab.visit("/orders/{id}/cutting-list")
+    expect pieces_on(tab) == "2|1,800 mm|2|2,940 mm|24|1,760 mm"
+  })
+}
+
+test "an installer undoes a wrong width, which cancels the signatures with one mail"
+    with test_tabs {
+  play(() => {
+    scene = shop.with_first_design()
+    Shop { installer, id, .. } = scene
+    shop.measure(installer, id, Opening { ..two_rises, width: 3_300 })
+    shop.both_sign(scene)
+    tab = installer.open_tab("/orders/{id}")
+    press_entry(tab, first_design)
+    expect question_on(tab) == ["Opening width | 3,300 mm | 3,000 mm"]
+    expect tab.has_text(css("dialog .alert"), "cancels both signatures and withdraws the cutting")
+    expect mails_after(id, () => tab.click("Yes, go back")) == 1
+
+    expect standing_on(tab) == "To sign, Revision 4" and tab.count(css(".ink")) == 0
+    sheet = installer.send(Server.cutting.sheet(id))
+    expect sheet.order.opening == two_rises and sheet.list is none
+    expect tab.texts(css(".timeline :is(b, p, .change)"))[..5] == [
+      "ivan",
+      "The change canceled the signatures.",
+      "ivan",
+      "Went back to an earlier version.",
+      "Opening width: 3,300 mm → 3,000 mm",
+    ]
+  })
+}
+
+test "an owner goes back to a gate that hits the ground, and then to his own going back"
+    with test_tabs {
+  play(() => {
+    Shop { customer, installer, smith, owner, id } = shop.with_first_design()
+    steeper = Opening { ..two_rises, rises: Rises { left_inward: 70, pair_inward: 20 } }
+    shop.measure(installer, id, steeper)
+    shop.design(smith, id, Design { ..thin_bars, clearance: 90 })
+    tab = owner.open_tab("/orders/{id}")
+    press_entry(tab, first_design)
+    expect question_on(tab)
+      == ["Rise for left inward | 70 mm | 40 mm", "Ground clearance | 90 mm | 60 mm"]
+    tab.click("Yes, go back")
+    expect standing_on(tab) == "To sign, Revision 5"
+    expect tab.is_visible("It clears the ground by 20 mm.")
+
+    press_entry(tab, 3)
+    expect question_on(tab) == ["Rise for left inward | 40 mm | 70 mm"]
+    tab.click("Yes, go back")
+    expect standing_on(tab) == "To redesign, Revision 6"
+    expect owner.send(Server.order_book.get(id)).design == thin_bars
+    expect shop.sign(customer, id, :customer) fails e and e.message.contains("hit the ground")
+
+    expect places_with_button(tab) == [first_design, 4, 5]
+    press_entry(tab, 5)
+    tab.click("Yes, go back")
+    expect standing_on(tab) == "To sign, Revision 7"
+    expect owner.send(Server.order_book.get(id)).opening == two_rises
+  })
+}
+
+test "an entry says who can go back to it, if that would change another's part" with test_tabs {
+  play(() => {
+    Shop { installer, smith, id, .. } = shop.with_first_design()
+    shop.design(smith, id, taller)
+    shop.measure(installer, id, Opening { ..two_rises, width: 3_300 })
+    both = "Going back to this changes the measurements and the design, so it takes an owner."
+    (forge, van) = (smith.open_tab("/orders/{id}"), installer.open_tab("/orders/{id}"))
+    expect places_with_button(forge) == [] and places_with_button(van) == [3]
+    expect van.texts(css(".needs")) == [both]
+    expect forge.texts(css(".needs")) == [
+      "Going back to this changes the measurements, so it takes an installer or an owner.",
+      both,
+    ]
+
+    shop.design(smith, id, thin_bars)
+    expect becomes_true(15s, () => standing_on(van) == "To sign, Revision 5")
+    expect places_with_button(van) == [first_design]
+    expect van.texts(css(".needs"))
+      == ["Going back to this changes the design, so it takes a smith or an owner.", both]
+  })
+}
