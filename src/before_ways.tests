@@ -2,6 +2,7 @@
 // It's what `shop.with_signed_order` left: 3,000 wide with a rise of 40, signed at revision 2.
 import test_tabs { css }
 import server/scenarios
+import ../share/gate { hung }
 import ./account { signed_in }
 import ./history
 import ./main { play_on }
@@ -76,5 +77,19 @@ test "an old order hangs left inward, and its rise is for that way alone" with t
     scenarios.start([])
     expect shop.stage(scene.smith, scene.id) is :to_measure
     expect scene.smith.send(Server.history.list(scene.id))[1].event == :measured(none, gentle_slope)
+  })
+}
+
+test "going back to an old entry restores its one rise, and its leaf on the left post" {
+  with_old_order(scene => {
+    Shop { owner, id, .. } = scene
+
+    // Every scene numbers its calls alike, and the data remembers the old scene's for a day.
+    scenarios.wait(25h)
+    shop.measure(owner, id, shop.steep_driveway)
+    shop.design(owner, id, hung(thin_bars, :pair_outward))
+    shop.go_back(owner, id, shop.first_design)
+    shown = owner.send(Server.order_book.get(id))
+    expect shown.opening == gentle_slope and shown.design == thin_bars and shown.stage is :to_sign
   })
 }

@@ -6,6 +6,7 @@ import ./main { play }
 import ./order { Details }
 import ./shop { Shop }
 import ./signing
+import ./order_book
 
 with scenarios
 
@@ -43,7 +44,7 @@ test "a stranger can't read an order's history, or write in it" {
 test "a history that's full of messages doesn't stop the work" {
   set_time_limit(120s)
   play(() => {
-    Shop { customer, installer, id, .. } = shop.with_request()
+    Shop { customer, installer, smith, id, .. } = shop.with_request()
     for place in 1..1_000 {
       (if place % 50 == 0 { installer } else { customer }).send(Server.history.write(id, "Hola"))
     }
@@ -53,6 +54,10 @@ test "a history that's full of messages doesn't stop the work" {
     expect customer.send(Server.intake.correct(id, correction)) fails e
       and e.message.contains("is full")
     shop.measure(installer, id, sloping)
+    shop.design(smith, id, plain_bars)
+    shop.measure(installer, id, Opening { ..sloping, width: 3_300 })
+    shop.go_back(installer, id, 1_001)
+    expect installer.send(Server.order_book.get(id)).opening == sloping
   })
 }
 

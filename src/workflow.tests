@@ -94,6 +94,13 @@ fn Model.lets_restore(self, person: Person, target: Snapshot) -> Bool {
     and ((target.way == @way and @clearance == target.clearance) or @lets(person, :design))
 }
 
+fn Model.offers(self, person: Person) -> List<Int> {
+  @snapshots
+    .filter(it => @lets_restore(person, it))
+    .filter(it => (it.rises, it.way, some(it.clearance)) != (@rises, @way, @clearance))
+    .map(it => it.place)
+}
+
 fn Model.accepts(self, person: Person, step: Step) -> Bool {
   if step.action is not :go_back { return @lets(person, step.action) }
   @target(step) is some(target) and @lets_restore(person, target)
@@ -155,6 +162,13 @@ fn rises_in(shown: order_book.ShownOrder) -> Map<Way, Int> {
   rises
 }
 
+fn places_offered(client: TestClient, id: Str) -> List<Int> {
+  entries = client.send(Server.history.list(id))
+  List
+    .filled_by(entries.size, place => place)
+    .filter(place => entries[place].way_back is some(:offered(_)))
+}
+
 fn as_entered(rises: Map<Way, Int>) -> Rises {
   [left_inward, left_outward, right_inward, right_outward, pair_inward, pair_outward] =
     Way.all.map(way => Level.of(try rises.get(way))) else panic("there are six ways")
@@ -213,6 +227,7 @@ fn compare(customer: Person, steps: [Step]) {
       }
 
       expect client.send(Server.order_book.get(id)).allowed.has(step.action) == may
+      if step.action is :go_back { expect places_offered(client, id) == model.offers(person) }
       if not model.accepts(person, step) {
         expect attempt(client, shown, step, place) fails e and e.kind is :forbidden | :invalid
       }

@@ -3,17 +3,19 @@ import test_tabs { BrowserTab, css }
 import server/scenarios { becomes_true, wait }
 import /share/gate { Design, Opening, hung }
 import /share/hanging { Rises }
+import ../closing
 import ../cutting
 import ../history
 import ../main { play }
 import ../notices { mails_after }
 import ../order_book
+import ../people { invited }
 import ../shop { Shop, first_design, thin_bars, two_rises }
 import ./ways { pieces_on }
 
 with scenarios
 
-pub const taller = Design { ..thin_bars, height: 2_000 }
+const taller = Design { ..thin_bars, height: 2_000 }
 
 // The page lists the newest entry first, and `place` counts from the oldest.
 fn entry_at(place: Int) -> Text { ".timeline li:nth-last-child({place + 1})" }
@@ -152,5 +154,112 @@ test "an entry says who can go back to it, if that would change another's part" 
     expect places_with_button(van) == [first_design]
     expect van.texts(css(".needs"))
       == ["Going back to this changes the design, so it takes a smith or an owner.", both]
+  })
+}
+
+test "only staff can go back, and only to a designed gate that isn't the present one"
+    with test_tabs {
+  play(() => {
+    scene = shop.with_first_design()
+    Shop { customer, smith, id, .. } = scene
+    shop.design(smith, id, taller)
+    shop.design(smith, id, thin_bars)
+    shop.both_sign(scene)
+    expect places_with_button(smith.open_tab("/orders/{id}")) == [3]
+    expect customer.open_tab("/orders/{id}").count(css(".timeline :is(button, .needs)")) == 0
+
+    before = (smith.send(Server.order_book.get(id)), smith.send(Server.history.list(id)))
+    expect mails_after(id, () => shop.go_back(smith, id, first_design)) == 0
+    expect shop.go_back(smith, id, 1) fails e and e.kind is :invalid
+    expect shop.go_back(customer, id, each(first_design, 3)) fails e and e.kind is :forbidden
+    expect (smith.send(Server.order_book.get(id)), smith.send(Server.history.list(id))) == before
+    expect standing_on(smith.open_tab("/orders/{id}")) == "Ready to cut, Revision 4"
+  })
+}
+
+test "going back is refused if the gate changes after the question, until it's asked again"
+    with test_tabs {
+  play(() => {
+    Shop { smith, id, .. } = shop.with_first_design()
+    (other_smith, _) = invited("sara", :smith)
+    shop.design(smith, id, taller)
+    tab = smith.open_tab("/orders/{id}")
+    press_entry(tab, first_design)
+    is_on_its_way = each(true, false)
+    if is_on_its_way {
+      tab.set_network(:late_request(3s))
+      tab.click("Yes, go back")
+    }
+
+    shop.design(other_smith, id, Design { ..taller, bar_width: 25 })
+    if not is_on_its_way {
+      wait(each(0s, 20s))  // The page may or may not have heard of it.
+      expect question_on(tab) == ["Gate height | 2,000 mm | 1,800 mm"]
+      tab.click("Yes, go back")
+    }
+
+    expect becomes_true(15s, () => tab.screen().contains("Please check it and try again."))
+    tab.set_network(:ok)
+    expect becomes_true(15s, () => standing_on(tab) == "To sign, Revision 4")
+
+    press_entry(tab, first_design)
+    expect question_on(tab) == ["Gate height | 2,000 mm | 1,800 mm", "Bar width | 25 mm | 20 mm"]
+    tab.click("Yes, go back")
+    wait(20s)  // for any copy of the first request to arrive
+    expect standing_on(tab) == "To sign, Revision 5"
+    expect smith.send(Server.order_book.get(id)).design == thin_bars
+  })
+}
+
+test "a signature that comes while the question is open is warned of, and then canceled"
+    with test_tabs {
+  play(() => {
+    Shop { customer, smith, id, .. } = shop.with_first_design()
+    shop.design(smith, id, taller)
+    tab = smith.open_tab("/orders/{id}")
+    press_entry(tab, first_design)
+    expect tab.count(css("dialog .alert")) == 0
+    shop.sign(customer, id, :customer)
+    expect becomes_true(15s, () => tab.is_visible("It cancels the signature on this gate."))
+    tab.click("Yes, go back")
+    expect standing_on(tab) == "To sign, Revision 4" and tab.count(css(".ink")) == 0
+  })
+}
+
+test "going back happens once whatever the network does" with test_tabs {
+  play(() => {
+    Shop { smith, id, .. } = shop.with_first_design()
+    shop.design(smith, id, taller)
+    tab = smith.open_tab("/orders/{id}")
+    press_entry(tab, first_design)
+    tab.set_network(each(:lost_request(1), :lost_reply(1), :repeat(5s)))
+    tab.click("Yes, go back")
+    wait(45s)
+    expect standing_on(tab) == "To sign, Revision 4" and not tab.screen().contains("try again")
+    expect smith.send(Server.history.list(id)).size == 5
+  })
+}
+
+test "an installed gate can't go back until it's reopened, and then gets no warning"
+    with test_tabs {
+  play(() => {
+    scene = shop.with_first_design()
+    Shop { installer, smith, owner, id, .. } = scene
+    shop.design(smith, id, taller)
+    shop.both_sign(scene)
+    installer.send(Server.closing.mark_installed(shop.version(installer, id)))
+    expect owner.open_tab("/orders/{id}").count(css(".timeline :is(button, .needs)")) == 0
+    expect shop.go_back(owner, id, first_design) fails e and e.message.contains("is closed")
+
+    tab = smith.open_tab("/orders/{id}")
+    tab.click("Reopen")
+    press_entry(tab, first_design)
+    tab.click("Yes, go back")
+    expect standing_on(tab) == "To sign, Revision 4"
+
+    shop.both_sign(scene)
+    tab.visit("/orders/{id}/cutting-list")
+    expect tab.is_visible("Ready to cut") and tab.count(css(".alert")) == 0
+    expect pieces_on(tab) == "2|1,800 mm|2|2,940 mm|24|1,760 mm"
   })
 }

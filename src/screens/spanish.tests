@@ -5,6 +5,7 @@ import ../account { mailed_code, signed_in }
 import ../main { play }
 import ../people
 import ../shop { Shop, steep_driveway, thin_bars }
+import ./going_back { question_on }
 
 with scenarios
 
@@ -117,5 +118,27 @@ test "an owner is told in Spanish that someone is already invited" with test_tab
     tab.type("Su correo", "beto@example.com")
     tab.click("Invitar")
     expect tab.screen().contains("Los roles se cambian en la lista de Personas.")
+  })
+}
+
+test "a smith goes back in Spanish, and is told what takes an installer" with test_tabs {
+  play(() => {
+    Shop { installer, smith, id, .. } = shop.with_first_design()
+    shop.design(smith, id, hung(thin_bars, :pair_inward))
+    tab = smith.open_tab("/orders/{id}")
+    tab.click("Español")
+    tab.click("Volver a esta versión")
+    expect tab.texts(css("dialog thead th")) == ["Qué cambia", "Ahora", "Al volver"]
+    expect question_on(tab) == [
+      "Forma de abrir | dos hojas hacia adentro | hoja izquierda hacia adentro",
+      "Holgura central | 10 mm | ninguna",
+    ]
+    tab.click("Sí, volver")
+    expect tab.is_visible("Volvió a una versión anterior.")
+
+    shop.measure(installer, id, steep_driveway)
+    tab.reload()
+    expect tab.screen()
+      .contains("cambia las medidas, así que debe hacerlo un instalador o un dueño.")
   })
 }
