@@ -98,8 +98,15 @@ pub fn awaits_reply(db: State, user: User, found: Found) -> Bool {
 // Gives, for each entry that changed the measurements or the design, the gate as it stood just
 // after. There's none before the first design.
 pub fn gates_after(entries: [Entry]) -> List<Gate?> {
+  claim result.size == entries.size
+  claim every place in 0..entries.size { is_gate_after(result[place], entries[..place + 1]) }
+
   var opening: Opening? = none, design: Design? = none, gates = List<Gate?>()
-  for entry in entries {
+  for at, entry in entries {
+    invariant opening == last_opening(entries[..at]) and design == last_design(entries[..at])
+    invariant gates.size == at
+    invariant every place in 0..at { is_gate_after(gates[place], entries[..place + 1]) }
+
     match entry.event {
       :measured(_, now) => opening = now
       :designed(_, now) => design = now
@@ -114,6 +121,38 @@ pub fn gates_after(entries: [Entry]) -> List<Gate?> {
   }
 
   gates
+}
+
+spec fn is_gate_after(given: Gate?, entries: [Entry]) -> Bool {
+  match given {
+    some(gate) => ends_with_a_version(entries)
+      and last_opening(entries) == gate.opening
+      and last_design(entries) == gate.design
+    none => not ends_with_a_version(entries)
+  }
+}
+
+// Whether the last of these changed the gate, and isn't from before the first design.
+pub spec fn ends_with_a_version(entries: [Entry]) -> Bool {
+  entries.last()?.event is some(:measured(_, _) | :designed(_, _) | :went_back(_, _))
+    and last_opening(entries) is not none
+    and last_design(entries) is not none
+}
+
+pub spec fn last_opening(entries: [Entry]) -> Opening? {
+  match (try entries.last()).event {
+    :measured(_, now) => now
+    :went_back(_, now) => now.opening
+    else => last_opening(entries[..entries.size - 1])
+  }
+}
+
+pub spec fn last_design(entries: [Entry]) -> Design? {
+  match (try entries.last()).event {
+    :designed(_, now) => now
+    :went_back(_, now) => now.design
+    else => last_design(entries[..entries.size - 1])
+  }
 }
 
 // The gate that the user can go back to, or else who could.
@@ -137,6 +176,15 @@ pub data ShownEntry {
 
 // Gives the oldest entry first.
 export query list(user: User, db: State, id: Text) -> List<ShownEntry> {
+  // The gate that the question shows is the one that going back restores.
+  claim if succeeds {
+    every place in 0..result.size {
+      if result[place].way_back is some(:offered(gate)) {
+        place < db.saved_history(id).size and is_gate_after(gate, db.saved_history(id)[..place + 1])
+      }
+    }
+  }
+
   found = access.order(db, user, id)
   entries = access.entries(db, user, found)
   earlier = gates_after(entries)

@@ -34,6 +34,10 @@ pub State is store.Tables
 // The order as it's saved, for claims to compare with what a call replies or changes.
 pub spec fn State.saved_order(self, id: Text) -> Order? { order_rules.inside(@orders.row(id)) }
 
+pub spec fn State.saved_history(self, id: Text) -> [Entry] {
+  @history.all().under(id).values().filter_map(row => order_rules.inside(some(row)))
+}
+
 pub const database = saved_state.Database<State>.new()
 
 // Users sign in with an email address that they've shown is theirs. Their session is in a cookie.
