@@ -54,6 +54,7 @@ pub fn save(edit db: State, tx: Tx, found: Found, event: Event) {
   claim identical(db.saved_order(found.id), some(found.order))
   claim db.orders.row(found.id)?.owner == found.customer_id
   claim only_adds_own_entries(old db, db, found, tx.user_id)
+  claim only_adds_event(old db, db, found.id, event)
 
   db.orders.put(found.id, Private(found.customer_id, found.order))
   record(edit db, tx, found, event)
@@ -61,6 +62,7 @@ pub fn save(edit db: State, tx: Tx, found: Found, event: Event) {
 
 pub fn record(edit db: State, tx: Tx, found: Found, event: Event) {
   claim only_adds_own_entries(old db, db, found, tx.user_id)
+  claim only_adds_event(old db, db, found.id, event)
 
   entry = Entry {
     author_id: tx.user_id,
@@ -81,6 +83,15 @@ spec fn only_adds_own_entries(before: State, after: State, found: Found, user_id
         and row?.owner == found.customer_id
         and order_rules.inside(row)?.author_id == user_id)
   }
+}
+
+// The proof that a history tells of each change to its gate rests on this.
+spec fn only_adds_event(before: State, after: State, id: Text, event: Event) -> Bool {
+  key = (id, before.history.count_under(id))
+  before.history.row(key) is none
+    and order_rules.inside(after.history.row(key)) is some(entry)
+    and identical(entry.event, event)
+    and after.history.differs_only_at(before.history, key)
 }
 
 // Whether the customer has written since the shop last wrote or did anything. The order book asks

@@ -1,6 +1,7 @@
 // The rules about how an order may change. `State.rules` holds every change to them, and so they
 // don't share any code with the mutations that they judge.
 import server/private_rows { Private }
+import ./history { Event }
 import ./order { Order, Signature, Status }
 import ./roles { Role }
 import ./state { State }
@@ -79,6 +80,34 @@ pub fn old_details_are_kept(before: State, after: State) -> Bool {
     entry = inside(after.history.get((id, before.history.count_under(id)))) else return false
     entry.event == :changed_details(was.details, now.details)
   })
+}
+
+// Going back rebuilds a gate from its history, so that has to have each change to it, and no other.
+pub fn gate_changes_are_kept(before: State, after: State) -> Bool {
+  are_all_there = after.orders.all_changes(before.orders, (id, old_row, new_row) => {
+    (was, now) = (inside(old_row), inside(new_row))
+    if now?.opening == was?.opening and now?.design == was?.design { return true }
+    entry = inside(after.history.get((id, before.history.count_under(id)))) else return false
+    tells_of_change(entry.event, was, now)
+  })
+
+  are_all_there and after.history.all_changes(before.history, ((id, _), _, row) => {
+    entry = inside(row) else return true
+    entry.event is not :measured(_, _) | :designed(_, _) | :went_back(_, _)
+      or tells_of_change(entry.event, inside(before.orders.get(id)), inside(after.orders.get(id)))
+  })
+}
+
+fn tells_of_change(event: Event, was: Order?, now: Order?) -> Bool {
+  openings = (was?.opening, now?.opening)
+  designs = (was?.design, now?.design)
+  match event {
+    :measured(from, to) => openings == (from, some(to)) and designs.0 == designs.1
+    :designed(from, to) => designs == (from, some(to)) and openings.0 == openings.1
+    :went_back(from, to) => openings == (some(from.opening), some(to.opening))
+      and designs == (some(from.design), some(to.design))
+    else => false
+  }
 }
 
 pub fn change_cancels_signatures(before: State, after: State) -> Bool {

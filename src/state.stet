@@ -129,6 +129,12 @@ pub State is saved_state.Stored {
     )
     proved require kept_details
 
+    kept_gates = tx.keeps_rule(
+      "a history has the old and the new numbers of each change to its gate, and of no other",
+      order_rules.gate_changes_are_kept(before, after),
+    )
+    proved require kept_gates
+
     kept_canceling = tx.keeps_rule(
       "a change to the measurements or the design cancels both signatures, in a new revision",
       order_rules.change_cancels_signatures(before, after),

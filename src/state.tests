@@ -1,6 +1,6 @@
 // These tests break each rule in `State.rules` on purpose. The mutations never do, so nothing else
 // would notice if a rule were weakened or removed.
-import ../share/gate { Design, Opening, one_rise, plain_bars, sloping }
+import ../share/gate { Design, Gate, Opening, one_rise, plain_bars, sloping }
 import ./history { Event }
 import ./intake { driveway }
 import ./order { Details, Signature }
@@ -61,15 +61,24 @@ test "a history's entry names whoever made it, and is kept for that order's cust
 }
 
 // Returns whether the rules let someone change Carla's order from `was` to `now`. By default the
-// change counts an undo and records the details, so that the rules about those don't refuse it.
+// change counts an undo and records what changed, so that the rules about those don't refuse it.
 fn may_change(user_id: Str, role: Role, was: Order, now: Order, undos: Int = 1) -> Bool {
   var before = State {}
   before.orders.insert("1", Private("carla", was))
   var after = copy before, tx = saved_state.fake_tx(user_id, Moment.epoch(), role.rank())
   after.orders.put("1", Private("carla", Order { ..now, undo_count: was.undo_count + undos }))
-  add_entry(edit after, "1", author_id: user_id, event: :changed_details(was.details, now.details))
+  add_entry(edit after, "1", author_id: user_id, event: event_for(was, now))
   saved_state.run_rules(before, after, edit tx)
   tx.broken_rule is none
+}
+
+fn event_for(was: Order, now: Order) -> Event {
+  if now.opening is some(opening) and was.opening != opening {
+    return :measured(was.opening, opening)
+  }
+
+  if now.design is some(chosen) and was.design != chosen { return :designed(was.design, chosen) }
+  :changed_details(was.details, now.details)
 }
 
 const measured = Order { ..new_order, opening: sloping, revision: 1 }
@@ -105,6 +114,30 @@ test "a change to an order's details puts the old and the new ones in its histor
   })
 
   expect is_kept == (event == truth)
+}
+
+test "a history has the old and the new numbers of each change to its gate, and of no other" {
+  (wider, lower) = (Opening { ..sloping, width: 3_300 }, Design { ..plain_bars, height: 900 })
+  first = Gate { opening: sloping, design: plain_bars }
+  both = Gate { opening: wider, design: lower }
+  truths: List<(Gate, Event)> = [
+    (first, :wrote("Hola")),
+    (Gate { ..first, opening: wider }, :measured(sloping, wider)),
+    (Gate { ..first, design: lower }, :designed(plain_bars, lower)),
+    (both, :went_back(first, both)),
+  ]
+  lies: List<Event> = [:measured(none, wider), :designed(none, lower), :went_back(both, both)]
+  (now, truth) = each(truths)
+  event = each(truths.map(it => it.1) + lies)
+
+  var before = State {}
+  before.orders.insert("1", Private("carla", designed))
+  var after = copy before, tx = saved_state.fake_tx("olga", Moment.epoch(), Role.owner.rank())
+  revised = Order { ..designed, revision: 3, opening: now.opening, design: now.design }
+  after.orders.put("1", Private("carla", revised))
+  add_entry(edit after, "1", author_id: "olga", event: event)
+  saved_state.run_rules(before, after, edit tx)
+  expect (tx.broken_rule is none) == (event == truth)
 }
 
 fn signed_by(signer_id: Str) -> Signature { Signature { signer_id, name: "", at: Moment.epoch() } }
