@@ -1,6 +1,6 @@
 # Portones
 
-An ironwork shop's order book, in Mexican Spanish and English. An installer measures an opening, and the smith designs its gate while the app draws it and checks that it clears the ground. A gate is one leaf on either post, or a pair, and opens inward or outward. Once the customer and the smith have signed, it issues a cutting list to print, with a sawing plan and a mark for each bar. Any change to the measurements or the design cancels both signatures. Each order keeps its messages and its history. NOTES.md has the rules, and who may do what.
+An ironwork shop's order book, in Mexican Spanish and English. An installer measures an opening, and the smith designs its gate while the app draws it and checks that it clears the ground. A gate is one leaf on either post, or a pair, and opens inward or outward. Once the customer and the smith have signed, it issues a cutting list to print, with a sawing plan and a mark for each bar. Any change to the measurements or the design cancels both signatures. Each order keeps its messages and its history, from which the shop can go back to an earlier version of its gate. NOTES.md has the rules, and who may do what.
 
     ADMIN_EMAIL=you@example.com ADMIN_PASSWORD=… stet run --watch    # then open http://127.0.0.1:8081
 
@@ -28,6 +28,13 @@ That needs Node 22.15 or later, and prints the mail that it would send. Sign in 
 **For measuring and designing:**
 - A call that's accepted saves just the numbers that were sent.
 
+**For going back:**
+- A call that's accepted is from staff, on an open order, and names its current revision. Its entry changed the measurements or the design, and isn't from before the first design.
+- The gate then has the last measurements and the last design that the history gives, up to and including that entry. That's also the gate that the history sends with the entry's button.
+- If that's the present gate, nothing changes. Otherwise it's one new revision with no signatures, and the title, the address, the phone and every other order stay as they are.
+
+The rules about every change, below, cover the rest: who may change which part, that a history tells the truth about its gate, and that no entry is removed or altered.
+
 **For signing:**
 - A call to sign is accepted exactly when the revision that it names is the current one, nothing has since been taken back or reopened, the order is open, the gate clears the rise that was measured for its way, its bars and gaps fit, that line is blank and the caller's to sign, and the caller isn't a customer who made the history's last 100 entries.
 - The signature goes on that revision, and no order's numbers or other signatures change. An order is shown with its own revision, and a revision never stands for two sets of numbers.
@@ -42,6 +49,7 @@ These are about the one call that signs today. A new way to sign would need its 
 - A canceled order has no signatures, and is reopened with none. An installed one has both. Neither's gate or signatures change until it's reopened.
 - A revision that's marked as installed is remembered as installed once it's reopened, and no other revision is.
 - Only staff change the address of an order that has been measured. Any change to the title, the address or the phone puts the old and the new values in the history.
+- Any change to the measurements or the design puts the old and the new numbers in the history, and no entry tells of such a change that wasn't made.
 - No order is deleted or handed to someone else. Each change to one adds to its history, under the account of whoever made it, and no history is rewritten.
 - Removing a signature or reopening an order raises its revision or its count of undos, and neither ever goes down. So a call to sign from before that is refused.
 - A customer who has made an order's last 100 entries can add another only by taking their signature back.
@@ -61,19 +69,19 @@ The last two cover the calls that are listed in src/privacy.stet, and say nothin
 ### Where the proofs stop
 - They trust Stet's libraries to store rows, and to say who is calling and in what role.
 - They're about calls that end in a reply or a refusal. A call that panics saves nothing.
-- The rules about changes don't look at a row that another build saved, or that came from a backup, until it changes. An order that an earlier release reopened after installation isn't remembered as installed.
+- The rules about changes don't look at a row that another build saved, or that came from a backup, until it changes. An order that an earlier release reopened after installation isn't remembered as installed. Going back takes an earlier release's entries at their word.
 
 ## What's checked as it runs
 An order's type has no room for a signature on a gate that lacks the rise for its way, that would hit the ground, or whose bars and gaps don't fit. That's checked whenever an order is made or changed, and the proofs about a signed gate and its cutting list rest on it. In the same way, an opening has at least one rise, and a design has a center gap exactly when it's a pair. That only staff set someone else's name is checked at each change, and so is each of the proved rules about changes.
 
 ## What's only tested
-- All of the page, including its drawings and figures, which post a single leaf is drawn on, the words for each way, the order book's piles, its warnings, and that it sends the revision that the person saw.
-- That calls other than signing are accepted when they should be, that a late one is refused, an order's other stages, and which actions the page offers. src/workflow.tests compares these with a plain model.
+- All of the page, including its drawings and figures, which post a single leaf is drawn on, the words for each way, the order book's piles, its warnings, the question before going back, and that it sends the revision that the person saw.
+- That calls other than signing are accepted when they should be, that a late one is refused, an order's other stages, which actions the page offers, and which entries it offers to go back to. src/workflow.tests compares these with a plain model.
 - That a history's other entries describe the right change, that a signature has its signer's name, the limits on messages and on requests, and the flag on a new one.
 - That nothing else tells a customer about other orders, such as the order of their list, a request for a new gate, or someone else's messages.
 - Mail, and the rest of accounts and invitations, including that a refused invitation leaves the name and the link as they were, and that an address is recognized in capitals.
 - People acting at once, lost replies, restarts and crashes.
-- That an earlier release's data still opens. src/earlier_data/ has two samples of it.
+- That an earlier release's data still opens. src/earlier_data/ has three samples of it.
 
 The server opens data in which another release left a canceled order with its signatures, and withholds that order's cutting list. If it's reopened, both have to sign again.
 
@@ -92,7 +100,7 @@ Stet's pages are experimental, and `stet doc KNOWN.pages` lists their known bugs
 
 **Anyone may join, so strangers could fill a small server.** Each account can store about 2 MB that's never deleted, and one network address can make 600 accounts an hour. A full server saves nothing new. To allow invitations only, set `anyone_may_join` to false in share/joining.stet before you make the release. Staff then invite every customer, and accounts that already exist go on working.
 
-Take a backup before you upgrade from a release that had only one way of hanging. Its data opens as it is, but going back takes that backup.
+Take a backup before you upgrade from a release that had only one way of hanging, or had no "Go back to this". Its data opens as it is, but returning to that release takes the backup.
 
 For a hosting service, run `stet release --verify --target x86_64-linux-gnu` and then `stet deploy docker`, which adds a Dockerfile and out/backup. Ship everything in out/, and give it these settings. `stet doc DEPLOY BACKUPS` has the rest.
 - HOST=0.0.0.0 serves other machines, and PORT is 8080 by default. HOSTS lists the names that people call it by, separated by commas, such as notes.example.com or a router's nas.lan or nas.fritz.box. The server refuses any other, apart from an address or a local name such as localhost.
