@@ -93,7 +93,9 @@ pub fn other_orders_seem_missing(
 
   if user.role != 0 or db.orders.get(seen.value.id)?.owner == user.id { return proof_only(true) }
   if_there = outcome(() => attempt(edit db, edit tx, user, seen, mutation))
+  prove if_there is :refused(_)
   db.orders.remove(seen.value.id)
   if_missing = outcome(() => attempt(edit db, edit tx, user, seen, mutation))
+  prove if_missing is :refused(_)
   proof_only(if_there is :refused(_) and identical(if_there, if_missing))
 }
