@@ -22,22 +22,26 @@ That needs Node 22.15 or later, and prints the mail that it would send. Sign in 
 - Its sawing plan gives each piece exactly once. Each 6,000 mm length holds its pieces with a 3 mm cut between each two, and its offcut is what's left. The plan may not be the thriftiest.
 
 **For an order's stage, in the order book, on its screen and on its cutting list:**
-- It's "Ready to cut" exactly when it's open, both have signed and its revision isn't remembered as installed. If it is, it's "Reopened after installation".
+- An open order that both have signed is "Ready to cut", or "Reopened after installation" if its revision is remembered as installed. No other order has either stage.
 - It's "To measure" exactly when it's open, and has no measurements or lacks the rise for its design's way.
 
 **For measuring and designing:**
-- A call that's accepted saves just the numbers that were sent.
+- A call that's accepted saves the numbers that were sent. A late one can be accepted too, as "Where the proofs stop" says.
 
 **For going back:**
-- A call that's accepted is from staff, on an open order, and names its current revision. Its entry changed the measurements or the design, and isn't from before the first design.
-- The gate then has the last measurements and the last design that the history gives, up to and including that entry. That's also the gate that the history sends with the entry's button.
+- Only staff can go back, on an open order, and from its current revision. The chosen entry has to be one that changed the measurements or the design, from the first design on.
+- The gate becomes what the history says that it was just after that entry. The server sends that same gate for the page's question.
 - If that's the present gate, nothing changes. Otherwise it's one new revision with no signatures, and the title, the address, the phone and every other order stay as they are.
 
-The rules about every change, below, cover the rest: who may change which part, that a history tells the truth about its gate, and that no entry is removed or altered.
+The rules about every change, below, also hold for going back. They say who may change which part, that the saved history has each change to the gate, and that no entry is removed or altered.
 
 **For signing:**
-- A call to sign is accepted exactly when the revision that it names is the current one, nothing has since been taken back or reopened, the order is open, the gate clears the rise that was measured for its way, its bars and gaps fit, that line is blank and the caller's to sign, and the caller isn't a customer who made the history's last 100 entries.
-- The signature goes on that revision, and no order's numbers or other signatures change. An order is shown with its own revision, and a revision never stands for two sets of numbers.
+- A call to sign is accepted exactly when all of these hold:
+  - It names the current revision of an open order, and nothing has since been taken back or reopened.
+  - The gate clears the rise that was measured for its way, and its bars and gaps fit.
+  - That line is blank, and is the caller's to sign.
+  - The caller isn't a customer who made the history's last 100 entries.
+- The signature goes on that revision, and no order's numbers or other signatures change. An order's numbers are sent with their own revision, and a revision never stands for two sets of numbers.
 
 These are about the one call that signs today. A new way to sign would need its own claim about the revision.
 
@@ -47,7 +51,7 @@ These are about the one call that signs today. A new way to sign would need its 
 - Only an order's customer signs as its customer, and only a smith or an owner who isn't that customer signs as the smith.
 - Only an installer or an owner changes the measurements or marks a gate as installed. Only a smith or an owner changes the design, or cancels or reopens an order. Customers change only their own orders.
 - A canceled order has no signatures, and is reopened with none. An installed one has both. Neither's gate or signatures change until it's reopened.
-- A revision that's marked as installed is remembered as installed once it's reopened, and no other revision is.
+- A revision that's marked as installed is remembered as installed once it's reopened, and no other revision is. It's only tested that reopening keeps the same revision, which the warning on its list depends on.
 - Only staff change the address of an order that has been measured. Any change to the title, the address or the phone puts the old and the new values in the history.
 - Any change to the measurements or the design puts the old and the new numbers in the history, and no entry tells of such a change that wasn't made.
 - No order is deleted or handed to someone else. Each change to one adds to its history, under the account of whoever made it, and no history is rewritten.
@@ -59,16 +63,17 @@ These are about the one call that signs today. A new way to sign would need its 
 - Inviting an address that's already invited succeeds only with the role that it has.
 
 **For privacy:**
-- Queries and mutations can only look inside an order or its history through a function that refuses other customers, and no index holds any of their contents.
+- The server's calls can read an order or its history only through one function, which refuses other customers. No index holds what's in them.
 - A customer can list and open just their own orders, and staff all of them.
 - Adding, changing or removing someone else's order makes no difference to what a customer is told, or how they're refused, when they ask for any order, its forms, its history or its cutting list.
 - A customer who tries to change someone else's order, or to write in it, is refused just as if it didn't exist.
 
-The last two cover the calls that are listed in src/privacy.stet, and say nothing of how long a reply takes.
+The last two cover the calls that are listed in src/privacy.stet. They don't rule out a reply that gives away something of the other order's history, such as that it's full, and they say nothing of how long a reply takes.
 
 ### Where the proofs stop
 - They trust Stet's libraries to store rows, and to say who is calling and in what role.
 - They're about calls that end in a reply or a refusal. A call that panics saves nothing.
+- They don't stop a request that was held up on the network from undoing later work. A late save of the measurements, the design or the details is accepted if they're back to what it started from, as after going back. So is a late call that sets a role or enables an account. REVIEWS.md has the cases.
 - The rules about changes don't look at a row that another build saved, or that came from a backup, until it changes. An order that an earlier release reopened after installation isn't remembered as installed. Going back takes an earlier release's entries at their word.
 
 ## What's checked as it runs
@@ -76,9 +81,11 @@ An order's type has no room for a signature on a gate that lacks the rise for it
 
 ## What's only tested
 - All of the page, including its drawings and figures, which post a single leaf is drawn on, the words for each way, the order book's piles, its warnings, the question before going back, and that it sends the revision that the person saw.
-- That calls other than signing are accepted when they should be, that a late one is refused, an order's other stages, which actions the page offers, and which entries it offers to go back to. src/workflow.tests compares these with a plain model.
-- That a history's other entries describe the right change, that a signature has its signer's name, the limits on messages and on requests, and the flag on a new one.
-- That nothing else tells a customer about other orders, such as the order of their list, a request for a new gate, or someone else's messages.
+- That calls other than signing are accepted when they should be, an order's other stages, which actions the page offers, and which entries it offers to go back to. src/workflow.tests compares these with a plain model.
+- That a late call to take back a signature, mark a gate as installed, cancel or reopen is refused.
+- That a history is sent to the page as it was saved, that its other entries describe the right change, and that each entry and signature has the right person's name.
+- The limits on messages and on requests, and the flag on a new message.
+- That nothing else tells a customer about other orders, such as the order of their list, a request for a new gate, or someone else's history and messages.
 - Mail, and the rest of accounts and invitations, including that a refused invitation leaves the name and the link as they were, and that an address is recognized in capitals.
 - People acting at once, lost replies, restarts and crashes.
 - That an earlier release's data still opens. src/earlier_data/ has three samples of it.
