@@ -1,8 +1,5 @@
 # Notes
 
-## Open questions
-- **May a smith go back to other measurements, or an installer to another design?** The ticket gives "Go back to this" to "the shop's staff", but rule 9 says who changes each, and the ticket doesn't lift it. So the rule stands. Going back is refused whole if it would change a part that isn't the person's, and only an owner can go back when both would change. All of the ticket's cases fit that. To let any of the staff go back to anything, rule 9 would need an exception.
-
 ## Who may do what
 | | Customer | Installer | Smith | Owner |
 |-|-|-|-|-|
@@ -29,7 +26,7 @@
 6. Only the order's customer signs as its customer, only a smith or an owner signs as the smith, and nobody signs for both.
 7. There's a cutting list only while both signatures stand.
 8. Customers see only their own gates, and can't tell what other orders there are.
-9. Only an installer or an owner changes the measurements, and only a smith or an owner changes the design. That includes going back.
+9. Only an installer or an owner changes the measurements, and only a smith or an owner changes the design. That includes going back, so a smith can't go back to other measurements, nor an installer to another design.
 10. An order is never deleted or handed to another customer, and its history is never rewritten.
 11. An installed or canceled order's gate and signatures stay as they are until it's reopened.
 12. While the numbers stay the same, a signature goes only if its signer takes it back before the other has signed, or the order is canceled.
