@@ -1,9 +1,10 @@
-import calls { Edit, Seen }
+import calls { Seen }
 import server/access_test { Customer }
 import server/scenarios { TestClient, anonymous }
 import server/two_worlds
-import ../share/gate { Opening, one_rise, plain_bars, sloping }
+import ../share/gate { Design, Opening, one_rise, plain_bars, sloping }
 import ./account { joined, signed_in }
+import ./counted { Counted }
 import ./main { play }
 import ./intake { driveway }
 import ./order { Details }
@@ -47,11 +48,11 @@ test "a stranger who knows an order's id can't tell whether it has changed" with
   set_time_limit(5m)
   two_worlds.run(play, worlds => {
     (Shop { installer, id, .. }, diego) = (shop.with_approval(), joined("diego"))
-    steeper = Edit.of(some(sloping), some(Opening { ..sloping, rises: one_rise(200) }))
+    steeper = shop.measuring(shop.look(installer, id), Opening { ..sloping, rises: one_rise(200) })
     _ = worlds.secretly(
       owner: installer,
       outsiders: [diego, anonymous()],
-      () => installer.post_call(Server.gates.measure(id, steeper)),
+      () => installer.post_call(steeper),
     )
 
     try_order_calls(diego, id)
@@ -130,8 +131,10 @@ fn close_and_reopen_an_order(customer: TestClient, owner: TestClient, details: D
 
 // two_worlds can't make up the arguments of these calls by itself.
 fn try_order_calls(outsider: TestClient, id: Str) {
-  _ = outsider.post_call(Server.gates.measure(id, Edit.of(none, some(sloping))))
-  _ = outsider.post_call(Server.gates.design(id, Edit.of(none, some(plain_bars))))
+  measured = shop.change_of(Counted<Opening?> { content: none, changes: 0 }, some(sloping))
+  designed = shop.change_of(Counted<Design?> { content: none, changes: 0 }, some(plain_bars))
+  _ = outsider.post_call(Server.gates.measure(id, measured))
+  _ = outsider.post_call(Server.gates.design(id, designed))
   _ = outsider.post_call(Server.intake.open_for(driveway, "someone"))
   seen = Seen.of(Version { id, revision: 2, undo_count: 0 })
   _ = outsider.post_call(Server.gates.go_back(seen, shop.first_design))

@@ -1,35 +1,37 @@
 // Measuring an opening, designing its gate, and going back to an earlier version of both.
 import calls { Edit, Seen }
 import server/backend { Tx, User }
-import ../share/gate { Design, Gate, Opening }
+import ../share/gate { Design, Opening }
 import ./access { Found }
+import ./counted { Counted }
 import ./history { Event }
 import ./notices
 import ./order { Order }
 import ./state { State }
 import ./workflow { Version }
 
-// An Edit can't overwrite numbers that someone else has saved since the form was opened.
 export mutation measure(
   user: User,
   edit db: State,
   edit tx: Tx,
   id: Text,
-  change: Edit<Opening?>,
-) -> Opening? {
+  change: Edit<Counted<Opening?>>,
+) -> Counted<Opening?> {
+  // The form began with the saved measurements and their count, and what it sent is saved.
   claim if succeeds {
-    sent = change.over((old db).saved_order(id)?.opening) catch _ { none }
-    sent is not none and db.saved_order(id)?.opening == sent
+    (old db).saved_order(id) is some(was)
+      and counted.sent(change, was.opening, was.opening_changes) is some(some(sent))
+      and db.saved_order(id)?.opening == sent
   }
 
   found = access.order_to_change(db, user, id, :measure)
-  opening = change.over(found.order.opening) else fail calls.invalid("Enter the measurements.")
-  if found.order.opening != opening {
-    revised = Order { ..found.order.next_revision(), opening }
-    save_revision(edit db, edit tx, found, revised, :measured(found.order.opening, opening))
-  }
+  opening = change.over(found.order.counted_opening()).content
+    else fail calls.invalid("Enter the measurements.")
+  if found.order.opening == opening { return found.order.counted_opening() }
 
-  opening
+  revised = found.order.revised(opening, found.order.design)
+  save_revision(edit db, edit tx, found, revised, :measured(found.order.opening, opening))
+  revised.counted_opening()
 }
 
 export mutation design(
@@ -37,21 +39,22 @@ export mutation design(
   edit db: State,
   edit tx: Tx,
   id: Text,
-  change: Edit<Design?>,
-) -> Design? {
+  change: Edit<Counted<Design?>>,
+) -> Counted<Design?> {
   claim if succeeds {
-    sent = change.over((old db).saved_order(id)?.design) catch _ { none }
-    sent is not none and db.saved_order(id)?.design == sent
+    (old db).saved_order(id) is some(was)
+      and counted.sent(change, was.design, was.design_changes) is some(some(sent))
+      and db.saved_order(id)?.design == sent
   }
 
   found = access.order_to_change(db, user, id, :design)
-  chosen = change.over(found.order.design) else fail calls.invalid("Enter the design.")
-  if found.order.design != chosen {
-    revised = Order { ..found.order.next_revision(), design: chosen }
-    save_revision(edit db, edit tx, found, revised, :designed(found.order.design, chosen))
-  }
+  chosen =
+    change.over(found.order.counted_design()).content else fail calls.invalid("Enter the design.")
+  if found.order.design == chosen { return found.order.counted_design() }
 
-  chosen
+  revised = found.order.revised(found.order.opening, chosen)
+  save_revision(edit db, edit tx, found, revised, :designed(found.order.design, chosen))
+  revised.counted_design()
 }
 
 // `place` counts the history's entries from 0, oldest first. The numbers come from that history,
@@ -96,8 +99,7 @@ export mutation go_back(user: User, edit db: State, edit tx: Tx, seen: Seen<Vers
 
   access.permit_restoring(user, found, restored)
   if present != restored {
-    Gate { opening, design } = restored
-    revised = Order { ..found.order.next_revision(), opening, design }
+    revised = found.order.revised(restored.opening, restored.design)
     save_revision(edit db, edit tx, found, revised, :went_back(present, restored))
   }
 }

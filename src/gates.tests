@@ -37,9 +37,9 @@ test "the server refuses blank rises, a rise of 2,001, and a center gap that doe
     shop.Shop { owner, id, .. } = shop.with_design()
     before = owner.send(Server.order_book.get(id))
     remeasured = Opening { ..sloping, rises: Rises { right_outward: 77 } }
-    measuring = owner.new_call(Server.gates.measure(id, Edit.of(some(sloping), some(remeasured))))
+    measuring = owner.new_call(shop.measuring(before, remeasured))
     pair = hung(plain_bars, :pair_inward)
-    designing = owner.new_call(Server.gates.design(id, Edit.of(some(plain_bars), some(pair))))
+    designing = owner.new_call(shop.designing(before, pair))
     (call, good, bad) = each(
       (measuring, `"right_outward":77`, ""),
       (measuring, `"right_outward":77`, `"left_inward":60,"right_outward":2001`),
@@ -58,11 +58,12 @@ test "the server refuses blank rises, a rise of 2,001, and a center gap that doe
 test "of two people who measure at once, one is refused, and the other's numbers are saved" {
   play(() => {
     shop.Shop { installer, owner, id, .. } = shop.with_request()
+    shown = shop.look(owner, id)
     simulate(only: [], () => {
       people = [copy installer, copy owner]
       replies = tasks.map_index(2, i => {
         opening = Opening { width: 3_000, rises: one_rise(i) }
-        people[i].post_call(Server.gates.measure(id, Edit.of(none, some(opening))))
+        people[i].post_call(shop.measuring(shown, opening))
       })
 
       expect replies.count(reply => reply.status() == 200) == 1

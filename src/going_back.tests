@@ -1,5 +1,4 @@
 // The calls that go back to an earlier version. screens/going_back.tests has the page's side.
-import calls { Edit }
 import tasks
 import server/scenarios
 import ../share/gate { Design, Gate, Opening, hung, one_rise }
@@ -118,11 +117,12 @@ test "if two go back just as a third signs and a fourth redesigns, no change is 
     shop.measure(installer, id, wider)
     seen = version(owner, id)
     thicker = Design { ..taller, bar_width: 25 }
+    redesigning = shop.designing(shown(scene), thicker)
     simulate(only: [], () => {
       replies = tasks.map_index(4, i => match i {
         0 => owner.post_call(Server.gates.go_back(seen, first_design))
         1 => installer.post_call(Server.gates.go_back(seen, first_design + 1))
-        2 => smith.post_call(Server.gates.design(id, Edit.of(some(taller), some(thicker))))
+        2 => smith.post_call(redesigning)
         else => customer.post_call(Server.signing.sign(seen, :customer))
       })
 

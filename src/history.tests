@@ -50,8 +50,7 @@ test "a history that's full of messages doesn't stop the work" {
     }
 
     expect customer.send(Server.history.write(id, "Hola")) fails e and e.message.contains("is full")
-    correction = calls.Edit.of(driveway, Details { ..driveway, title: "Patio" })
-    expect customer.send(Server.intake.correct(id, correction)) fails e
+    expect shop.correct(customer, id, Details { ..driveway, title: "Patio" }) fails e
       and e.message.contains("is full")
     shop.measure(installer, id, sloping)
     shop.design(smith, id, plain_bars)
@@ -85,8 +84,7 @@ test "after fifty messages with no answer, a customer can sign but has to wait t
     writing = Server.history.write(id, "Hola")
     for _ in 0..50 { customer.send(writing) }
     expect customer.send(writing) fails e and e.message.contains("wait for the shop")
-    correction = calls.Edit.of(driveway, Details { ..driveway, title: "Patio" })
-    expect customer.send(Server.intake.correct(id, correction)) fails e
+    expect shop.correct(customer, id, Details { ..driveway, title: "Patio" }) fails e
       and e.message.contains("wait for the shop")
 
     shop.sign(customer, id, :customer)

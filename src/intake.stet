@@ -2,6 +2,7 @@
 import calls { Edit }
 import server/backend { After, Staff, Tx, User }
 import ./access { Found }
+import ./counted { Counted }
 import ./history
 import ./order { Details, Order }
 import ./state { State }
@@ -56,19 +57,27 @@ export mutation correct(
   edit db: State,
   edit tx: Tx,
   id: Text,
-  change: Edit<Details>,
-) -> Details {
+  change: Edit<Counted<Details>>,
+) -> Counted<Details> {
+  // The form began with the saved details and their count, and what it sent is saved.
+  claim if succeeds {
+    (old db).saved_order(id) is some(saved)
+      and counted.sent(change, saved.details, saved.details_changes) is some(sent)
+      and db.saved_order(id)?.details == sent
+  }
+
   var found = access.order_to_change(db, user, id, :correct)
   was = copy found.order.details
-  details = change.over(was)
+  details = change.over(found.order.counted_details()).content
   if details.address != was.address { access.permit(user, found, :change_address) }
   if details != was {
     history.check_has_room(db, user, id)
     found.order.details = details
+    found.order.details_changes += 1
     history.save(edit db, tx, found, :changed_details(was, details))
   }
 
-  details
+  found.order.counted_details()
 }
 
 // These can't be mistaken for each other when they're chalked on a bar, and they spell no words.

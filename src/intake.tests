@@ -4,7 +4,6 @@ import server/scenarios { anonymous, kill, start }
 import ../share/gate { Opening, sloping }
 import ../share/hanging { Rises }
 import ./account { joined, signed_in }
-import ./gates
 import ./main { play }
 import ./order_book
 import ./people { invited }
@@ -82,7 +81,7 @@ test "correcting the phone keeps the signatures" with scenarios {
   play(() => {
     Shop { customer, id, .. } = shop.with_approval()
     corrected = Details { ..driveway, phone: "33 5550 0142" }
-    _ = customer.send(Server.intake.correct(id, Edit.of(driveway, corrected)))
+    shop.correct(customer, id, corrected)
     shown = customer.send(Server.order_book.get(id))
     expect shown.details == corrected and shown.stage is :approved
   })
@@ -93,10 +92,11 @@ test "if a customer moves a gate just as it's measured, the move comes first or 
   play(() => {
     Shop { customer, installer, id, .. } = shop.with_request()
     moved = Details { ..driveway, address: "Juárez 80" }
+    shown = shop.look(customer, id)
     simulate(only: [], () => {
       replies = tasks.map_index(2, i => match i {
-        0 => installer.post_call(Server.gates.measure(id, Edit.of(none, some(sloping))))
-        else => customer.post_call(Server.intake.correct(id, Edit.of(driveway, moved)))
+        0 => installer.post_call(shop.measuring(shown, sloping))
+        else => customer.post_call(shop.correcting(shown, moved))
       })
 
       is_moved = customer.send(Server.order_book.get(id)).details == moved

@@ -1,11 +1,8 @@
 // Compares an order's forms with a plain model of rule 16 in NOTES.md, while saves are held up and
 // arrive in any order.
-import calls { Edit }
 import server/scenarios { Call }
 import ../share/gate { Design, Opening, one_rise }
-import ./gates
 import ./history
-import ./intake
 import ./main { play }
 import ./order { Details }
 import ./order_book { Form, ShownOrder }
@@ -27,7 +24,7 @@ fn other_value(scene: Shop, shown: ShownOrder, form: Form) -> Call {
         hidalgo
       }
 
-      scene.owner.new_call(Server.intake.correct(scene.id, Edit.of(shown.details, other)))
+      scene.owner.new_call(shop.correcting(shown, other))
     }
     :measure => {
       other = Opening {
@@ -35,11 +32,11 @@ fn other_value(scene: Shop, shown: ShownOrder, form: Form) -> Call {
         rises: one_rise(if shown.opening == gentle_slope { 7 } else { 40 }),
       }
 
-      scene.owner.new_call(Server.gates.measure(scene.id, Edit.of(shown.opening, some(other))))
+      scene.owner.new_call(shop.measuring(shown, other))
     }
     :design => {
       other = Design { ..thin_bars, height: if shown.design == thin_bars { 2_000 } else { 1_800 } }
-      scene.owner.new_call(Server.gates.design(scene.id, Edit.of(shown.design, some(other))))
+      scene.owner.new_call(shop.designing(shown, other))
     }
   }
 }

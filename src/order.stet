@@ -1,5 +1,6 @@
 // An order for one gate, as it's saved.
 import ../share/gate { Design, Gate, Opening }
+import ./counted { Counted }
 
 // A form shows the message that follows each `where`.
 pub type Title = Text
@@ -48,6 +49,11 @@ pub data Order {
 
   // Whether this revision has been reopened after it was installed, and so is already hanging.
   was_installed: Bool = false,
+
+  // Each form has its own count, so that a change in one doesn't get in the way of saving another.
+  details_changes: Int = 0,
+  opening_changes: Int = 0,
+  design_changes: Int = 0,
 } where (customer_signature is none and smith_signature is none) or can_be_built(opening, design)
 
 fn can_be_built(measured: Opening?, chosen: Design?) -> Bool {
@@ -73,6 +79,18 @@ spec fn clears(design: Design, measured: Int?) -> Bool {
 }
 
 pub fn Order.gate(self) -> Gate? { Gate.of(@opening, @design) }
+
+pub fn Order.counted_details(self) -> Counted<Details> {
+  Counted { content: @details, changes: @details_changes }
+}
+
+pub fn Order.counted_opening(self) -> Counted<Opening?> {
+  Counted { content: @opening, changes: @opening_changes }
+}
+
+pub fn Order.counted_design(self) -> Counted<Design?> {
+  Counted { content: @design, changes: @design_changes }
+}
 
 pub fn Order.signature(self, party: Party) -> Signature? {
   // The claims about signing read a signature with this, as the code does.
@@ -126,7 +144,17 @@ pub fn Order.set_signature(edit self, party: Party, take signature: Signature?) 
   }
 }
 
-// Every change to the measurements or the design starts from this.
+// Every change to the measurements or the design is made by this.
+pub fn Order.revised(self, opening: Opening?, design: Design?) -> Order {
+  Order {
+    ..@next_revision(),
+    opening,
+    design,
+    opening_changes: @opening_changes + if opening == @opening { 0 } else { 1 },
+    design_changes: @design_changes + if design == @design { 0 } else { 1 },
+  }
+}
+
 pub fn Order.next_revision(self) -> Order {
   Order {
     ..self,

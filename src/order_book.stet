@@ -3,6 +3,7 @@ import server/backend { User }
 import ../share/gate { Design, Opening }
 import ./access { Found }
 import ./account
+import ./counted { Counted }
 import ./history
 import ./order { Details, Order, Signature, Stage }
 import ./state { State }
@@ -72,6 +73,11 @@ pub data ShownOrder {
   customer_signature: ShownSignature?,
   smith_signature: ShownSignature?,
   allowed: List<Action>,
+
+  // What each form begins with.
+  counted_details: Counted<Details>,
+  counted_opening: Counted<Opening?>,
+  counted_design: Counted<Design?>,
 }
 
 // The numbers and the signatures come with their own revision, which is what a person then signs.
@@ -105,6 +111,15 @@ table Form.action(self) -> Action {
 
 // A form's screen calls this, so that it's refused before anything is typed.
 export query get_to_change(user: User, db: State, id: Text, form: Form) -> ShownOrder {
+  claim if succeeds {
+    db.saved_order(id) is some(saved)
+      and result.counted_details
+        == Counted { content: saved.details, changes: saved.details_changes }
+      and result.counted_opening
+        == Counted { content: saved.opening, changes: saved.opening_changes }
+      and result.counted_design == Counted { content: saved.design, changes: saved.design_changes }
+  }
+
   shown(db, user, access.order_to_change(db, user, id, form.action()))
 }
 
@@ -121,5 +136,8 @@ pub fn shown(db: State, user: User, found: Found) -> ShownOrder {
     customer_signature: found.order.customer_signature.map(it => ShownSignature(it)),
     smith_signature: found.order.smith_signature.map(it => ShownSignature(it)),
     allowed: access.allowed(user, found),
+    counted_details: found.order.counted_details(),
+    counted_opening: found.order.counted_opening(),
+    counted_design: found.order.counted_design(),
   }
 }

@@ -179,6 +179,22 @@ pub fn undoing_outdates_decisions(before: State, after: State) -> Bool {
   })
 }
 
+// A save names the count that its form began with. That rises with each change and never falls, so
+// the save can't be accepted after one. It moves for nothing else, which would stop a fair save.
+pub fn changes_outdate_saves(before: State, after: State) -> Bool {
+  after.orders.all_changes(before.orders, (_, old_row, new_row) => {
+    was = inside(old_row) else return true
+    now = inside(new_row) else return true
+    is_counted(now.details != was.details, was.details_changes, now.details_changes)
+      and is_counted(now.opening != was.opening, was.opening_changes, now.opening_changes)
+      and is_counted(now.design != was.design, was.design_changes, now.design_changes)
+  })
+}
+
+fn is_counted(has_changed: Bool, was: Int, now: Int) -> Bool {
+  if has_changed { now > was } else { now == was }
+}
+
 pub fn staff_close_and_reopen(before: State, after: State, role: Role) -> Bool {
   after.orders.all_changes(before.orders, (_, old_row, new_row) => {
     now = inside(new_row) else return true

@@ -5,6 +5,7 @@ import server/backend { Tx, User }
 import server/private_rows { Private }
 import ../share/gate { Design, Opening }
 import ./closing
+import ./counted { Counted }
 import ./cutting { Sheet }
 import ./gates
 import ./history { Message, ShownEntry }
@@ -54,9 +55,9 @@ pub fn other_orders_change_no_reply(
 }
 
 pub type Mutation =
-  | correct(Edit<Details>)
-  | measure(Edit<Opening?>)
-  | design(Edit<Design?>)
+  | correct(Edit<Counted<Details>>)
+  | measure(Edit<Counted<Opening?>>)
+  | design(Edit<Counted<Design?>>)
   | go_back(Int)
   | write(Message)
   | sign(Party)

@@ -1,13 +1,14 @@
 // The people in the scenes, and the calls that they make most often.
-import calls { Edit, Seen }
+import calls { Edit, ExportCall, Seen }
 import server/scenarios { TestClient }
 import ../share/gate { Design, Opening, one_rise, plain_bars, sloping }
 import ../share/hanging { Rises }
 import ./account { joined, signed_in }
+import ./counted { Counted }
 import ./gates
 import ./intake { driveway }
 import ./order { Details, Party, Stage }
-import ./order_book
+import ./order_book { ShownOrder }
 import ./people { invited }
 import ./signing
 import ./workflow { Version }
@@ -93,14 +94,35 @@ pub fn sign(person: TestClient, id: Str, party: Party) {
   person.send(Server.signing.sign(version(person, id), party))
 }
 
+pub fn change_of<T: Copy>(was: Counted<T>, content: T) -> Edit<Counted<T>> {
+  Edit.of(was, Counted { ..was, content })
+}
+
+// These give the call that a form would make, if it was opened on `shown`.
+pub fn measuring(shown: ShownOrder, opening: Opening) -> ExportCall<Counted<Opening?>> {
+  Server.gates.measure(shown.id, change_of(shown.counted_opening, some(opening)))
+}
+
+pub fn designing(shown: ShownOrder, chosen: Design) -> ExportCall<Counted<Design?>> {
+  Server.gates.design(shown.id, change_of(shown.counted_design, some(chosen)))
+}
+
+pub fn correcting(shown: ShownOrder, details: Details) -> ExportCall<Counted<Details>> {
+  Server.intake.correct(shown.id, change_of(shown.counted_details, details))
+}
+
+pub fn look(person: TestClient, id: Str) -> ShownOrder { person.send(Server.order_book.get(id)) }
+
 pub fn measure(person: TestClient, id: Str, opening: Opening) {
-  shown = person.send(Server.order_book.get(id))
-  _ = person.send(Server.gates.measure(id, Edit.of(shown.opening, some(opening))))
+  _ = person.send(measuring(look(person, id), opening))
 }
 
 pub fn design(person: TestClient, id: Str, chosen: Design) {
-  shown = person.send(Server.order_book.get(id))
-  _ = person.send(Server.gates.design(id, Edit.of(shown.design, some(chosen))))
+  _ = person.send(designing(look(person, id), chosen))
+}
+
+pub fn correct(person: TestClient, id: Str, details: Details) {
+  _ = person.send(correcting(look(person, id), details))
 }
 
 pub fn go_back(person: TestClient, id: Str, place: Int) {

@@ -1,9 +1,7 @@
-import calls { Edit }
 import tasks
 import server/scenarios { kill, start }
 import ../share/gate { Design, Opening, one_rise, plain_bars, sloping }
 import ./account { joined }
-import ./gates
 import ./intake { driveway }
 import ./main { play }
 import ./order { Stage }
@@ -130,11 +128,11 @@ test "if both sign just as the opening is measured again, neither signature is l
   play(() => {
     Shop { customer, installer, smith, id, .. } = shop.with_design()
     seen = version(customer, id)
-    wider = Edit.of(some(sloping), some(Opening { ..sloping, width: 3_200 }))
+    widening = shop.measuring(shop.look(installer, id), Opening { ..sloping, width: 3_200 })
     simulate(only: [], () => {
       _ = tasks.map_index(3, i => match i {
         0 => customer.post_call(Server.signing.sign(seen, :customer))
-        1 => installer.post_call(Server.gates.measure(id, wider))
+        1 => installer.post_call(widening)
         else => smith.post_call(Server.signing.sign(seen, :smith))
       })
 
@@ -147,8 +145,8 @@ test "a crash or a failing disk never leaves signatures on a new measurement" {
   set_time_limit(5m)
   play(() => {
     Shop { installer, id, .. } = shop.with_approval()
-    wider = Edit.of(some(sloping), some(Opening { ..sloping, width: 3_200 }))
-    has_failed = simulate(() => installer.send(Server.gates.measure(id, wider)) fails _)
+    widening = shop.measuring(shop.look(installer, id), Opening { ..sloping, width: 3_200 })
+    has_failed = simulate(() => installer.send(widening) fails _)
     shown = installer.send(Server.order_book.get(id))
     if shown.opening == sloping {
       expect shown.stage is :approved and has_failed

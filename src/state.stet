@@ -165,6 +165,12 @@ pub State is saved_state.Stored {
     )
     proved require kept_undos
 
+    kept_counts = tx.keeps_rule(
+      "changing the details, the measurements or the design outdates just that part's saves",
+      order_rules.changes_outdate_saves(before, after),
+    )
+    proved require kept_counts
+
     kept_closers = tx.keeps_rule(
       "only an installer or an owner installs, and only a smith or an owner cancels or reopens",
       order_rules.staff_close_and_reopen(before, after, role),

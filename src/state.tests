@@ -61,12 +61,29 @@ test "a history's entry names whoever made it, and is kept for that order's cust
 }
 
 // Returns whether the rules let someone change Carla's order from `was` to `now`. By default the
-// change counts an undo and records what changed, so that the rules about those don't refuse it.
+// change counts an undo, and counts and records what changed, so that the rules about those don't
+// refuse it.
 fn may_change(user_id: Str, role: Role, was: Order, now: Order, undos: Int = 1) -> Bool {
+  may_save(user_id, role, was, Order {
+    ..with_counts(was, now),
+    undo_count: was.undo_count + undos,
+  })
+}
+
+fn with_counts(was: Order, now: Order) -> Order {
+  Order {
+    ..now,
+    details_changes: was.details_changes + if now.details == was.details { 0 } else { 1 },
+    opening_changes: was.opening_changes + if now.opening == was.opening { 0 } else { 1 },
+    design_changes: was.design_changes + if now.design == was.design { 0 } else { 1 },
+  }
+}
+
+fn may_save(user_id: Str, role: Role, was: Order, now: Order) -> Bool {
   var before = State {}
   before.orders.insert("1", Private("carla", was))
   var after = copy before, tx = saved_state.fake_tx(user_id, Moment.epoch(), role.rank())
-  after.orders.put("1", Private("carla", Order { ..now, undo_count: was.undo_count + undos }))
+  after.orders.put("1", Private("carla", now))
   add_entry(edit after, "1", author_id: user_id, event: event_for(was, now))
   saved_state.run_rules(before, after, edit tx)
   tx.broken_rule is none
@@ -109,7 +126,12 @@ test "a change to an order's details puts the old and the new ones in its histor
   truth = Event.changed_details(driveway, elsewhere)
   event = each(truth, Event.corrected, Event.changed_details(elsewhere, driveway))
   is_kept = is_allowed("carla", current => {
-    current.orders.put("1", Private("carla", Order { ..new_order, details: elsewhere }))
+    current.orders.put("1", Private("carla", Order {
+      ..new_order,
+      details: elsewhere,
+      details_changes: 1,
+    }))
+
     add_entry(edit current, "1", event: event)
   })
 
@@ -134,7 +156,7 @@ test "a history has the old and the new numbers of each change to its gate, and 
   before.orders.insert("1", Private("carla", designed))
   var after = copy before, tx = saved_state.fake_tx("olga", Moment.epoch(), Role.owner.rank())
   revised = Order { ..designed, revision: 3, opening: now.opening, design: now.design }
-  after.orders.put("1", Private("carla", revised))
+  after.orders.put("1", Private("carla", with_counts(designed, revised)))
   add_entry(edit after, "1", author_id: "olga", event: event)
   saved_state.run_rules(before, after, edit tx)
   expect (tx.broken_rule is none) == (event == truth)
@@ -219,6 +241,20 @@ test "taking back and reopening are counted, and the count never goes down" {
   expect may_change(user_id, :smith, was, now)
   expect not may_change(user_id, :smith, was, now, undos: 0)
   expect not may_change(user_id, :smith, was, was, undos: -1)
+}
+
+test "changing the details, the measurements or the design outdates just that part's saves" {
+  (now, counts) = each(
+    (designed, (0, 0, 0)),
+    (Order { ..designed, details: elsewhere }, (1, 0, 0)),
+    (Order { ..designed, revision: 3, opening: Opening { ..sloping, width: 3_300 } }, (0, 1, 0)),
+    (Order { ..designed, revision: 3, design: Design { ..plain_bars, height: 900 } }, (0, 0, 1)),
+  )
+
+  (details_changes, opening_changes, design_changes) = (each(-1..2), each(-1..2), each(-1..2))
+  saved = Order { ..now, details_changes, opening_changes, design_changes }
+  expect may_save("olga", :owner, designed, saved)
+    == ((details_changes, opening_changes, design_changes) == counts)
 }
 
 fn roles_that_may_change(was: Order, now: Order) -> List<Role> {

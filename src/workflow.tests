@@ -1,6 +1,6 @@
 // Compares the server with a plain model of NOTES.md. The proved rules would also hold of a server
 // that refused too much, and this would notice that.
-import calls { Edit, Seen }
+import calls { Seen }
 import server/scenarios { TestClient }
 import ../share/gate { Design, Opening, hung, plain_bars, sloping }
 import ../share/hanging { Level, Rises, Way }
@@ -182,23 +182,21 @@ fn attempt(client: TestClient, shown: order_book.ShownOrder, step: Step, place: 
   way = step.way else shown.design?.way else Way.left_inward
   match step.action {
     :correct => {
-      change = Edit.of(shown.details, Details { ..shown.details, title: step.height.name })
-      _ = client.send(Server.intake.correct(id, change))
+      renamed = Details { ..shown.details, title: step.height.name }
+      _ = client.send(shop.correcting(shown, renamed))
     }
     :change_address => {
       moved = Details { ..shown.details, address: "{shown.details.address}A" }
-      _ = client.send(Server.intake.correct(id, Edit.of(shown.details, moved)))
+      _ = client.send(shop.correcting(shown, moved))
     }
     :measure => {
       var rises = if step.blanks_other_rises { Map<Way, Int>() } else { rises_in(shown) }
       rises[way] = millimeters
-      change = Edit.of(shown.opening, some(Opening { ..sloping, rises: as_entered(rises) }))
-      _ = client.send(Server.gates.measure(id, change))
+      _ = client.send(shop.measuring(shown, Opening { ..sloping, rises: as_entered(rises) }))
     }
     :design => {
-      change =
-        Edit.of(shown.design, some(Design { ..hung(plain_bars, way), clearance: millimeters }))
-      _ = client.send(Server.gates.design(id, change))
+      chosen = Design { ..hung(plain_bars, way), clearance: millimeters }
+      _ = client.send(shop.designing(shown, chosen))
     }
     :go_back => client.send(Server.gates.go_back(seen, place))
     :sign(party) => client.send(Server.signing.sign(seen, party))

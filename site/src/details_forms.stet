@@ -64,7 +64,7 @@ view CounterForm() {
 
 view CorrectScreen(id: Text) at "/orders/{id}/details" in Shell {
   live shown = await Server.order_book.get_to_change(id, :correct)
-  var draft = Draft.of(@shown.details)
+  var draft = Draft.of(@shown.counted_details)
 
   <title>{translate("Correct the details")}</title>
   <main class="flow narrow">
@@ -86,7 +86,7 @@ view CorrectScreen(id: Text) at "/orders/{id}/details" in Shell {
           )}
         </p>
       }
-      <DetailsFields details={edit @draft}/>
+      <DetailsFields details={edit @draft.content}/>
       <footer>
         <button class="primary">{translate("Save")}</button>
         <button type="button" on.click={router.return_to("/orders/{id}")}>

@@ -16,9 +16,9 @@ const usual_center_gap = 10
 
 view MeasureScreen(id: Text) at "/orders/{id}/measure" in Shell {
   live order = await Server.order_book.get_to_change(id, :measure)
-  var draft = Draft.of(@order.opening)
+  var draft = Draft.of(@order.counted_opening)
 
-  <Workbench order={@order} opening={@draft.value()} design={@order.design}>
+  <Workbench order={@order} opening={@draft.content.value()} design={@order.design}>
     <form
       class="card"
       edits={edit @draft}
@@ -32,10 +32,10 @@ view MeasureScreen(id: Text) at "/orders/{id}/measure" in Shell {
       <LengthField
         label={translate("Opening width")}
         hint={translate("From post to post, where it's narrowest.")}
-        value={edit @draft.width}
+        value={edit @draft.content.width}
         required
       />
-      <RiseFields rises={edit @draft.rises}/>
+      <RiseFields rises={edit @draft.content.rises}/>
       <SaveButtons order={@order}/>
     </form>
   </Workbench>
@@ -68,23 +68,27 @@ view RiseFields(edit rises: Draft<Rises>) {
 
 view DesignScreen(id: Text) at "/orders/{id}/design" in Shell {
   live order = await Server.order_book.get_to_change(id, :design)
-  var draft = Draft.of(@order.design).preset((edit new) => {
-    if @order.design is none { new.set(suggestion(@order.opening?.rises.left_inward)) }
+  var draft = Draft.of(@order.counted_design).preset((edit new) => {
+    if @order.design is none {
+      new.content.set(suggestion(@order.opening?.rises.left_inward))
+    }
   })
 
-  live is_pair = @draft.way.value()?.is_pair() == true
+  live is_pair = @draft.content.way.value()?.is_pair() == true
 
   // Only a pair has a center gap. The way can also change by someone else's save, or by typing
   // that's put back after a reload, so this isn't left to the field's handler.
   task fit_center_gap {
     restart on @is_pair
 
-    if @draft.center_gap.is_on() == @is_pair { return }
-    @draft.center_gap.switch(@is_pair)
-    if @is_pair and @draft.center_gap.text().is_empty() { @draft.center_gap.set(usual_center_gap) }
+    if @draft.content.center_gap.is_on() == @is_pair { return }
+    @draft.content.center_gap.switch(@is_pair)
+    if @is_pair and @draft.content.center_gap.text().is_empty() {
+      @draft.content.center_gap.set(usual_center_gap)
+    }
   }
 
-  <Workbench order={@order} opening={@order.opening} design={@draft.value()}>
+  <Workbench order={@order} opening={@order.opening} design={@draft.content.value()}>
     <form
       class="card"
       edits={edit @draft}
@@ -95,11 +99,11 @@ view DesignScreen(id: Text) at "/orders/{id}/design" in Shell {
       }
     >
       <h2>{translate("Design the gate")}</h2>
-      <WayField way={edit @draft.way} rises={@order.opening?.rises}/>
+      <WayField way={edit @draft.content.way} rises={@order.opening?.rises}/>
       <LengthField
         label={translate("Gate height")}
         hint={translate("From its bottom edge to its top.")}
-        value={edit @draft.height}
+        value={edit @draft.content.height}
         required
       />
       <LengthField
@@ -111,32 +115,32 @@ view DesignScreen(id: Text) at "/orders/{id}/design" in Shell {
             translate("Under the gate, at the hinge post.")
           }
         }
-        value={edit @draft.clearance}
+        value={edit @draft.content.clearance}
         required
       />
       <LengthField
         label={translate("Bar width")}
         hint={translate("The frame is of the same square bar.")}
-        value={edit @draft.bar_width}
+        value={edit @draft.content.bar_width}
         required
       />
       <LengthField
         label={translate("Largest gap")}
         hint={translate("No two bars will be further apart.")}
-        value={edit @draft.largest_gap}
+        value={edit @draft.content.largest_gap}
         required
       />
       <LengthField
         label={translate("Side gap")}
         hint={translate("At each post, for the hinges and the latch.")}
-        value={edit @draft.side_gap}
+        value={edit @draft.content.side_gap}
         required
       />
       if @is_pair {
         <LengthField
           label={translate("Center gap")}
           hint={translate("Between the leaves. An odd millimeter widens it.")}
-          value={edit @draft.center_gap}
+          value={edit @draft.content.center_gap}
           required
         />
       }

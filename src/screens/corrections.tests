@@ -1,21 +1,14 @@
-import calls { Edit }
 import test_tabs { BrowserTab, css }
 import server/scenarios { TestClient, becomes_true }
 import ../history
-import ../intake
 import ../main { play }
 import ../order { Details }
 import ../order_book
-import ../shop { Shop, gentle_slope, hidalgo }
+import ../shop { Shop, correct, gentle_slope, hidalgo }
 
 with scenarios
 
 const notice = "Now that the opening is measured, only the shop can change the address. Write to the shop to change it."
-
-fn correct(person: TestClient, id: Str, details: Details) {
-  shown = person.send(Server.order_book.get(id))
-  _ = person.send(Server.intake.correct(id, Edit.of(shown.details, details)))
-}
 
 fn newest_changes(tab: BrowserTab) -> List<Text> { tab.texts(css("li:first-child .change")) }
 

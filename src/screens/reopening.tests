@@ -1,9 +1,7 @@
-import calls { Edit }
 import test_tabs { BrowserTab, css }
 import server/scenarios { kill, start }
 import /share/gate { Design }
 import ../closing
-import ../intake
 import ../main { play }
 import ../order { Details }
 import ../shop { Shop, hidalgo, thin_bars, version }
@@ -70,8 +68,7 @@ test "only a new revision of a reopened gate is ready to cut, with no warning" w
     Shop { smith, id, .. } = scene
     install(scene)
     reopen(scene)
-    with_phone = Edit.of(hidalgo, Details { ..hidalgo, phone: "555 0100" })
-    _ = smith.send(Server.intake.correct(id, with_phone))
+    shop.correct(smith, id, Details { ..hidalgo, phone: "555 0100" })
     shop.design(smith, id, thin_bars)
     expect stage_on(open_list(scene)) == "Reopened after installation"
     expect smith.open_tab("/orders/{id}/design").screen().contains("cancels both signatures")

@@ -1,10 +1,8 @@
 // Choosing the way that a gate hangs.
-import calls { Edit }
 import test_tabs { BrowserTab, css }
 import server/scenarios
 import /share/gate { Design, Opening, hung }
 import /share/hanging { Rises, Way }
-import ../intake
 import ../main { play }
 import ../order { Details }
 import ../shop { Shop, hidalgo, steep_driveway, thin_bars }
@@ -66,8 +64,8 @@ test "a way that isn't measured is saved, but can't be signed until it is" with 
     expect tab.count(css(".bar")) > 0 and not tab.is_visible("Sign this gate")
     expect shop.sign(customer, id, :customer) fails e and e.message.contains("is missing")
     expect shop.sign(smith, id, :smith) fails e and e.message.contains("is missing")
-    moved = Edit.of(hidalgo, Details { ..hidalgo, address: "Juárez 80" })
-    expect customer.send(Server.intake.correct(id, moved)) fails e and e.kind is :forbidden
+    moved = Details { ..hidalgo, address: "Juárez 80" }
+    expect shop.correct(customer, id, moved) fails e and e.kind is :forbidden
     measured = Opening {
       ..steep_driveway,
       rises: Rises { ..steep_driveway.rises, right_inward: 390 },
