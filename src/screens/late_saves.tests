@@ -2,6 +2,7 @@
 import test_tabs { BrowserTab }
 import server/scenarios { TestClient, wait }
 import /share/gate { Design, Opening, one_rise }
+import ../account { joined }
 import ../history
 import ../main { play }
 import ../notices { mails_after }
@@ -155,5 +156,24 @@ test "a design, a message and a signature don't get in the way of saving the mea
     shown = smith.send(Server.order_book.get(id))
     expect shown.revision == 4 and shown.stage is :to_sign
     expect shown.opening?.rises.left_inward == 45 and shown.design?.height == 2_000
+  })
+}
+
+test "a late save doesn't bring back a name that was typed over" with test_tabs {
+  play(() => {
+    carla = joined("carla")
+    field = "The name that you sign with"
+    phone = carla.open_tab("/account", browser: "phone")
+    phone.type(field, "Karla")
+    hold_up(phone, "Save name")
+    laptop = carla.open_tab("/account")
+    for name in ["Karla", "carla"] {
+      laptop.type(field, name)
+      laptop.click("Save name")
+      expect carla.send(Server.account.me()).name == name
+    }
+
+    wait(1m)
+    expect carla.send(Server.account.me()).name == "carla"
   })
 }
