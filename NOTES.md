@@ -60,7 +60,7 @@
 - A cutting list has the quantities and one sawing plan for the whole gate. Its marks are given once, from a rail's hinge end, and say when they're for both leaves.
 - The history gives the old and new of each rise, the way and the center gap.
 - A gate from before there were ways is one leaf on the left post, opening inward, and its rise is for that way alone. Its history's entries name that way too.
-- A save of the measurements, the design or the details is refused if that part has changed since its form was opened, even if it was changed back. The title, the address and the phone are one part. An open form keeps its typing, says that there was a change, and saves at the next press. A change to another part, a message or a signature doesn't stop it.
+- A save of the measurements, the design or the details is refused if that part has changed since its form was opened, even if it was changed back. The title, the address and the phone are one part. An open form keeps its typing, says that there was a change, and saves at the next press. A change to another part, a message or a signature doesn't stop it. Someone's own name, under Account, is saved in the same way.
 - Saving the same numbers again isn't a change. Changing them and then changing them back is two, and the signatures don't return.
 - In an open order's history, staff have "Go back to this" on each entry that changed the measurements or the design, from the first design on, unless its gate is the same as the present one. If it would change a part that isn't theirs, the entry says who can go back to it instead.
 - Going back first asks, with the present and the restored value of all that would change. It's refused if there has been a new revision since that was shown, and the person is told to look again.

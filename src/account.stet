@@ -4,6 +4,7 @@ import server/backend { Password, Session, User }
 import ../share/joining { anyone_may_join }
 import ./access
 import ./account_mail
+import ./counted { Counted }
 import ./roles { Role }
 import ./state { database, State }
 
@@ -18,10 +19,23 @@ export query me(user: User, db: State) -> Me {
   Me { name, role: roles.with_rank(user.role), is_staff: access.is_staff(user) }
 }
 
-export mutation rename(user: User, edit db: State, change: Edit<UserName>) -> UserName {
-  name = change.over(me(user, db).name)
-  db.names.put(user.id, name)
-  name
+export query counted_name(user: User, db: State) -> Counted<UserName> {
+  Counted { content: me(user, db).name, changes: db.name_changes.get(user.id) else 0 }
+}
+
+export mutation rename(
+  user: User,
+  edit db: State,
+  change: Edit<Counted<UserName>>,
+) -> Counted<UserName> {
+  was = counted_name(user, db)
+  name = change.over(was).content
+  if name != was.content {
+    db.names.put(user.id, name)
+    db.name_changes.put(user.id, was.changes + 1)
+  }
+
+  counted_name(user, db)
 }
 
 // The page calls this twice: the first call mails a code, and the second brings it. Without that, a

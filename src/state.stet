@@ -23,6 +23,9 @@ pub OrderIndexes is store.Indexes<Text, Private<Order>> {
 pub type State {
   // By user id. Show these to others, and not email addresses.
   pub names: store.Table<Text, UserName> = store.Table(),
+
+  // By user id, how often each has changed their own name. There's no row until they have.
+  pub name_changes: store.Table<Text, Int> = store.Table(),
   pub orders: store.Table<Text, Private<Order>, store.InMemory, OrderIndexes> = store.Table(),
 
   // By the order's id, and then the entry's place in its history.
@@ -59,7 +62,7 @@ pub State is saved_state.Stored {
   // nothing is saved.
   fn rules(before: State, after: State, edit tx: saved_state.Tx) {
     // A new table won't compile until it's listed here. Give it a rule, or write `name: _`.
-    State { names, orders, history } = after
+    State { names, name_changes: _, orders, history } = after
 
     only_own_name = names.all_changes(before.names, (member_id, _, _) => member_id == tx.user_id)
     tx.guard_rule(

@@ -3,21 +3,22 @@ import editing { Draft }
 import messages { translate }
 import widgets/toasts
 import ../../src/account
+import ../../src/counted { Counted }
 import ./layout { Field }
 import ./shell { Shell }
 
 view AccountScreen() at "/account" in Shell {
-  live me = await Server.account.me()
+  live name = await Server.account.counted_name()
 
   <title>{translate("Account")}</title>
   <main class="flow narrow">
     <header><h1>{translate("Account")}</h1></header>
-    <NameForm name={@me.name}/>
+    <NameForm name={@name}/>
     <PasswordForm/>
   </main>
 }
 
-view NameForm(name: account.UserName) {
+view NameForm(name: Counted<account.UserName>) {
   var draft = Draft.of(name)
 
   <form
@@ -29,7 +30,7 @@ view NameForm(name: account.UserName) {
       toasts.show(translate("Your name has been saved."), kind: :success)
     }
   >
-    <Field label={translate("The name that you sign with")} value={edit @draft} required/>
+    <Field label={translate("The name that you sign with")} value={edit @draft.content} required/>
     <button>{translate("Save name")}</button>
   </form>
 }
