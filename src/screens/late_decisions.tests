@@ -1,9 +1,12 @@
 // A decision under People that's held up on the network, and arrives after its tab has closed.
 import test_tabs { BrowserTab, css }
 import server/scenarios { TestClient, anonymous, checkpoint, wait }
-import ../account { mailed_code, signed_in }
+import ../account { joined, mailed_code, signed_in }
+import ../intake
 import ../main { play }
+import ../order_book
 import ../reset
+import ../shop { Shop, hidalgo }
 import ./late_saves { hold_up }
 
 with scenarios
@@ -43,5 +46,57 @@ test "a late invitation doesn't undo its withdrawal, and a new one works" with t
       == "Wendy|wrong@example.com|Customer Invited|"
     anonymous().send(Server.reset.set_password(mailed_code("wrong", withdrawn), "a-password"))
     expect signed_in("wrong").send(Server.account.me()).role is :customer
+  })
+}
+
+fn hold_up_decision(owner: TestClient, name: Str, choice: Str) {
+  phone = owner.open_tab("/people", browser: "phone")
+  phone.click("Manage {name}@example.com")
+  hold_up(phone, choice)
+}
+
+test "a late request doesn't undo a demotion" with test_tabs {
+  play(() => {
+    Shop { customer, owner, id, .. } = shop.with_request()
+    _ = joined("diego").send(Server.intake.request(hidalgo))
+    hold_up_decision(owner, "carla", "Owner")
+    laptop = owner.open_tab("/people")
+    if each(true, false) { decide(laptop, "carla", "Owner") }
+    decide(laptop, "carla", "Customer")
+
+    wait(1m)
+    expect customer.send(Server.account.me()).role is :customer
+    expect customer.send(Server.order_book.list()).map(it => it.id) == [id]
+  })
+}
+
+test "a late Enable doesn't let someone back in, and a late Disable doesn't lock them out"
+    with test_tabs {
+  play(() => {
+    Shop { owner, .. } = shop.with_request()
+    laptop = owner.open_tab("/people")
+    decide(laptop, "ivan", "Disable")
+    (name, late, last) = each(("ivan", "Enable", "Disable"), ("sergio", "Disable", "Enable"))
+    hold_up_decision(owner, name, late)
+    decide(laptop, name, late)
+    decide(laptop, name, last)
+
+    wait(1m)
+    reply = anonymous().post_call(Server.account.sign_in("{name}@example.com", "a-password"))
+    expect reply.contains("disabled") == (last == "Disable")
+    expect (reply.status() == 200) == (last == "Enable")
+  })
+}
+
+test "of two decisions that one tab makes on a slow network, the last stands" with test_tabs {
+  play(() => {
+    Shop { customer, owner, .. } = shop.with_request()
+    tab = owner.open_tab("/people")
+    tab.set_network(each(:late_request(5s), :late_reply(5s)))
+    decide(tab, "carla", "Owner")
+    wait(1s)
+    decide(tab, "carla", "Smith")
+    wait(1m)
+    expect customer.send(Server.account.me()).role is :smith
   })
 }
