@@ -79,6 +79,8 @@
 - A customer who has made an order's last 50 entries can't write in it or correct it until the shop writes there or works on it. After 100 they can't sign it either.
 - An order's number is random, so that it says nothing about other orders.
 - Anyone may join.
+- Inviting, withdrawing, giving a role, disabling and enabling are each refused if another of those has been accepted for that email address since the page last heard. The person is told, and can press again. Giving someone the role that they have counts too, and a decision about someone else doesn't. Of two that are on their way at once from different tabs, the first to arrive stands.
+- A withdrawn invitation's address stays in the server's data for that check, and isn't shown anywhere.
 - An invitation can't be withdrawn from someone who has an order. Their account is disabled instead.
 - Inviting someone again with a different role is refused, even for an owner, who is told to change it in the list of People. Their role, name and link stay, and no mail goes.
 - A gate is from 300 to 6,000 mm each way. The sawing plan uses lengths of 6,000 mm and a blade of 3 mm, and may not be the thriftiest.

@@ -225,7 +225,7 @@ pub fn may_change_account(staff: Staff, member: Member) -> Bool {
     and (roles.with_rank(staff.role) is :owner or roles.with_rank(member.role) is :customer)
 }
 
-// The library only compares ranks, and a smith's is above an installer's. It's left to refuse an id
+// The library only compares ranks, and a smith's is above an installer's. The caller refuses an id
 // that's nobody's.
 pub fn permit_account_change(staff: Staff, tx: Tx, id: Str) {
   if tx.members.get(id) is some(member) and not may_change_account(staff, member) {

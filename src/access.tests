@@ -8,7 +8,7 @@ import ./counted { Counted }
 import ./main { play }
 import ./intake { driveway }
 import ./order { Details }
-import ./people { invited }
+import ./people { as_of, invited }
 import ./shop { Shop }
 import ./gates
 import ./signing
@@ -66,8 +66,12 @@ test "only staff can tell what a member's email address is" with scenarios {
     _ = worlds.secretly_either(
       owner: admin,
       outsiders: [bo, anonymous()],
-      () => admin.post_call(Server.people.invite("Ann", "ann@example.com", :customer)),
-      () => admin.post_call(Server.people.invite("Ann", "amy@example.com", :customer)),
+      () => admin.post_call(
+        Server.people.invite(as_of(admin), "Ann", "ann@example.com", :customer)
+      ),
+      () => admin.post_call(
+        Server.people.invite(as_of(admin), "Ann", "amy@example.com", :customer)
+      ),
     )
 
     try_order_calls(bo, "2222-2222")
@@ -77,7 +81,7 @@ test "only staff can tell what a member's email address is" with scenarios {
 // List what a lower role may use after `except`, so that a route that's added later is refused too.
 const only_for_owners = """
   /_calls/people/* except /_calls/people/list /_calls/people/invite /_calls/people/withdraw
-  /_calls/people/set_disabled
+  /_calls/people/set_disabled /_calls/people/decision_count
   """
 
 // This is called for each of two users, on one server. If the test can't make an export work, it
@@ -110,7 +114,7 @@ fn set_up_users(name: Str) -> Customer {
       (installer, only_for_owners),
       (installer, "/_calls/gates/design /_calls/closing/cancel /_calls/closing/reopen"),
     ],
-    leavers: [(leaver, admin.new_call(Server.people.set_disabled(leaver_id, true)))],
+    leavers: [(leaver, admin.new_call(Server.people.set_disabled(as_of(admin), leaver_id, true)))],
   }
 }
 

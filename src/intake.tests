@@ -6,7 +6,7 @@ import ../share/hanging { Rises }
 import ./account { joined, signed_in }
 import ./main { play }
 import ./order_book
-import ./people { invited }
+import ./people { as_of, invited }
 import ./shop { Shop }
 
 pub const driveway = Details { title: "Driveway", address: "Calle Hidalgo 12", phone: "" }
@@ -42,7 +42,7 @@ test "only staff open an order for someone else, who has to have a working accou
     id = ivan.send(for_carla)
     expect carla.send(Server.order_book.list()).map(it => it.id) == [id]
 
-    ivan.send(Server.people.set_disabled(carla_id, true))
+    _ = ivan.send(Server.people.set_disabled(as_of(ivan), carla_id, true))
     expect ivan.send(for_carla) fails e and e.message.contains("disabled or removed")
     expect ivan.send(Server.intake.open_for(driveway, "nobody")) fails e and e.kind is :invalid
   })
@@ -51,9 +51,11 @@ test "only staff open an order for someone else, who has to have a working accou
 test "an invitation isn't withdrawn from someone who has an order" with scenarios {
   play(() => {
     owner = signed_in("admin")
-    carla_id = owner.send(Server.people.invite("carla", "carla@example.com", :customer))
+    carla_id =
+      owner.send(Server.people.invite(as_of(owner), "carla", "carla@example.com", :customer))
     _ = owner.send(Server.intake.open_for(driveway, carla_id))
-    expect owner.send(Server.people.withdraw(carla_id)) fails e and e.message.contains("an order")
+    expect owner.send(Server.people.withdraw(as_of(owner), carla_id)) fails e
+      and e.message.contains("an order")
   })
 }
 

@@ -1,9 +1,10 @@
 // Compares the list of People with a plain model of rule 16 in NOTES.md, while decisions are held
 // up and arrive in any order.
+import tasks
 import server/scenarios { Call, TestClient, checkpoint, wait }
 import ./account { signed_in }
 import ./main { play }
-import ./people { Person }
+import ./people { Person, as_of, invited }
 import ./roles { Role }
 
 type Name = bo | cy
@@ -38,12 +39,14 @@ fn listed(owner: TestClient, name: Name) -> Person? {
 
 // Gives none if the page wouldn't offer that. `domain` tries other spellings of one address.
 fn request_for(owner: TestClient, name: Name, decision: Decision, domain: Str) -> Request? {
-  id = listed(owner, name)?.id
+  (id, seen) = (listed(owner, name)?.id, as_of(owner))
   call = match decision {
-    :invite(rank) => owner.new_call(Server.people.invite("{name}", "{name}@{domain}", rank.role()))
-    :withdraw => owner.new_call(Server.people.withdraw(try id))
-    :set_role(rank) => owner.new_call(Server.people.set_role(try id, rank.role()))
-    :disable | :enable => owner.new_call(Server.people.set_disabled(try id, decision is :disable))
+    :invite(rank) =>
+      owner.new_call(Server.people.invite(seen, "{name}", "{name}@{domain}", rank.role()))
+    :withdraw => owner.new_call(Server.people.withdraw(seen, try id))
+    :set_role(rank) => owner.new_call(Server.people.set_role(seen, try id, rank.role()))
+    :disable | :enable =>
+      owner.new_call(Server.people.set_disabled(seen, try id, decision is :disable))
   }
 
   Request { name, decision, call }
@@ -108,4 +111,19 @@ test "a late decision is refused if another about that person came first" (steps
     with scenarios {
   set_time_limit(5m)
   play(() => compare([Step.send(:bo, :invite(:customer))] + steps))
+}
+
+test "of two owners who decide about someone at once, one is refused" with scenarios {
+  play(() => {
+    owners = [signed_in("admin"), invited("olga", :owner).0]
+    (_, id) = invited("bo")
+    (seen, chosen) = (as_of(owners[0]), [Role.installer, Role.smith])
+    simulate(only: [], () => {
+      replies =
+        tasks.map_index(2, i => owners[i].post_call(Server.people.set_role(seen, id, chosen[i])))
+      expect replies.count(it => it.status() == 200) == 1
+      expect listed(owners[0], :bo)?.role
+        == if replies[0].status() == 200 { chosen[0] } else { chosen[1] }
+    })
+  })
 }

@@ -25,8 +25,11 @@ claim never uses private_rows.read_as except [access.look_inside, state.State.ru
 // Any query can read an index, so none may hold a part of a private row.
 claim never uses private_rows.Private.read_for_index
 
-// Only these can use a staff member's rank to change an account, and each claims who may.
-claim never uses members.as_staff except [
+// No account is changed by a staff member's rank without checking that the request is up to date.
+claim never uses members.as_staff except [people.decide]
+
+// Only these can make such a change, and each claims who may.
+claim never uses people.decide except [
   people.Invitation.save,
   people.withdraw,
   people.set_role,

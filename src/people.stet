@@ -4,6 +4,7 @@
 // read what's private to them. People choose their own passwords, by a link that's mailed to them.
 import calls
 import fields
+import unicode
 import server/backend { After, Staff, Tx }
 import server/members
 import server/password_reset
@@ -51,6 +52,27 @@ export query list(staff: Staff) -> List<Person> {
   })
 }
 
+// Each call below takes this as `as_of`, from the page on which the decision was made.
+export query decision_count(_: Staff, db: State) -> Int { db.decision_count }
+
+// Every change to someone's account gets its permission here, as main.stet says. So a request
+// that was held up on the network can't undo what has been decided about that address since.
+pub fn decide(staff: Staff, edit db: State, email: Str, as_of: Int) -> members.Permission {
+  claim succeeds == ((old db).last_decision(email) <= as_of)
+  claim if succeeds { is_last_decision(old db, db, email, as_of) }
+
+  key = unicode.name_key(email)
+  if (db.last_decisions.get(key) else 0) > as_of {
+    fail calls.invalid(
+      "That didn't go through, because this has changed since you saw it. Please check it and try again."
+    )
+  }
+
+  db.decision_count += 1
+  db.last_decisions.put(key, db.decision_count)
+  members.as_staff(staff)
+}
+
 // Adds a member, and mails them a link. Until they've used it, inviting them again with the same
 // role sends a new one.
 //
@@ -58,19 +80,21 @@ export query list(staff: Staff) -> List<Person> {
 // and Invitation's `save` is the transaction, which gives the member's id.
 export mutation invite(
   _: Staff,
+  as_of: Int,
   name: UserName,
   email: Text,
   role: Role,
 ) -> After<Invitation, Text> {
   account_mail.check_can_send()
-  After(Invitation { name, email, role })
+  After(Invitation { as_of, name, email, role })
 }
 
-data Invitation { name: UserName, email: Text, role: Role }
+data Invitation { as_of: Int, name: UserName, email: Text, role: Role }
 
 Invitation is backend.Change {
   fn save(self, staff: Staff, edit db: State, edit tx: Tx) -> Text {
     claim if succeeds { staff.role == 5 or @role is :customer }
+    claim if succeeds { is_last_decision(old db, db, @email, @as_of) }
 
     // An invitation never changes the role of someone who has already been invited.
     claim if succeeds and (old tx).members.by_name(@email) is some(earlier) and earlier.invited {
@@ -83,49 +107,83 @@ Invitation is backend.Change {
       fail calls.invalid("They're already invited. Roles are changed in the list of People.")
     }
 
-    member = password_reset.invite(edit tx, @email, members.as_staff(staff), database)
-    members.set_role(edit tx, member.id, @role.rank(), members.as_staff(staff), database)
+    permission = decide(staff, edit db, @email, @as_of)
+    member = password_reset.invite(edit tx, @email, permission, database)
+    members.set_role(edit tx, member.id, @role.rank(), permission, database)
     db.names.put(member.id, @name)
     member.id
   }
 }
 
 // Removes someone who hasn't accepted, which ends their link and frees their address.
-export mutation withdraw(staff: Staff, edit db: State, edit tx: Tx, id: Text) {
+export mutation withdraw(staff: Staff, edit db: State, edit tx: Tx, as_of: Int, id: Text) {
   claim if succeeds { is_theirs_to_change(staff, (old tx).members.get(id)) }
+  claim if succeeds {
+    is_last_decision(old db, db, (old tx).members.get(id)?.name, as_of)
+  }
 
   access.permit_account_change(staff, tx, id)
   if db.orders.count_by(it => it.customer, id) > 0 {
     fail calls.invalid("They have an order, so disable their account instead.")
   }
 
-  members.withdraw_invitation(edit tx, id, members.as_staff(staff), database)
+  permission = decide(staff, edit db, email_of(tx, id), as_of)
+  members.withdraw_invitation(edit tx, id, permission, database)
   db.names.remove(id)
 }
 
-export mutation set_role(staff: Staff, edit _db: State, edit tx: Tx, id: Text, role: Role) {
+// This and `set_disabled` return their decision's number, for a tab that has another waiting.
+export mutation set_role(
+  staff: Staff,
+  edit db: State,
+  edit tx: Tx,
+  as_of: Int,
+  id: Text,
+  role: Role,
+) -> Int {
   claim if succeeds { staff.role == Role.owner.rank() }
+  claim if succeeds {
+    is_last_decision(old db, db, (old tx).members.get(id)?.name, as_of)
+  }
 
   roles.check_is_owner(staff.role)
-  members.set_role(edit tx, id, role.rank(), members.as_staff(staff), database)
+  permission = decide(staff, edit db, email_of(tx, id), as_of)
+  members.set_role(edit tx, id, role.rank(), permission, database)
+  db.decision_count
 }
 
 // For someone who has left. They're signed out and can't sign in, and their rows stay.
 export mutation set_disabled(
   staff: Staff,
-  edit _db: State,
+  edit db: State,
   edit tx: Tx,
+  as_of: Int,
   id: Text,
   is_disabled: Bool,
-) {
+) -> Int {
   claim if succeeds { is_theirs_to_change(staff, (old tx).members.get(id)) }
+  claim if succeeds {
+    is_last_decision(old db, db, (old tx).members.get(id)?.name, as_of)
+  }
 
   access.permit_account_change(staff, tx, id)
+  permission = decide(staff, edit db, email_of(tx, id), as_of)
   if is_disabled {
-    members.disable(edit tx, id, members.as_staff(staff), database)
+    members.disable(edit tx, id, permission, database)
   } else {
-    members.enable(edit tx, id, members.as_staff(staff), database)
+    members.enable(edit tx, id, permission, database)
   }
+
+  db.decision_count
+}
+
+fn email_of(tx: Tx, id: Str) -> Text { tx.members.get(id)?.name else fail calls.not_found() }
+
+// The page had seen every decision about this address, and no page has yet seen the new one.
+spec fn is_last_decision(before: State, after: State, address: Text?, as_of: Int) -> Bool {
+  address is some(email)
+    and before.last_decision(email) <= as_of
+    and after.last_decision(email) > before.decision_count
 }
 
 // Only an owner decides who works in the shop. The ranks are written out, so that this doesn't rest

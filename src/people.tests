@@ -6,10 +6,17 @@ import ./people
 import ./reset
 import ./roles { Role }
 
+// What a page that's up to date sends with a decision.
+pub fn as_of(staff: TestClient) -> Int { staff.send(Server.people.decision_count()) }
+
+fn invite_customer(staff: TestClient, name: Str, email: Str) -> Text {
+  staff.send(Server.people.invite(as_of(staff), name, email, :customer))
+}
+
 // Returns someone whom the admin has invited, and their account's id.
 pub fn invited(name: Str, role: Role = :customer) -> (TestClient, Text) {
   (admin, since) = (signed_in("admin"), checkpoint())
-  id = admin.send(Server.people.invite(name, "{name}@example.com", role))
+  id = admin.send(Server.people.invite(as_of(admin), name, "{name}@example.com", role))
   anonymous().send(Server.reset.set_password(mailed_code(name, since), "a-password"))
   (signed_in(name), id)
 }
@@ -44,10 +51,11 @@ test "an owner invites an installer, demotes them, and disables them" with scena
 test "staff can't give a role, or change their equals or an owner" with scenarios {
   play(() => {
     ((ann, _), _) = (invited("ann", :installer), invited("bo", :installer))
-    inviting = Server.people.invite("cy", "cy@example.com", :installer)
+    inviting = Server.people.invite(as_of(ann), "cy", "cy@example.com", :installer)
     expect ann.send(inviting) fails e and e.kind is :forbidden
     for person in ann.send(Server.people.list()) {
-      expect ann.send(Server.people.set_disabled(person.id, true)) fails e and e.kind is :forbidden
+      expect ann.send(Server.people.set_disabled(as_of(ann), person.id, true)) fails e
+        and e.kind is :forbidden
     }
   })
 }
@@ -55,22 +63,23 @@ test "staff can't give a role, or change their equals or an owner" with scenario
 test "an owner can disable another, even the first, but not themselves" with scenarios {
   play(() => {
     ((ann, ann_id), first) = (invited("ann", :owner), signed_in("admin"))
-    ann.send(Server.people.set_disabled(id_of(ann, "admin"), true))
+    _ = ann.send(Server.people.set_disabled(as_of(ann), id_of(ann, "admin"), true))
     expect first.send(Server.people.list()) fails e and e.kind is :signed_out
-    expect ann.send(Server.people.set_disabled(ann_id, true)) fails e and e.kind is :forbidden
+    expect ann.send(Server.people.set_disabled(as_of(ann), ann_id, true)) fails e
+      and e.kind is :forbidden
   })
 }
 
 test "a smith can't change an installer's role by inviting them again" with scenarios {
   play(() => {
     ((sergio, _), owner) = (invited("sergio", :smith), signed_in("admin"))
-    id = owner.send(Server.people.invite("Ivan", "ivan@example.com", :installer))
-    as_customer = Server.people.invite("Juan", "ivan@example.com", :customer)
-    expect sergio.send(as_customer) fails e and e.kind is :forbidden
+    id = owner.send(Server.people.invite(as_of(owner), "Ivan", "ivan@example.com", :installer))
+    expect invite_customer(sergio, "Juan", "ivan@example.com") fails e and e.kind is :forbidden
     expect owner.send(Server.people.list()).any(it => it.name == "Ivan" and it.role is :installer)
 
-    owner.send(Server.people.set_role(id, :customer))
-    expect owner.send(as_customer) == id and sergio.send(as_customer) == id
+    _ = owner.send(Server.people.set_role(as_of(owner), id, :customer))
+    expect invite_customer(owner, "Juan", "ivan@example.com") == id
+    expect invite_customer(sergio, "Juan", "ivan@example.com") == id
     expect owner.send(Server.people.list()).any(it => it.name == "Juan" and it.role is :customer)
   })
 }
@@ -78,8 +87,10 @@ test "a smith can't change an installer's role by inviting them again" with scen
 test "a smith can't let back in an installer whom an owner has disabled" with scenarios {
   play(() => {
     ((sergio, _), (_, id)) = (invited("sergio", :smith), invited("ivan", :installer))
-    signed_in("admin").send(Server.people.set_disabled(id, true))
-    expect sergio.send(Server.people.set_disabled(id, false)) fails e and e.kind is :forbidden
+    owner = signed_in("admin")
+    _ = owner.send(Server.people.set_disabled(as_of(owner), id, true))
+    expect sergio.send(Server.people.set_disabled(as_of(sergio), id, false)) fails e
+      and e.kind is :forbidden
     expect anonymous().send(Server.account.sign_in("ivan@example.com", "a-password")) fails e
       and e.message.contains("disabled")
   })
@@ -89,7 +100,7 @@ test "adding a customer with an invited smith's address is refused, and he's sti
     with scenarios, test_tabs {
   play(() => {
     (owner, since) = (signed_in("admin"), checkpoint())
-    _ = owner.send(Server.people.invite("Beto", "beto@example.com", :smith))
+    _ = owner.send(Server.people.invite(as_of(owner), "Beto", "beto@example.com", :smith))
     first_code = mailed_code("beto", since)
     tab = owner.open_tab("/new-order")
     tab.click("Add a new customer")
@@ -113,11 +124,11 @@ test "an invited customer becomes an installer in the list of people, and not by
     with scenarios, test_tabs {
   play(() => {
     owner = signed_in("admin")
-    as_customer = Server.people.invite("Ana", "ana@example.com", :customer)
-    id = owner.send(as_customer)
-    expect owner.send(Server.people.invite("Ana", "ana@example.com", :installer)) fails e
-      and e.message.contains("already invited")
-    expect owner.send(as_customer) == id
+    id = invite_customer(owner, "Ana", "ana@example.com")
+    expect owner.send(
+      Server.people.invite(as_of(owner), "Ana", "ana@example.com", :installer)
+    ) fails e and e.message.contains("already invited")
+    expect invite_customer(owner, "Ana", "ana@example.com") == id
 
     tab = owner.open_tab("/people")
     tab.click("Manage ana@example.com")
@@ -131,11 +142,11 @@ test "whoever invites someone again with another role, nothing changes" with sce
   play(() => {
     (actor_role, role) = (each(Role.installer, Role.smith, Role.owner), each(Role.all))
     ((actor, _), owner, since) = (invited("ann", actor_role), signed_in("admin"), checkpoint())
-    _ = owner.send(Server.people.invite("Bo", "bo@example.com", role))
+    _ = owner.send(Server.people.invite(as_of(owner), "Bo", "bo@example.com", role))
     (first_code, before) = (mailed_code("bo", since), owner.send(Server.people.list()))
     for other in Role.all.filter(it => it != role) {
       for email in ["bo@example.com", "Bo@Example.com"] {
-        expect actor.send(Server.people.invite("Cy", email, other)) fails e
+        expect actor.send(Server.people.invite(as_of(actor), "Cy", email, other)) fails e
           and if actor_role is :owner {
             e.message.contains("already invited")
           } else {
@@ -158,17 +169,21 @@ test "an owner may change anyone else's account, and other staff just a customer
   play(() => {
     (actor_role, role) = (each(Role.installer, Role.smith, Role.owner), each(Role.all))
     ((actor, _), owner) = (invited("ann", actor_role), signed_in("admin"))
-    id = owner.send(Server.people.invite("Bo", "bo@example.com", role))
+    id = owner.send(Server.people.invite(as_of(owner), "Bo", "bo@example.com", role))
     change = each(Change.all)
-    if change is :enable { owner.send(Server.people.set_disabled(id, true)) }
+    if change is :enable {
+      _ = owner.send(Server.people.set_disabled(as_of(owner), id, true))
+    }
 
     may = actor_role is :owner or role is :customer
     before = actor.send(Server.people.list())
     expect before.first_where(it => it.id == id)?.may_change == may
     reply = match change {
-      :disable | :enable => actor.post_call(Server.people.set_disabled(id, change is :disable))
-      :withdraw => actor.post_call(Server.people.withdraw(id))
-      :invite_again => actor.post_call(Server.people.invite("Cy", "bo@example.com", role))
+      :disable | :enable =>
+        actor.post_call(Server.people.set_disabled(as_of(actor), id, change is :disable))
+      :withdraw => actor.post_call(Server.people.withdraw(as_of(actor), id))
+      :invite_again =>
+        actor.post_call(Server.people.invite(as_of(actor), "Cy", "bo@example.com", role))
     }
 
     expect reply.status() == if may { 200 } else { 403 }

@@ -1,5 +1,6 @@
 // What the server saves, and the rules that it follows. Rows are held in memory, and each change is
 // synced to a log on disk before the reply is sent.
+import unicode
 import server/members
 import server/private_rows { Private }
 import server/saved_state
@@ -30,6 +31,11 @@ pub type State {
 
   // By the order's id, and then the entry's place in its history.
   pub history: store.Table<(Text, Int), Private<Entry>> = store.Table(),
+
+  // Decisions under People are numbered from 1. This has the latest about each email address, by
+  // its `name_key`, since an id doesn't outlast a withdrawn invitation.
+  pub last_decisions: store.Table<Text, Int> = store.Table(),
+  pub decision_count: Int = 0,
 }
 
 pub State is store.Tables
@@ -39,6 +45,10 @@ pub spec fn State.saved_order(self, id: Text) -> Order? { order_rules.inside(@or
 
 pub spec fn State.saved_history(self, id: Text) -> [Entry] {
   @history.all().under(id).values().filter_map(row => order_rules.inside(some(row)))
+}
+
+pub spec fn State.last_decision(self, email: Str) -> Int {
+  @last_decisions.row(unicode.name_key(email)) else 0
 }
 
 pub const database = saved_state.Database<State>.new()
@@ -62,13 +72,24 @@ pub State is saved_state.Stored {
   // nothing is saved.
   fn rules(before: State, after: State, edit tx: saved_state.Tx) {
     // A new table won't compile until it's listed here. Give it a rule, or write `name: _`.
-    State { names, name_changes: _, orders, history } = after
+    State { names, name_changes: _, orders, history, last_decisions, decision_count } = after
 
     only_own_name = names.all_changes(before.names, (member_id, _, _) => member_id == tx.user_id)
     tx.guard_rule(
       "only staff can set someone else's name",
       only_own_name or tx.role >= Role.installer.rank(),
     )
+
+    // Otherwise a request that was out of date could be accepted after all.
+    are_newer = last_decisions.all_changes(before.last_decisions, (_, was, now) => {
+      now == was or (now is some(number) and before.decision_count < number <= decision_count)
+    })
+
+    kept_decisions = tx.keeps_rule(
+      "a decision about someone is only ever replaced by a newer one",
+      are_newer and decision_count >= before.decision_count,
+    )
+    proved require kept_decisions
 
     kept_history = tx.keeps_rule(
       "the history is never rewritten",

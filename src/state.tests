@@ -36,6 +36,18 @@ test "only staff can set someone else's name" {
   expect is_allowed("bo", Role.installer.rank(), current => current.names.put("ann", "Ann"))
 }
 
+test "a decision about someone is only ever replaced by a newer one" {
+  var before = State { decision_count: 5 }
+  before.last_decisions.put("bo@example.com", 3)
+  var after = copy before, tx = saved_state.fake_tx("olga", Moment.epoch(), Role.owner.rank())
+  (number, count): (Int?, Int) = (each(none, 2, 3, 5, 6), each(4, 5, 6))
+  after.last_decisions.remove("bo@example.com")
+  if number is some(last) { after.last_decisions.put("bo@example.com", last) }
+  after.decision_count = count
+  saved_state.run_rules(before, after, edit tx)
+  expect (tx.broken_rule is none) == ((number, count) is (some(3), 5 | 6) | (some(6), 6))
+}
+
 test "an order is never deleted or handed to someone else" {
   expect not is_allowed("carla", current => {
     current.orders.remove("1")

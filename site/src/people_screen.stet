@@ -18,6 +18,7 @@ Say is translated
 
 view PeopleScreen() at "/people" in Shell {
   live everyone = await Server.people.list()
+  live decision_count = await Server.people.decision_count()
   live me = await Server.account.me()
   live columns = [
     data_table.column("name", translate("Name"), cell_class: "wrap"),
@@ -40,7 +41,7 @@ view PeopleScreen() at "/people" in Shell {
         match field {
           "role" => <Standing person={person}/>
           "actions" => if person.may_change {
-            <PersonMenu person={person} is_owner={@me.role is :owner}/>
+            <PersonMenu person={person} as_of={@decision_count} is_owner={@me.role is :owner}/>
           }
           else => "{@table.cell_text(person, field)}"
         }
@@ -61,23 +62,38 @@ view Standing(person: Person) {
   </span>
 }
 
-view PersonMenu(person: Person, is_owner: Bool) {
+type Decision = role(Role) | disabled(Bool) | withdrawn
+
+view PersonMenu(person: Person, as_of: Int, is_owner: Bool) {
+  var own_last = 0
+
+  // On a slow network, a second decision can be made before the first is answered. It waits for
+  // that one's number, or else the first would make it look out of date.
+  action decide(decision: Decision, seen: Int) {
+    queue if running
+
+    known = max(seen, @own_last)
+    match decision {
+      :role(role) => @own_last = await Server.people.set_role(known, person.id, role)
+      :disabled(is_disabled) =>
+        @own_last = await Server.people.set_disabled(known, person.id, is_disabled)
+      :withdrawn => await Server.people.withdraw(known, person.id)
+    }
+  }
+
   <menus.Menu class="ghost icon" aria-label={say(:manage(person.email))}>
     view label() { <Icon name={icons.ellipsis}/> }
     for role in Role.all if is_owner {
-      <menus.RadioItem
-        checked={role == person.role}
-        on.click={await Server.people.set_role(person.id, role)}
-      >
+      <menus.RadioItem checked={role == person.role} on.click={decide(:role(role), as_of)}>
         {role_name(role)}
       </menus.RadioItem>
     }
     if is_owner { <hr/> }
-    <menus.MenuItem on.click={await Server.people.set_disabled(person.id, not person.is_disabled)}>
+    <menus.MenuItem on.click={decide(:disabled(not person.is_disabled), as_of)}>
       if person.is_disabled { {translate("Enable")} } else { {translate("Disable")} }
     </menus.MenuItem>
     if person.is_invited {
-      <menus.MenuItem on.click={await Server.people.withdraw(person.id)}>
+      <menus.MenuItem on.click={decide(:withdrawn, as_of)}>
         {translate("Withdraw the invitation")}
       </menus.MenuItem>
     }

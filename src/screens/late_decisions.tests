@@ -96,7 +96,34 @@ test "of two decisions that one tab makes on a slow network, the last stands" wi
     decide(tab, "carla", "Owner")
     wait(1s)
     decide(tab, "carla", "Smith")
+    if each(false, true) { tab.type("Search", "ivan") }  // Her menu goes while it's waiting.
     wait(1m)
     expect customer.send(Server.account.me()).role is :smith
+  })
+}
+
+test "someone whose request is overtaken is told, and can make it again" with test_tabs {
+  play(() => {
+    Shop { customer, owner, .. } = shop.with_request()
+    (phone, laptop) = (owner.open_tab("/people", browser: "phone"), owner.open_tab("/people"))
+    phone.set_network(:late_request(5s))
+    decide(phone, "carla", "Owner")
+    decide(laptop, "carla", "Smith")
+    wait(15s)
+    expect phone.screen().contains("this has changed since you saw it")
+    expect customer.send(Server.account.me()).role is :smith
+    decide(phone, "carla", "Owner")
+    expect customer.send(Server.account.me()).role is :owner
+  })
+}
+
+test "an invitation is sent once, whatever the network does" with test_tabs {
+  play(() => {
+    (tab, since) = (signed_in("admin").open_tab("/people"), checkpoint())
+    fill_in_invitation(tab, "wendy@example.com", "smith")
+    tab.set_network(each(:lost_request(1), :lost_reply(1), :late_request(15s), :repeat(5s)))
+    tab.click("Invite")
+    wait(1m)
+    expect since.outgoing_calls("MAIL").size == 1 and tab.count(css("dialog")) == 0
   })
 }

@@ -3,7 +3,7 @@ import server/scenarios { checkpoint }
 import /share/gate { Design, hung }
 import ../account { mailed_code, signed_in }
 import ../main { play }
-import ../people
+import ../people { as_of }
 import ../shop { Shop, steep_driveway, thin_bars }
 import ./going_back { question_on }
 
@@ -66,7 +66,8 @@ test "a missing rise is named in Spanish" with test_tabs {
 test "an invitation still works after switching its page's language" with test_tabs {
   play(() => {
     since = checkpoint()
-    _ = signed_in("admin").send(Server.people.invite("carla", "carla@example.com", :customer))
+    owner = signed_in("admin")
+    _ = owner.send(Server.people.invite(as_of(owner), "carla", "carla@example.com", :customer))
     tab = open_tab("/reset#{mailed_code("carla", since)}")
     tab.click("Español")
     tab.type("Contraseña", "a-password")
@@ -110,7 +111,7 @@ test "a customer is told in Spanish that only the shop can move a measured gate"
 test "an owner is told in Spanish that someone is already invited" with test_tabs {
   play(() => {
     owner = signed_in("admin")
-    _ = owner.send(Server.people.invite("Beto", "beto@example.com", :smith))
+    _ = owner.send(Server.people.invite(as_of(owner), "Beto", "beto@example.com", :smith))
     tab = owner.open_tab("/people")
     tab.click("Español")
     tab.click("Invitar a alguien")
