@@ -78,6 +78,7 @@
 - A customer can have ten requests waiting to be measured, and an order takes no more messages or corrections once its history has 1,000 entries.
 - A customer who has made an order's last 50 entries can't write in it or correct it until the shop writes there or works on it. After 100 they can't sign it either.
 - An order's number is random, so that it says nothing about other orders.
+- On New order, the customer is whoever was last picked or added, and choosing one leaves the rest of the form as typed.
 - Anyone may join.
 - Inviting, withdrawing, giving a role, disabling and enabling are each refused if another of those has been accepted for that email address since the page last heard. The person is told, and can press again. Giving someone the role that they have counts too, and a decision about someone else doesn't. Of two that are on their way at once from different tabs, the first to arrive stands.
 - A withdrawn invitation's address stays in the server's data for that check, and isn't shown anywhere.

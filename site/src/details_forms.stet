@@ -44,6 +44,10 @@ view CounterForm() {
   var is_inviting = false
   var invited: Invitee? = none
 
+  // The picker starts over at each invitation, even of the same person, since someone else may
+  // have been picked in between.
+  var invitation_count = 0
+
   <form
     class="card"
     edits={edit @draft}
@@ -53,12 +57,15 @@ view CounterForm() {
       router.replace("/orders/{id}")
     }
   >
-    <CustomerPicker invited={@invited} key={@invited?.id else ""} on.invite={@is_inviting = true}/>
+    <CustomerPicker invited={@invited} key={@invitation_count} on.invite={@is_inviting = true}/>
     <DetailsFields details={edit @draft}/>
     <button class="primary">{translate("Open order")}</button>
   </form>
   if @is_inviting {
-    <InviteDialog on.invited={@invited = value} on.close={@is_inviting = false}/>
+    <InviteDialog on.invited={
+      @invited = value
+      @invitation_count += 1
+    } on.close={@is_inviting = false}/>
   }
 }
 
