@@ -1,8 +1,8 @@
 // A design form that's open while someone else saves another way of hanging or center gap.
 import test_tabs { BrowserTab, css }
 import server/scenarios { wait }
-import /share/gate { Design, Opening, hung }
-import /share/hanging { Rises, Way }
+import /share/gate { BarWidth, CenterGap, Design, Opening, hung }
+import /share/hanging { Level, Rises, Way }
 import ../main { play }
 import ../shop { Shop, look, thin_bars }
 import ./ways { choose }
@@ -57,4 +57,127 @@ test "a smith who turns a pair into one leaf can save it, whatever he says of a 
     tab.click("Save")
     expect tab.address() == "/orders/{id}" and look(smith, id).design == right_leaf
   })
+}
+
+table Hanging | way: Way      | center_gap: CenterGap? {
+  left        | :left_inward  | none
+  right       | :right_inward | none
+  pair        | :pair_inward  | 10
+  wide_pair   | :pair_inward  | 30
+  pair_out    | :pair_outward | 20
+}
+
+fn Hanging.design(self) -> Design { Design { ..thin_bars, way: @way, center_gap: @center_gap } }
+
+table Typed | text: Str {
+  fitting   | "25"
+  too_wide  | "101"
+  blank     | ""
+}
+
+table Answer | button: Str {
+  keep_mine  | "Keep mine"
+  use_theirs | "Use theirs"
+}
+
+// A save is followed by these answers about the way and about the center gap, if he's asked.
+type Step = choose(Hanging) | type_gap(Typed) | other_saves(Hanging) | save(Answer, Answer)
+type Steps = List<Step> where it.size <= 6
+
+// What the form shows, or none if the center gap's field has nothing that fits.
+fn shown_on(tab: BrowserTab) -> Design? {
+  way = Way.all.first_where(it => tab.is_checked(css("input[value={it.name}]")))
+    else panic("a way is chosen")
+  expect tab.is_visible("Center gap") == way.is_pair()
+  center_gap = if way.is_pair() {
+    some(try CenterGap.of(try tab.value("Center gap").to_int()))
+  } else {
+    none
+  }
+
+  bar_width = BarWidth.of(tab.value("Bar width").to_int() else 0) else panic("it isn't typed in")
+  clearance = Level.of(tab.value("Ground clearance").to_int() else -1) else panic("nor is this")
+  Design { ..thin_bars, way, center_gap, bar_width, clearance }
+}
+
+fn answer_if_asked(tab: BrowserTab, buttons: Str, answer: Answer) {
+  button = css(buttons, text: answer.button)
+  if tab.count(button) > 0 { tab.click(button) }
+}
+
+// Returns whether it was saved, in which case it has to be what the form showed.
+fn press_save(tab: BrowserTab, scene: Shop, about_way: Answer, about_gap: Answer) -> Bool {
+  shown = shown_on(tab)
+  tab.click("Save")
+  if tab.address() == "/orders/{scene.id}" {
+    expect shown is not none and look(scene.smith, scene.id).design == shown
+    return true
+  }
+
+  answer_if_asked(tab, ".ways button", about_way)
+  answer_if_asked(tab, "button:not(.ways *)", about_gap)
+  false
+}
+
+fn play_design(first: Hanging?, steps: [Step], last_answers: (Answer, Answer)) {
+  scene = shop.with_request()
+  Shop { owner, smith, id, .. } = scene
+  shop.measure(owner, id, three_rises)
+  if first is some(hanging) { shop.design(owner, id, hanging.design()) }
+  tab = smith.open_tab("/orders/{id}/design")
+  var mistyped: Str? = none
+  for step in steps {
+    match step {
+      :choose(hanging) => choose(tab, hanging.way)
+      :type_gap(typed) => if tab.is_visible("Center gap") {
+        tab.type("Center gap", typed.text)
+        mistyped = if typed is :fitting { none } else { typed.text }
+      }
+      :other_saves(hanging) => {
+        shop.design(owner, id, hanging.design())
+        wait(5s)
+      }
+      :save(about_way, about_gap) => if press_save(tab, scene, about_way, about_gap) { return }
+    }
+
+    // Only what he typed himself, in a field that he can see, takes the gate and its check away.
+    if shown_on(tab) is none {
+      expect mistyped == tab.value("Center gap")
+    } else {
+      expect tab.count(css(".bar")) > 0 and tab.count(css(".verdict")) > 0
+    }
+  }
+
+  // He may be stopped once, to be told of the other's change.
+  for _ in 0..2 {
+    if shown_on(tab) is none {
+      expect mistyped == tab.value("Center gap")
+      tab.type("Center gap", "25")
+    }
+
+    if press_save(tab, scene, last_answers.0, last_answers.1) { return }
+  }
+
+  panic("the form is stuck: {tab.screen()}")
+}
+
+test "whichever ways two people choose, and whatever he answers, he saves what his form shows"
+    with test_tabs {
+  set_time_limit(5m)
+  play(() => {
+    mine: List<Step> =
+      each([:choose(:right)], [:choose(:pair_out)], [:choose(:pair), :type_gap(:fitting)])
+    theirs = Step.other_saves(each(Hanging.left, Hanging.right, Hanging.wide_pair))
+    first: Hanging? = each(none, :left, :pair)
+    play_design(first, mine + [theirs], (each(Answer.all), each(Answer.all)))
+  })
+}
+
+test "a design form is never stuck on a field that it doesn't show" (
+  first: Hanging?,
+  steps: Steps,
+  last_answers: (Answer, Answer),
+) with test_tabs {
+  set_time_limit(5m)
+  play(() => play_design(first, steps, last_answers))
 }
