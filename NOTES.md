@@ -33,7 +33,7 @@
 13. A canceled order has no signatures, and an installed one has both.
 14. A cutting list has just the signed gate's pieces and marks. Its sawing plan has each piece once, and each length holds its pieces and their cuts.
 15. Each change to an order adds to its history, under the account of whoever made it.
-16. A request that arrives late never puts back a signature that was taken back, or repeats any other decision that has been undone.
+16. A request that arrives late never puts back a signature that was taken back, or repeats any other decision that has been undone, in an order or under People.
 17. A customer can't grow a history without end by themselves. No limit on a history stops them from taking a signature back.
 18. A revision that is marked as installed is never "Ready to cut" again.
 19. A customer can't change the address of a measured order.
@@ -43,12 +43,15 @@
 23. A new revision never gets the installed gate's warning, even with the same numbers, since both signed afresh.
 24. Going back gives exactly the gate as it stood just after the chosen entry, or changes nothing.
 25. Going back never brings back a signature, and never removes or alters an entry.
+26. A new order belongs to the customer who was last picked or added.
+27. A design form never refuses to save because of a field that it doesn't show.
 
 ## Other rules that a user would notice
 - There are six ways of hanging: one leaf on the left post, one on the right, or a pair, each opening inward or outward. Left and right are as seen from the street. A new design starts as left inward, even if that way isn't measured. Its clearance starts 30 mm above that way's rise, or at 30 if there's none, and stays as it is when the way changes.
 - Each leaf has its own frame: two outer bars, a top and a bottom rail between them, and the inner bars between the rails, all of one square section and cut square.
 - The smith chooses a side gap for the hinges and the latch, which is 10 mm to begin with.
 - A pair has a center gap of 1 to 100 mm, which is 10 to begin with, and one leaf has none. What's left after the side gaps and the center gap is halved, and an odd millimeter widens the center gap. The design and the history give the gap that was chosen, and the sum under the drawing gives the real one.
+- If two people change the way at once, the second to save is asked which to keep, and their gate stays drawn and checked. One leaf is saved with no center gap, and a pair with the one in its field. A center gap that was typed comes back after trying one leaf, unless it didn't fit or someone else has saved the design since the form was opened.
 - The installer enters a rise of 0 to 2,000 mm for each way that he measured, and at least one. A blank means not measured, and never 0. The smith's form shows each measured rise.
 - For one leaf, the rise and the clearance are both measured up from the ground at its hinge post. For a pair they're from the left post, the rise covers both swings, and the leaves hang level with each other.
 - Three warnings don't stop signing: a gate clears the ground by under 10 mm, it opens outward over the sidewalk, or its clearance is over the largest gap.
@@ -78,7 +81,7 @@
 - A customer can have ten requests waiting to be measured, and an order takes no more messages or corrections once its history has 1,000 entries.
 - A customer who has made an order's last 50 entries can't write in it or correct it until the shop writes there or works on it. After 100 they can't sign it either.
 - An order's number is random, so that it says nothing about other orders.
-- On New order, the customer is whoever was last picked or added, and choosing one leaves the rest of the form as typed.
+- On New order, picking or adding a customer leaves the rest of the form as typed.
 - Anyone may join.
 - Inviting, withdrawing, giving a role, disabling and enabling are each refused if another of those has been accepted for that email address since the page last heard. The person is told, and can press again. Giving someone the role that they have counts too, and a decision about someone else doesn't. Of two that are on their way at once from different tabs, the first to arrive stands.
 - A withdrawn invitation's address stays in the server's data for that check, and isn't shown anywhere.

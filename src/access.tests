@@ -2,7 +2,8 @@ import calls { Seen }
 import server/access_test { Customer }
 import server/scenarios { TestClient, anonymous }
 import server/two_worlds
-import ../share/gate { Design, Opening, one_rise, plain_bars, sloping }
+import ../share/design_entry { DesignEntry }
+import ../share/gate { Opening, one_rise, plain_bars, sloping }
 import ./account { joined, signed_in }
 import ./counted { Counted }
 import ./main { play }
@@ -136,7 +137,10 @@ fn close_and_reopen_an_order(customer: TestClient, owner: TestClient, details: D
 // two_worlds can't make up the arguments of these calls by itself.
 fn try_order_calls(outsider: TestClient, id: Str) {
   measured = shop.change_of(Counted<Opening?> { content: none, changes: 0 }, some(sloping))
-  designed = shop.change_of(Counted<Design?> { content: none, changes: 0 }, some(plain_bars))
+  designed = shop.change_of(
+    Counted<DesignEntry?> { content: none, changes: 0 },
+    some(DesignEntry.of(plain_bars)),
+  )
   _ = outsider.post_call(Server.gates.measure(id, measured))
   _ = outsider.post_call(Server.gates.design(id, designed))
   _ = outsider.post_call(Server.intake.open_for(driveway, "someone"))

@@ -1,7 +1,8 @@
 // Measuring an opening, designing its gate, and going back to an earlier version of both.
 import calls { Edit, Seen }
 import server/backend { Tx, User }
-import ../share/gate { Design, Opening }
+import ../share/design_entry { DesignEntry }
+import ../share/gate { Opening }
 import ./access { Found }
 import ./counted { Counted }
 import ./history { Event }
@@ -39,17 +40,18 @@ export mutation design(
   edit db: State,
   edit tx: Tx,
   id: Text,
-  change: Edit<Counted<Design?>>,
-) -> Counted<Design?> {
+  change: Edit<Counted<DesignEntry?>>,
+) -> Counted<DesignEntry?> {
   claim if succeeds {
     (old db).saved_order(id) is some(was)
-      and counted.sent(change, was.design, was.design_changes) is some(some(sent))
-      and db.saved_order(id)?.design == sent
+      and counted.sent(change, was.design.map(it => DesignEntry.of(it)), was.design_changes)
+        is some(some(sent))
+      and db.saved_order(id)?.design == sent.design()
   }
 
   found = access.order_to_change(db, user, id, :design)
-  chosen =
-    change.over(found.order.counted_design()).content else fail calls.invalid("Enter the design.")
+  entered = change.over(found.order.counted_design()).content
+  chosen = entered?.design() else fail calls.invalid("Enter the design.")
   if found.order.design == chosen { return found.order.counted_design() }
 
   revised = found.order.revised(found.order.opening, chosen)

@@ -1,6 +1,6 @@
 import tasks
 import server/scenarios
-import ../share/gate { hung, one_rise, plain_bars, sloping }
+import ../share/gate { Design, hung, one_rise, plain_bars, sloping }
 import ../share/hanging { Rises }
 import ./account { joined }
 import ./main { play }
@@ -38,20 +38,29 @@ test "the server refuses blank rises, a rise of 2,001, and a center gap that doe
     before = owner.send(Server.order_book.get(id))
     remeasured = Opening { ..sloping, rises: Rises { right_outward: 77 } }
     measuring = owner.new_call(shop.measuring(before, remeasured))
-    pair = hung(plain_bars, :pair_inward)
+    pair = Design { ..hung(plain_bars, :pair_inward), center_gap: 25 }
     designing = owner.new_call(shop.designing(before, pair))
     (call, good, bad) = each(
       (measuring, `"right_outward":77`, ""),
       (measuring, `"right_outward":77`, `"left_inward":60,"right_outward":2001`),
-      (designing, `"center_gap":10`, `"center_gap":0`),
-      (designing, `"center_gap":10`, `"center_gap":101`),
-      (designing, `"center_gap":10`, `"center_gap":null`),
-      (designing, "pair_inward", "right_inward"),
+      (designing, `"center_gap":25`, `"center_gap":0`),
+      (designing, `"center_gap":25`, `"center_gap":101`),
+      (designing, `"center_gap":25`, `"center_gap":null`),
     )
 
     expect scenarios.Call { ..call, body: call.body.replace(good, bad) }.send().status() == 400
     expect owner.send(Server.order_book.get(id)) == before
     expect call.send().status() == 200
+  })
+}
+
+test "one leaf is saved with no center gap, whatever its form held" {
+  play(() => {
+    shop.Shop { smith, id, .. } = shop.with_design()
+    entered = DesignEntry { ..DesignEntry.of(plain_bars), way: :right_inward, center_gap: 25 }
+    change = shop.change_of(shop.look(smith, id).counted_design, some(entered))
+    _ = smith.send(Server.gates.design(id, change))
+    expect shop.look(smith, id).design == Design { ..plain_bars, way: :right_inward }
   })
 }
 

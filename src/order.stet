@@ -1,4 +1,5 @@
 // An order for one gate, as it's saved.
+import ../share/design_entry { DesignEntry }
 import ../share/gate { Design, Gate, Opening }
 import ./counted { Counted }
 
@@ -88,8 +89,8 @@ pub fn Order.counted_opening(self) -> Counted<Opening?> {
   Counted { content: @opening, changes: @opening_changes }
 }
 
-pub fn Order.counted_design(self) -> Counted<Design?> {
-  Counted { content: @design, changes: @design_changes }
+pub fn Order.counted_design(self) -> Counted<DesignEntry?> {
+  Counted { content: @design.map(it => DesignEntry.of(it)), changes: @design_changes }
 }
 
 pub fn Order.signature(self, party: Party) -> Signature? {

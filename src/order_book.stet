@@ -1,5 +1,6 @@
 // The orders that a user may see, as the page shows them.
 import server/backend { User }
+import ../share/design_entry { DesignEntry }
 import ../share/gate { Design, Opening }
 import ./access { Found }
 import ./account
@@ -77,7 +78,7 @@ pub data ShownOrder {
   // What each form begins with.
   counted_details: Counted<Details>,
   counted_opening: Counted<Opening?>,
-  counted_design: Counted<Design?>,
+  counted_design: Counted<DesignEntry?>,
 }
 
 // The numbers and the signatures come with their own revision, which is what a person then signs.
@@ -117,7 +118,10 @@ export query get_to_change(user: User, db: State, id: Text, form: Form) -> Shown
         == Counted { content: saved.details, changes: saved.details_changes }
       and result.counted_opening
         == Counted { content: saved.opening, changes: saved.opening_changes }
-      and result.counted_design == Counted { content: saved.design, changes: saved.design_changes }
+      and result.counted_design == Counted {
+        content: saved.design.map(it => DesignEntry.of(it)),
+        changes: saved.design_changes,
+      }
   }
 
   shown(db, user, access.order_to_change(db, user, id, form.action()))

@@ -3,7 +3,8 @@
 import calls { Edit, Seen }
 import server/backend { Tx, User }
 import server/private_rows { Private }
-import ../share/gate { Design, Opening }
+import ../share/design_entry { DesignEntry }
+import ../share/gate { Opening }
 import ./closing
 import ./counted { Counted }
 import ./cutting { Sheet }
@@ -57,7 +58,7 @@ pub fn other_orders_change_no_reply(
 pub type Mutation =
   | correct(Edit<Counted<Details>>)
   | measure(Edit<Counted<Opening?>>)
-  | design(Edit<Counted<Design?>>)
+  | design(Edit<Counted<DesignEntry?>>)
   | go_back(Int)
   | write(Message)
   | sign(Party)

@@ -1,6 +1,7 @@
 // The people in the scenes, and the calls that they make most often.
 import calls { Edit, ExportCall, Seen }
 import server/scenarios { TestClient }
+import ../share/design_entry { DesignEntry }
 import ../share/gate { Design, Opening, one_rise, plain_bars, sloping }
 import ../share/hanging { Rises }
 import ./account { joined, signed_in }
@@ -103,8 +104,8 @@ pub fn measuring(shown: ShownOrder, opening: Opening) -> ExportCall<Counted<Open
   Server.gates.measure(shown.id, change_of(shown.counted_opening, some(opening)))
 }
 
-pub fn designing(shown: ShownOrder, chosen: Design) -> ExportCall<Counted<Design?>> {
-  Server.gates.design(shown.id, change_of(shown.counted_design, some(chosen)))
+pub fn designing(shown: ShownOrder, chosen: Design) -> ExportCall<Counted<DesignEntry?>> {
+  Server.gates.design(shown.id, change_of(shown.counted_design, some(DesignEntry.of(chosen))))
 }
 
 pub fn correcting(shown: ShownOrder, details: Details) -> ExportCall<Counted<Details>> {

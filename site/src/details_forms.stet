@@ -62,10 +62,13 @@ view CounterForm() {
     <button class="primary">{translate("Open order")}</button>
   </form>
   if @is_inviting {
-    <InviteDialog on.invited={
-      @invited = value
-      @invitation_count += 1
-    } on.close={@is_inviting = false}/>
+    <InviteDialog
+      on.invited={
+        @invited = value
+        @invitation_count += 1
+      }
+      on.close={@is_inviting = false}
+    />
   }
 }
 

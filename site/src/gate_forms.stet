@@ -3,6 +3,7 @@
 import editing { Draft }
 import messages { translate }
 import router
+import ../../share/design_entry { DesignEntry, usual_center_gap }
 import ../../share/gate { Design, Opening }
 import ../../share/hanging { Level, Rises, Way }
 import ../../src/order_book { ShownOrder }
@@ -11,8 +12,6 @@ import ./order_parts { OrderHeading }
 import ./shell { Shell }
 import ./words { mm, rise_label, way_name }
 import ../../src/gates
-
-const usual_center_gap = 10
 
 view MeasureScreen(id: Text) at "/orders/{id}/measure" in Shell {
   live order = await Server.order_book.get_to_change(id, :measure)
@@ -76,24 +75,31 @@ view DesignScreen(id: Text) at "/orders/{id}/design" in Shell {
 
   live is_pair = @draft.content.way.value()?.is_pair() == true
 
-  // Only a pair has a center gap. The way can also change by someone else's save, or by typing
-  // that's put back after a reload, so this isn't left to the field's handler.
-  task fit_center_gap {
-    restart on @is_pair
+  var changes_at_first = @order.counted_design.changes
 
-    if @draft.content.center_gap.is_on() == @is_pair { return }
-    @draft.content.center_gap.switch(@is_pair)
-    if @is_pair and @draft.content.center_gap.text().is_empty() {
-      @draft.content.center_gap.set(usual_center_gap)
+  // Save may have asked about the center gap. That question would go with its field and still stop
+  // the next press, so the field is then only hidden.
+  var was_pair_at_save = false
+
+  // A center gap that isn't shown mustn't stop a save. So what was typed there is dropped if it
+  // doesn't fit, or could clash with someone else's. The way can also change by their save, or by
+  // typing that's put back after a reload, so this isn't left to the field's handler.
+  task drop_hidden_center_gap {
+    restart on (@is_pair, @draft.changes.value())
+
+    if @is_pair { return }
+    if @draft.content.center_gap.value() is none or @draft.changes.value() != @changes_at_first {
+      @draft.content.center_gap.set(@order.design?.center_gap else usual_center_gap)
     }
   }
 
-  <Workbench order={@order} opening={@order.opening} design={@draft.content.value()}>
+  <Workbench order={@order} opening={@order.opening} design={@draft.content.value()?.design()}>
     <form
       class="card"
       edits={edit @draft}
       key={id}
       on.submit={
+        @was_pair_at_save = @is_pair
         await Server.gates.design(id, form)
         router.return_to("/orders/{id}")
       }
@@ -136,13 +142,15 @@ view DesignScreen(id: Text) at "/orders/{id}/design" in Shell {
         value={edit @draft.content.side_gap}
         required
       />
-      if @is_pair {
-        <LengthField
-          label={translate("Center gap")}
-          hint={translate("Between the leaves. An odd millimeter widens it.")}
-          value={edit @draft.content.center_gap}
-          required
-        />
+      if @is_pair or @was_pair_at_save {
+        <div hidden={not @is_pair}>
+          <LengthField
+            label={translate("Center gap")}
+            hint={translate("Between the leaves. An odd millimeter widens it.")}
+            value={edit @draft.content.center_gap}
+            required
+          />
+        </div>
       }
       <SaveButtons order={@order}/>
     </form>
@@ -170,9 +178,9 @@ view WayField(edit way: Draft<Way>, rises: Rises?) {
 }
 
 // A first design starts as an ordinary gate, which clears the ground if its rise is known.
-fn suggestion(measured: Level?) -> Design {
+fn suggestion(measured: Level?) -> DesignEntry {
   clearance: Level = if measured is some(rise) { Level.of(rise + 30) else rise } else { 30 }
-  Design { height: 1_800, clearance, bar_width: 25, largest_gap: 100 }
+  DesignEntry.of(Design { height: 1_800, clearance, bar_width: 25, largest_gap: 100 })
 }
 
 view Workbench(order: ShownOrder, opening: Opening?, design: Design?, children: view()) {

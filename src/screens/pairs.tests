@@ -158,6 +158,18 @@ test "a pair's center gap stays with it, and goes when it becomes one leaf" with
   })
 }
 
+test "a center gap that was typed is still there after trying one leaf" with test_tabs {
+  play(() => {
+    Shop { smith, id, .. } = shop.with_gate(steep_driveway, each(thin_bars, pair))
+    tab = smith.open_tab("/orders/{id}/design")
+    choose(tab, :pair_inward)
+    tab.type("Center gap", "25")
+    choose(tab, :right_inward)
+    choose(tab, :pair_inward)
+    expect tab.value("Center gap") == "25"
+  })
+}
+
 test "a pair that was being typed comes back after a reload" with test_tabs {
   play(() => {
     Shop { smith, id, .. } = shop.with_gate(steep_driveway, thin_bars)

@@ -1,5 +1,5 @@
 // A design form that's open while someone else saves another way of hanging or center gap.
-import test_tabs { BrowserTab, css }
+import test_tabs { BrowserTab, css, role }
 import server/scenarios { wait }
 import /share/gate { BarWidth, CenterGap, Design, Opening, hung }
 import /share/hanging { Level, Rises, Way }
@@ -16,6 +16,8 @@ const three_rises = Opening {
 
 const pair = hung(thin_bars, :pair_inward)
 const right_leaf = hung(thin_bars, :right_inward)
+
+fn shows_center_gap(tab: BrowserTab) -> Bool { tab.count(role(:field, "Center gap")) > 0 }
 
 test "a smith who chooses one leaf while an owner saves a pair is asked which to keep"
     with test_tabs {
@@ -42,8 +44,7 @@ test "a smith who chooses one leaf while an owner saves a pair is asked which to
   })
 }
 
-test "a smith who turns a pair into one leaf can save it, whatever he says of a new center gap"
-    with test_tabs {
+test "a smith who turns a pair into one leaf isn't asked about a new center gap" with test_tabs {
   play(() => {
     Shop { owner, smith, id, .. } = shop.with_gate(three_rises, pair)
     tab = smith.open_tab("/orders/{id}/design")
@@ -51,8 +52,8 @@ test "a smith who turns a pair into one leaf can save it, whatever he says of a 
     shop.design(owner, id, Design { ..pair, center_gap: 30 })
     wait(15s)
     tab.click("Save")
-    if tab.is_visible("Use theirs") { tab.click(each("Keep mine", "Use theirs")) }
-    expect tab.is_visible("It clears the ground by 30 mm.") and not tab.is_visible("Center gap")
+    expect not tab.is_visible("Use theirs")
+    expect tab.is_visible("It clears the ground by 30 mm.") and not shows_center_gap(tab)
 
     tab.click("Save")
     expect tab.address() == "/orders/{id}" and look(smith, id).design == right_leaf
@@ -88,7 +89,7 @@ type Steps = List<Step> where it.size <= 6
 fn shown_on(tab: BrowserTab) -> Design? {
   way = Way.all.first_where(it => tab.is_checked(css("input[value={it.name}]")))
     else panic("a way is chosen")
-  expect tab.is_visible("Center gap") == way.is_pair()
+  expect shows_center_gap(tab) == way.is_pair()
   center_gap = if way.is_pair() {
     some(try CenterGap.of(try tab.value("Center gap").to_int()))
   } else {
@@ -114,8 +115,10 @@ fn press_save(tab: BrowserTab, scene: Shop, about_way: Answer, about_gap: Answer
     return true
   }
 
+  gap_buttons = "button:not(.ways *)"
+  expect shows_center_gap(tab) or tab.count(css(gap_buttons, text: "Keep mine")) == 0
   answer_if_asked(tab, ".ways button", about_way)
-  answer_if_asked(tab, "button:not(.ways *)", about_gap)
+  answer_if_asked(tab, gap_buttons, about_gap)
   false
 }
 
@@ -129,7 +132,7 @@ fn play_design(first: Hanging?, steps: [Step], last_answers: (Answer, Answer)) {
   for step in steps {
     match step {
       :choose(hanging) => choose(tab, hanging.way)
-      :type_gap(typed) => if tab.is_visible("Center gap") {
+      :type_gap(typed) => if shows_center_gap(tab) {
         tab.type("Center gap", typed.text)
         mistyped = if typed is :fitting { none } else { typed.text }
       }
@@ -158,7 +161,7 @@ fn play_design(first: Hanging?, steps: [Step], last_answers: (Answer, Answer)) {
     if press_save(tab, scene, last_answers.0, last_answers.1) { return }
   }
 
-  panic("the form is stuck: {tab.screen()}")
+  panic("the form is stuck")
 }
 
 test "whichever ways two people choose, and whatever he answers, he saves what his form shows"
