@@ -80,6 +80,7 @@
 - The order book flags a customer's message until someone in the shop writes in that order or works on it.
 - A customer can have ten requests waiting to be measured, and an order takes no more messages or corrections once its history has 1,000 entries.
 - A customer who has made an order's last 50 entries can't write in it or correct it until the shop writes there or works on it. After 100 they can't sign it either.
+- A late request to open an order or to write in one is accepted, so it can leave a duplicate if the person has done that again meanwhile.
 - An order's number is random, so that it says nothing about other orders.
 - On New order, picking or adding a customer leaves the rest of the form as typed.
 - Anyone may join.

@@ -25,8 +25,9 @@ That needs Node 22.15 or later, and prints the mail that it would send. Sign in 
 - An open order that both have signed is "Ready to cut", or "Reopened after installation" if its revision is remembered as installed. No other order has either stage.
 - It's "To measure" exactly when it's open, and has no measurements or lacks the rise for its design's way.
 
-**For measuring and designing:**
-- A call that's accepted saves the numbers that were sent. A late one can be accepted too, as "Where the proofs stop" says.
+**For saving the measurements, the design or the details:**
+- A form is given its part with a count of that part's changes. A save is accepted only if it began with what's saved now and with that count, so never after a change, even one that was undone.
+- A call that's accepted saves what was sent, except that one leaf is saved with no center gap.
 
 **For going back:**
 - Only staff can go back, on an open order, and from its current revision. The chosen entry has to be one that changed the measurements or the design, from the first design on.
@@ -55,12 +56,14 @@ These are about the one call that signs today. A new way to sign would need its 
 - Only staff change the address of an order that has been measured. Any change to the title, the address or the phone puts the old and the new values in the history.
 - Any change to the measurements or the design puts the old and the new numbers in the history, and no entry tells of such a change that wasn't made.
 - No order is deleted or handed to someone else. Each change to one adds to its history, under the account of whoever made it, and no history is rewritten.
+- Changing the details, the measurements or the design raises that part's count of changes. Nothing else moves it.
 - Removing a signature or reopening an order raises its revision or its count of undos, and neither ever goes down. So a call to sign from before that is refused.
 - A customer who has made an order's last 100 entries can add another only by taking their signature back.
 
 **For accounts:**
 - The calls that set a role or invite someone as staff refuse all but owners. So do those that disable, enable or withdraw a member of staff.
 - Inviting an address that's already invited succeeds only with the role that it has.
+- A call that invites, withdraws, sets a role, disables or enables says how many such decisions its page had seen. It's accepted only if those include the latest about that address, and then becomes the latest. No change erases that record or replaces it with an earlier one, and no other call can use a staff member's rank to change an account.
 
 **For privacy:**
 - The server's calls can read an order or its history only through one function, which refuses other customers. No index holds what's in them.
@@ -73,16 +76,18 @@ The last two cover the calls that are listed in src/privacy.stet. They don't rul
 ### Where the proofs stop
 - They trust Stet's libraries to store rows, and to say who is calling and in what role.
 - They're about calls that end in a reply or a refusal. A call that panics saves nothing.
-- They don't stop a request that was held up on the network from undoing later work. A late save of the measurements, the design or the details is accepted if they're back to what it started from, as after going back. So is a late call that sets a role or enables an account. REVIEWS.md has the cases.
+- They take a request's word for what its page had seen. They don't stop a late request from opening an order or adding a message that was sent again in the meantime.
 - The rules about changes don't look at a row that another build saved, or that came from a backup, until it changes. An order that an earlier release reopened after installation isn't remembered as installed. Going back takes an earlier release's entries at their word.
 
 ## What's checked as it runs
 An order's type has no room for a signature on a gate that lacks the rise for its way, that would hit the ground, or whose bars and gaps don't fit. That's checked whenever an order is made or changed, and the proofs about a signed gate and its cutting list rest on it. In the same way, an opening has at least one rise, and a design has a center gap exactly when it's a pair. That only staff set someone else's name is checked at each change, and so is each of the proved rules about changes.
 
 ## What's only tested
-- All of the page, including its drawings and figures, which post a single leaf is drawn on, the words for each way, the order book's piles, its warnings, the question before going back, and that it sends the revision that the person saw.
+- All of the page, including its drawings and figures, which post a single leaf is drawn on, the words for each way, the order book's piles, its warnings, the question before going back, and that it sends the revision and the counts that the person saw.
+- That a new order goes to the customer who was last picked or added, and that a design form can be saved whatever someone else changes meanwhile.
 - That calls other than signing are accepted when they should be, an order's other stages, which actions the page offers, and which entries it offers to go back to. src/workflow.tests compares these with a plain model.
-- That a late call to take back a signature, mark a gate as installed, cancel or reopen is refused.
+- That a late call to take back a signature, mark a gate as installed, cancel or reopen is refused, and so is a late save of someone's own name.
+- That a save or a decision under People isn't refused because of an unrelated change, and that someone who's refused can try again. src/late_saves.tests and src/late_decisions.tests compare held-up requests with plain models.
 - That a history is sent to the page as it was saved, that its other entries describe the right change, and that each entry and signature has the right person's name.
 - The limits on messages and on requests, and the flag on a new message.
 - That nothing else tells a customer about other orders, such as the order of their list, a request for a new gate, or someone else's history and messages.
@@ -96,7 +101,7 @@ A printed list can't be withdrawn, so compare its revision with the order's befo
 
 ## The code
 - share/ has the geometry, which the server and the page both use. Start at share/gate.stet. share/hanging.stet has the ways of hanging.
-- src/ is the server. order.stet is an order, state.stet and order_rules.stet have the rules, cutting_rules.stet says what makes a cutting list right, and access.stet and workflow.stet say who may do what, and when. The page's tests are in src/screens/.
+- src/ is the server. order.stet is an order, state.stet and order_rules.stet have the rules, cutting_rules.stet says what makes a cutting list right, and access.stet and workflow.stet say who may do what, and when. counted.stet and `decide` in people.stet turn away late saves and late decisions about people. The page's tests are in src/screens/.
 - site/ is the page, which starts in site/src/app.stet. Its Spanish is in site/catalogs/, and `stet build` lists whatever that lacks.
 - `stet test` runs the tests, `stet accept` records a change to the saved types, and `stet release` writes a release to out/.
 
@@ -107,7 +112,7 @@ Stet's pages are experimental, and `stet doc KNOWN.pages` lists their known bugs
 
 **Anyone may join, so strangers could fill a small server.** Each account can store about 2 MB that's never deleted, and one network address can make 600 accounts an hour. A full server saves nothing new. To allow invitations only, set `anyone_may_join` to false in share/joining.stet before you make the release. Staff then invite every customer, and accounts that already exist go on working.
 
-Take a backup before you upgrade from a release that had only one way of hanging, or had no "Go back to this". Its data opens as it is, but returning to that release takes the backup.
+Take a backup before you upgrade from an earlier release. Its data opens as it is, but returning to that release takes the backup.
 
 For a hosting service, run `stet release --verify --target x86_64-linux-gnu` and then `stet deploy docker`, which adds a Dockerfile and out/backup. Ship everything in out/, and give it these settings. `stet doc DEPLOY BACKUPS` has the rest.
 - HOST=0.0.0.0 serves other machines, and PORT is 8080 by default. HOSTS lists the names that people call it by, separated by commas, such as notes.example.com or a router's nas.lan or nas.fritz.box. The server refuses any other, apart from an address or a local name such as localhost.
