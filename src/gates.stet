@@ -103,6 +103,7 @@ export mutation go_back(user: User, edit db: State, edit tx: Tx, seen: Seen<Vers
   if present != restored {
     revised = found.order.revised(restored.opening, restored.design)
     save_revision(edit db, edit tx, found, revised, :went_back(present, restored))
+    prove db.saved_order(id)?.details == found.order.details
   }
 }
 
