@@ -7,10 +7,10 @@ import ../share/gate { Opening, one_rise, plain_bars, sloping }
 import ./account { joined, signed_in }
 import ./counted { Counted }
 import ./main { play }
-import ./intake { driveway }
+import ./intake
 import ./order { Details }
 import ./people { as_of, invited }
-import ./shop { Shop }
+import ./shop { Shop, driveway }
 import ./gates
 import ./signing
 import ./workflow { Version }
@@ -32,7 +32,7 @@ test "each route keeps users apart" with scenarios {
 test "a customer can't tell that another has ordered a gate" with scenarios {
   set_time_limit(5m)
   two_worlds.run(play, worlds => {
-    (Shop { customer, owner, id, .. }, diego) = (shop.with_design(), joined("diego"))
+    (Shop { customer, owner, id, .. }, diego) = (shop.with_plain_bars(), joined("diego"))
     close_and_reopen_an_order(customer, owner, driveway)
     _ = worlds.secretly(
       owner: diego,
@@ -48,7 +48,7 @@ test "a customer can't tell that another has ordered a gate" with scenarios {
 test "a stranger who knows an order's id can't tell whether it has changed" with scenarios {
   set_time_limit(5m)
   two_worlds.run(play, worlds => {
-    (Shop { installer, id, .. }, diego) = (shop.with_approval(), joined("diego"))
+    (Shop { installer, id, .. }, diego) = (shop.with_plain_bars_signed(), joined("diego"))
     steeper = shop.measuring(shop.look(installer, id), Opening { ..sloping, rises: one_rise(200) })
     _ = worlds.secretly(
       owner: installer,

@@ -4,7 +4,6 @@ import server/scenarios {
   Checkpoint, Reply, TestClient, anonymous, as_user, becomes_true, checkpoint, last_as_reply,
 }
 import ./main { play }
-import ./order_book
 import ./people { invited }
 import ./shop
 
@@ -86,11 +85,11 @@ test "nobody joins without the code that was mailed to their address" with scena
 test "someone who changes their name leaves the old one on what they signed"
     with scenarios, test_tabs {
   play(() => {
-    shop.Shop { customer, id, .. } = shop.with_approval()
+    shop.Shop { customer, id, .. } = shop.with_plain_bars_signed()
     tab = customer.open_tab("/account")
     tab.type("The name that you sign with", "Carla Ríos")
     tab.click("Save name")
-    shown = customer.send(Server.order_book.get(id))
+    shown = shop.look(customer, id)
     expect shown.customer == "Carla Ríos" and shown.customer_signature?.name == "carla"
   })
 }

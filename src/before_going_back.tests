@@ -1,12 +1,11 @@
 // The server starts on a data folder that commit b4316ee saved, before anyone could go back. After
-// `shop.with_first_design`, the smith changed the height to 2,000, and then the customer corrected
-// the title from "Driveway" to "Garage".
+// `shop.with_thin_bars_and_two_rises`, the smith changed the height to 2,000, and then the customer
+// corrected the title from "Driveway" to "Garage".
 import test_tabs
 import server/scenarios
 import ./account { signed_in }
 import ./main { play_on }
 import ./order { Details }
-import ./order_book
 import ./screens/going_back { press_entry, question_on, standing_on }
 import ./shop { first_design, hidalgo, thin_bars, two_rises }
 
@@ -23,7 +22,7 @@ test "a smith goes back to an entry that an earlier release saved, and the title
     expect question_on(tab) == ["Gate height | 2,000 mm | 1,800 mm"]
     tab.click("Yes, go back")
     expect standing_on(tab) == "To sign, Revision 4"
-    shown = smith.send(Server.order_book.get(id))
+    shown = shop.look(smith, id)
     expect shown.opening == two_rises and shown.design == thin_bars
     expect shown.details == Details { ..hidalgo, title: "Garage" }
   })

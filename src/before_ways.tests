@@ -1,12 +1,11 @@
 // The server starts on a data folder that commit fc5694e saved, when an opening had just one rise.
-// It's what `shop.with_signed_order` left: 3,000 wide with a rise of 40, signed at revision 2.
+// It's what `shop.with_thin_bars_signed` left: 3,000 wide with a rise of 40, signed at revision 2.
 import test_tabs { css }
 import server/scenarios
 import ../share/gate { hung }
 import ./account { signed_in }
 import ./history
 import ./main { play_on }
-import ./order_book
 import ./screens/ways { choose }
 import ./shop { Shop, gentle_slope, thin_bars }
 
@@ -50,11 +49,11 @@ test "an old order keeps its revision, stage, signatures, list and history" with
 test "saving either form untouched changes nothing in an old order" with test_tabs {
   with_old_order(scene => {
     Shop { owner, id, .. } = scene
-    before = owner.send(Server.order_book.get(id))
+    before = shop.look(owner, id)
     tab = owner.open_tab("/orders/{id}/{each("measure", "design")}")
     tab.click("Save")
     expect tab.address() == "/orders/{id}" and tab.is_visible("Ready to cut")
-    expect owner.send(Server.order_book.get(id)) == before
+    expect shop.look(owner, id) == before
     expect owner.send(Server.history.list(id)).size == 5
   })
 }
@@ -89,7 +88,7 @@ test "going back to an old entry restores its one rise, and its leaf on the left
     shop.measure(owner, id, shop.steep_driveway)
     shop.design(owner, id, hung(thin_bars, :pair_outward))
     shop.go_back(owner, id, shop.first_design)
-    shown = owner.send(Server.order_book.get(id))
+    shown = shop.look(owner, id)
     expect shown.opening == gentle_slope and shown.design == thin_bars and shown.stage is :to_sign
   })
 }

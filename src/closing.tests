@@ -10,7 +10,7 @@ with scenarios
 
 test "only an approved gate is marked as installed, and only by an installer" {
   play(() => {
-    Shop { customer, installer, smith, id, .. } = shop.with_design()
+    Shop { customer, installer, smith, id, .. } = shop.with_plain_bars()
     installing = Server.closing.mark_installed(version(installer, id))
     sign(customer, id, :customer)
     expect installer.send(installing) fails e and e.message.contains("both have signed")
@@ -24,7 +24,7 @@ test "only an approved gate is marked as installed, and only by an installer" {
 
 test "an installed gate can't be changed, and keeps its signatures when it's reopened" {
   play(() => {
-    Shop { installer, smith, id, .. } = shop.with_approval()
+    Shop { installer, smith, id, .. } = shop.with_plain_bars_signed()
     seen = version(smith, id)
     installer.send(Server.closing.mark_installed(seen))
     expect measure(installer, id, Opening { ..sloping, rises: one_rise(0) }) fails e
@@ -40,7 +40,7 @@ test "an installed gate can't be changed, and keeps its signatures when it's reo
 
 test "a canceled order loses its signatures, and can't be signed until it's reopened" {
   play(() => {
-    Shop { customer, installer, smith, id, .. } = shop.with_approval()
+    Shop { customer, installer, smith, id, .. } = shop.with_plain_bars_signed()
     canceling = Server.closing.cancel(version(smith, id))
     expect customer.send(canceling) fails e and e.kind is :forbidden
     expect installer.send(canceling) fails e and e.kind is :forbidden
@@ -57,7 +57,7 @@ test "a canceled order loses its signatures, and can't be signed until it's reop
 
 test "if an order is canceled just as it's marked as installed, only one of them happens" {
   play(() => {
-    Shop { installer, smith, id, .. } = shop.with_approval()
+    Shop { installer, smith, id, .. } = shop.with_plain_bars_signed()
     seen = version(smith, id)
     simulate(only: [], () => {
       replies = tasks.map_index(2, i => match i {
@@ -75,7 +75,7 @@ test "if an order is canceled just as it's marked as installed, only one of them
 
 test "a request that arrives late doesn't close an order that has since been reopened" {
   play(() => {
-    Shop { installer, owner, smith, id, .. } = shop.with_approval()
+    Shop { installer, owner, smith, id, .. } = shop.with_plain_bars_signed()
     installing = Server.closing.mark_installed(version(installer, id))
     owner.send(installing)
     smith.send(Server.closing.reopen(version(smith, id)))

@@ -9,7 +9,7 @@ with scenarios
 
 test "there's a cutting list only while both signatures stand" {
   play(() => {
-    Shop { customer, installer, smith, id, .. } = shop.with_design()
+    Shop { customer, installer, smith, id, .. } = shop.with_plain_bars()
     listing = Server.cutting.sheet(id)
     shop.sign(smith, id, :smith)
     expect smith.send(listing).list is none

@@ -1,7 +1,7 @@
 // The server starts on a data folder that another release saved, since its own rules would never
 // let it save these rows. That was commit e6364ca, changed so that `cancel` kept the signatures.
-// Carla and an owner signed two orders like `shop.with_signed_order`'s. One was then canceled, and
-// the other had its address corrected and was installed.
+// Carla and an owner signed two orders like `shop.with_thin_bars_signed`'s. One was then canceled,
+// and the other had its address corrected and was installed.
 import test_tabs { css }
 import server/scenarios { TestClient }
 import ./account { signed_in }

@@ -15,7 +15,7 @@ with scenarios
 const taller = Design { ..thin_bars, height: 2_000 }
 const wider = Opening { ..two_rises, width: 3_300 }
 
-fn shown(at: Shop) -> ShownOrder { at.owner.send(Server.order_book.get(at.id)) }
+fn shown(at: Shop) -> ShownOrder { shop.look(at.owner, at.id) }
 
 fn events(at: Shop) -> List<Event> {
   at.owner.send(Server.history.list(at.id)).map(it => it.event)
@@ -23,7 +23,7 @@ fn events(at: Shop) -> List<Event> {
 
 test "going back restores every number in one revision, and it can be undone the same way" {
   play(() => {
-    scene = shop.with_first_design()
+    scene = shop.with_thin_bars_and_two_rises()
     Shop { owner, id, .. } = scene
     first = Gate { opening: two_rises, design: thin_bars }
     other = Gate {
@@ -52,7 +52,7 @@ test "going back restores every number in one revision, and it can be undone the
 
 test "a smith can't change the measurements by going back, nor an installer the design" {
   play(() => {
-    scene = shop.with_first_design()
+    scene = shop.with_thin_bars_and_two_rises()
     Shop { installer, smith, id, .. } = scene
     (opening, chosen, person, needed) = each(
       (wider, thin_bars, smith, "an installer or an owner"),
@@ -74,7 +74,7 @@ test "a smith can't change the measurements by going back, nor an installer the 
 
 test "a request for an entry that didn't change the gate, or isn't there, is refused" {
   play(() => {
-    scene = shop.with_first_design()
+    scene = shop.with_thin_bars_and_two_rises()
     shop.both_sign(scene)
     scene.customer.send(Server.history.write(scene.id, "Taller, please."))
     shop.design(scene.smith, scene.id, taller)
@@ -89,7 +89,7 @@ test "a request for an entry that didn't change the gate, or isn't there, is ref
 
 test "a stranger who tries to go back is told that there's no such order" {
   play(() => {
-    Shop { smith, id, .. } = shop.with_first_design()
+    Shop { smith, id, .. } = shop.with_thin_bars_and_two_rises()
     shop.design(smith, id, taller)
     expect joined("diego").send(Server.gates.go_back(version(smith, id), first_design)) fails e
       and e.kind is :not_found
@@ -98,7 +98,7 @@ test "a stranger who tries to go back is told that there's no such order" {
 
 test "going back is refused after a new revision, even one with the numbers that were seen" {
   play(() => {
-    scene = shop.with_first_design()
+    scene = shop.with_thin_bars_and_two_rises()
     Shop { smith, id, .. } = scene
     shop.design(smith, id, taller)
     late = Server.gates.go_back(version(smith, id), first_design)
@@ -111,7 +111,7 @@ test "going back is refused after a new revision, even one with the numbers that
 
 test "if two go back just as a third signs and a fourth redesigns, no change is lost" {
   play(() => {
-    scene = shop.with_first_design()
+    scene = shop.with_thin_bars_and_two_rises()
     Shop { customer, installer, smith, owner, id } = scene
     shop.design(smith, id, taller)
     shop.measure(installer, id, wider)
@@ -143,7 +143,7 @@ test "if two go back just as a third signs and a fourth redesigns, no change is 
 test "a crash or a failing disk leaves all of going back, or none of it" {
   set_time_limit(5m)
   play(() => {
-    scene = shop.with_first_design()
+    scene = shop.with_thin_bars_and_two_rises()
     Shop { owner, id, .. } = scene
     shop.measure(owner, id, wider)
     shop.design(owner, id, taller)

@@ -1,18 +1,16 @@
 import server/scenarios
 import ../share/gate { one_rise, plain_bars, sloping }
 import ./account { joined }
-import ./intake { driveway }
 import ./main { play }
 import ./order { Details }
-import ./shop { Shop }
+import ./shop { Shop, driveway }
 import ./signing
-import ./order_book
 
 with scenarios
 
 test "the history says who did what, and when a change canceled the signatures" {
   play(() => {
-    Shop { customer, installer, id, .. } = shop.with_approval()
+    Shop { customer, installer, id, .. } = shop.with_plain_bars_signed()
     steeper = Opening { ..sloping, rises: one_rise(70) }
     shop.measure(installer, id, steeper)
     shop.measure(installer, id, steeper)
@@ -56,13 +54,13 @@ test "a history that's full of messages doesn't stop the work" {
     shop.design(smith, id, plain_bars)
     shop.measure(installer, id, Opening { ..sloping, width: 3_300 })
     shop.go_back(installer, id, 1_001)
-    expect installer.send(Server.order_book.get(id)).opening == sloping
+    expect shop.look(installer, id).opening == sloping
   })
 }
 
 test "a customer who signs and takes back over and over has to wait for the shop" {
   play(() => {
-    Shop { customer, smith, id, .. } = shop.with_design()
+    Shop { customer, smith, id, .. } = shop.with_plain_bars()
 
     // With this message she reaches the limit while she's signed, and can still take that back.
     if each(true, false) { customer.send(Server.history.write(id, "Hola")) }
@@ -80,7 +78,7 @@ test "a customer who signs and takes back over and over has to wait for the shop
 
 test "after fifty messages with no answer, a customer can sign but has to wait to write" {
   play(() => {
-    Shop { customer, smith, id, .. } = shop.with_design()
+    Shop { customer, smith, id, .. } = shop.with_plain_bars()
     writing = Server.history.write(id, "Hola")
     for _ in 0..50 { customer.send(writing) }
     expect customer.send(writing) fails e and e.message.contains("wait for the shop")

@@ -7,9 +7,7 @@ import ./account { joined, signed_in }
 import ./main { play }
 import ./order_book
 import ./people { as_of, invited }
-import ./shop { Shop }
-
-pub const driveway = Details { title: "Driveway", address: "Calle Hidalgo 12", phone: "" }
+import ./shop { Shop, driveway }
 
 test "an order is opened once, even if it's sent again after the server is killed" with scenarios {
   play(() => {
@@ -61,7 +59,7 @@ test "an invitation isn't withdrawn from someone who has an order" with scenario
 
 test "a customer may have ten gates waiting to be measured" with scenarios {
   play(() => {
-    Shop { customer, .. } = shop.with_design()
+    Shop { customer, .. } = shop.with_plain_bars()
     for _ in 0..10 { _ = customer.send(Server.intake.request(driveway)) }
     expect customer.send(Server.intake.request(driveway)) fails e
       and e.message.contains("many gates")
@@ -70,7 +68,7 @@ test "a customer may have ten gates waiting to be measured" with scenarios {
 
 test "an order that lacks the rise for its way isn't one of the ten" with scenarios {
   play(() => {
-    Shop { customer, installer, id, .. } = shop.with_design()
+    Shop { customer, installer, id, .. } = shop.with_plain_bars()
     shop.measure(installer, id, Opening { ..sloping, rises: Rises { right_inward: 0 } })
     expect shop.stage(customer, id) is :to_measure
     for _ in 0..10 { _ = customer.send(Server.intake.request(driveway)) }
@@ -81,10 +79,10 @@ test "an order that lacks the rise for its way isn't one of the ten" with scenar
 
 test "correcting the phone keeps the signatures" with scenarios {
   play(() => {
-    Shop { customer, id, .. } = shop.with_approval()
+    Shop { customer, id, .. } = shop.with_plain_bars_signed()
     corrected = Details { ..driveway, phone: "33 5550 0142" }
     shop.correct(customer, id, corrected)
-    shown = customer.send(Server.order_book.get(id))
+    shown = shop.look(customer, id)
     expect shown.details == corrected and shown.stage is :approved
   })
 }
@@ -101,7 +99,7 @@ test "if a customer moves a gate just as it's measured, the move comes first or 
         else => customer.post_call(shop.correcting(shown, moved))
       })
 
-      is_moved = customer.send(Server.order_book.get(id)).details == moved
+      is_moved = shop.look(customer, id).details == moved
       expect replies[0].status() == 200 and replies[1].status() == if is_moved { 200 } else { 403 }
       expect customer.send(Server.history.list(id)).last()?.event == some(:measured(none, sloping))
     })

@@ -50,11 +50,11 @@ fn has_changed(form: Form, was: ShownOrder, now: ShownOrder) -> Bool {
 }
 
 fn compare(steps: [Step]) {
-  scene = shop.with_gate(gentle_slope, thin_bars)
+  scene = shop.with_thin_bars()
   Shop { customer, owner, id, .. } = scene
   var on_the_way = Deque<Held>()
   for step in steps + List.filled(steps.count(it => it is :hold_up(_)), Step.oldest_arrives) {
-    was = owner.send(Server.order_book.get(id))
+    was = shop.look(owner, id)
     match step {
       :save(form) => expect other_value(scene, was, form).send().status() == 200
       :hold_up(form) => on_the_way.push_back(Held { form, call: other_value(scene, was, form) })
@@ -65,12 +65,12 @@ fn compare(steps: [Step]) {
         late = on_the_way.pop_front() else continue
         entries = owner.send(Server.history.list(id))
         expect late.call.send().status() == if late.is_out_of_date { 400 } else { 200 }
-        expect (owner.send(Server.order_book.get(id)) == was) == late.is_out_of_date
+        expect (shop.look(owner, id) == was) == late.is_out_of_date
         expect (owner.send(Server.history.list(id)) == entries) == late.is_out_of_date
       }
     }
 
-    now = owner.send(Server.order_book.get(id))
+    now = shop.look(owner, id)
     for edit held in on_the_way {
       if has_changed(held.form, was, now) { held.is_out_of_date = true }
     }

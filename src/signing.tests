@@ -2,17 +2,16 @@ import tasks
 import server/scenarios { kill, start }
 import ../share/gate { Design, Opening, one_rise, plain_bars, sloping }
 import ./account { joined }
-import ./intake { driveway }
+import ./intake
 import ./main { play }
 import ./order { Stage }
-import ./order_book
-import ./shop { Shop, design, measure, sign, stage, version }
+import ./shop { Shop, design, driveway, measure, sign, stage, version }
 
 with scenarios
 
 test "a gate is approved when both have signed, in either order, and stays so after a restart" {
   play(() => {
-    Shop { customer, smith, id, .. } = shop.with_design()
+    Shop { customer, smith, id, .. } = shop.with_plain_bars()
     expect stage(customer, id) is :to_sign
     if each(true, false) {
       sign(customer, id, :customer)
@@ -32,7 +31,7 @@ test "a gate is approved when both have signed, in either order, and stays so af
 
 test "changing any number by a millimeter cancels both signatures, and undoing it doesn't help" {
   play(() => {
-    Shop { installer, smith, id, .. } = shop.with_approval()
+    Shop { installer, smith, id, .. } = shop.with_plain_bars_signed()
     match each(0..7) {
       0 => measure(installer, id, Opening { ..sloping, width: 3_001 })
       1 => measure(installer, id, Opening { ..sloping, rises: one_rise(59) })
@@ -52,7 +51,7 @@ test "changing any number by a millimeter cancels both signatures, and undoing i
 
 test "saving the same numbers keeps the signatures" {
   play(() => {
-    Shop { installer, smith, id, .. } = shop.with_approval()
+    Shop { installer, smith, id, .. } = shop.with_plain_bars_signed()
     measure(installer, id, sloping)
     design(smith, id, plain_bars)
     expect stage(smith, id) is :approved
@@ -73,7 +72,7 @@ test "a gate can't be signed before it's designed, or if it would touch the grou
 
 test "a screen that's out of date can't sign" {
   play(() => {
-    Shop { customer, smith, id, .. } = shop.with_design()
+    Shop { customer, smith, id, .. } = shop.with_plain_bars()
     seen = version(customer, id)
     design(smith, id, Design { ..plain_bars, height: 900 })
     expect customer.send(Server.signing.sign(seen, :customer)) fails e
@@ -83,7 +82,7 @@ test "a screen that's out of date can't sign" {
 
 test "nobody signs for someone else, or over another smith's signature" {
   play(() => {
-    Shop { customer, installer, smith, owner, id } = shop.with_design()
+    Shop { customer, installer, smith, owner, id } = shop.with_plain_bars()
     expect sign(owner, id, :customer) fails e and e.kind is :forbidden
     expect sign(customer, id, :smith) fails e and e.kind is :forbidden
     expect sign(installer, id, :smith) fails e and e.kind is :forbidden
@@ -110,7 +109,7 @@ test "a smith who orders a gate needs another smith's signature" {
 
 test "only its signer takes a signature back, and only until the other has signed" {
   play(() => {
-    Shop { customer, smith, id, .. } = shop.with_design()
+    Shop { customer, smith, id, .. } = shop.with_plain_bars()
     taking_back = Server.signing.take_back(version(customer, id), :customer)
     sign(customer, id, :customer)
     expect smith.send(taking_back) fails e and e.kind is :forbidden
@@ -126,7 +125,7 @@ test "only its signer takes a signature back, and only until the other has signe
 
 test "if both sign just as the opening is measured again, neither signature is left" {
   play(() => {
-    Shop { customer, installer, smith, id, .. } = shop.with_design()
+    Shop { customer, installer, smith, id, .. } = shop.with_plain_bars()
     seen = version(customer, id)
     widening = shop.measuring(shop.look(installer, id), Opening { ..sloping, width: 3_200 })
     simulate(only: [], () => {
@@ -144,10 +143,10 @@ test "if both sign just as the opening is measured again, neither signature is l
 test "a crash or a failing disk never leaves signatures on a new measurement" {
   set_time_limit(5m)
   play(() => {
-    Shop { installer, id, .. } = shop.with_approval()
+    Shop { installer, id, .. } = shop.with_plain_bars_signed()
     widening = shop.measuring(shop.look(installer, id), Opening { ..sloping, width: 3_200 })
     has_failed = simulate(() => installer.send(widening) fails _)
-    shown = installer.send(Server.order_book.get(id))
+    shown = shop.look(installer, id)
     if shown.opening == sloping {
       expect shown.stage is :approved and has_failed
     } else {
@@ -158,7 +157,7 @@ test "a crash or a failing disk never leaves signatures on a new measurement" {
 
 test "if a signature is taken back just as the other is added, only one of them happens" {
   play(() => {
-    Shop { customer, smith, id, .. } = shop.with_design()
+    Shop { customer, smith, id, .. } = shop.with_plain_bars()
     sign(customer, id, :customer)
     seen = version(customer, id)
     simulate(only: [], () => {

@@ -2,8 +2,8 @@
 // would notice if a rule were weakened or removed.
 import ../share/gate { Design, Gate, Opening, one_rise, plain_bars, sloping }
 import ./history { Event }
-import ./intake { driveway }
 import ./order { Details, Signature }
+import ./shop { driveway }
 
 const new_order = Order { details: driveway, opened_at: Moment.epoch() }
 

@@ -8,10 +8,10 @@ import ./closing
 import ./cutting
 import ./gates
 import ./history
-import ./intake { driveway }
+import ./intake
 import ./main { play }
 import ./order { Details, Stage }
-import ./shop { Shop }
+import ./shop { Shop, driveway }
 import ./order_book
 import ./signing
 
@@ -214,7 +214,7 @@ fn compare(customer: Person, steps: [Step]) {
   id = client_of(scene, customer).send(Server.intake.request(driveway))
   var model = Model { customer }, decisions = List<(Person, order_book.ShownOrder, Step, Int)>()
   for step in steps {
-    shown = scene.owner.send(Server.order_book.get(id))
+    shown = shop.look(scene.owner, id)
     entries = scene.owner.send(Server.history.list(id))
     place = model.target(step)?.place else entries.size - 1
     for person in Person.all {
@@ -224,7 +224,7 @@ fn compare(customer: Person, steps: [Step]) {
         continue
       }
 
-      expect client.send(Server.order_book.get(id)).allowed.has(step.action) == may
+      expect shop.look(client, id).allowed.has(step.action) == may
       if step.action is :go_back { expect places_offered(client, id) == model.offers(person) }
       if not model.accepts(person, step) {
         expect attempt(client, shown, step, place) fails e and e.kind is :forbidden | :invalid

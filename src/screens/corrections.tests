@@ -1,9 +1,8 @@
 import test_tabs { BrowserTab, css }
-import server/scenarios { TestClient, becomes_true }
+import server/scenarios { becomes_true }
 import ../history
 import ../main { play }
 import ../order { Details }
-import ../order_book
 import ../shop { Shop, correct, gentle_slope, hidalgo }
 
 with scenarios
@@ -15,13 +14,13 @@ fn newest_changes(tab: BrowserTab) -> List<Text> { tab.texts(css("li:first-child
 test "a customer can't move a signed gate, but the shop can, and the history says from where"
     with test_tabs {
   play(() => {
-    Shop { customer, installer, id, .. } = shop.with_signed_order()
+    Shop { customer, installer, id, .. } = shop.with_thin_bars_signed()
     entries = customer.send(Server.history.list(id))
     moved = Details { ..hidalgo, address: "Juárez 80", phone: "555 0100" }
     expect correct(customer, id, moved) fails e
       and e.kind is :forbidden
       and e.message.contains("Write to the shop")
-    expect customer.send(Server.order_book.get(id)).details == hidalgo
+    expect shop.look(customer, id).details == hidalgo
     expect customer.send(Server.history.list(id)) == entries
 
     correct(customer, id, Details { ..hidalgo, phone: "555 0100" })
@@ -53,7 +52,7 @@ test "a form that was opened before the measuring can't change the address after
     shop.measure(installer, id, gentle_slope)
     if each(false, true) { expect becomes_true(15s, () => tab.is_visible(notice)) }
     tab.click("Save")
-    expect customer.send(Server.order_book.get(id)).details.address == "Hidalgo 21"
+    expect shop.look(customer, id).details.address == "Hidalgo 21"
     expect tab.screen().contains("Nothing was saved.")
   })
 }
@@ -61,7 +60,7 @@ test "a form that was opened before the measuring can't change the address after
 test "a customer's form says who can change the address, and still saves the title and the phone"
     with test_tabs {
   play(() => {
-    Shop { customer, smith, id, .. } = shop.with_signed_order()
+    Shop { customer, smith, id, .. } = shop.with_thin_bars_signed()
     expect not smith.open_tab("/orders/{id}/details").is_visible(notice)
     tab = customer.open_tab("/orders/{id}/details")
     expect tab.is_visible(notice)

@@ -9,7 +9,7 @@ with scenarios
 
 test "the cutting list has the pieces, the sawing plan and the marks" with test_tabs {
   play(() => {
-    Shop { smith, customer, id, .. } = shop.with_approval()
+    Shop { smith, customer, id, .. } = shop.with_plain_bars_signed()
     tab = (if each(true, false) { smith } else { customer }).open_tab("/orders/{id}")
     tab.click("Cutting list")
     expect tab.texts(css(".pieces tbody tr > *")).join("|")
@@ -35,7 +35,7 @@ test "the cutting list has the pieces, the sawing plan and the marks" with test_
 
 test "a cutting list that's open at the saw is withdrawn by a new measurement" with test_tabs {
   play(() => {
-    Shop { installer, smith, id, .. } = shop.with_approval()
+    Shop { installer, smith, id, .. } = shop.with_plain_bars_signed()
     tab = smith.open_tab("/orders/{id}/cutting-list")
     shop.measure(installer, id, Opening { ..sloping, width: 2_900 })
     expect becomes_true(15s, () => tab.screen().contains("Don't cut."))

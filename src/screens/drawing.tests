@@ -14,7 +14,7 @@ fn number(tab: BrowserTab, selector: Str, attribute: Str) -> Int {
 test "the front view has each bar at its place, and the sum under it is the opening"
     with test_tabs {
   play(() => {
-    Shop { customer, id, .. } = shop.with_design()
+    Shop { customer, id, .. } = shop.with_plain_bars()
     tab = customer.open_tab("/orders/{id}")
     expect tab.count(css(".front-view .bar")) == 23
     expect tab.attribute(css(".front-view .leaf"), "transform") == "translate(10 -1885)"
@@ -39,7 +39,7 @@ test "the front view has each bar at its place, and the sum under it is the open
 
 test "the side view and its verdict follow the ground" with test_tabs {
   play(() => {
-    Shop { installer, id, .. } = shop.with_design()
+    Shop { installer, id, .. } = shop.with_plain_bars()
     (rise, ground_y, verdict) = each(
       (75, 72, "It clears the ground by 10 mm."),
       (76, 71, "It clears the ground by only 9 mm."),
@@ -70,7 +70,7 @@ test "bars that don't fit aren't drawn, and each flaw is explained" with test_ta
 
 test "another customer's address shows nothing of their gate" with test_tabs {
   play(() => {
-    id = shop.with_design().id
+    id = shop.with_plain_bars().id
     tab = joined("diego").open_tab("/orders/{id}")
     expect tab.is_visible("There's no such order.") and not tab.received_text().contains("Hidalgo")
   })

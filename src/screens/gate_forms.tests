@@ -1,9 +1,8 @@
 import test_tabs { css }
 import server/scenarios
 import /share/gate { Design, Opening, one_rise, sloping }
-import /share/hanging { Rises, Way }
+import /share/hanging { Way }
 import ../main { play }
-import ../order_book
 import ../shop { Shop }
 
 with scenarios
@@ -42,7 +41,7 @@ test "each rise is saved for its own way, and a blank isn't 0" with test_tabs {
     expect tab.is_visible("Enter the rise for at least one way.")
     tab.type(label, "0")
     tab.click("Save")
-    rises = installer.send(Server.order_book.get(id)).opening?.rises else panic("it's measured")
+    rises = shop.look(installer, id).opening?.rises else panic("it's measured")
     expect Way.all.filter(it => rises.under(it) is not none) == [way] and rises.under(way) == 0
     expect tab.texts(css("li:first-child .change")) == ["Opening width: 3,000 mm", "{label}: 0 mm"]
   })
@@ -50,8 +49,8 @@ test "each rise is saved for its own way, and a blank isn't 0" with test_tabs {
 
 test "the form refuses blank rises, or one of 2,001 for a way that isn't used" with test_tabs {
   play(() => {
-    Shop { installer, id, .. } = shop.with_approval()
-    before = installer.send(Server.order_book.get(id))
+    Shop { installer, id, .. } = shop.with_plain_bars_signed()
+    before = shop.look(installer, id)
     tab = installer.open_tab("/orders/{id}/measure")
     (label, typed, message) = each(
       ("Rise for left inward", "", "Enter the rise for at least one way."),
@@ -59,7 +58,7 @@ test "the form refuses blank rises, or one of 2,001 for a way that isn't used" w
     )
     tab.type(label, typed)
     tab.click("Save")
-    expect tab.is_visible(message) and installer.send(Server.order_book.get(id)) == before
+    expect tab.is_visible(message) and shop.look(installer, id) == before
   })
 }
 
@@ -80,21 +79,20 @@ test "the smith sees the gate change as they type, and saves it" with test_tabs 
     tab.type("Side gap", "20")
     expect tab.texts(css(".width-sum dd")) == ["22 × 20 mm", "21 × 120 mm", "2 × 20 mm", "3,000 mm"]
     tab.click("Save")
-    expect smith.send(Server.order_book.get(id)).design
+    expect shop.look(smith, id).design
       == Design { height: 2_000, clearance: 80, bar_width: 20, largest_gap: 120, side_gap: 20 }
   })
 }
 
 test "a form warns about signatures, and doesn't overwrite someone else's numbers" with test_tabs {
   play(() => {
-    Shop { installer, owner, id, .. } = shop.with_approval()
+    Shop { installer, owner, id, .. } = shop.with_plain_bars_signed()
     tab = installer.open_tab("/orders/{id}/measure")
     expect tab.screen().contains("Saving a change cancels both signatures")
     tab.type("Rise for left inward", "70")
     shop.measure(owner, id, Opening { ..sloping, rises: one_rise(90) })
     tab.click("Save")
-    expect tab.is_visible("Keep mine")
-      and owner.send(Server.order_book.get(id)).opening?.rises.left_inward == 90
+    expect tab.is_visible("Keep mine") and shop.look(owner, id).opening?.rises.left_inward == 90
   })
 }
 

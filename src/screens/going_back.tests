@@ -7,10 +7,8 @@ import ../closing
 import ../cutting
 import ../history
 import ../main { play }
-import ../notices { mails_after }
-import ../order_book
 import ../people { invited }
-import ../shop { Shop, first_design, thin_bars, two_rises }
+import ../shop { Shop, first_design, mails_after, thin_bars, two_rises }
 import ./ways { pieces_on }
 
 with scenarios
@@ -38,7 +36,7 @@ pub fn standing_on(tab: BrowserTab) -> Text {
 
 test "a smith goes back from a taller pair to the first design, if he agrees" with test_tabs {
   play(() => {
-    scene = shop.with_first_design()
+    scene = shop.with_thin_bars_and_two_rises()
     Shop { smith, id, .. } = scene
     shop.both_sign(scene)
     pair = Design { ..hung(thin_bars, :pair_inward), clearance: 40 }
@@ -82,7 +80,7 @@ test "a smith goes back from a taller pair to the first design, if he agrees" wi
 test "an installer undoes a wrong width, which cancels the signatures with one mail"
     with test_tabs {
   play(() => {
-    scene = shop.with_first_design()
+    scene = shop.with_thin_bars_and_two_rises()
     Shop { installer, id, .. } = scene
     shop.measure(installer, id, Opening { ..two_rises, width: 3_300 })
     shop.both_sign(scene)
@@ -108,7 +106,7 @@ test "an installer undoes a wrong width, which cancels the signatures with one m
 test "an owner goes back to a gate that hits the ground, and then to his own going back"
     with test_tabs {
   play(() => {
-    Shop { customer, installer, smith, owner, id } = shop.with_first_design()
+    Shop { customer, installer, smith, owner, id } = shop.with_thin_bars_and_two_rises()
     steeper = Opening { ..two_rises, rises: Rises { left_inward: 70, pair_inward: 20 } }
     shop.measure(installer, id, steeper)
     shop.design(smith, id, Design { ..thin_bars, clearance: 90 })
@@ -124,20 +122,20 @@ test "an owner goes back to a gate that hits the ground, and then to his own goi
     expect question_on(tab) == ["Rise for left inward | 40 mm | 70 mm"]
     tab.click("Yes, go back")
     expect standing_on(tab) == "To redesign, Revision 6"
-    expect owner.send(Server.order_book.get(id)).design == thin_bars
+    expect shop.look(owner, id).design == thin_bars
     expect shop.sign(customer, id, :customer) fails e and e.message.contains("hit the ground")
 
     expect places_with_button(tab) == [first_design, 4, 5]
     press_entry(tab, 5)
     tab.click("Yes, go back")
     expect standing_on(tab) == "To sign, Revision 7"
-    expect owner.send(Server.order_book.get(id)).opening == two_rises
+    expect shop.look(owner, id).opening == two_rises
   })
 }
 
 test "an entry says who can go back to it, if that would change another's part" with test_tabs {
   play(() => {
-    Shop { installer, smith, id, .. } = shop.with_first_design()
+    Shop { installer, smith, id, .. } = shop.with_thin_bars_and_two_rises()
     shop.design(smith, id, taller)
     shop.measure(installer, id, Opening { ..two_rises, width: 3_300 })
     both = "Going back to this changes the measurements and the design, so it takes an owner."
@@ -160,7 +158,7 @@ test "an entry says who can go back to it, if that would change another's part" 
 test "only staff can go back, and only to a designed gate that isn't the present one"
     with test_tabs {
   play(() => {
-    scene = shop.with_first_design()
+    scene = shop.with_thin_bars_and_two_rises()
     Shop { customer, smith, id, .. } = scene
     shop.design(smith, id, taller)
     shop.design(smith, id, thin_bars)
@@ -168,11 +166,11 @@ test "only staff can go back, and only to a designed gate that isn't the present
     expect places_with_button(smith.open_tab("/orders/{id}")) == [3]
     expect customer.open_tab("/orders/{id}").count(css(".timeline :is(button, .needs)")) == 0
 
-    before = (smith.send(Server.order_book.get(id)), smith.send(Server.history.list(id)))
+    before = (shop.look(smith, id), smith.send(Server.history.list(id)))
     expect mails_after(id, () => shop.go_back(smith, id, first_design)) == 0
     expect shop.go_back(smith, id, 1) fails e and e.kind is :invalid
     expect shop.go_back(customer, id, each(first_design, 3)) fails e and e.kind is :forbidden
-    expect (smith.send(Server.order_book.get(id)), smith.send(Server.history.list(id))) == before
+    expect (shop.look(smith, id), smith.send(Server.history.list(id))) == before
     expect standing_on(smith.open_tab("/orders/{id}")) == "Ready to cut, Revision 4"
   })
 }
@@ -180,7 +178,7 @@ test "only staff can go back, and only to a designed gate that isn't the present
 test "going back is refused if the gate changes after the question, until it's asked again"
     with test_tabs {
   play(() => {
-    Shop { smith, id, .. } = shop.with_first_design()
+    Shop { smith, id, .. } = shop.with_thin_bars_and_two_rises()
     (other_smith, _) = invited("sara", :smith)
     shop.design(smith, id, taller)
     tab = smith.open_tab("/orders/{id}")
@@ -207,14 +205,14 @@ test "going back is refused if the gate changes after the question, until it's a
     tab.click("Yes, go back")
     wait(20s)  // for any copy of the first request to arrive
     expect standing_on(tab) == "To sign, Revision 5"
-    expect smith.send(Server.order_book.get(id)).design == thin_bars
+    expect shop.look(smith, id).design == thin_bars
   })
 }
 
 test "a signature that comes while the question is open is warned of, and then canceled"
     with test_tabs {
   play(() => {
-    Shop { customer, smith, id, .. } = shop.with_first_design()
+    Shop { customer, smith, id, .. } = shop.with_thin_bars_and_two_rises()
     shop.design(smith, id, taller)
     tab = smith.open_tab("/orders/{id}")
     press_entry(tab, first_design)
@@ -228,7 +226,7 @@ test "a signature that comes while the question is open is warned of, and then c
 
 test "going back happens once whatever the network does" with test_tabs {
   play(() => {
-    Shop { smith, id, .. } = shop.with_first_design()
+    Shop { smith, id, .. } = shop.with_thin_bars_and_two_rises()
     shop.design(smith, id, taller)
     tab = smith.open_tab("/orders/{id}")
     press_entry(tab, first_design)
@@ -243,7 +241,7 @@ test "going back happens once whatever the network does" with test_tabs {
 test "an installed gate can't go back until it's reopened, and then gets no warning"
     with test_tabs {
   play(() => {
-    scene = shop.with_first_design()
+    scene = shop.with_thin_bars_and_two_rises()
     Shop { installer, smith, owner, id, .. } = scene
     shop.design(smith, id, taller)
     shop.both_sign(scene)

@@ -4,10 +4,10 @@ import /share/gate { Opening, one_rise, plain_bars, sloping }
 import ../account { joined }
 import ../closing
 import ../history
-import ../intake { driveway }
+import ../intake
 import ../main { play }
 import ../order { Details, Title }
-import ../shop { Shop }
+import ../shop { Shop, driveway }
 
 with scenarios
 
@@ -17,7 +17,7 @@ fn request(at: Shop, title: Title) -> Text {
 
 // Has an order in each pile, and two that wait for a design.
 fn busy_shop() -> Shop {
-  busy = shop.with_approval()
+  busy = shop.with_plain_bars_signed()
   _ = request(busy, "Alley")
   (patio, ramp, yard) = (request(busy, "Patio"), request(busy, "Ramp"), request(busy, "Yard"))
   shop.measure(busy.installer, patio, Opening { width: 1_200, rises: one_rise(0) })
@@ -59,7 +59,7 @@ test "a new customer sees no gates, and no link to the shop's people" with test_
 test "a customer's message is flagged until the shop answers, even on a closed order"
     with test_tabs {
   play(() => {
-    Shop { customer, smith, id, .. } = shop.with_design()
+    Shop { customer, smith, id, .. } = shop.with_plain_bars()
     customer.send(Server.history.write(id, "In black, please."))
     shop.sign(customer, id, :customer)
     expect smith.open_tab("/").texts(css("tbody .badge")) == ["Smith to sign", "New message"]
@@ -83,7 +83,7 @@ test "an order is found by its number" with test_tabs {
 
 test "a customer's card has the gate's drawing and its stage" with test_tabs {
   play(() => {
-    tab = shop.with_design().customer.open_tab("/")
+    tab = shop.with_plain_bars().customer.open_tab("/")
     expect tab.count(css(".bar")) == 23 and tab.texts(css(".badge")) == ["To sign"]
   })
 }

@@ -5,10 +5,8 @@ import /share/gate { Design, Opening, one_rise }
 import ../account { joined }
 import ../history
 import ../main { play }
-import ../notices { mails_after }
 import ../order { Details }
-import ../order_book
-import ../shop { Shop, first_design, gentle_slope, hidalgo, thin_bars }
+import ../shop { Shop, first_design, gentle_slope, hidalgo, mails_after, thin_bars }
 import ./going_back { press_entry, standing_on }
 import ./ways { pieces_on }
 
@@ -48,7 +46,7 @@ test "a late save doesn't bring back a rise that was gone back from" with test_t
     entries = smith.send(Server.history.list(id))
 
     wait(1m)
-    expect smith.send(Server.order_book.get(id)).opening?.rises.left_inward == 70
+    expect shop.look(smith, id).opening?.rises.left_inward == 70
     expect standing_on(laptop) == "To redesign, Revision 4"
     expect smith.send(Server.history.list(id)) == entries
     expect shop.sign(customer, id, :customer) fails e and e.message.contains("hit the ground")
@@ -56,14 +54,14 @@ test "a late save doesn't bring back a rise that was gone back from" with test_t
 
     save(laptop, form, rise, "7")
     expect standing_on(laptop) == "To sign, Revision 5"
-    expect smith.send(Server.order_book.get(id)).opening?.rises.left_inward == 7
+    expect shop.look(smith, id).opening?.rises.left_inward == 7
   })
 }
 
 test "a late save doesn't bring back a height that was typed over, or cancel signatures"
     with test_tabs {
   play(() => {
-    scene = shop.with_gate(gentle_slope, thin_bars)
+    scene = shop.with_thin_bars()
     Shop { smith, id, .. } = scene
     form = "/orders/{id}/design"
     hold_up_save(smith, form, "Gate height", "2000")
@@ -81,7 +79,7 @@ test "a late save doesn't bring back a height that was typed over, or cancel sig
 
 test "a late save doesn't bring back an address, a title or a phone" with test_tabs {
   play(() => {
-    Shop { smith, id, .. } = shop.with_signed_order()
+    Shop { smith, id, .. } = shop.with_thin_bars_signed()
     earlier = smith.send(Server.history.list(id)).size
     (field, right, wrong, mistaken) = each(
       ("Address", "Hidalgo 12", "Juarez 9", Details { ..hidalgo, address: "Juarez 9" }),
@@ -95,7 +93,7 @@ test "a late save doesn't bring back an address, a title or a phone" with test_t
     save(laptop, form, field, right)
 
     wait(1m)
-    expect smith.send(Server.order_book.get(id)).details == hidalgo
+    expect shop.look(smith, id).details == hidalgo
     expect smith.send(Server.history.list(id))[earlier..].map(it => it.event)
       == [:changed_details(hidalgo, mistaken), :changed_details(mistaken, hidalgo)]
     expect standing_on(laptop) == "Ready to cut, Revision 2"
@@ -105,7 +103,7 @@ test "a late save doesn't bring back an address, a title or a phone" with test_t
 test "a form that's open while a change is undone keeps its typing, and saves once he's told"
     with test_tabs {
   play(() => {
-    Shop { owner, id, .. } = shop.with_gate(gentle_slope, thin_bars)
+    Shop { owner, id, .. } = shop.with_thin_bars()
     (part, field, theirs, first, typed) = each(
       ("measure", rise, "7", "40", "45"),
       ("design", "Gate height", "2000", "1800", "1900"),
@@ -122,10 +120,10 @@ test "a form that's open while a change is undone keeps its typing, and saves on
 
     save(laptop, form, field, theirs)
     save(laptop, form, field, first)
-    before = owner.send(Server.order_book.get(id))
+    before = shop.look(owner, id)
     wait(15s)
     if not is_on_its_way { tab.click("Save") }
-    expect owner.send(Server.order_book.get(id)) == before
+    expect shop.look(owner, id) == before
     expect tab.screen().contains("changed") and tab.value(field) == typed
     tab.click("Save")
     expect tab.address() == "/orders/{id}"
@@ -137,7 +135,7 @@ test "a form that's open while a change is undone keeps its typing, and saves on
 test "a design, a message and a signature don't get in the way of saving the measurements"
     with test_tabs {
   play(() => {
-    Shop { customer, installer, smith, id, .. } = shop.with_gate(gentle_slope, thin_bars)
+    Shop { customer, installer, smith, id, .. } = shop.with_thin_bars()
     tab = installer.open_tab("/orders/{id}/measure")
     tab.type(rise, "45")
     is_on_its_way = each(false, true)
@@ -153,7 +151,7 @@ test "a design, a message and a signature don't get in the way of saving the mea
     wait(15s)
     if not is_on_its_way { tab.click("Save") }
 
-    shown = smith.send(Server.order_book.get(id))
+    shown = shop.look(smith, id)
     expect shown.revision == 4 and shown.stage is :to_sign
     expect shown.opening?.rises.left_inward == 45 and shown.design?.height == 2_000
   })

@@ -51,7 +51,7 @@ test "the shop opens an order for a customer whom it picks or invites" with test
 
 test "an order is marked as installed, reopened and canceled" with test_tabs {
   play(() => {
-    Shop { owner, id, .. } = shop.with_approval()
+    Shop { owner, id, .. } = shop.with_plain_bars_signed()
     tab = owner.open_tab("/orders/{id}")
     tab.click("Mark as installed")
     expect tab.is_visible("Installed") and not tab.is_visible("Change design")

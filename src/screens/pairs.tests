@@ -4,7 +4,6 @@ import server/scenarios
 import /share/gate { Design, Opening, hung }
 import /share/hanging { Rises }
 import ../main { play }
-import ../order_book
 import ../shop { Shop, steep_driveway, thin_bars }
 import ./ways { choose, drawn, gaps_between, pieces_on }
 
@@ -95,14 +94,14 @@ test "a narrow pair is just two frames, and wide gaps leave it no room" with tes
 test "the form refuses a center gap that's 0, 101 or blank" with test_tabs {
   play(() => {
     Shop { smith, id, .. } = shop.with_gate(steep_driveway, pair)
-    before = smith.send(Server.order_book.get(id))
+    before = shop.look(smith, id)
     tab = smith.open_tab("/orders/{id}/design")
     typed = each("0", "101", "")
     tab.type("Center gap", typed)
     tab.click("Save")
     expect tab.screen()
       .contains(if typed == "" { "A pair needs a center gap" } else { "from 1 to 100" })
-    expect smith.send(Server.order_book.get(id)) == before
+    expect shop.look(smith, id) == before
   })
 }
 
@@ -132,7 +131,7 @@ test "any rise cancels both signatures, even one that the design doesn't use" wi
 
 test "trying a pair and going back to one leaf changes nothing" with test_tabs {
   play(() => {
-    Shop { smith, id, .. } = shop.with_signed_order()
+    Shop { smith, id, .. } = shop.with_thin_bars_signed()
     tab = smith.open_tab("/orders/{id}/design")
     choose(tab, :pair_inward)
     tab.type("Center gap", each("25", "101", ""))
@@ -179,7 +178,7 @@ test "a pair that was being typed comes back after a reload" with test_tabs {
     if center_gap != 10 { tab.type("Center gap", "{center_gap}") }
     tab.reload()
     tab.click("Save")
-    expect smith.send(Server.order_book.get(id)).design == Design { ..pair, center_gap }
+    expect shop.look(smith, id).design == Design { ..pair, center_gap }
   })
 }
 
@@ -193,8 +192,8 @@ test "an open form follows another smith's change of way" with test_tabs {
     shop.design(owner, id, theirs)
     scenarios.wait(15s)
     tab.click("Save")
-    expect smith.send(Server.order_book.get(id)).design == theirs
+    expect shop.look(smith, id).design == theirs
     tab.click("Save")
-    expect smith.send(Server.order_book.get(id)).design == Design { ..theirs, height: 2_000 }
+    expect shop.look(smith, id).design == Design { ..theirs, height: 2_000 }
   })
 }

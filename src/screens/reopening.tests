@@ -29,7 +29,7 @@ fn reopen(at: Shop) {
 test "a gate that's reopened after installation isn't ready to cut, and its list warns"
     with test_tabs {
   play(() => {
-    scene = shop.with_signed_order()
+    scene = shop.with_thin_bars_signed()
     expect pieces_on(open_list(scene)) == signed_pieces and not open_list(scene).is_visible(warning)
     install(scene)
     reopen(scene)
@@ -54,7 +54,7 @@ test "a gate that's reopened after installation isn't ready to cut, and its list
 
 test "an installed gate's list warns, in print too" with test_tabs {
   play(() => {
-    scene = shop.with_signed_order()
+    scene = shop.with_thin_bars_signed()
     install(scene)
     tab = open_list(scene)
     expect tab.texts(css(".alert")) == [warning]
@@ -64,7 +64,7 @@ test "an installed gate's list warns, in print too" with test_tabs {
 
 test "only a new revision of a reopened gate is ready to cut, with no warning" with test_tabs {
   play(() => {
-    scene = shop.with_signed_order()
+    scene = shop.with_thin_bars_signed()
     Shop { smith, id, .. } = scene
     install(scene)
     reopen(scene)
@@ -87,7 +87,7 @@ test "only a new revision of a reopened gate is ready to cut, with no warning" w
 
 test "a gate that's reopened without ever being installed gets no warning" with test_tabs {
   play(() => {
-    scene = shop.with_signed_order()
+    scene = shop.with_thin_bars_signed()
     scene.smith.send(Server.closing.cancel(version(scene.smith, scene.id)))
     reopen(scene)
     expect stage_on(open_list(scene)) == "To sign"
@@ -100,7 +100,7 @@ test "a gate that's reopened without ever being installed gets no warning" with 
 
 test "a new revision gets no warning, even with the installed gate's numbers" with test_tabs {
   play(() => {
-    scene = shop.with_signed_order()
+    scene = shop.with_thin_bars_signed()
     Shop { smith, id, .. } = scene
     install(scene)
     reopen(scene)

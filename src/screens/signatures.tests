@@ -10,7 +10,7 @@ with scenarios
 
 test "two people sign on their own screens, and see a new measurement cancel that" with test_tabs {
   play(() => {
-    Shop { customer, installer, smith, id, .. } = shop.with_design()
+    Shop { customer, installer, smith, id, .. } = shop.with_plain_bars()
     (home, forge) = (customer.open_tab("/orders/{id}"), smith.open_tab("/orders/{id}"))
     expect not installer.open_tab("/orders/{id}").is_visible("Sign this gate")
     home.click("Sign this gate")
@@ -31,7 +31,7 @@ test "two people sign on their own screens, and see a new measurement cancel tha
 
 test "a design that changes while the customer is deciding isn't signed" with test_tabs {
   play(() => {
-    Shop { customer, smith, id, .. } = shop.with_design()
+    Shop { customer, smith, id, .. } = shop.with_plain_bars()
     tab = customer.open_tab("/orders/{id}")
     tab.click("Sign this gate")
     is_on_its_way = each(true, false)
@@ -50,7 +50,7 @@ test "a design that changes while the customer is deciding isn't signed" with te
 test "a signature is recorded once whatever the network does, and can be taken back"
     with test_tabs {
   play(() => {
-    Shop { customer, id, .. } = shop.with_design()
+    Shop { customer, id, .. } = shop.with_plain_bars()
     tab = customer.open_tab("/orders/{id}")
     tab.click("Sign this gate")
     tab.set_network(each(:lost_request(1), :lost_reply(1), :repeat(5s)))
@@ -66,7 +66,7 @@ test "a signature is recorded once whatever the network does, and can be taken b
 test "a signature that was taken back isn't put back by a request that arrives late"
     with test_tabs {
   play(() => {
-    Shop { customer, smith, id, .. } = shop.with_design()
+    Shop { customer, smith, id, .. } = shop.with_plain_bars()
     phone = customer.open_tab("/orders/{id}")
     phone.click("Sign this gate")
     phone.set_network(:late_request(50s))

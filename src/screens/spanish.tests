@@ -22,7 +22,7 @@ test "a browser that's set to Spanish is welcomed in Spanish" with test_tabs {
 
 test "a customer switches to Spanish, reads the same numbers and signs" with test_tabs {
   play(() => {
-    Shop { customer, id, .. } = shop.with_design()
+    Shop { customer, id, .. } = shop.with_plain_bars()
     tab = customer.open_tab("/orders/{id}")
     tab.click("Español")
     expect tab.is_visible("Libra el piso por 25 mm.")
@@ -78,7 +78,7 @@ test "an invitation still works after switching its page's language" with test_t
 
 test "a gate that's reopened after installation warns in Spanish" with test_tabs {
   play(() => {
-    Shop { owner, id, .. } = shop.with_approval()
+    Shop { owner, id, .. } = shop.with_plain_bars_signed()
     tab = owner.open_tab("/orders/{id}")
     tab.click("Español")
     tab.click("Marcar como instalado")
@@ -93,7 +93,7 @@ test "a gate that's reopened after installation warns in Spanish" with test_tabs
 
 test "a customer is told in Spanish that only the shop can move a measured gate" with test_tabs {
   play(() => {
-    Shop { customer, id, .. } = shop.with_signed_order()
+    Shop { customer, id, .. } = shop.with_thin_bars_signed()
     tab = customer.open_tab("/orders/{id}/details")
     tab.click("Español")
     expect tab.screen().contains("Como el claro ya está medido, solo el taller puede cambiar")
@@ -124,7 +124,7 @@ test "an owner is told in Spanish that someone is already invited" with test_tab
 
 test "a smith goes back in Spanish, and is told what takes an installer" with test_tabs {
   play(() => {
-    Shop { installer, smith, id, .. } = shop.with_first_design()
+    Shop { installer, smith, id, .. } = shop.with_thin_bars_and_two_rises()
     shop.design(smith, id, hung(thin_bars, :pair_inward))
     tab = smith.open_tab("/orders/{id}")
     tab.click("Español")

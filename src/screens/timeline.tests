@@ -7,7 +7,7 @@ import ../shop { Shop }
 test "a customer asks for a change, and sees just what the smith changed"
     with scenarios, test_tabs {
   play(() => {
-    Shop { customer, smith, id, .. } = shop.with_approval()
+    Shop { customer, smith, id, .. } = shop.with_plain_bars_signed()
     tab = customer.open_tab("/orders/{id}")
     tab.type("Message", "The dog would get through.")
     tab.click("Send")
