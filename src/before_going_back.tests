@@ -6,7 +6,7 @@ import server/scenarios
 import ./account { signed_in }
 import ./main { play_on }
 import ./order { Details }
-import ./screens/going_back { press_entry, question_on, standing_on }
+import ./screens/page { press_entry, question_on, standing_on }
 import ./shop { first_design, hidalgo, thin_bars, two_rises }
 
 const spare_log: [u8] = embed "earlier_data/before_going_back/state.0"

@@ -6,7 +6,7 @@ import ../share/gate { hung }
 import ./account { signed_in }
 import ./history
 import ./main { play_on }
-import ./screens/ways { choose }
+import ./screens/page { choose, pieces_on }
 import ./shop { Shop, gentle_slope, thin_bars }
 
 with scenarios
@@ -40,8 +40,7 @@ test "an old order keeps its revision, stage, signatures, list and history" with
     tab = customer.open_tab("/orders/{id}/cutting-list")
     expect tab.is_visible("Ready to cut") and tab.is_visible("Revision 2")
     expect tab.texts(css(".ink")) == ["carla", "sergio"]
-    expect tab.texts(css(".pieces tbody tr > :not(:first-child)")).join("|")
-      == "2|1,800 mm|2|2,940 mm|24|1,760 mm"
+    expect pieces_on(tab) == "2|1,800 mm|2|2,940 mm|24|1,760 mm"
     expect tab.texts(css(".marks li:first-child, .marks li:last-child")) == ["99", "2,822"]
   })
 }

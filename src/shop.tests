@@ -1,5 +1,6 @@
 // The people in the scenes, the orders that they start from, and the calls that they make most
-// often.
+// often. screens/page.tests has the helpers for the page, and account.tests and people.tests those
+// for accounts.
 import calls { Edit, ExportCall, Seen }
 import server/scenarios { TestClient, checkpoint, last_as_reply, wait }
 import ../share/design_entry { DesignEntry }

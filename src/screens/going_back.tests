@@ -9,29 +9,16 @@ import ../history
 import ../main { play }
 import ../people { invited }
 import ../shop { Shop, first_design, mails_after, thin_bars, two_rises }
-import ./ways { pieces_on }
+import ./page { entry_at, pieces_on, press_entry, question_on, standing_on }
 
 with scenarios
 
 const taller = Design { ..thin_bars, height: 2_000 }
 
-// The page lists the newest entry first, and `place` counts from the oldest.
-fn entry_at(place: Int) -> Text { ".timeline li:nth-last-child({place + 1})" }
-
-pub fn press_entry(tab: BrowserTab, place: Int) { tab.click(css("{entry_at(place)} button")) }
-
 fn places_with_button(tab: BrowserTab) -> List<Int> {
   List
     .filled_by(tab.count(css(".timeline li")), place => place)
     .filter(place => tab.count(css("{entry_at(place)} button")) > 0)
-}
-
-pub fn question_on(tab: BrowserTab) -> List<Text> {
-  tab.texts(css("dialog tbody tr > *")).chunks(3).map(cells => cells.join(" | "))
-}
-
-pub fn standing_on(tab: BrowserTab) -> Text {
-  tab.texts(css("hgroup .badge, .signatures .badge")).join(", ")
 }
 
 test "a smith goes back from a taller pair to the first design, if he agrees" with test_tabs {

@@ -7,7 +7,7 @@ import ../main { play }
 import ../order_book
 import ../reset
 import ../shop { Shop, hidalgo }
-import ./late_saves { hold_up }
+import ./page { hold_up }
 
 with scenarios
 

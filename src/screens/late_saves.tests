@@ -7,17 +7,9 @@ import ../history
 import ../main { play }
 import ../order { Details }
 import ../shop { Shop, first_design, gentle_slope, hidalgo, mails_after, thin_bars }
-import ./going_back { press_entry, standing_on }
-import ./ways { pieces_on }
+import ./page { hold_up, pieces_on, press_entry, standing_on }
 
 with scenarios
-
-// The request arrives 50 seconds later, so `wait(1m)` for it.
-pub fn hold_up(tab: BrowserTab, button: Str) {
-  tab.set_network(:late_request(50s))
-  tab.click(button)
-  tab.close()
-}
 
 fn hold_up_save(person: TestClient, address: Str, field: Str, text: Str) {
   phone = person.open_tab(address, browser: "phone")

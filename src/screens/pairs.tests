@@ -5,7 +5,7 @@ import /share/gate { Design, Opening, hung }
 import /share/hanging { Rises }
 import ../main { play }
 import ../shop { Shop, steep_driveway, thin_bars }
-import ./ways { choose, drawn, gaps_between, pieces_on }
+import ./page { choose, drawn, gaps_between, pieces_on }
 
 with scenarios
 

@@ -5,6 +5,7 @@ import ../closing
 import ../main { play }
 import ../order { Details }
 import ../shop { Shop, hidalgo, thin_bars, version }
+import ./page { pieces_on }
 
 with scenarios
 
@@ -13,10 +14,6 @@ const signed_pieces = "2|1,800 mm|2|2,940 mm|24|1,760 mm"
 
 fn open_list(at: Shop) -> BrowserTab { at.smith.open_tab("/orders/{at.id}/cutting-list") }
 fn stage_on(tab: BrowserTab) -> Text { tab.texts(css("hgroup .badge")).join("|") }
-
-fn pieces_on(tab: BrowserTab) -> Text {
-  tab.texts(css(".pieces tbody tr > :not(:first-child)")).join("|")
-}
 
 fn install(at: Shop) {
   at.installer.send(Server.closing.mark_installed(version(at.smith, at.id)))

@@ -5,7 +5,7 @@ import /share/gate { BarWidth, CenterGap, Design, Opening, hung }
 import /share/hanging { Level, Rises, Way }
 import ../main { play }
 import ../shop { Shop, look, thin_bars }
-import ./ways { choose }
+import ./page { choose }
 
 with scenarios
 

@@ -5,7 +5,7 @@ import ../account { mailed_code, signed_in }
 import ../main { play }
 import ../people { as_of }
 import ../shop { Shop, steep_driveway, thin_bars }
-import ./going_back { question_on }
+import ./page { question_on }
 
 with scenarios
 

@@ -1,5 +1,5 @@
 // Choosing the way that a gate hangs.
-import test_tabs { BrowserTab, css }
+import test_tabs { css }
 import server/scenarios
 import /share/gate { Design, Opening, hung }
 import /share/hanging { Rises, Way }
@@ -7,34 +7,9 @@ import ../main { play }
 import ../order { Details }
 import ../shop { Shop, hidalgo, steep_driveway, thin_bars }
 import ../signing
+import ./page { choose, drawn, gaps_between, pieces_on }
 
 with scenarios
-
-pub fn choose(tab: BrowserTab, way: Way) { tab.click(css("input[value={way.name}]")) }
-
-pub fn pieces_on(tab: BrowserTab) -> Text {
-  tab.texts(css(".pieces tbody tr > :not(:first-child)")).join("|")
-}
-
-// Where each of a leaf's bars or hinges begins and ends, measured from the left post.
-pub fn drawn(tab: BrowserTab, leaf: Str, part: Str) -> List<(Int, Int)> {
-  transform = tab.attribute(css(leaf), "transform") else panic("a leaf is moved to its place")
-  start = transform.replace("translate(", "").cut(' ').0.to_int() else panic("it's a number")
-  var spans = List<(Int, Int)>()
-  for place in 1..=tab.count(css("{leaf} > *")) {
-    shape = css("{leaf} > {part}:nth-child({place})")
-    if tab.count(shape) == 0 { continue }
-    [some(x), some(width)] =
-      ["x", "width"].map(name => tab.attribute(shape, name)?.to_int()) else panic("they're numbers")
-    spans.push((start + x, start + x + width))
-  }
-
-  spans.sorted()
-}
-
-pub fn gaps_between(bars: [(Int, Int)]) -> List<Int> {
-  List.filled_by(bars.size - 1, i => bars[i + 1].0 - bars[i].1)
-}
 
 test "the smith's form shows each measured rise, and starts with left inward" with test_tabs {
   play(() => {
