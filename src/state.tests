@@ -7,16 +7,26 @@ import ./shop { driveway }
 
 const new_order = Order { details: driveway, opened_at: Moment.epoch() }
 
-// Returns whether the rules let `user_id` make this edit, starting from a State in which Carla
-// has one order.
-fn is_allowed(user_id: Str, role: Int = 0, make_edit: fn(edit State)) -> Bool {
-  var before = State {}
-  before.orders.insert("1", Private("carla", new_order))
-  add_entry(edit before, "1")
-  var after = copy before, tx = saved_state.fake_tx(user_id, Moment.epoch(), role)
+// Returns whether the rules let `user_id` make this edit to `before`.
+fn rules_allow(before: State, user_id: Str, role: Role, make_edit: fn(edit State)) -> Bool {
+  var after = copy before, tx = saved_state.fake_tx(user_id, Moment.epoch(), role.rank())
   make_edit(edit after)
   saved_state.run_rules(before, after, edit tx)
   tx.broken_rule is none  // It's an Error, whose text() is the rule's message, or else its name.
+}
+
+// A State that has only this order of Carla's, with no history.
+fn with_order(saved: Order) -> State {
+  var state = State {}
+  state.orders.insert("1", Private("carla", saved))
+  state
+}
+
+// Asks `rules_allow` about a State in which Carla has just opened an order.
+fn is_allowed(user_id: Str, role: Role = :customer, make_edit: fn(edit State)) -> Bool {
+  var before = with_order(new_order)
+  add_entry(edit before, "1")
+  rules_allow(before, user_id, role, make_edit)
 }
 
 fn add_entry(
@@ -33,19 +43,20 @@ fn add_entry(
 test "only staff can set someone else's name" {
   expect is_allowed("ann", current => current.names.put("ann", "Ann"))
   expect not is_allowed("bo", current => current.names.put("ann", "Ann"))
-  expect is_allowed("bo", Role.installer.rank(), current => current.names.put("ann", "Ann"))
+  expect is_allowed("bo", :installer, current => current.names.put("ann", "Ann"))
 }
 
 test "a decision about someone is only ever replaced by a newer one" {
   var before = State { decision_count: 5 }
   before.last_decisions.put("bo@example.com", 3)
-  var after = copy before, tx = saved_state.fake_tx("olga", Moment.epoch(), Role.owner.rank())
   (number, count): (Int?, Int) = (each(none, 2, 3, 5, 6), each(4, 5, 6))
-  after.last_decisions.remove("bo@example.com")
-  if number is some(last) { after.last_decisions.put("bo@example.com", last) }
-  after.decision_count = count
-  saved_state.run_rules(before, after, edit tx)
-  expect (tx.broken_rule is none) == ((number, count) is (some(3), 5 | 6) | (some(6), 6))
+  is_kept = rules_allow(before, "olga", :owner, current => {
+    current.last_decisions.remove("bo@example.com")
+    if number is some(last) { current.last_decisions.put("bo@example.com", last) }
+    current.decision_count = count
+  })
+
+  expect is_kept == ((number, count) is (some(3), 5 | 6) | (some(6), 6))
 }
 
 test "an order is never deleted or handed to someone else" {
@@ -63,9 +74,8 @@ test "the history is never rewritten, and each change to an order adds to it" {
 }
 
 test "a history's entry names whoever made it, and is kept for that order's customer" {
-  rank = Role.owner.rank()
-  expect is_allowed("olga", rank, current => add_entry(edit current, "1", author_id: "olga"))
-  expect not is_allowed("olga", rank, current => add_entry(edit current, "1", author_id: "carla"))
+  expect is_allowed("olga", :owner, current => add_entry(edit current, "1", author_id: "olga"))
+  expect not is_allowed("olga", :owner, current => add_entry(edit current, "1", author_id: "carla"))
   expect not is_allowed("carla", current => add_entry(edit current, "2"))
   expect not is_allowed("diego", current => {
     add_entry(edit current, "1", author_id: "diego", customer_id: "diego")
@@ -92,13 +102,10 @@ fn with_counts(was: Order, now: Order) -> Order {
 }
 
 fn may_save(user_id: Str, role: Role, was: Order, now: Order) -> Bool {
-  var before = State {}
-  before.orders.insert("1", Private("carla", was))
-  var after = copy before, tx = saved_state.fake_tx(user_id, Moment.epoch(), role.rank())
-  after.orders.put("1", Private("carla", now))
-  add_entry(edit after, "1", author_id: user_id, event: event_for(was, now))
-  saved_state.run_rules(before, after, edit tx)
-  tx.broken_rule is none
+  rules_allow(with_order(was), user_id, role, current => {
+    current.orders.put("1", Private("carla", now))
+    add_entry(edit current, "1", author_id: user_id, event: event_for(was, now))
+  })
 }
 
 fn event_for(was: Order, now: Order) -> Event {
@@ -164,14 +171,13 @@ test "a history has the old and the new numbers of each change to its gate, and 
   (now, truth) = each(truths)
   event = each(truths.map(it => it.1) + lies)
 
-  var before = State {}
-  before.orders.insert("1", Private("carla", designed))
-  var after = copy before, tx = saved_state.fake_tx("olga", Moment.epoch(), Role.owner.rank())
   revised = Order { ..designed, revision: 3, opening: now.opening, design: now.design }
-  after.orders.put("1", Private("carla", with_counts(designed, revised)))
-  add_entry(edit after, "1", author_id: "olga", event: event)
-  saved_state.run_rules(before, after, edit tx)
-  expect (tx.broken_rule is none) == (event == truth)
+  is_kept = rules_allow(with_order(designed), "olga", :owner, current => {
+    current.orders.put("1", Private("carla", with_counts(designed, revised)))
+    add_entry(edit current, "1", author_id: "olga", event: event)
+  })
+
+  expect is_kept == (event == truth)
 }
 
 fn signed_by(signer_id: Str) -> Signature { Signature { signer_id, name: "", at: Moment.epoch() } }
@@ -341,17 +347,16 @@ test "a canceled order has no signatures, and an installed one has both" {
 
 test "after 100 entries in a row, a customer adds another only to take their signature back" {
   (in_a_row, role, takes_back) = (each(99, 100), each(Role.customer, Role.smith), each(true, false))
-  var before = State {}
-  before.orders.insert("1", Private("carla", Order { ..approved, smith_signature: none }))
+  var before = with_order(Order { ..approved, smith_signature: none })
   if each(true, false) { add_entry(edit before, "1", author_id: "sergio") }
   for _ in 0..in_a_row { add_entry(edit before, "1") }
 
-  var after = copy before, tx = saved_state.fake_tx("carla", Moment.epoch(), role.rank())
-  add_entry(edit after, "1")
-  if takes_back {
-    after.orders.put("1", Private("carla", Order { ..designed, undo_count: 1 }))
-  }
+  is_kept = rules_allow(before, "carla", role, current => {
+    add_entry(edit current, "1")
+    if takes_back {
+      current.orders.put("1", Private("carla", Order { ..designed, undo_count: 1 }))
+    }
+  })
 
-  saved_state.run_rules(before, after, edit tx)
-  expect (tx.broken_rule is none) == (in_a_row < 100 or role is :smith or takes_back)
+  expect is_kept == (in_a_row < 100 or role is :smith or takes_back)
 }
