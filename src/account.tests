@@ -1,5 +1,5 @@
 // Scenes get their users from `joined`, `signed_in` and `join_by_form`, and from people.tests.
-import test_tabs { BrowserTab, open_tab }
+import test_tabs { BrowserTab, css, open_tab }
 import server/scenarios {
   Checkpoint, Reply, TestClient, anonymous, as_user, becomes_true, checkpoint, last_as_reply,
 }
@@ -91,5 +91,15 @@ test "someone who changes their name leaves the old one on what they signed"
     tab.click("Save name")
     shown = shop.look(customer, id)
     expect shown.customer == "Carla Ríos" and shown.customer_signature?.name == "carla"
+  })
+}
+
+test "a visitor who joins by the form is a customer with no gates" with scenarios, test_tabs {
+  play(() => {
+    tab = open_tab("/")
+    join_by_form(tab, "carla")
+    expect tab.texts(css("h1")) == ["My gates"]
+    expect tab.is_visible("Ask for a gate, and we'll come to measure the opening.")
+    expect tab.texts(css("nav a")) == ["My gates", "Account"]
   })
 }

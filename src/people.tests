@@ -1,6 +1,6 @@
-import test_tabs { css }
+import test_tabs { css, open_tab }
 import server/scenarios { TestClient, anonymous, checkpoint, wait }
-import ./account { mailed_code, signed_in }
+import ./account { mailed_code, sign_in_by_form, signed_in }
 import ./main { play }
 import ./people
 import ./reset
@@ -188,5 +188,35 @@ test "an owner may change anyone else's account, and other staff just a customer
 
     expect reply.status() == if may { 200 } else { 403 }
     expect (actor.send(Server.people.list()) != before) == may
+  })
+}
+
+test "after a week an invitation can't be used or reset, and a new one works"
+    with scenarios, test_tabs {
+  play(() => {
+    start = checkpoint()
+    _ = invite_customer(signed_in("admin"), "Ana", "ana@example.com")
+    first_code = mailed_code("ana", start)
+    wait(8 * 24h)
+
+    (tab, since) = (open_tab("/reset#{first_code}"), checkpoint())
+    tab.type("Password", "a-password")
+    tab.click("Set password")
+    expect tab.is_visible("This link has been used or has expired.")
+    tab.visit("/")
+    tab.click("Forgot your password?")
+    tab.type("Email", "ana@example.com")
+    tab.click("Send a link")
+    wait(1m)
+    expect since.outgoing_calls("MAIL").is_empty()
+
+    _ = invite_customer(signed_in("admin"), "Ana", "ana@example.com")
+    tab.visit("/reset#{mailed_code("ana", since)}")
+    tab.type("Password", "a-password")
+    tab.click("Set password")
+    tab.click("Sign in with it")
+    sign_in_by_form(tab, "ana", "a-password")
+    expect tab.texts(css("h1")) == ["My gates"]
+      and tab.texts(css(".signed-in small")) == ["Customer"]
   })
 }

@@ -76,6 +76,12 @@ pub fn with_plain_bars_signed() -> Shop {
 
 pub const gentle_slope = Opening { width: 3_000, rises: one_rise(40) }
 pub const two_rises = Opening { width: 3_000, rises: Rises { left_inward: 40, pair_inward: 20 } }
+
+pub const three_rises = Opening {
+  width: 3_000,
+  rises: Rises { left_inward: 40, right_inward: 30, pair_inward: 20 },
+}
+
 pub const thin_bars = Design { height: 1_800, clearance: 60, bar_width: 20, largest_gap: 100 }
 
 pub fn with_thin_bars() -> Shop { with_gate(gentle_slope, thin_bars) }

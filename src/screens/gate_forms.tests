@@ -1,9 +1,11 @@
 import test_tabs { css }
-import server/scenarios
+import server/scenarios { becomes_true }
 import /share/gate { Design, Opening, one_rise, sloping }
 import /share/hanging { Way }
+import ../account { sign_in_by_form }
 import ../main { play }
 import ../shop { Shop }
+import ./page { decide, standing_on }
 
 with scenarios
 
@@ -102,5 +104,37 @@ test "a form's address says why someone can't use it" with test_tabs {
     address = "/orders/{id}/design"
     expect customer.open_tab(address).is_visible("Only a smith can choose the design.")
     expect smith.open_tab(address).is_visible("The opening has to be measured first.")
+  })
+}
+
+test "an installer who's disabled and enabled again signs in, and saves what he had typed"
+    with test_tabs {
+  play(() => {
+    Shop { installer, owner, id, .. } = shop.with_thin_bars()
+    (tab, office) = (installer.open_tab("/orders/{id}/measure"), owner.open_tab("/people"))
+    tab.type("Rise for left inward", "45")
+    decide(office, "ivan", "Disable")
+    expect becomes_true(15s, () => tab.is_visible("Your session has ended."))
+
+    decide(office, "ivan", "Enable")
+    sign_in_by_form(tab, "ivan", "a-password")
+    expect tab.value("Rise for left inward") == "45"
+    tab.click("Save")
+    expect standing_on(tab) == "To sign, Revision 3"
+    expect tab.is_visible("It clears the ground by 15 mm.")
+  })
+}
+
+test "a new design's clearance starts 30 mm above the rise, unless that's over 2,000"
+    with test_tabs {
+  play(() => {
+    Shop { installer, smith, id, .. } = shop.with_request()
+    (rise, clearance, verdict) = each(
+      (1_970, "2000", "It clears the ground by 30 mm."),
+      (1_971, "1971", "It would hit the ground"),
+    )
+    shop.measure(installer, id, Opening { width: 3_000, rises: one_rise(rise) })
+    tab = smith.open_tab("/orders/{id}/design")
+    expect tab.value("Ground clearance") == clearance and tab.screen().contains(verdict)
   })
 }

@@ -7,7 +7,7 @@ import ../main { play }
 import ../order_book
 import ../reset
 import ../shop { Shop, hidalgo }
-import ./page { hold_up }
+import ./page { decide, hold_up }
 
 with scenarios
 
@@ -16,11 +16,6 @@ fn fill_in_invitation(tab: BrowserTab, email: Str, role: Str) {
   tab.type("Their name", "Wendy")
   tab.type("Their email", email)
   tab.type("Their role", role)
-}
-
-fn decide(tab: BrowserTab, name: Str, choice: Str) {
-  tab.click("Manage {name}@example.com")
-  tab.click(choice)
 }
 
 test "a late invitation doesn't undo its withdrawal, and a new one works" with test_tabs {

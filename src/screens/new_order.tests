@@ -1,5 +1,5 @@
 // Choosing the customer when the shop takes an order.
-import test_tabs { BrowserTab }
+import test_tabs { BrowserTab, css }
 import server/scenarios
 import ../account { joined, signed_in }
 import ../main { play }
@@ -91,5 +91,26 @@ test "an order belongs to whoever was last picked or added" (steps: Steps) with 
     tab.click("Open order")
     expect owner.send(Server.order_book.list()).map(it => (it.customer, it.details))
       == [(chosen.0, Details { title: "Patio", address: "Morelos 4", phone: "555 0100" })]
+  })
+}
+
+test "adding a customer at an address that's still invited renames them, on earlier orders too"
+    with test_tabs {
+  play(() => {
+    tab = signed_in("admin").open_tab("/")
+    for (name, title) in [("Diego Luna", "Patio"), ("Ana Soto", "Garage")] {
+      tab.click("New order")
+      add(tab, name, "casa@example.com")
+      tab.type("Which gate", title)
+      tab.type("Address", "Morelos 4")
+      tab.click("Open order")
+      expect tab.has_text(css("hgroup p"), name)
+      tab.click("Order book")
+    }
+
+    expect tab.texts(css(".row-link")) == ["Garage", "Patio"]
+    expect tab.texts(css("tbody tr > :nth-child(2)")) == ["Ana Soto", "Ana Soto"]
+    tab.click("People")
+    expect tab.texts(css("tbody tr > :first-child")) == ["Admin", "Ana Soto"]
   })
 }

@@ -11,6 +11,12 @@ pub fn entry_at(place: Int) -> Text { ".timeline li:nth-last-child({place + 1})"
 
 pub fn press_entry(tab: BrowserTab, place: Int) { tab.click(css("{entry_at(place)} button")) }
 
+// Picks from someone's menu under People.
+pub fn decide(tab: BrowserTab, name: Str, choice: Str) {
+  tab.click("Manage {name}@example.com")
+  tab.click(choice)
+}
+
 // The request arrives 50 seconds later, so `wait(1m)` for it.
 pub fn hold_up(tab: BrowserTab, button: Str) {
   tab.set_network(:late_request(50s))

@@ -4,8 +4,8 @@ import server/scenarios
 import /share/gate { Design, Opening, hung }
 import /share/hanging { Rises }
 import ../main { play }
-import ../shop { Shop, steep_driveway, thin_bars }
-import ./page { choose, drawn, gaps_between, pieces_on }
+import ../shop { Shop, steep_driveway, thin_bars, three_rises }
+import ./page { choose, drawn, gaps_between, pieces_on, standing_on }
 
 with scenarios
 
@@ -195,5 +195,19 @@ test "an open form follows another smith's change of way" with test_tabs {
     expect shop.look(smith, id).design == theirs
     tab.click("Save")
     expect shop.look(smith, id).design == Design { ..theirs, height: 2_000 }
+  })
+}
+
+test "a center gap that doesn't fit gives way to the saved one after trying one leaf"
+    with test_tabs {
+  play(() => {
+    Shop { smith, id, .. } = shop.with_gate(three_rises, Design { ..pair, center_gap: 25 })
+    tab = smith.open_tab("/orders/{id}/design")
+    tab.type("Center gap", "101")
+    choose(tab, :right_inward)
+    choose(tab, :pair_inward)
+    expect tab.value("Center gap") == "25"
+    tab.click("Save")
+    expect standing_on(tab) == "To sign, Revision 2"
   })
 }

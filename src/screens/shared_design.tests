@@ -1,18 +1,13 @@
 // A design form that's open while someone else saves another way of hanging or center gap.
 import test_tabs { BrowserTab, css, role }
 import server/scenarios { wait }
-import /share/gate { BarWidth, CenterGap, Design, Opening, hung }
-import /share/hanging { Level, Rises, Way }
+import /share/gate { BarWidth, CenterGap, Design, hung }
+import /share/hanging { Level, Way }
 import ../main { play }
-import ../shop { Shop, look, thin_bars }
+import ../shop { Shop, look, thin_bars, three_rises }
 import ./page { choose }
 
 with scenarios
-
-const three_rises = Opening {
-  width: 3_000,
-  rises: Rises { left_inward: 40, right_inward: 30, pair_inward: 20 },
-}
 
 const pair = hung(thin_bars, :pair_inward)
 const right_leaf = hung(thin_bars, :right_inward)

@@ -4,7 +4,8 @@ import /share/gate { Design, Opening, one_rise, plain_bars, sloping }
 import ../account { sign_in_by_form }
 import ../history
 import ../main { play }
-import ../shop { Shop }
+import ../shop { Shop, thin_bars }
+import ./page { decide, pieces_on, standing_on }
 
 with scenarios
 
@@ -81,5 +82,25 @@ test "a signature that was taken back isn't put back by a request that arrives l
     shop.sign(smith, id, :smith)
     wait(1m)
     expect shop.stage(smith, id) is :awaiting_customer
+  })
+}
+
+test "a smith's signature stands after he's disabled or made an installer" with test_tabs {
+  play(() => {
+    Shop { customer, smith, owner, id, .. } = shop.with_thin_bars()
+    shop.sign(smith, id, :smith)
+    choice = each("Disable", "Installer")
+    decide(owner.open_tab("/people"), "sergio", choice)
+    expect shop.design(smith, id, thin_bars) fails e
+      and if choice == "Disable" { e.kind is :signed_out } else { e.kind is :forbidden }
+
+    tab = customer.open_tab("/orders/{id}")
+    tab.click("Sign this gate")
+    tab.click("Sign")
+    expect standing_on(tab) == "Ready to cut, Revision 2"
+    expect tab.texts(css(".ink")) == ["carla", "sergio"]
+    tab.click("Cutting list")
+    expect pieces_on(tab) == "2|1,800 mm|2|2,940 mm|24|1,760 mm"
+    expect tab.screen().contains("Take 10 lengths")
   })
 }
