@@ -10,10 +10,6 @@ pub data Spacing { bar_count: Int, bar_width: Int, gap: Int, wide_gaps: Int }
 
 pub fn Spacing.narrow_gaps(self) -> Int { @bar_count - 1 - @wide_gaps }
 
-pub fn Spacing.widest_gap(self) -> Int {
-  if @wide_gaps > 0 { @gap + 1 } else { @gap }
-}
-
 pub spec fn Spacing.total_gap(self) -> Int { @wide_gaps * (@gap + 1) + @narrow_gaps() * @gap }
 
 // Uses the fewest bars that keep every gap within `largest_gap`.

@@ -4,6 +4,7 @@ import messages { translate }
 import widgets/toasts
 import ../../src/account
 import ../../src/counted { Counted }
+import ../../src/state { UserName }
 import ./layout { Field }
 import ./shell { Shell }
 
@@ -18,7 +19,7 @@ view AccountScreen() at "/account" in Shell {
   </main>
 }
 
-view NameForm(name: Counted<account.UserName>) {
+view NameForm(name: Counted<UserName>) {
   var draft = Draft.of(name)
 
   <form

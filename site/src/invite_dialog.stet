@@ -1,9 +1,9 @@
 // Inviting someone, from the list of people or while taking their order.
 import messages { translate }
 import widgets/dialog
-import ../../src/account { UserName }
 import ../../src/people
 import ../../src/roles { Role }
+import ../../src/state { UserName }
 import ./layout { Field }
 import ./words { role_name }
 

@@ -1,7 +1,7 @@
 // The parts that describe an order, on its screen and on its cutting list.
 import messages { translate }
 import ../../src/order_book { ShownOrder }
-import ./words { Figure, StageBadge, design_figures, mm, opening_figures }
+import ./words { Figure, StageBadge, design_figures, opening_figures }
 
 pub view OrderHeading(order: ShownOrder) {
   facts: List<Text> = [order.id, order.customer, order.details.address, order.details.phone]
