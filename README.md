@@ -101,7 +101,7 @@ A printed list can't be withdrawn, so compare its revision with the order's befo
 
 ## The code
 - share/ has the geometry, which the server and the page both use. Start at share/gate.stet. share/hanging.stet has the ways of hanging.
-- src/ is the server. order.stet is an order, state.stet and order_rules.stet have the rules, cutting_rules.stet says what makes a cutting list right, and access.stet and workflow.stet say who may do what, and when. counted.stet and `decide` in people.stet turn away late saves and late decisions about people. The page's tests are in src/screens/.
+- src/ is the server. order.stet is an order, state.stet and order_rules.stet have the rules, cutting_rules.stet says what makes a cutting list right, and access.stet and workflow.stet say who may do what, and when. late_requests.stet turns away requests that arrive late. The page's tests are in src/screens/.
 - site/ is the page, which starts in site/src/app.stet. Its Spanish is in site/catalogs/, and `stet build` lists whatever that lacks.
 - `stet test` runs the tests, `stet accept` records a change to the saved types, and `stet release` writes a release to out/.
 

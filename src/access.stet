@@ -6,11 +6,12 @@ import server/members { Member }
 import server/private_rows { Private }
 import ../share/gate { Gate }
 import ./history { Entry }
+import ./late_requests { Stamp }
 import ./order { Order }
 import ./order_rules
 import ./roles
 import ./state { State }
-import ./workflow { Action, Version }
+import ./workflow { Action }
 
 pub fn is_staff(user: User) -> Bool { roles.with_rank(user.role) is not :customer }
 
@@ -76,9 +77,9 @@ pub fn order_to_change(db: State, user: User, id: Str, action: Action) -> Found 
   found
 }
 
-// The same, for a decision that's refused if the numbers have changed, or another decision has
-// been undone, since the user saw the order.
-pub fn order_to_decide(db: State, user: User, seen: Seen<Version>, action: Action) -> Found {
+// The same, for an action that's refused if the numbers have changed, or another action has been
+// undone, since the user saw the order.
+pub fn order_as_seen(db: State, user: User, seen: Seen<Stamp>, action: Action) -> Found {
   claim if succeeds {
     result.id == seen.value.id
       and result.order.revision == seen.value.revision
@@ -86,8 +87,7 @@ pub fn order_to_decide(db: State, user: User, seen: Seen<Version>, action: Actio
   }
 
   found = order(db, user, seen.value.id)
-  Order { revision, undo_count, .. } = found.order
-  seen.check_unchanged(Version { id: found.id, revision, undo_count })
+  late_requests.check_stamp(seen, found.id, found.order)
   permit(user, found, action)
   found
 }

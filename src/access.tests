@@ -5,7 +5,7 @@ import server/two_worlds
 import ../share/design_entry { DesignEntry }
 import ../share/gate { Opening, one_rise, plain_bars, sloping }
 import ./account { joined, signed_in }
-import ./counted { Counted }
+import ./late_requests { Counted, Stamp }
 import ./main { play }
 import ./intake
 import ./order { Details }
@@ -13,7 +13,6 @@ import ./people { as_of, invited }
 import ./shop { Shop, driveway }
 import ./gates
 import ./signing
-import ./workflow { Version }
 import ./closing
 import ./order_book
 
@@ -100,9 +99,9 @@ fn set_up_users(name: Str) -> Customer {
   _ = user.send(Server.order_book.get_to_change(id, :correct))
   _ = admin.send(Server.order_book.get_to_change(id, :design))
   shop.sign(user, id, :customer)
-  user.send(Server.signing.take_back(shop.version(user, id), :customer))
+  user.send(Server.signing.take_back(shop.stamp(user, id), :customer))
   shop.sign(admin, id, :smith)
-  admin.send(Server.signing.take_back(shop.version(admin, id), :smith))
+  admin.send(Server.signing.take_back(shop.stamp(admin, id), :smith))
   close_and_reopen_an_order(user, admin, details)
   Customer {
     people: [user],
@@ -119,7 +118,7 @@ fn set_up_users(name: Str) -> Customer {
   }
 }
 
-// These tests can't make up a version that works, so this gives them calls to copy.
+// These tests can't make up a stamp that works, so this gives them calls to copy.
 fn close_and_reopen_an_order(customer: TestClient, owner: TestClient, details: Details) {
   id = customer.send(Server.intake.request(details))
   shop.measure(owner, id, sloping)
@@ -128,10 +127,10 @@ fn close_and_reopen_an_order(customer: TestClient, owner: TestClient, details: D
   shop.go_back(owner, id, shop.first_design)
   shop.sign(customer, id, :customer)
   shop.sign(owner, id, :smith)
-  owner.send(Server.closing.mark_installed(shop.version(owner, id)))
-  owner.send(Server.closing.reopen(shop.version(owner, id)))
-  owner.send(Server.closing.cancel(shop.version(owner, id)))
-  owner.send(Server.closing.reopen(shop.version(owner, id)))
+  owner.send(Server.closing.mark_installed(shop.stamp(owner, id)))
+  owner.send(Server.closing.reopen(shop.stamp(owner, id)))
+  owner.send(Server.closing.cancel(shop.stamp(owner, id)))
+  owner.send(Server.closing.reopen(shop.stamp(owner, id)))
 }
 
 // two_worlds can't make up the arguments of these calls by itself.
@@ -144,7 +143,7 @@ fn try_order_calls(outsider: TestClient, id: Str) {
   _ = outsider.post_call(Server.gates.measure(id, measured))
   _ = outsider.post_call(Server.gates.design(id, designed))
   _ = outsider.post_call(Server.intake.open_for(driveway, "someone"))
-  seen = Seen.of(Version { id, revision: 2, undo_count: 0 })
+  seen = Seen.of(Stamp { id, revision: 2, undo_count: 0 })
   _ = outsider.post_call(Server.gates.go_back(seen, shop.first_design))
   _ = outsider.post_call(Server.signing.sign(seen, :customer))
   _ = outsider.post_call(Server.signing.take_back(seen, :customer))

@@ -4,7 +4,7 @@ import server/backend { Password, Session, User }
 import ../share/joining { anyone_may_join }
 import ./access
 import ./account_mail
-import ./counted { Counted }
+import ./late_requests { Counted }
 import ./roles { Role }
 import ./state { database, State, UserName }
 

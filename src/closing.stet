@@ -3,27 +3,27 @@ import calls { Seen }
 import server/backend { Tx, User }
 import ./access
 import ./history
+import ./late_requests { Stamp }
 import ./notices
 import ./order { Order }
 import ./state { State }
-import ./workflow { Version }
 
-export mutation mark_installed(user: User, edit db: State, edit tx: Tx, seen: Seen<Version>) {
-  var found = access.order_to_decide(db, user, seen, :mark_installed)
+export mutation mark_installed(user: User, edit db: State, edit tx: Tx, seen: Seen<Stamp>) {
+  var found = access.order_as_seen(db, user, seen, :mark_installed)
   found.order.status = :installed
   history.save(edit db, tx, found, :installed)
 }
 
 // The signatures go too, so that nobody cuts iron for a canceled gate.
-export mutation cancel(user: User, edit db: State, edit tx: Tx, seen: Seen<Version>) {
-  var found = access.order_to_decide(db, user, seen, :cancel)
+export mutation cancel(user: User, edit db: State, edit tx: Tx, seen: Seen<Stamp>) {
+  var found = access.order_as_seen(db, user, seen, :cancel)
   if found.order.customer_signature is not none { notices.add(edit tx, found, :signature_canceled) }
   found.order = Order { ..found.order.next_revision(), status: :canceled }
   history.save(edit db, tx, found, :canceled)
 }
 
-export mutation reopen(user: User, edit db: State, edit tx: Tx, seen: Seen<Version>) {
-  var found = access.order_to_decide(db, user, seen, :reopen)
+export mutation reopen(user: User, edit db: State, edit tx: Tx, seen: Seen<Stamp>) {
+  var found = access.order_as_seen(db, user, seen, :reopen)
   if found.order.status is :installed { found.order.was_installed = true }
 
   // Another release may have canceled it and left its signatures.

@@ -4,14 +4,14 @@ import ../share/gate { Opening, one_rise, plain_bars, sloping }
 import ./cutting
 import ./main { play }
 import ./order { Stage }
-import ./shop { Shop, design, measure, sign, stage, version }
+import ./shop { Shop, design, measure, sign, stage, stamp }
 
 with scenarios
 
 test "only an approved gate is marked as installed, and only by an installer" {
   play(() => {
     Shop { customer, installer, smith, id, .. } = shop.with_plain_bars()
-    installing = Server.closing.mark_installed(version(installer, id))
+    installing = Server.closing.mark_installed(stamp(installer, id))
     sign(customer, id, :customer)
     expect installer.send(installing) fails e and e.message.contains("both have signed")
     sign(smith, id, :smith)
@@ -25,7 +25,7 @@ test "only an approved gate is marked as installed, and only by an installer" {
 test "an installed gate can't be changed, and keeps its signatures when it's reopened" {
   play(() => {
     Shop { installer, smith, id, .. } = shop.with_plain_bars_signed()
-    seen = version(smith, id)
+    seen = stamp(smith, id)
     installer.send(Server.closing.mark_installed(seen))
     expect measure(installer, id, Opening { ..sloping, rises: one_rise(0) }) fails e
       and e.message.contains("closed")
@@ -33,7 +33,7 @@ test "an installed gate can't be changed, and keeps its signatures when it's reo
     expect installer.send(Server.closing.reopen(seen)) fails e and e.kind is :forbidden
     smith.send(Server.closing.reopen(seen))
     expect stage(smith, id) is :reopened_after_installation
-    expect smith.send(Server.closing.reopen(version(smith, id))) fails e
+    expect smith.send(Server.closing.reopen(stamp(smith, id))) fails e
       and e.message.contains("already open")
   })
 }
@@ -41,13 +41,13 @@ test "an installed gate can't be changed, and keeps its signatures when it's reo
 test "a canceled order loses its signatures, and can't be signed until it's reopened" {
   play(() => {
     Shop { customer, installer, smith, id, .. } = shop.with_plain_bars_signed()
-    canceling = Server.closing.cancel(version(smith, id))
+    canceling = Server.closing.cancel(stamp(smith, id))
     expect customer.send(canceling) fails e and e.kind is :forbidden
     expect installer.send(canceling) fails e and e.kind is :forbidden
     smith.send(canceling)
     expect sign(customer, id, :customer) fails e and e.message.contains("closed")
     expect design(smith, id, plain_bars) fails e and e.message.contains("closed")
-    smith.send(Server.closing.reopen(version(smith, id)))
+    smith.send(Server.closing.reopen(stamp(smith, id)))
     expect stage(customer, id) is :to_sign
 
     // A copy of the first request that arrives late doesn't undo the reopening.
@@ -58,7 +58,7 @@ test "a canceled order loses its signatures, and can't be signed until it's reop
 test "if an order is canceled just as it's marked as installed, only one of them happens" {
   play(() => {
     Shop { installer, smith, id, .. } = shop.with_plain_bars_signed()
-    seen = version(smith, id)
+    seen = stamp(smith, id)
     simulate(only: [], () => {
       replies = tasks.map_index(2, i => match i {
         0 => installer.post_call(Server.closing.mark_installed(seen))
@@ -76,9 +76,9 @@ test "if an order is canceled just as it's marked as installed, only one of them
 test "a request that arrives late doesn't close an order that has since been reopened" {
   play(() => {
     Shop { installer, owner, smith, id, .. } = shop.with_plain_bars_signed()
-    installing = Server.closing.mark_installed(version(installer, id))
+    installing = Server.closing.mark_installed(stamp(installer, id))
     owner.send(installing)
-    smith.send(Server.closing.reopen(version(smith, id)))
+    smith.send(Server.closing.reopen(stamp(smith, id)))
     expect installer.send(installing) fails e and e.code == "changed_elsewhere"
     expect stage(smith, id) is :reopened_after_installation
   })

@@ -25,7 +25,7 @@ test "there's a cutting list only while both signatures stand" {
     if each(true, false) {
       shop.measure(installer, id, Opening { ..sloping, rises: one_rise(0) })
     } else {
-      smith.send(Server.closing.cancel(shop.version(smith, id)))
+      smith.send(Server.closing.cancel(shop.stamp(smith, id)))
     }
 
     expect smith.send(listing).list is none

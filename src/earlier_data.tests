@@ -11,7 +11,7 @@ import ./order { Details }
 import ./people { invited }
 import ./roles { Role }
 import ./screens/page { choose, pieces_on, press_entry, question_on, standing_on }
-import ./shop { first_design, gentle_slope, hidalgo, stage, thin_bars, two_rises, version }
+import ./shop { first_design, gentle_slope, hidalgo, stage, stamp, thin_bars, two_rises }
 
 with scenarios
 
@@ -55,7 +55,7 @@ test "nobody gets a cutting list for a canceled order that was saved with its si
 
 test "reopening such an order doesn't bring its cutting list back" {
   play_sample(:canceled_with_signatures, owner => {
-    owner.send(Server.closing.reopen(version(owner, canceled_id)))
+    owner.send(Server.closing.reopen(stamp(owner, canceled_id)))
     expect owner.send(Server.cutting.sheet(canceled_id)).list is none
     expect stage(owner, canceled_id) is :to_sign
   })
@@ -65,7 +65,7 @@ test "a gate that an earlier release installed is remembered as installed" with 
   play_sample(:canceled_with_signatures, owner => {
     tab = owner.open_tab("/orders/{installed_id}/cutting-list")
     expect tab.has_text(css(".alert"), "This gate was marked as installed.")
-    owner.send(Server.closing.reopen(version(owner, installed_id)))
+    owner.send(Server.closing.reopen(stamp(owner, installed_id)))
     expect stage(owner, installed_id) is :reopened_after_installation
   })
 }

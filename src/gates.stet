@@ -4,12 +4,11 @@ import server/backend { Tx, User }
 import ../share/design_entry { DesignEntry }
 import ../share/gate { Opening }
 import ./access { Found }
-import ./counted { Counted }
 import ./history { Event }
+import ./late_requests { Counted, Stamp }
 import ./notices
 import ./order { Order }
 import ./state { State }
-import ./workflow { Version }
 
 export mutation measure(
   user: User,
@@ -21,7 +20,7 @@ export mutation measure(
   // The form began with the saved measurements and their count, and what it sent is saved.
   claim if succeeds {
     (old db).saved_order(id) is some(was)
-      and counted.sent(change, was.opening, was.opening_changes) is some(some(sent))
+      and late_requests.sent(change, was.opening, was.opening_changes) is some(some(sent))
       and db.saved_order(id)?.opening == sent
   }
 
@@ -44,7 +43,7 @@ export mutation design(
 ) -> Counted<DesignEntry?> {
   claim if succeeds {
     (old db).saved_order(id) is some(was)
-      and counted.sent(change, was.design.map(it => DesignEntry.of(it)), was.design_changes)
+      and late_requests.sent(change, was.design.map(it => DesignEntry.of(it)), was.design_changes)
         is some(some(sent))
       and db.saved_order(id)?.design == sent.design()
   }
@@ -61,7 +60,7 @@ export mutation design(
 
 // `place` counts the history's entries from 0, oldest first. The numbers come from that history,
 // and never from the caller.
-export mutation go_back(user: User, edit db: State, edit tx: Tx, seen: Seen<Version>, place: Int) {
+export mutation go_back(user: User, edit db: State, edit tx: Tx, seen: Seen<Stamp>, place: Int) {
   spec id = seen.value.id
   spec entries = (old db).saved_history(id)
 
@@ -94,7 +93,7 @@ export mutation go_back(user: User, edit db: State, edit tx: Tx, seen: Seen<Vers
       }
   }
 
-  found = access.order_to_decide(db, user, seen, :go_back)
+  found = access.order_as_seen(db, user, seen, :go_back)
   earlier = history.gates_after(access.entries(db, user, found))
   (some(present), some(some(restored))) = (found.order.gate(), earlier.get(place))
     else fail calls.invalid("That entry has no gate to go back to.")

@@ -7,7 +7,7 @@ import ./gates
 import ./history { Event }
 import ./main { play }
 import ./order_book { ShownOrder }
-import ./shop { Shop, first_design, go_back, thin_bars, two_rises, version }
+import ./shop { Shop, first_design, go_back, stamp, thin_bars, two_rises }
 import ./signing
 
 with scenarios
@@ -91,7 +91,7 @@ test "a stranger who tries to go back is told that there's no such order" {
   play(() => {
     Shop { smith, id, .. } = shop.with_thin_bars_and_two_rises()
     shop.design(smith, id, taller)
-    expect joined("diego").send(Server.gates.go_back(version(smith, id), first_design)) fails e
+    expect joined("diego").send(Server.gates.go_back(stamp(smith, id), first_design)) fails e
       and e.kind is :not_found
   })
 }
@@ -101,7 +101,7 @@ test "going back is refused after a new revision, even one with the numbers that
     scene = shop.with_thin_bars_and_two_rises()
     Shop { smith, id, .. } = scene
     shop.design(smith, id, taller)
-    late = Server.gates.go_back(version(smith, id), first_design)
+    late = Server.gates.go_back(stamp(smith, id), first_design)
     shop.design(smith, id, thin_bars)
     shop.design(smith, id, taller)
     expect smith.send(late) fails e and e.code == "changed_elsewhere"
@@ -115,7 +115,7 @@ test "if two go back just as a third signs and a fourth redesigns, no change is 
     Shop { customer, installer, smith, owner, id } = scene
     shop.design(smith, id, taller)
     shop.measure(installer, id, wider)
-    seen = version(owner, id)
+    seen = stamp(owner, id)
     thicker = Design { ..taller, bar_width: 25 }
     redesigning = shop.designing(shown(scene), thicker)
     simulate(only: [], () => {
@@ -149,7 +149,7 @@ test "a crash or a failing disk leaves all of going back, or none of it" {
     shop.design(owner, id, taller)
     shop.both_sign(scene)
     (before, entry_count) = (shown(scene), events(scene).size)
-    request = Server.gates.go_back(version(owner, id), first_design)
+    request = Server.gates.go_back(stamp(owner, id), first_design)
     has_failed = simulate(() => owner.send(request) fails _)
     now = shown(scene)
     if now == before {

@@ -66,7 +66,7 @@ test "a customer who signs and takes back over and over has to wait for the shop
     if each(true, false) { customer.send(Server.history.write(id, "Hola")) }
     for _ in 0..50 {
       shop.sign(customer, id, :customer)
-      customer.send(Server.signing.take_back(shop.version(customer, id), :customer))
+      customer.send(Server.signing.take_back(shop.stamp(customer, id), :customer))
     }
 
     expect shop.sign(customer, id, :customer) fails e and e.message.contains("wait for the shop")

@@ -2,8 +2,8 @@
 import calls { Edit }
 import server/backend { After, Staff, Tx, User }
 import ./access { Found }
-import ./counted { Counted }
 import ./history
+import ./late_requests { Counted }
 import ./order { Details, Order }
 import ./state { State }
 
@@ -62,7 +62,7 @@ export mutation correct(
   // The form began with the saved details and their count, and what it sent is saved.
   claim if succeeds {
     (old db).saved_order(id) is some(saved)
-      and counted.sent(change, saved.details, saved.details_changes) is some(sent)
+      and late_requests.sent(change, saved.details, saved.details_changes) is some(sent)
       and db.saved_order(id)?.details == sent
   }
 

@@ -4,7 +4,7 @@ import tasks
 import server/scenarios { Call, TestClient, checkpoint, wait }
 import ./account { signed_in }
 import ./main { play }
-import ./people { Person, as_of, invited }
+import ./people { Person, invited }
 import ./roles { Role }
 
 type Name = bo | cy
@@ -39,14 +39,14 @@ fn listed(owner: TestClient, name: Name) -> Person? {
 
 // Gives none if the page wouldn't offer that. `domain` tries other spellings of one address.
 fn request_for(owner: TestClient, name: Name, decision: Decision, domain: Str) -> Request? {
-  (id, seen) = (listed(owner, name)?.id, as_of(owner))
+  (id, as_of) = (listed(owner, name)?.id, people.as_of(owner))
   call = match decision {
     :invite(rank) =>
-      owner.new_call(Server.people.invite(seen, "{name}", "{name}@{domain}", rank.role()))
-    :withdraw => owner.new_call(Server.people.withdraw(seen, try id))
-    :set_role(rank) => owner.new_call(Server.people.set_role(seen, try id, rank.role()))
+      owner.new_call(Server.people.invite(as_of, "{name}", "{name}@{domain}", rank.role()))
+    :withdraw => owner.new_call(Server.people.withdraw(as_of, try id))
+    :set_role(rank) => owner.new_call(Server.people.set_role(as_of, try id, rank.role()))
     :disable | :enable =>
-      owner.new_call(Server.people.set_disabled(seen, try id, decision is :disable))
+      owner.new_call(Server.people.set_disabled(as_of, try id, decision is :disable))
   }
 
   Request { name, decision, call }
@@ -117,10 +117,10 @@ test "of two owners who decide about someone at once, one is refused" with scena
   play(() => {
     owners = [signed_in("admin"), invited("olga", :owner).0]
     (_, id) = invited("bo")
-    (seen, chosen) = (as_of(owners[0]), [Role.installer, Role.smith])
+    (as_of, chosen) = (people.as_of(owners[0]), [Role.installer, Role.smith])
     simulate(only: [], () => {
       replies =
-        tasks.map_index(2, i => owners[i].post_call(Server.people.set_role(seen, id, chosen[i])))
+        tasks.map_index(2, i => owners[i].post_call(Server.people.set_role(as_of, id, chosen[i])))
       expect replies.count(it => it.status() == 200) == 1
       expect listed(owners[0], :bo)?.role
         == if replies[0].status() == 200 { chosen[0] } else { chosen[1] }

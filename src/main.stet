@@ -14,6 +14,7 @@ import server/members
 import server/private_rows
 import server/saved_state
 import ./access
+import ./late_requests
 import ./people
 import ./privacy
 import ./routes
@@ -26,10 +27,10 @@ claim never uses private_rows.read_as except [access.look_inside, state.State.ru
 claim never uses private_rows.Private.read_for_index
 
 // No account is changed by a staff member's rank without checking that the request is up to date.
-claim never uses members.as_staff except [people.decide]
+claim never uses members.as_staff except [late_requests.decide]
 
 // Only these can make such a change, and each claims who may.
-claim never uses people.decide except [
+claim never uses late_requests.decide except [
   people.Invitation.save,
   people.withdraw,
   people.set_role,

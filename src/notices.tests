@@ -29,7 +29,7 @@ test "a customer is mailed when her signature is canceled" {
         rises: one_rise(0),
       })) == 1
     } else {
-      expect mails_after(id, () => smith.send(Server.closing.cancel(shop.version(smith, id)))) == 1
+      expect mails_after(id, () => smith.send(Server.closing.cancel(shop.stamp(smith, id)))) == 1
     }
   })
 }

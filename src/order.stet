@@ -1,7 +1,7 @@
 // An order for one gate, as it's saved.
 import ../share/design_entry { DesignEntry }
 import ../share/gate { Design, Gate, Opening }
-import ./counted { Counted }
+import ./late_requests { Counted }
 
 // A form shows the message that follows each `where`.
 pub type Title = Text

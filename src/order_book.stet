@@ -4,8 +4,8 @@ import ../share/design_entry { DesignEntry }
 import ../share/gate { Design, Opening }
 import ./access { Found }
 import ./account
-import ./counted { Counted }
 import ./history
+import ./late_requests { Counted }
 import ./order { Details, Order, Signature, Stage }
 import ./state { State }
 import ./workflow { Action }
@@ -69,13 +69,15 @@ pub data ShownOrder {
   opening: Opening?,
   design: Design?,
   revision: Int,
-  undo_count: Int,
+  undo_count: Int,  // With the id and the revision, this makes the order's Stamp.
   stage: Stage,
   customer_signature: ShownSignature?,
   smith_signature: ShownSignature?,
   allowed: List<Action>,
 
-  // What each form begins with.
+  // The details, the opening and the design come again here, since screens show the plain values
+  // and a form needs the very type that its save takes. That has the count that turns away a late
+  // save, and for the design it's a DesignEntry and not a Design.
   counted_details: Counted<Details>,
   counted_opening: Counted<Opening?>,
   counted_design: Counted<DesignEntry?>,

@@ -164,9 +164,9 @@ fn stands_or_is_taken_back(
   now == signature or (now is none and signature.signer_id == user_id and other is none)
 }
 
-// A decision names the revision and the count of undos that it was made on. Neither goes down, and
-// one goes up when it's undone, so it can never be accepted again.
-pub fn undoing_outdates_decisions(before: State, after: State) -> Bool {
+// An action's stamp has the revision and the count of undos that it was taken on. Neither goes
+// down, and one goes up when the action is undone, so it can never be accepted again.
+pub fn undoing_outdates_stamps(before: State, after: State) -> Bool {
   after.orders.all_changes(before.orders, (_, old_row, new_row) => {
     was = inside(old_row) else return true
     now = inside(new_row) else return true

@@ -4,13 +4,13 @@
 // read what's private to them. People choose their own passwords, by a link that's mailed to them.
 import calls
 import fields
-import unicode
 import server/backend { After, Staff, Tx }
 import server/members
 import server/password_reset
 import ./access
 import ./account
 import ./account_mail
+import ./late_requests { decide, is_last_decision }
 import ./roles { Role }
 import ./state { database, State, UserName }
 
@@ -50,26 +50,8 @@ export query list(staff: Staff) -> List<Person> {
   })
 }
 
-// Each call below takes this as `as_of`, from the page on which the decision was made.
+// A page reads its `as_of` from this, and sends it with each call below. See late_requests.stet.
 export query decision_count(_: Staff, db: State) -> Int { db.decision_count }
-
-// Every change to someone's account gets its permission here, as main.stet says. So a request
-// that was held up on the network can't undo what has been decided about that address since.
-pub fn decide(staff: Staff, edit db: State, email: Str, as_of: Int) -> members.Permission {
-  claim succeeds == ((old db).last_decision(email) <= as_of)
-  claim if succeeds { is_last_decision(old db, db, email, as_of) }
-
-  key = unicode.name_key(email)
-  if (db.last_decisions.get(key) else 0) > as_of {
-    fail calls.invalid(
-      "That didn't go through, because this has changed since you saw it. Please check it and try again."
-    )
-  }
-
-  db.decision_count += 1
-  db.last_decisions.put(key, db.decision_count)
-  members.as_staff(staff)
-}
 
 // Adds a member, and mails them a link. Until they've used it, inviting them again with the same
 // role sends a new one.
@@ -130,7 +112,7 @@ export mutation withdraw(staff: Staff, edit db: State, edit tx: Tx, as_of: Int, 
   db.names.remove(id)
 }
 
-// This and `set_disabled` return their decision's number, for a tab that has another waiting.
+// This and `set_disabled` return the new `as_of`, for a tab that has another decision waiting.
 export mutation set_role(
   staff: Staff,
   edit db: State,
@@ -176,13 +158,6 @@ export mutation set_disabled(
 }
 
 fn email_of(tx: Tx, id: Str) -> Text { tx.members.get(id)?.name else fail calls.not_found() }
-
-// The page had seen every decision about this address, and no page has yet seen the new one.
-spec fn is_last_decision(before: State, after: State, address: Text?, as_of: Int) -> Bool {
-  address is some(email)
-    and before.last_decision(email) <= as_of
-    and after.last_decision(email) > before.decision_count
-}
 
 // Only an owner decides who works in the shop. The ranks are written out, so that this doesn't rest
 // on roles.stet.

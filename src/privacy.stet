@@ -6,16 +6,15 @@ import server/private_rows { Private }
 import ../share/design_entry { DesignEntry }
 import ../share/gate { Opening }
 import ./closing
-import ./counted { Counted }
 import ./cutting { Sheet }
 import ./gates
 import ./history { Message, ShownEntry }
 import ./intake
+import ./late_requests { Counted, Stamp }
 import ./order { Details, Order, Party }
 import ./order_book { Form, ShownOrder }
 import ./signing
 import ./state { State }
-import ./workflow { Version }
 
 pub type Query = order(Text) | form(Text, Form) | sheet(Text) | history(Text)
 
@@ -67,7 +66,7 @@ pub type Mutation =
   | cancel
   | reopen
 
-fn attempt(edit db: State, edit tx: Tx, user: User, seen: Seen<Version>, mutation: Mutation) {
+fn attempt(edit db: State, edit tx: Tx, user: User, seen: Seen<Stamp>, mutation: Mutation) {
   id = seen.value.id
   match mutation {
     :correct(change) => _ = intake.correct(user, edit db, edit tx, id, change)
@@ -88,7 +87,7 @@ pub fn other_orders_seem_missing(
   edit db: State,
   edit tx: Tx,
   user: User,
-  seen: Seen<Version>,
+  seen: Seen<Stamp>,
   mutation: Mutation,
 ) -> ProofOnly<Bool> fails nothing {
   claim result

@@ -7,14 +7,13 @@ import ../share/design_entry { DesignEntry }
 import ../share/gate { Design, Opening, one_rise, plain_bars, sloping }
 import ../share/hanging { Rises }
 import ./account { joined, signed_in }
-import ./counted { Counted }
 import ./gates
 import ./intake
+import ./late_requests { Counted, Stamp }
 import ./order { Details, Party, Stage }
 import ./order_book { ShownOrder }
 import ./people { invited }
 import ./signing
-import ./workflow { Version }
 
 // `id` is the order that the customer has asked for.
 pub data Shop {
@@ -101,9 +100,10 @@ pub fn look(person: TestClient, id: Str) -> ShownOrder { person.send(Server.orde
 
 pub fn stage(person: TestClient, id: Str) -> Stage { look(person, id).stage }
 
-pub fn version(person: TestClient, id: Str) -> Seen<Version> {
-  shown = look(person, id)
-  Seen.of(Version { id, revision: shown.revision, undo_count: shown.undo_count })
+pub fn stamp(person: TestClient, id: Str) -> Seen<Stamp> { stamp_of(look(person, id)) }
+
+pub fn stamp_of(shown: ShownOrder) -> Seen<Stamp> {
+  Seen.of(Stamp { id: shown.id, revision: shown.revision, undo_count: shown.undo_count })
 }
 
 // Returns how many mails Carla gets because of `step`. The last has to link to her order.
@@ -151,11 +151,11 @@ pub fn correct(person: TestClient, id: Str, details: Details) {
 }
 
 pub fn go_back(person: TestClient, id: Str, place: Int) {
-  person.send(Server.gates.go_back(version(person, id), place))
+  person.send(Server.gates.go_back(stamp(person, id), place))
 }
 
 pub fn sign(person: TestClient, id: Str, party: Party) {
-  person.send(Server.signing.sign(version(person, id), party))
+  person.send(Server.signing.sign(stamp(person, id), party))
 }
 
 pub fn both_sign(shop: Shop) {

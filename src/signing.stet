@@ -5,13 +5,13 @@ import ../share/gate { Gate }
 import ./access
 import ./account
 import ./history
+import ./late_requests { Stamp }
 import ./notices
 import ./order { Order, Party, Signature }
 import ./state { State }
-import ./workflow { Version }
 
-// The page passes the version that the person saw, so nobody signs numbers that they haven't seen.
-export mutation sign(user: User, edit db: State, edit tx: Tx, seen: Seen<Version>, party: Party) {
+// The page passes the stamp that the person saw, so nobody signs numbers that they haven't seen.
+export mutation sign(user: User, edit db: State, edit tx: Tx, seen: Seen<Stamp>, party: Party) {
   spec id = seen.value.id
   claim succeeds == may_sign(old db, user, seen.value, party)
 
@@ -25,7 +25,7 @@ export mutation sign(user: User, edit db: State, edit tx: Tx, seen: Seen<Version
       and db.orders.differs_only_at(old db.orders, id)
   }
 
-  var found = access.order_to_decide(db, user, seen, :sign(party))
+  var found = access.order_as_seen(db, user, seen, :sign(party))
   access.permit_another_entry(db, user, found.id, history.max_in_a_row_to_sign)
   signature = Signature { signer_id: user.id, name: account.name_of(db, user.id), at: tx.now }
   found.order.set_signature(party, signature)
@@ -37,7 +37,7 @@ export mutation take_back(
   user: User,
   edit db: State,
   edit tx: Tx,
-  seen: Seen<Version>,
+  seen: Seen<Stamp>,
   party: Party,
 ) {
   spec id = seen.value.id
@@ -48,13 +48,13 @@ export mutation take_back(
       and differ_only_on_line(was, now, party)
   }
 
-  var found = access.order_to_decide(db, user, seen, :take_back(party))
+  var found = access.order_as_seen(db, user, seen, :take_back(party))
   found.order.set_signature(party, none)
   found.order.undo_count += 1
   history.save(edit db, tx, found, :took_back)
 }
 
-spec fn may_sign(db: State, user: User, seen: Version, party: Party) -> Bool {
+spec fn may_sign(db: State, user: User, seen: Stamp, party: Party) -> Bool {
   saved = db.saved_order(seen.id) else return false
   is_customer = db.orders.row(seen.id)?.owner == user.id
   is_their_blank_line = match party {

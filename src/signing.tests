@@ -5,7 +5,7 @@ import ./account { joined }
 import ./intake
 import ./main { play }
 import ./order { Stage }
-import ./shop { Shop, design, driveway, measure, sign, stage, version }
+import ./shop { Shop, design, driveway, measure, sign, stage, stamp }
 
 with scenarios
 
@@ -73,7 +73,7 @@ test "a gate can't be signed before it's designed, or if it would touch the grou
 test "a screen that's out of date can't sign" {
   play(() => {
     Shop { customer, smith, id, .. } = shop.with_plain_bars()
-    seen = version(customer, id)
+    seen = stamp(customer, id)
     design(smith, id, Design { ..plain_bars, height: 900 })
     expect customer.send(Server.signing.sign(seen, :customer)) fails e
       and e.code == "changed_elsewhere"
@@ -86,7 +86,7 @@ test "nobody signs for someone else, or over another smith's signature" {
     expect sign(owner, id, :customer) fails e and e.kind is :forbidden
     expect sign(customer, id, :smith) fails e and e.kind is :forbidden
     expect sign(installer, id, :smith) fails e and e.kind is :forbidden
-    expect joined("diego").send(Server.signing.sign(version(smith, id), :customer)) fails e
+    expect joined("diego").send(Server.signing.sign(stamp(smith, id), :customer)) fails e
       and e.kind is :not_found
 
     sign(smith, id, :smith)
@@ -110,7 +110,7 @@ test "a smith who orders a gate needs another smith's signature" {
 test "only its signer takes a signature back, and only until the other has signed" {
   play(() => {
     Shop { customer, smith, id, .. } = shop.with_plain_bars()
-    taking_back = Server.signing.take_back(version(customer, id), :customer)
+    taking_back = Server.signing.take_back(stamp(customer, id), :customer)
     sign(customer, id, :customer)
     expect smith.send(taking_back) fails e and e.kind is :forbidden
     customer.send(taking_back)
@@ -118,7 +118,7 @@ test "only its signer takes a signature back, and only until the other has signe
 
     sign(customer, id, :customer)
     sign(smith, id, :smith)
-    too_late = Server.signing.take_back(version(customer, id), :customer)
+    too_late = Server.signing.take_back(stamp(customer, id), :customer)
     expect customer.send(too_late) fails e and e.message.contains("cutting may have begun")
   })
 }
@@ -126,7 +126,7 @@ test "only its signer takes a signature back, and only until the other has signe
 test "if both sign just as the opening is measured again, neither signature is left" {
   play(() => {
     Shop { customer, installer, smith, id, .. } = shop.with_plain_bars()
-    seen = version(customer, id)
+    seen = stamp(customer, id)
     widening = shop.measuring(shop.look(installer, id), Opening { ..sloping, width: 3_200 })
     simulate(only: [], () => {
       _ = tasks.map_index(3, i => match i {
@@ -159,7 +159,7 @@ test "if a signature is taken back just as the other is added, only one of them 
   play(() => {
     Shop { customer, smith, id, .. } = shop.with_plain_bars()
     sign(customer, id, :customer)
-    seen = version(customer, id)
+    seen = stamp(customer, id)
     simulate(only: [], () => {
       replies = tasks.map_index(2, i => match i {
         0 => customer.post_call(Server.signing.take_back(seen, :customer))

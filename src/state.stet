@@ -184,8 +184,8 @@ pub State is saved_state.Stored {
     proved require kept_standing
 
     kept_undos = tx.keeps_rule(
-      "removing a signature or reopening an order makes every earlier decision out of date",
-      order_rules.undoing_outdates_decisions(before, after),
+      "removing a signature or reopening an order makes every earlier stamp out of date",
+      order_rules.undoing_outdates_stamps(before, after),
     )
     proved require kept_undos
 

@@ -3,9 +3,6 @@ import calls { CallError }
 import ../share/gate { Flaw }
 import ./order { Order, Party }
 
-// Stands for an order as someone saw it when they decided on it.
-pub data Version { id: Text, revision: Int, undo_count: Int }
-
 pub type Action =
   | correct
   | change_address

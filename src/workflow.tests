@@ -1,6 +1,5 @@
 // Compares the server with a plain model of NOTES.md. The proved rules would also hold of a server
 // that refused too much, and this would notice that.
-import calls { Seen }
 import server/scenarios { TestClient }
 import ../share/gate { Design, Opening, hung, plain_bars, sloping }
 import ../share/hanging { Level, Rises, Way }
@@ -177,8 +176,8 @@ fn as_entered(rises: Map<Way, Int>) -> Rises {
 
 // `place` is the entry to go back to.
 fn attempt(client: TestClient, shown: order_book.ShownOrder, step: Step, place: Int) {
-  (id, millimeters) = (shown.id, step.height.millimeters)
-  seen = Seen.of(Version { id, revision: shown.revision, undo_count: shown.undo_count })
+  millimeters = step.height.millimeters
+  seen = shop.stamp_of(shown)
   way = step.way else shown.design?.way else Way.left_inward
   match step.action {
     :correct => {
@@ -208,11 +207,11 @@ fn attempt(client: TestClient, shown: order_book.ShownOrder, step: Step, place: 
 }
 
 // At each step, everyone who may not take it tries to, and then someone who may does. Every
-// decision so far then arrives again, as a late request would.
+// stamped action so far then arrives again, as a late request would.
 fn compare(customer: Person, steps: [Step]) {
   scene = shop.with_request()
   id = client_of(scene, customer).send(Server.intake.request(driveway))
-  var model = Model { customer }, decisions = List<(Person, order_book.ShownOrder, Step, Int)>()
+  var model = Model { customer }, taken = List<(Person, order_book.ShownOrder, Step, Int)>()
   for step in steps {
     shown = shop.look(scene.owner, id)
     entries = scene.owner.send(Server.history.list(id))
@@ -236,15 +235,15 @@ fn compare(customer: Person, steps: [Step]) {
       attempt(client_of(scene, person), shown, step, place)
       model.apply(person, step, entries.size)
 
-      // Going back to the present gate decides nothing, so it can be sent again.
+      // Going back to the present gate changes nothing, so it can be sent again.
       is_idle = step.action is :go_back and model.revision == shown.revision
       if step.action is not :correct | :change_address | :measure | :design and not is_idle {
-        decisions.push((person, shown, step, place))
+        taken.push((person, shown, step, place))
       }
     }
 
-    for (person, shown_then, decision, place_then) in decisions {
-      expect attempt(client_of(scene, person), shown_then, decision, place_then) fails e
+    for (person, shown_then, step_then, place_then) in taken {
+      expect attempt(client_of(scene, person), shown_then, step_then, place_then) fails e
         and e.kind is :forbidden | :invalid
     }
 

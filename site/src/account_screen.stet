@@ -3,7 +3,7 @@ import editing { Draft }
 import messages { translate }
 import widgets/toasts
 import ../../src/account
-import ../../src/counted { Counted }
+import ../../src/late_requests { Counted }
 import ../../src/state { UserName }
 import ./layout { Field }
 import ./shell { Shell }

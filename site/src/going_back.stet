@@ -6,9 +6,10 @@ import widgets/dialog
 import ../../share/gate { Gate }
 import ../../src/access { Restorer }
 import ../../src/history { WayBack }
+import ../../src/late_requests { Stamp }
 import ../../src/order { Stage }
 import ../../src/order_book { ShownOrder }
-import ../../src/workflow { Version }
+import ./stamp { stamp_of }
 import ./words { gate_figures }
 
 pub view GoBackButton(way_back: WayBack, on.press: Gate) {
@@ -32,11 +33,11 @@ fn who_can(restorer: Restorer) -> Text {
 }
 
 // A question doesn't follow the order, so its answer is for just the numbers that it showed.
-pub data Question { version: Version, place: Int, present: Gate, restored: Gate }
+pub data Question { stamp: Stamp, place: Int, present: Gate, restored: Gate }
 
 pub fn Question.of(order: ShownOrder, place: Int, restored: Gate) -> Question? {
   Question {
-    version: Version { id: order.id, revision: order.revision, undo_count: order.undo_count },
+    stamp: stamp_of(order),
     place,
     present: try Gate.of(order.opening, order.design),
     restored,

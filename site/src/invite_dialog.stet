@@ -11,10 +11,10 @@ pub data Invitee { id: Text, name: Text, email: Text }
 
 pub view InviteDialog(asks_role: Bool = false, on.invited: Invitee, on.close) {
   // Until this has come, the page has seen no decisions.
-  live decision_count = Server.people.decision_count()
+  live as_of = Server.people.decision_count()
 
   fn invite(name: UserName, email: Text, role: Role = :customer) {
-    id = await Server.people.invite(@decision_count else 0, name, email, role)
+    id = await Server.people.invite(@as_of else 0, name, email, role)
     await on.invited(Invitee { id, name, email })
     await on.close()
   }

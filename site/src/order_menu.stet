@@ -6,14 +6,10 @@ import widgets/dialog
 import widgets/menus
 import ../../src/closing
 import ../../src/order_book { ShownOrder }
-import ../../src/workflow { Version }
+import ./stamp { stamp_of }
 
 pub view OrderMenu(order: ShownOrder) {
-  live decision = calls.deciding_on(Version {
-    id: order.id,
-    revision: order.revision,
-    undo_count: order.undo_count,
-  })
+  live stamp = calls.deciding_on(stamp_of(order))
 
   fn cancel() {
     is_sure = await dialog.confirm(
@@ -23,7 +19,7 @@ pub view OrderMenu(order: ShownOrder) {
       decline: translate("Keep it"),
       is_destructive: true,
     )
-    if is_sure { await Server.closing.cancel(@decision.seen) }
+    if is_sure { await Server.closing.cancel(@stamp.seen) }
   }
 
   if order.allowed.has(:correct) {
@@ -38,11 +34,11 @@ pub view OrderMenu(order: ShownOrder) {
     </menus.Menu>
   }
   if order.allowed.has(:mark_installed) {
-    <button on.click={await Server.closing.mark_installed(@decision.seen)}>
+    <button on.click={await Server.closing.mark_installed(@stamp.seen)}>
       {translate("Mark as installed")}
     </button>
   }
   if order.allowed.has(:reopen) {
-    <button on.click={await Server.closing.reopen(@decision.seen)}>{translate("Reopen")}</button>
+    <button on.click={await Server.closing.reopen(@stamp.seen)}>{translate("Reopen")}</button>
   }
 }

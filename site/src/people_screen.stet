@@ -18,7 +18,7 @@ Say is translated
 
 view PeopleScreen() at "/people" in Shell {
   live everyone = await Server.people.list()
-  live decision_count = await Server.people.decision_count()
+  live as_of = await Server.people.decision_count()
   live me = await Server.account.me()
   live columns = [
     data_table.column("name", translate("Name"), cell_class: "wrap"),
@@ -41,7 +41,7 @@ view PeopleScreen() at "/people" in Shell {
         match field {
           "role" => <Standing person={person}/>
           "actions" => if person.may_change {
-            <PersonMenu person={person} as_of={@decision_count} is_owner={@me.role is :owner}/>
+            <PersonMenu person={person} as_of={@as_of} is_owner={@me.role is :owner}/>
           }
           else => "{@table.cell_text(person, field)}"
         }
@@ -65,19 +65,19 @@ view Standing(person: Person) {
 type Decision = role(Role) | disabled(Bool) | withdrawn
 
 view PersonMenu(person: Person, as_of: Int, is_owner: Bool) {
-  var own_last = 0
+  var as_of_answer = 0
 
   // On a slow network, a second decision can be made before the first is answered. It waits for
-  // that one's number, or else the first would make it look out of date.
-  action decide(decision: Decision, seen: Int) {
+  // that answer's `as_of`, or else the first would make it look out of date.
+  action decide(decision: Decision, as_of_press: Int) {
     queue if running
 
-    known = max(seen, @own_last)
+    latest_as_of = max(as_of_press, @as_of_answer)
     match decision {
-      :role(role) => @own_last = await Server.people.set_role(known, person.id, role)
+      :role(role) => @as_of_answer = await Server.people.set_role(latest_as_of, person.id, role)
       :disabled(is_disabled) =>
-        @own_last = await Server.people.set_disabled(known, person.id, is_disabled)
-      :withdrawn => await Server.people.withdraw(known, person.id)
+        @as_of_answer = await Server.people.set_disabled(latest_as_of, person.id, is_disabled)
+      :withdrawn => await Server.people.withdraw(latest_as_of, person.id)
     }
   }
 

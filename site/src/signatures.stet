@@ -7,7 +7,7 @@ import widgets/dialog
 import ../../src/order { Party }
 import ../../src/order_book { ShownOrder, ShownSignature }
 import ../../src/signing
-import ../../src/workflow { Version }
+import ./stamp { stamp_of }
 import ./words { mm, way_sentence }
 
 table Say                          | text: Literal? {
@@ -19,11 +19,7 @@ table Say                          | text: Literal? {
 Say is translated
 
 pub view Signatures(shown: ShownOrder) {
-  live decision = calls.deciding_on(Version {
-    id: shown.id,
-    revision: shown.revision,
-    undo_count: shown.undo_count,
-  })
+  live stamp = calls.deciding_on(stamp_of(shown))
 
   fn sign(party: Party) {
     (some(opening), some(design)) = (shown.opening, shown.design) else return
@@ -33,7 +29,7 @@ pub view Signatures(shown: ShownOrder) {
       detail: "{way_sentence(design.way)} {terms}",
       accept: translate("Sign"),
     ) {
-      await Server.signing.sign(@decision.seen, party)
+      await Server.signing.sign(@stamp.seen, party)
     }
   }
 
@@ -55,10 +51,7 @@ pub view Signatures(shown: ShownOrder) {
           </button>
         }
         if shown.allowed.has(:take_back(party)) {
-          <button
-            class="small end"
-            on.click={await Server.signing.take_back(@decision.seen, party)}
-          >
+          <button class="small end" on.click={await Server.signing.take_back(@stamp.seen, party)}>
             {translate("Take back")}
           </button>
         }

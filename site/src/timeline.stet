@@ -24,8 +24,8 @@ pub view Timeline(order: ShownOrder, entries: List<ShownEntry>) {
   fn go_back(answered: Question) {
     @question = none
 
-    // allow(unchecked-edit): this is the version that the question showed, which no refresh changes
-    await Server.gates.go_back(Seen.of(answered.version), answered.place)
+    // allow(unchecked-edit): this is the stamp that the question showed, which no refresh changes
+    await Server.gates.go_back(Seen.of(answered.stamp), answered.place)
   }
 
   <section class="card stack">

@@ -232,7 +232,7 @@ test "an installed gate can't go back until it's reopened, and then gets no warn
     Shop { installer, smith, owner, id, .. } = scene
     shop.design(smith, id, taller)
     shop.both_sign(scene)
-    installer.send(Server.closing.mark_installed(shop.version(installer, id)))
+    installer.send(Server.closing.mark_installed(shop.stamp(installer, id)))
     expect owner.open_tab("/orders/{id}").count(css(".timeline :is(button, .needs)")) == 0
     expect shop.go_back(owner, id, first_design) fails e and e.message.contains("is closed")
 

@@ -26,7 +26,7 @@ fn busy_shop() -> Shop {
   shop.design(busy.smith, ramp, plain_bars)
   shop.design(busy.smith, yard, plain_bars)
   shop.sign(busy.smith, yard, :smith)
-  busy.smith.send(Server.closing.cancel(shop.version(busy.smith, request(busy, "Stable"))))
+  busy.smith.send(Server.closing.cancel(shop.stamp(busy.smith, request(busy, "Stable"))))
   busy
 }
 
@@ -64,7 +64,7 @@ test "a customer's message is flagged until the shop answers, even on a closed o
     shop.sign(customer, id, :customer)
     expect smith.open_tab("/").texts(css("tbody .badge")) == ["Smith to sign", "New message"]
 
-    smith.send(Server.closing.cancel(shop.version(smith, id)))
+    smith.send(Server.closing.cancel(shop.stamp(smith, id)))
     customer.send(Server.history.write(id, "Why?"))
     expect smith.open_tab("/").texts(css("tbody .badge")) == ["Canceled", "New message"]
     smith.send(Server.history.write(id, "We have no black."))

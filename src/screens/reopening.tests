@@ -4,7 +4,7 @@ import /share/gate { Design }
 import ../closing
 import ../main { play }
 import ../order { Details }
-import ../shop { Shop, hidalgo, thin_bars, version }
+import ../shop { Shop, hidalgo, stamp, thin_bars }
 import ./page { pieces_on }
 
 with scenarios
@@ -16,12 +16,10 @@ fn open_list(at: Shop) -> BrowserTab { at.smith.open_tab("/orders/{at.id}/cuttin
 fn stage_on(tab: BrowserTab) -> Text { tab.texts(css("hgroup .badge")).join("|") }
 
 fn install(at: Shop) {
-  at.installer.send(Server.closing.mark_installed(version(at.smith, at.id)))
+  at.installer.send(Server.closing.mark_installed(stamp(at.smith, at.id)))
 }
 
-fn reopen(at: Shop) {
-  at.smith.send(Server.closing.reopen(version(at.smith, at.id)))
-}
+fn reopen(at: Shop) { at.smith.send(Server.closing.reopen(stamp(at.smith, at.id))) }
 
 test "a gate that's reopened after installation isn't ready to cut, and its list warns"
     with test_tabs {
@@ -85,7 +83,7 @@ test "only a new revision of a reopened gate is ready to cut, with no warning" w
 test "a gate that's reopened without ever being installed gets no warning" with test_tabs {
   play(() => {
     scene = shop.with_thin_bars_signed()
-    scene.smith.send(Server.closing.cancel(version(scene.smith, scene.id)))
+    scene.smith.send(Server.closing.cancel(stamp(scene.smith, scene.id)))
     reopen(scene)
     expect stage_on(open_list(scene)) == "To sign"
     shop.both_sign(scene)
@@ -102,7 +100,7 @@ test "a new revision gets no warning, even with the installed gate's numbers" wi
     install(scene)
     reopen(scene)
     if each(true, false) {
-      smith.send(Server.closing.cancel(version(smith, id)))
+      smith.send(Server.closing.cancel(stamp(smith, id)))
       reopen(scene)
     } else {
       shop.design(smith, id, Design { ..thin_bars, way: :right_inward })

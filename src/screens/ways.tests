@@ -108,7 +108,7 @@ test "changing only the way cancels both signatures, and turns the drawing aroun
     shop.measure(installer, id, Opening { width: 3_000, rises })
     shop.design(smith, id, thin_bars)
     shop.both_sign(scene)
-    second = shop.version(customer, id)
+    second = shop.stamp(customer, id)
 
     tab = smith.open_tab("/orders/{id}/design")
     expect drawn(tab, ".front-view .leaf", ".hinge") == [(-32, 11), (-32, 11)]
