@@ -8,7 +8,6 @@ import ../share/gate { Gate }
 import ./history { Entry }
 import ./late_requests { Stamp }
 import ./order { Order }
-import ./order_rules
 import ./roles
 import ./state { State }
 import ./workflow { Action }
@@ -102,38 +101,6 @@ pub fn entry(db: State, user: User, id: Text, place: Int) -> Entry? {
 }
 
 // ## What each person may do
-
-// Anyone can join, so this keeps one stranger from filling the order book.
-const max_unmeasured = 10
-
-pub fn permit_request(db: State, user: User) {
-  if is_staff(user) { return }
-
-  // An order that only lacks the rise for its way counts as measured.
-  waiting = orders(db, user).count(it => it.order.status is :open and it.order.opening is none)
-  if waiting >= max_unmeasured {
-    fail calls.invalid("You have many gates waiting to be measured. Ask the shop to add another.")
-  }
-}
-
-// A history is never trimmed, so a customer who has made its last `limit` entries has to wait.
-pub fn permit_another_entry(db: State, user: User, id: Text, limit: Size) {
-  claim fails == must_wait(db, user, id, limit)
-
-  size = db.history.count_under(id)
-  if is_staff(user) or size < limit { return }
-  if every place in size - limit..size { entry(db, user, id, place)?.author_id == user.id } {
-    fail calls.invalid("Please wait for the shop to answer, or phone instead.")
-  }
-}
-
-pub spec fn must_wait(db: State, user: User, id: Text, limit: Size) -> Bool {
-  size = db.history.count_under(id)
-  user.role is not 1 | 2 | 5 and size >= limit and every place in size - limit..size {
-    row = db.history.row((id, place))
-    row?.owner == user.id and order_rules.inside(row)?.author_id == user.id
-  }
-}
 
 pub fn permit(user: User, found: Found, action: Action) {
   if refusal(user, found, action) is some(error) { fail error }

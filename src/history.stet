@@ -1,10 +1,10 @@
 // What has happened to each order, and the messages between its customer and the shop.
-import calls
 import server/backend { Tx, User }
 import server/private_rows { Private }
 import ../share/gate { Design, Gate, Opening }
 import ./access { Found, Restorer }
 import ./account
+import ./limits
 import ./order { Details, Party }
 import ./order_rules
 import ./state { State }
@@ -29,25 +29,6 @@ pub type Event =
 
 // `author` is the name that they had at the time.
 pub data Entry { author_id: Text, author: Text, at: Moment, event: Event }
-
-const max_entries = 1_000
-
-// How many entries a customer may make in a row. There's more room for signing, so that messages
-// never get in its way.
-const max_in_a_row = 50
-pub const max_in_a_row_to_sign = 100
-
-// Anyone can join, so this stops what a stranger can repeat at will from swamping an order's
-// screen.
-pub fn check_has_room(db: State, user: User, id: Text) {
-  claim if succeeds { not access.must_wait(db, user, id, 100) }
-
-  if db.history.count_under(id) >= max_entries {
-    fail calls.invalid("This order's history is full. Please phone instead.")
-  }
-
-  access.permit_another_entry(db, user, id, max_in_a_row)
-}
 
 // Saves an order that the caller has changed, and says in its history what they did.
 pub fn save(edit db: State, tx: Tx, found: Found, event: Event) {
@@ -213,6 +194,6 @@ export query list(user: User, db: State, id: Text) -> List<ShownEntry> {
 
 export mutation write(user: User, edit db: State, edit tx: Tx, id: Text, message: Message) {
   found = access.order(db, user, id)
-  check_has_room(db, user, id)
+  limits.check_has_room_to_write(db, user, id)
   record(edit db, tx, found, :wrote(message))
 }

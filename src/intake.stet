@@ -4,6 +4,7 @@ import server/backend { After, Staff, Tx, User }
 import ./access { Found }
 import ./history
 import ./late_requests { Counted }
+import ./limits
 import ./order { Details, Order }
 import ./state { State }
 
@@ -16,7 +17,7 @@ data Request { id: Text, details: Details }
 
 Request is backend.Change {
   fn save(self, user: User, edit db: State, edit tx: Tx) -> Text {
-    access.permit_request(db, user)
+    limits.check_has_room_to_request(db, user)
     open(edit db, tx, @id, user.id, @details)
   }
 }
@@ -71,7 +72,7 @@ export mutation correct(
   details = change.over(found.order.counted_details()).content
   if details.address != was.address { access.permit(user, found, :change_address) }
   if details != was {
-    history.check_has_room(db, user, id)
+    limits.check_has_room_to_write(db, user, id)
     found.order.details = details
     found.order.details_changes += 1
     history.save(edit db, tx, found, :changed_details(was, details))

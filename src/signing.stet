@@ -6,6 +6,7 @@ import ./access
 import ./account
 import ./history
 import ./late_requests { Stamp }
+import ./limits
 import ./notices
 import ./order { Order, Party, Signature }
 import ./state { State }
@@ -26,7 +27,7 @@ export mutation sign(user: User, edit db: State, edit tx: Tx, seen: Seen<Stamp>,
   }
 
   var found = access.order_as_seen(db, user, seen, :sign(party))
-  access.permit_another_entry(db, user, found.id, history.max_in_a_row_to_sign)
+  limits.check_has_room_to_sign(db, user, found.id)
   signature = Signature { signer_id: user.id, name: account.name_of(db, user.id), at: tx.now }
   found.order.set_signature(party, signature)
   history.save(edit db, tx, found, :signed(party, found.order.revision))
@@ -69,7 +70,7 @@ spec fn may_sign(db: State, user: User, seen: Stamp, party: Party) -> Bool {
     and saved.opening is some(opening)
     and saved.design is some(design)
     and Gate { opening, design }.flaw() is none
-    and not access.must_wait(db, user, seen.id, 100)
+    and not limits.must_wait(db, user, seen.id, 100)
 }
 
 spec fn differ_only_on_line(was: Order, now: Order, party: Party) -> Bool {
