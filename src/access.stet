@@ -4,7 +4,6 @@ import calls { CallError, Seen }
 import server/backend { Staff, Tx, User }
 import server/members { Member }
 import server/private_rows { Private }
-import ../share/gate { Gate }
 import ./history { Entry }
 import ./late_requests { Stamp }
 import ./order { Order }
@@ -13,6 +12,8 @@ import ./state { State }
 import ./workflow { Action }
 
 pub fn is_staff(user: User) -> Bool { roles.with_rank(user.role) is not :customer }
+pub fn installs(user: User) -> Bool { roles.with_rank(user.role) is :installer | :owner }
+pub fn forges(user: User) -> Bool { roles.with_rank(user.role) is :smith | :owner }
 
 // A row's owner is the customer that it's about. This returns none to any other customer.
 pub fn look_inside<T>(user: User, stored: Private<T>) -> read T? {
@@ -121,8 +122,6 @@ fn refusal(user: User, found: Found, action: Action) -> CallError? {
 }
 
 fn person_refusal(user: User, found: Found, action: Action) -> CallError? {
-  role = roles.with_rank(user.role)
-  (installs, forges) = (role is :installer | :owner, role is :smith | :owner)
   is_customer = user.id == found.customer_id
   match action {
     :correct => none
@@ -132,51 +131,23 @@ fn person_refusal(user: User, found: Found, action: Action) -> CallError? {
         "Nothing was saved. The opening has been measured, so only the shop can change the address. Write to the shop to change it."
       ),
     )
-    :measure => unless(installs, calls.forbidden("Only an installer can enter the measurements."))
-    :design => unless(forges, calls.forbidden("Only a smith can choose the design."))
+    :measure =>
+      unless(installs(user), calls.forbidden("Only an installer can enter the measurements."))
+    :design => unless(forges(user), calls.forbidden("Only a smith can choose the design."))
     :go_back =>
       unless(is_staff(user), calls.forbidden("Only the shop can go back to an earlier version."))
     :sign(:customer) => unless(is_customer, calls.forbidden("Only the customer can sign there."))
-    :sign(:smith) if forges and is_customer =>
+    :sign(:smith) if forges(user) and is_customer =>
       calls.forbidden("This is your own gate, so another smith has to sign it.")
-    :sign(:smith) => unless(forges, calls.forbidden("Only a smith can sign there."))
+    :sign(:smith) => unless(forges(user), calls.forbidden("Only a smith can sign there."))
     :take_back(party) => unless(
       found.order.signature(party)?.signer_id == user.id,
       calls.forbidden("You have no signature there to take back."),
     )
     :mark_installed =>
-      unless(installs, calls.forbidden("Only an installer can mark a gate as installed."))
+      unless(installs(user), calls.forbidden("Only an installer can mark a gate as installed."))
     :cancel | :reopen =>
-      unless(forges, calls.forbidden("Only a smith can cancel or reopen an order."))
-  }
-}
-
-// Who can go back to a version, besides an owner.
-pub type Restorer = installer | smith | owner_alone
-
-// Going back is no way to change a part of the gate that's someone else's job. This says who it
-// would take, or gives none if the user can do all of it.
-pub fn restorer_needed(user: User, found: Found, restored: Gate) -> Restorer? {
-  role = roles.with_rank(user.role)
-  match (found.order.opening != restored.opening, found.order.design != restored.design) {
-    (true, true) if role is not :owner => :owner_alone
-    (true, false) if role is not :installer | :owner => :installer
-    (false, true) if role is not :smith | :owner => :smith
-    else => none
-  }
-}
-
-pub fn permit_restoring(user: User, found: Found, restored: Gate) {
-  needed = restorer_needed(user, found, restored) else return
-  fail match needed {
-    :installer => calls.forbidden(
-      "Going back to this changes the measurements, so it takes an installer or an owner."
-    )
-    :smith =>
-      calls.forbidden("Going back to this changes the design, so it takes a smith or an owner.")
-    :owner_alone => calls.forbidden(
-      "Going back to this changes the measurements and the design, so it takes an owner."
-    )
+      unless(forges(user), calls.forbidden("Only a smith can cancel or reopen an order."))
   }
 }
 

@@ -3,7 +3,6 @@ import tasks
 import server/scenarios
 import ../share/gate { Design, Gate, Opening, hung, one_rise }
 import ./account { joined }
-import ./gates
 import ./history { Event }
 import ./main { play }
 import ./order_book { ShownOrder }

@@ -2,8 +2,9 @@
 import server/backend { Tx, User }
 import server/private_rows { Private }
 import ../share/gate { Design, Gate, Opening }
-import ./access { Found, Restorer }
+import ./access { Found }
 import ./account
+import ./gates { WayBack }
 import ./limits
 import ./order { Details, Party }
 import ./order_rules
@@ -87,76 +88,6 @@ pub fn awaits_reply(db: State, user: User, found: Found) -> Bool {
   false
 }
 
-// Gives, for each entry that changed the measurements or the design, the gate as it stood just
-// after. There's none before the first design.
-pub fn gates_after(entries: [Entry]) -> List<Gate?> {
-  claim result.size == entries.size
-  claim every place in 0..entries.size { is_gate_after(result[place], entries[..place + 1]) }
-
-  var opening: Opening? = none, design: Design? = none, gates = List<Gate?>()
-  for at, entry in entries {
-    invariant opening == last_opening(entries[..at]) and design == last_design(entries[..at])
-    invariant gates.size == at
-    invariant every place in 0..at { is_gate_after(gates[place], entries[..place + 1]) }
-
-    match entry.event {
-      :measured(_, now) => opening = now
-      :designed(_, now) => design = now
-      :went_back(_, now) => (opening, design) = (some(now.opening), some(now.design))
-      else => {
-        gates.push(none)
-        continue
-      }
-    }
-
-    gates.push(Gate.of(opening, design))
-  }
-
-  gates
-}
-
-spec fn is_gate_after(given: Gate?, entries: [Entry]) -> Bool {
-  match given {
-    some(gate) => ends_with_a_version(entries)
-      and last_opening(entries) == gate.opening
-      and last_design(entries) == gate.design
-    none => not ends_with_a_version(entries)
-  }
-}
-
-// Whether the last of these changed the gate, and isn't from before the first design.
-pub spec fn ends_with_a_version(entries: [Entry]) -> Bool {
-  entries.last()?.event is some(:measured(_, _) | :designed(_, _) | :went_back(_, _))
-    and last_opening(entries) is not none
-    and last_design(entries) is not none
-}
-
-pub spec fn last_opening(entries: [Entry]) -> Opening? {
-  match (try entries.last()).event {
-    :measured(_, now) => now
-    :went_back(_, now) => now.opening
-    else => last_opening(entries[..entries.size - 1])
-  }
-}
-
-pub spec fn last_design(entries: [Entry]) -> Design? {
-  match (try entries.last()).event {
-    :designed(_, now) => now
-    :went_back(_, now) => now.design
-    else => last_design(entries[..entries.size - 1])
-  }
-}
-
-// The gate that the user can go back to, or else who could.
-pub type WayBack = offered(Gate) | needs(Restorer)
-
-fn way_back(user: User, found: Found, earlier: Gate?) -> WayBack? {
-  restored = try earlier
-  if found.order.gate() == restored or not access.may(user, found, :go_back) { return none }
-  needed = access.restorer_needed(user, found, restored) else return :offered(restored)
-  :needs(needed)
-}
-
 // People choose their own names, so the page also marks what came from the customer.
 pub data ShownEntry {
   author: Text,
@@ -172,14 +103,15 @@ export query list(user: User, db: State, id: Text) -> List<ShownEntry> {
   claim if succeeds {
     every place in 0..result.size {
       if result[place].way_back is some(:offered(gate)) {
-        place < db.saved_history(id).size and is_gate_after(gate, db.saved_history(id)[..place + 1])
+        place < db.saved_history(id).size
+          and gates.is_gate_after(gate, db.saved_history(id)[..place + 1])
       }
     }
   }
 
   found = access.order(db, user, id)
   entries = access.entries(db, user, found)
-  earlier = gates_after(entries)
+  earlier = gates.gates_after(entries)
   List.filled_by(entries.size, place => {
     Entry { author_id, author, at, event } = entries[place]
     ShownEntry {
@@ -187,7 +119,7 @@ export query list(user: User, db: State, id: Text) -> List<ShownEntry> {
       is_customer: author_id == found.customer_id,
       at,
       event,
-      way_back: way_back(user, found, earlier[place]),
+      way_back: gates.way_back(user, found, earlier[place]),
     }
   })
 }

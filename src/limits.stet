@@ -18,7 +18,8 @@ pub fn check_has_room_to_request(db: State, user: User) {
   if access.is_staff(user) { return }
 
   // An order that only lacks the rise for its way counts as measured.
-  waiting = access.orders(db, user).count(it => it.order.status is :open and it.order.opening is none)
+  waiting =
+    access.orders(db, user).count(it => it.order.status is :open and it.order.opening is none)
   if waiting >= max_unmeasured {
     fail calls.invalid("You have many gates waiting to be measured. Ask the shop to add another.")
   }

@@ -4,8 +4,7 @@ import messages { translate }
 import extra/data_table
 import widgets/dialog
 import ../../share/gate { Gate }
-import ../../src/access { Restorer }
-import ../../src/history { WayBack }
+import ../../src/gates { WayBack }
 import ../../src/late_requests { Stamp }
 import ../../src/order { Stage }
 import ../../src/order_book { ShownOrder }
@@ -17,18 +16,9 @@ pub view GoBackButton(way_back: WayBack, on.press: Gate) {
     :offered(restored) => <button class="small" on.click={on.press(restored)}>
       {translate("Go back to this")}
     </button>
-    :needs(restorer) => <small class="needs muted screen-only">{who_can(restorer)}</small>
-  }
-}
-
-fn who_can(restorer: Restorer) -> Text {
-  match restorer {
-    :installer => translate(
-      "Going back to this changes the measurements, so it takes an installer or an owner."
-    )
-    :smith => translate("Going back to this changes the design, so it takes a smith or an owner.")
-    :owner_alone =>
-      translate("Going back to this changes the measurements and the design, so it takes an owner.")
+    :needs(restorer) => <small class="needs muted screen-only">
+      {translate(restorer.refusal().message)}
+    </small>
   }
 }
 
