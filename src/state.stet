@@ -69,10 +69,14 @@ pub State is saved_state.Stored {
   staff_role = Role.installer.rank()  // The lowest rank for an export that takes `Staff`.
 
   // This runs after every change, whichever mutation, job or sign-up made it. If a rule is broken,
-  // nothing is saved.
+  // nothing is saved. A `proved require` is only proved of each mutation if it stands in this very
+  // function, so the groups are headings and not functions. order_rules.stet has the same ones.
   fn rules(before: State, after: State, edit tx: saved_state.Tx) {
     // A new table won't compile until it's listed here. Give it a rule, or write `name: _`.
     State { names, name_changes: _, orders, history, last_decisions, decision_count } = after
+    role = roles.with_rank(tx.role)
+
+    // ## Who may change what
 
     only_own_name = names.all_changes(before.names, (member_id, _, _) => member_id == tx.user_id)
     tx.guard_rule(
@@ -80,16 +84,37 @@ pub State is saved_state.Stored {
       only_own_name or tx.role >= Role.installer.rank(),
     )
 
-    // Otherwise a request that was out of date could be accepted after all.
-    are_newer = last_decisions.all_changes(before.last_decisions, (_, was, now) => {
-      now == was or (now is some(number) and before.decision_count < number <= decision_count)
-    })
-
-    kept_decisions = tx.keeps_rule(
-      "a decision about someone is only ever replaced by a newer one",
-      are_newer and decision_count >= before.decision_count,
+    kept_customer = tx.keeps_rule(
+      "an order is never deleted or handed to someone else",
+      order_rules.keeps_its_customer(before, after),
     )
-    proved require kept_decisions
+    proved require kept_customer
+
+    kept_apart = tx.keeps_rule(
+      "a customer changes only their own orders",
+      order_rules.customers_keep_to_their_own(before, after, tx.user_id, tx.role),
+    )
+    proved require kept_apart
+
+    kept_measurer = tx.keeps_rule(
+      "only an installer or an owner changes the measurements",
+      order_rules.installer_measures(before, after, role),
+    )
+    proved require kept_measurer
+
+    kept_designer = tx.keeps_rule(
+      "only a smith or an owner changes the design",
+      order_rules.smith_designs(before, after, role),
+    )
+    proved require kept_designer
+
+    kept_address = tx.keeps_rule(
+      "only staff change the address of an order that has been measured",
+      order_rules.staff_move_measured_gates(before, after, tx.role),
+    )
+    proved require kept_address
+
+    // ## Histories
 
     kept_history = tx.keeps_rule(
       "the history is never rewritten",
@@ -110,43 +135,6 @@ pub State is saved_state.Stored {
     )
     proved require kept_authors
 
-    role = roles.with_rank(tx.role)
-    kept_customer = tx.keeps_rule(
-      "an order is never deleted or handed to someone else",
-      order_rules.keeps_its_customer(before, after),
-    )
-    proved require kept_customer
-
-    kept_apart = tx.keeps_rule(
-      "a customer changes only their own orders",
-      order_rules.customers_keep_to_their_own(before, after, tx.user_id, tx.role),
-    )
-    proved require kept_apart
-
-    kept_waiting = tx.keeps_rule(
-      "after 100 entries in a row, a customer adds another only to take their signature back",
-      order_rules.customers_wait_for_the_shop(before, after, tx.user_id, tx.role),
-    )
-    proved require kept_waiting
-
-    kept_measurer = tx.keeps_rule(
-      "only an installer or an owner changes the measurements",
-      order_rules.installer_measures(before, after, role),
-    )
-    proved require kept_measurer
-
-    kept_designer = tx.keeps_rule(
-      "only a smith or an owner changes the design",
-      order_rules.smith_designs(before, after, role),
-    )
-    proved require kept_designer
-
-    kept_address = tx.keeps_rule(
-      "only staff change the address of an order that has been measured",
-      order_rules.staff_move_measured_gates(before, after, tx.role),
-    )
-    proved require kept_address
-
     kept_details = tx.keeps_rule(
       "a change to an order's details puts the old and the new ones in its history",
       order_rules.old_details_are_kept(before, after),
@@ -158,6 +146,14 @@ pub State is saved_state.Stored {
       order_rules.gate_changes_are_kept(before, after),
     )
     proved require kept_gates
+
+    kept_waiting = tx.keeps_rule(
+      "after 100 entries in a row, a customer adds another only to take their signature back",
+      order_rules.customers_wait_for_the_shop(before, after, tx.user_id, tx.role),
+    )
+    proved require kept_waiting
+
+    // ## Signatures
 
     kept_canceling = tx.keeps_rule(
       "a change to the measurements or the design cancels both signatures, in a new revision",
@@ -183,17 +179,7 @@ pub State is saved_state.Stored {
     )
     proved require kept_standing
 
-    kept_undos = tx.keeps_rule(
-      "removing a signature or reopening an order makes every earlier stamp out of date",
-      order_rules.undoing_outdates_stamps(before, after),
-    )
-    proved require kept_undos
-
-    kept_counts = tx.keeps_rule(
-      "changing the details, the measurements or the design outdates just that part's saves",
-      order_rules.changes_outdate_saves(before, after),
-    )
-    proved require kept_counts
+    // ## Closed orders
 
     kept_closers = tx.keeps_rule(
       "only an installer or an owner installs, and only a smith or an owner cancels or reopens",
@@ -224,5 +210,31 @@ pub State is saved_state.Stored {
       order_rules.closed_orders_stay(before, after),
     )
     proved require kept_closed
+
+    // ## Late requests
+
+    kept_counts = tx.keeps_rule(
+      "changing the details, the measurements or the design outdates just that part's saves",
+      order_rules.changes_outdate_saves(before, after),
+    )
+    proved require kept_counts
+
+    kept_undos = tx.keeps_rule(
+      "removing a signature or reopening an order makes every earlier stamp out of date",
+      order_rules.undoing_outdates_stamps(before, after),
+    )
+    proved require kept_undos
+
+    // Otherwise a request that was out of date could be accepted after all.
+    are_newer = last_decisions.all_changes(before.last_decisions, (_, old_row, new_row) => {
+      new_row == old_row
+        or (new_row is some(number) and before.decision_count < number <= decision_count)
+    })
+
+    kept_decisions = tx.keeps_rule(
+      "a decision about someone is only ever replaced by a newer one",
+      are_newer and decision_count >= before.decision_count,
+    )
+    proved require kept_decisions
   }
 }
