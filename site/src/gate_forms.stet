@@ -3,11 +3,13 @@
 import editing { Draft }
 import messages { translate }
 import router
-import ../../share/design_entry { DesignEntry, usual_center_gap }
+import ../../share/design_entry { DesignEntry }
 import ../../share/gate { Design, Opening }
 import ../../share/hanging { Level, Rises, Way }
 import ../../src/order_book { ShownOrder }
+import ./center_gap_field { CenterGapField }
 import ./gate_checks { GateChecks }
+import ./layout { LengthField }
 import ./order_parts { OrderHeading }
 import ./shell { Shell }
 import ./words { mm, rise_label, way_name }
@@ -74,24 +76,7 @@ view DesignScreen(id: Text) at "/orders/{id}/design" in Shell {
   })
 
   live is_pair = @draft.content.way.value()?.is_pair() == true
-
-  var changes_at_first = @order.counted_design.changes
-
-  // Save may have asked about the center gap. That question would go with its field and still stop
-  // the next press, so the field is then only hidden.
-  var was_pair_at_save = false
-
-  // A center gap that isn't shown mustn't stop a save. So what was typed there is dropped if it
-  // doesn't fit, or could clash with someone else's. The way can also change by their save, or by
-  // typing that's put back after a reload, so this isn't left to the field's handler.
-  task drop_hidden_center_gap {
-    restart on (@is_pair, @draft.changes.value())
-
-    if @is_pair { return }
-    if @draft.content.center_gap.value() is none or @draft.changes.value() != @changes_at_first {
-      @draft.content.center_gap.set(@order.design?.center_gap else usual_center_gap)
-    }
-  }
+  var was_pair_at_save = false  // CenterGapField says why it needs this.
 
   <Workbench order={@order} opening={@order.opening} design={@draft.content.value()?.design()}>
     <form
@@ -142,16 +127,7 @@ view DesignScreen(id: Text) at "/orders/{id}/design" in Shell {
         value={edit @draft.content.side_gap}
         required
       />
-      if @is_pair or @was_pair_at_save {
-        <div hidden={not @is_pair}>
-          <LengthField
-            label={translate("Center gap")}
-            hint={translate("Between the leaves. An odd millimeter widens it.")}
-            value={edit @draft.content.center_gap}
-            required
-          />
-        </div>
-      }
+      <CenterGapField draft={edit @draft} order={@order} was_pair_at_save={@was_pair_at_save}/>
       <SaveButtons order={@order}/>
     </form>
   </Workbench>
@@ -198,18 +174,6 @@ view Workbench(order: ShownOrder, opening: Opening?, design: Design?, children: 
       </div>
     </div>
   </main>
-}
-
-view LengthField(label: Str, hint: Str = "", ...input) {
-  <div>
-    <label>
-      {label}
-      <span class="input">
-        <input aria-label={label} inputmode="numeric" autocomplete="off" .../>"mm"
-      </span>
-      if not hint.is_empty() { <small>{hint}</small> }
-    </label>
-  </div>
 }
 
 view SaveButtons(order: ShownOrder) {

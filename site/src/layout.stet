@@ -44,3 +44,16 @@ pub view LanguageLink() {
 // An input and its label. If what's typed is refused, Stet puts the reason after the label, inside
 // the div.
 pub view Field(label: Str, ...input) {<div><label>{label} <input .../></label></div>}
+
+// The same for a length in millimeters.
+pub view LengthField(label: Str, hint: Str = "", ...input) {
+  <div>
+    <label>
+      {label}
+      <span class="input">
+        <input aria-label={label} inputmode="numeric" autocomplete="off" .../>"mm"
+      </span>
+      if not hint.is_empty() { <small>{hint}</small> }
+    </label>
+  </div>
+}

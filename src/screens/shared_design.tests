@@ -55,6 +55,21 @@ test "a smith who turns a pair into one leaf isn't asked about a new center gap"
   })
 }
 
+test "one leaf that was being typed comes back after a stopped save and a reload" with test_tabs {
+  play(() => {
+    Shop { owner, smith, id, .. } = shop.with_request()
+    shop.measure(owner, id, three_rises)
+    tab = smith.open_tab("/orders/{id}/design")
+    tab.type("Gate height", "1900")
+    choose(tab, :right_inward)
+    shop.design(owner, id, thin_bars)
+    wait(5s)
+    tab.click("Save")
+    tab.reload()
+    expect tab.value("Gate height") == "1900" and tab.is_checked(css("input[value=right_inward]"))
+  })
+}
+
 table Hanging | way: Way      | center_gap: CenterGap? {
   left        | :left_inward  | none
   right       | :right_inward | none
