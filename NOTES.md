@@ -72,7 +72,7 @@
 
 ### The history, and going back
 - The history gives the old and the new value of all that changed, except in the oldest corrections of the details, which don't have them.
-- A gate from before there were ways is one leaf on the left post, opening inward. Its history's entries name that way too.
+- A gate from before there were ways is one leaf on the left post, opening inward, and its rise is for that way alone. Its history's entries name that way too.
 - In an open order's history, staff have "Go back to this" on each entry that changed the measurements or the design, from the first design on, unless its gate is the same as the present one. If it would change a part that isn't theirs, the entry says who can go back to it instead.
 - Going back first asks, with the present and the restored value of all that would change. If there has been a new revision since, the person is told to look again. Its own entry can be gone back to as well.
 - The order book flags a customer's message until someone in the shop writes in that order or works on it.
